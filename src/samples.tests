@@ -1,0 +1,30 @@
+// Frames and changes for tests. Times are in hours from the start of 2027-01-05, in UTC.
+import codec
+import sha256
+import ./changes { Change }
+import ./exposures { Frame }
+
+pub fn hour(hours: Int) -> Moment { Moment.from_seconds(1_799_107_200) + 1h * hours }
+
+pub fn checksum(contents: Str) -> Text { codec.hex(sha256.sha256(contents)) }
+
+pub fn pixels(id: Str) -> Text { "pixels of {id}" }
+
+// A good exposure of one minute.
+pub fn frame(id: Str, kind: Str, at: Int, filter: Str = "r") -> Frame {
+  Frame {
+    id,
+    instrument: "wfc",
+    kind,
+    start: hour(at),
+    end: hour(at) + 1m,
+    settings: Map.of_pairs([("binning", "1x1"), ("filter", copy filter)]),
+    quality: "good",
+    sha256: checksum(pixels(id)),
+  }
+}
+
+// Work that took ten minutes, from half past the hour.
+pub fn change(id: Str, at: Int, take spoils: List<Text> = []) -> Change {
+  Change { id, summary: "maintenance", start: hour(at) + 30m, end: hour(at) + 40m, spoils }
+}
