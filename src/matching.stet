@@ -1,0 +1,139 @@
+// Chooses the frames that meet one need of one exposure. Only this module can make a FrameSet.
+import json { Json }
+import ./changes { Change }
+import ./exposures { Frame, Name }
+
+pub type Count = Int where it >= 1
+
+// No two dates with four-digit years are further apart than this.
+pub type Days = Int where 1 <= it <= 3_652_425
+
+// One of the observatory's rules, such as "five flats with the same filter, from within a week".
+pub data Need { kind: Name, count: Count, same: List<Name>, max_days: Days }
+pub Need is Json
+
+// The frames that calibrate `target`, nearest first. `log` is all of its instrument's changes.
+pub type FrameSet {
+  pub readonly target: Frozen<Frame>,
+  pub readonly need: Need,
+  pub readonly log: Frozen<List<Change>>,
+  pub readonly frames: List<Frozen<Frame>>,
+  // The changes that ruled out a frame that would have done.
+  pub readonly cut_off_by: List<Change>,
+}
+  // **No frame comes from across a change.**
+  claim every frame in @frames { is_clear(@log.value, @target.value, frame.value) }
+  // **Every frame is good, and matches.**
+  claim every frame in @frames { meets(@need, @target.value, frame.value, @need.max_days) }
+  // **No exposure is counted twice,** even if the archive has it under two identifiers.
+  claim every i in 0..@frames.size {
+    every j in 0..i { not is_repeat(@frames[i].value, @frames[j].value) }
+  }
+  claim @frames.size <= @need.count
+
+spec fn is_clear(log: [Change], target: Frame, frame: Frame) -> Bool {
+  every change in log { not changes.separates(change, target, frame) }
+}
+
+spec fn gap(a: Frame, b: Frame) -> Int { (a.start.micros() - b.start.micros()).abs() }
+
+spec fn meets(need: Need, target: Frame, frame: Frame, days: Int) -> Bool {
+  frame.quality == "good"
+    and frame.kind == need.kind
+    and frame.instrument == target.instrument
+    and gap(target, frame) <= days * 86_400_000_000
+    and every name in need.same {
+      target.settings.has(name) and frame.settings.get(name) == target.settings.get(name)
+    }
+}
+
+spec fn is_repeat(a: Frame, b: Frame) -> Bool { a.id == b.id or a.sha256 == b.sha256 }
+
+pub fn FrameSet.is_full(self) -> Bool {
+  claim result == (@frames.size == @need.count)
+
+  @frames.size >= @need.count
+}
+
+fn distance(a: Frame, b: Frame) -> Duration {
+  claim result.micros() == gap(a, b)
+
+  (a.start - b.start).abs()
+}
+
+fn Need.accepts(self, target: Frame, frame: Frame, days: Days) -> Bool {
+  claim result == meets(self, target, frame, days)
+
+  if frame.kind != @kind or frame.instrument != target.instrument { return false }
+  if frame.quality != "good" or distance(target, frame) > 24h * days { return false }
+  @same.all(name => target.settings.get(name) is some(value) and frame.settings.get(name) == value)
+}
+
+// Returns the candidates that `need` accepts, nearest first, and by identifier in a tie.
+fn rank(need: Need, target: Frame, candidates: [Frozen<Frame>], days: Days) -> List<Frozen<Frame>> {
+  claim every frame in result { meets(need, target, frame.value, days) }
+  claim every frame in candidates {
+    if meets(need, target, frame.value, days) { result.has(frame) }
+  }
+
+  claim every i in 0..result.size {
+    every j in 0..i { gap(target, result[j].value) <= gap(target, result[i].value) }
+  }
+
+  var ranked = candidates.filter(frame => need.accepts(target, frame.value, days))
+  ranked.sort_by(frame => frame.id[..])
+  ranked.sort_by_int(frame => distance(target, frame.value).micros())
+  ranked
+}
+
+// Returns the best set that can be made of the candidates that start within `days` of the target.
+pub fn choose(
+  target: Frozen<Frame>,
+  need: Need,
+  log: Frozen<List<Change>>,
+  candidates: [Frozen<Frame>],
+  days: Days,
+) -> FrameSet {
+  require days <= need.max_days
+  claim identical(result.target, target) and result.need == need and result.log == log
+
+  // **No usable frame is passed over,** unless the set is full of frames that are at least as near.
+  claim every candidate in candidates {
+    if meets(need, target.value, candidate.value, days)
+        and is_clear(log.value, target.value, candidate.value) {
+      (any frame in result.frames { is_repeat(frame.value, candidate.value) })
+        or (result.frames.size == need.count and every frame in result.frames {
+          gap(target.value, frame.value) <= gap(target.value, candidate.value)
+        })
+    }
+  }
+
+  var frames = List<Frozen<Frame>>(), cut_off_by = List<Change>()
+  ranked = rank(need, target.value, candidates, days)
+  for at, frame in ranked {
+    invariant every chosen in frames { ranked[..at].has(chosen) }
+    invariant every chosen in frames {
+      every later in at..ranked.size {
+        gap(target.value, chosen.value) <= gap(target.value, ranked[later].value)
+      }
+    }
+
+    invariant every seen in 0..at {
+      if is_clear(log.value, target.value, ranked[seen].value) {
+        any chosen in frames { is_repeat(chosen.value, ranked[seen].value) }
+      }
+    }
+
+    if frames.size == need.count { break }
+    if frames.any(chosen => chosen.id == frame.id or chosen.sha256 == frame.sha256) { continue }
+
+    if log.value.first_where(change => change.comes_between(target.value, frame.value))
+        is some(change) {
+      cut_off_by.push_unique(change)
+    } else {
+      frames.push(frame)
+    }
+  }
+
+  FrameSet { target, need, log, frames, cut_off_by }
+}

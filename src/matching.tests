@@ -1,0 +1,60 @@
+import ./samples { change, frame }
+
+fn flats(count: Count) -> Need { Need { kind: "flat", count, same: ["filter"], max_days: 3 } }
+
+fn image() -> Frame { frame("image", "science", 0) }
+
+fn flat(id: Str, at: Int) -> Frame { frame(id, "flat", at) }
+
+fn set_of(count: Count, candidates: [Frame], take log: List<Change> = []) -> FrameSet {
+  shared = candidates.map(candidate => Frozen.of(candidate))
+  choose(Frozen.of(image()), flats(count), Frozen.of(log), shared, 3)
+}
+
+fn FrameSet.ids(self) -> Text { @frames.map(chosen => "{chosen.id}").join(" ") }
+
+test "the nearest frames are chosen, before or after, and a tie goes by identifier" {
+  set = set_of(3, [flat("far", 30), flat("b", -5), flat("near", 2), flat("a", 5)])
+  expect set.ids() == "near a b" and set.is_full()
+}
+
+test "a set with too few frames isn't full" {
+  expect not set_of(1, []).is_full()
+  expect not set_of(2, [flat("a", 1)]).is_full()
+}
+
+test "the last day is included, and nothing after it" {
+  expect set_of(9, [flat("a", -73), flat("b", -72), flat("c", 72), flat("d", 73)]).ids() == "b c"
+}
+
+test "a frame has to be good, and of the right kind, instrument and settings" {
+  unsuitable = [
+    Frame { ..flat("bad", 1), quality: "bad" },
+    Frame { ..flat("unchecked", 1), quality: none },
+    Frame { ..flat("elsewhere", 1), instrument: "spectrograph" },
+    Frame { ..flat("no-filter", 1), settings: Map() },
+    frame("dark", "dark", 1),
+    frame("green", "flat", 1, filter: "g"),
+  ]
+  expect set_of(9, unsuitable).ids() == ""
+}
+
+test "a setting that the rule doesn't name may differ" {
+  binned = Frame { ..flat("a", 1), settings: Map.of_pairs([("filter", "r"), ("binning", "2x2")]) }
+  expect set_of(1, [binned]).ids() == "a"
+}
+
+test "a setting that both lack isn't a match" {
+  expect not flats(1)
+    .accepts(Frame { ..image(), settings: Map() }, Frame { ..flat("a", 1), settings: Map() }, 3)
+}
+
+test "an exposure that's listed twice, or under two identifiers, counts once" {
+  again = Frame { ..flat("a", 1), id: "a-again" }
+  expect set_of(3, [flat("a", 1), flat("a", 1), again, flat("b", 2)]).ids() == "a b"
+}
+
+test "a farther frame is chosen over one from across a change" {
+  set = set_of(2, [flat("before", -2), flat("after", 40)], [change("old", -90), change("wash", -1)])
+  expect set.ids() == "after" and set.cut_off_by == [change("wash", -1)]
+}
