@@ -1,0 +1,55 @@
+// The observatory's matching rules: for each instrument, what each kind of exposure needs.
+import graph { Graph }
+import json
+import ./exposures { Frame, Name }
+import ./matching { Need }
+
+type NeedsByKind = Map<Name, List<Need>>
+
+// Every kind that's needed has an entry of its own, and no kind ends up needing itself.
+pub type Rulebook { instruments: Map<Name, NeedsByKind> }
+
+pub type Problem =
+  | malformed(json.Error)
+  | undeclared(instrument: Name, kind: Name)
+  | circular(instrument: Name, kinds: List<Name>)
+
+pub fn Problem.message(self) -> Text {
+  match self {
+    :malformed(reason) => "{reason}"
+    :undeclared(instrument, kind) =>
+      "{instrument} needs frames of kind {kind}, which has no entry (write [] if it needs nothing)"
+    :circular(instrument, kinds) =>
+      "the needs of {instrument} go round in a circle: {kinds.join(", ")}"
+  }
+}
+
+pub fn parse(source: [u8]) -> Rulebook {
+  instruments = json.decode_strict<Map<Name, NeedsByKind>>(source) catch e {
+    fail Problem.malformed(e)
+  }
+
+  for instrument, needs in instruments { check_order(instrument, needs) }
+
+  Rulebook { instruments }
+}
+
+// Fails unless following the needs of any kind comes to an end.
+fn check_order(instrument: Name, needs: NeedsByKind) {
+  kinds = needs.keys()
+  var needed = List<List<Int>>()
+  for _, list in needs {
+    needed.push(list.map(need => {
+      kinds.find(need.kind) else fail Problem.undeclared(instrument, need.kind)
+    }))
+  }
+
+  _ = Graph.of_lists(needed).reverse_toposort() catch cycle {
+    fail Problem.circular(instrument, cycle.nodes.map(node => kinds[node]))
+  }
+}
+
+// Returns none if the rules don't cover this frame, which isn't the same as needing nothing.
+pub fn Rulebook.needs_of(self, frame: Frame) -> read List<Need>? {
+  (try @instruments.get(frame.instrument)).get(frame.kind)
+}

@@ -1,0 +1,42 @@
+import ./samples { frame }
+
+const example: [u8] = embed "../example/rules.json"
+
+fn needing(kind: Str) -> Text { `[{"kind":"` + kind + `","count":1,"same":[],"max_days":1}]` }
+
+fn problem(source: Str) -> Text {
+  _ = parse(source) catch e { return e.message() }
+  "accepted"
+}
+
+test "needs are found by instrument and kind" {
+  rules = parse(example)
+  expect rules.needs_of(frame("a", "science", 0))?.size == 2
+  expect rules.needs_of(frame("a", "bias", 0))?.size == 0
+  expect rules.needs_of(frame("a", "arc", 0)) is none
+  expect rules.needs_of(Frame { ..frame("a", "science", 0), instrument: "other" }) is none
+}
+
+test "a kind that's needed has to have an entry" {
+  expect problem(`{"wfc":{"flat":[],"science":` + needing("falt") + "\}\}")
+    == "wfc needs frames of kind falt, which has no entry (write [] if it needs nothing)"
+}
+
+test "a kind can't need itself, even through another" {
+  expect problem(`{"wfc":{"flat":` + needing("flat") + "\}\}")
+    == "the needs of wfc go round in a circle: flat"
+  expect problem(`{"wfc":{"a":` + needing("b") + `,"b":` + needing("a") + "\}\}")
+    == "the needs of wfc go round in a circle: a, b"
+}
+
+test "a slip in the rules is refused, and not ignored" {
+  (right, wrong) = each(
+    (`"count": 2`, `"count": 0`),
+    (`"max_days": 7`, `"max_days": 0`),
+    (`"max_days": 7`, `"max_days": 99999999`),
+    (`"same": ["binning"], `, ""),
+    (`"max_days": 7`, `"max_days": 7, "min_days": 1`),
+    (`"bias": []`, `"bias": [], "science": []`),
+  )
+  expect parse(example.replace(right, wrong)) fails :malformed(_)
+}
