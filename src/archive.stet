@@ -1,0 +1,49 @@
+// The archive server, which has every exposure's record and data.
+import error
+import json { Json }
+import time { Date }
+import web
+import ./exposures { Frame, Id, Name }
+import ./servers
+
+pub type Archive { api: web.Client }
+pub data ArchiveError { reason: error.Error }
+
+pub fn at(url: Url) -> Archive { Archive { api: servers.client(url) } }
+
+// Returns none if the archive has no such exposure.
+pub fn Archive.find(self, id: Id) -> Frame? {
+  frame = @api.get_json<Frame>("/frames/{id}") catch reason {
+    if reason.cause is :missing { return none }
+    fail ArchiveError { reason }
+  }
+
+  if frame.id != id {
+    fail ArchiveError { reason: error.other("asked for {id}, it answered with {frame.id}") }
+  }
+
+  frame
+}
+
+pub data Query { instrument: Name, kind: Name, settings: List<(Text, Text)> }
+
+data Page { frames: List<Frame>, next: Text? }
+Page is Json
+
+// Returns the frames that start from `first` to `last`, inclusive and in UTC. An archive may send
+// others too, so the caller has to check what it gets.
+pub fn Archive.search(self, query: Query, first: Date, last: Date) -> List<Frame> {
+  var search: Url = "/frames?instrument={query.instrument}&kind={query.kind}&from={first}&to={last}"
+  for (name, value) in query.settings { search = "{search}&setting={name}%3D{value}" }
+
+  var frames = List<Frame>()
+  servers.each_page(search, address => {
+    page = @api.get_json<Page>(address)
+    frames.extend(page.frames)
+    page.next
+  }) catch reason {
+    fail ArchiveError { reason }
+  }
+
+  frames
+}

@@ -1,0 +1,43 @@
+import ./samples { frame, hour }
+
+fn archive() -> Archive { at("https://archive.example/v1") }
+
+fn record(id: Str) -> Text { json.encode(frame(id, "flat", 0)) }
+
+test "a frame is found by its identifier, and a 404 means that there's none" {
+  with Http = web.FakeHttp { replies: [web.reply(200, record("a")), web.reply(404)] } {
+    expect archive().find("a") == frame("a", "flat", 0)
+    expect archive().find("b") is none
+  }
+}
+
+test "a refusal, another frame's record or a damaged one is a failure" {
+  reply = each(
+    web.reply(403),
+    web.reply(200, record("b")),
+    web.reply(200, record("a").replace("T00:00", "T09:00")),
+    web.reply(200, record("a").replace(`"sha256":"`, `"sha256":"00`)),
+  )
+  with Http = web.FakeHttp { replies: [reply] } {
+    expect archive().find("a") fails ArchiveError { .. }
+  }
+}
+
+test "a search sends the settings and the dates, and reads every page" {
+  var http = web.FakeHttp {
+    replies: [
+      web.reply(200, `{"next":"2","frames":[` + record("a") + "]\}"),
+      web.reply(200, `{"frames":[` + record("b") + "]\}"),
+    ],
+  }
+
+  query = Query { instrument: "wfc", kind: "flat", settings: [("filter", "r&g"), ("grism", "")] }
+  with Http = edit http {
+    found = archive().search(query, time.date(hour(0)), time.date(hour(48)))
+    expect found.map(each => "{each.id}") == ["a", "b"]
+  }
+
+  expect http.sent[1].url
+    == "https://archive.example/v1/frames?instrument=wfc&kind=flat"
+      + "&from=2027-01-05&to=2027-01-07&setting=filter%3Dr%26g&setting=grism%3D&page=2"
+}

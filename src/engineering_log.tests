@@ -1,0 +1,41 @@
+fn log() -> EngineeringLog { at("https://log.example") }
+
+test "every page of the log is read" {
+  var http = web.FakeHttp {
+    replies: [
+      web.reply(200, `{"changes":[{"id":"a","start":"2027-01-05T00:00:00Z"}],"next":"2 &"}`),
+      web.reply(200, `{"changes":[],"next":"3"}`),
+      web.reply(200, `{"changes":[{"id":"b","start":"2027-01-06T00:00:00+02:00"}]}`),
+    ],
+  }
+
+  with Http = edit http {
+    expect log().history("wfc").map(change => change.id) == ["a", "b"]
+  }
+
+  expect http.sent[1].url == "https://log.example/changes?instrument=wfc&page=2%20%26"
+}
+
+test "an answer that isn't a log is never taken for an empty one" {
+  reply = each(
+    web.reply(404, `{"changes":[]}`),
+    web.reply(200, `{}`),
+    web.reply(200, `{"changes":null}`),
+    web.reply(200, `<html>`),
+    web.reply(200, `{"changes":[{"id":"a","start":"last week"}]}`),
+    web.reply(
+      200,
+      `{"changes":[{"id":"a","start":"2027-01-05T00:00:00Z","end":"2026-01-05T00:00:00Z"}]}`,
+    ),
+  )
+  with Http = web.FakeHttp { replies: [reply] } {
+    expect log().history("wfc") fails LogError { .. }
+  }
+}
+
+test "pages that never end are refused" {
+  page = web.reply(200, `{"changes":[],"next":"same"}`)
+  with Http = web.FakeHttp { replies: [page, page] } {
+    expect log().history("wfc") fails LogError { reason: error.Error { cause: :other, .. } }
+  }
+}
