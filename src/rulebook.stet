@@ -16,7 +16,7 @@ pub type Problem =
 
 pub fn Problem.message(self) -> Text {
   match self {
-    :malformed(reason) => "{reason}"
+    :malformed(e) => if e.path.is_empty() { "{e}" } else { "{e.path}: {e.reason}" }
     :undeclared(instrument, kind) =>
       "{instrument} needs frames of kind {kind}, which has no entry (write [] if it needs nothing)"
     :circular(instrument, kinds) =>

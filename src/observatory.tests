@@ -1,0 +1,62 @@
+// A fake archive and engineering log, as they behave on a good day.
+import json
+import time
+import server/scenarios { FakeResponse, PeerRequest, Peers }
+import ./changes { Change }
+import ./exposures { Frame }
+
+pub shared type Observatory {
+  pub frames: List<Frame> = [],
+  pub changes: List<Change> = [],
+  pub ignores_filters: Bool = false,  // Every search returns every frame.
+  pub searches: List<Text> = [],
+}
+
+const page_size = 3
+
+pub Observatory is Peers {
+  fn respond(edit self, request: PeerRequest) -> FakeResponse {
+    match request.route {
+      ["GET", "changes"] if request.peer == "log" => {
+        listed = if parameter(request, "instrument") == "wfc" { @changes } else { List<Change>() }
+        page("changes", listed.map(change => json.encode(change)), request)
+      }
+      ["GET", "frames"] => {
+        if not request.query.has("page") {
+          @searches.push(["kind", "from", "to"].map(name => parameter(request, name)).join(" "))
+        }
+
+        found = @frames.filter(frame => @ignores_filters or is_asked_for(frame, request))
+        page("frames", found.map(frame => json.encode(frame)), request)
+      }
+      ["GET", "frames", id]
+        if @frames.first_where(frame => frame.id == id) is some(frame) => FakeResponse {
+          body: json.encode(frame),
+        }
+      else => FakeResponse { status: 404 }
+    }
+  }
+}
+
+fn parameter(request: PeerRequest, name: Str) -> Text {
+  request.query.get(name) else panic("a parameter is missing")
+}
+
+// A PeerRequest keeps only one of the settings that were sent.
+fn is_asked_for(frame: Frame, request: PeerRequest) -> Bool {
+  frame.instrument == parameter(request, "instrument")
+    and frame.kind == parameter(request, "kind")
+    and parameter(request, "from") <= "{time.date(frame.start)}" <= parameter(request, "to")
+    and (if request.query.get("setting") is some(setting) {
+      frame.settings.any((name, value) => setting == "{name}={value}")
+    } else {
+      true
+    })
+}
+
+fn page(name: Str, items: [Text], request: PeerRequest) -> FakeResponse {
+  start = request.query.get("page")?.to_int() else 0
+  end = min(start + page_size, items.size)
+  next = if end < items.size { json.quote("{end}") } else { "null" }
+  FakeResponse { body: "\{\"{name}\":[{items[start..end].join(",")}],\"next\":{next}\}" }
+}
