@@ -8,10 +8,12 @@ import io
 import settings
 import system
 import ./archive { ArchiveError }
+import ./collector
 import ./engineering_log { LogError }
 import ./exposures { Id }
 import ./finder { ConflictingRecords, Finder }
 import ./rulebook { Rulebook }
+import ./tree
 
 // Finds the calibration frames that science images need. Set ARCHIVE_URL and LOG_URL first.
 data Options {
@@ -42,22 +44,10 @@ fn connect() -> Finder {
 // Returns whether every image is complete.
 fn run(options: Options) -> Bool {
   rules = read_rules(options.rules?.path() else "rules.json")
-  var finder = connect() catch e { fail BadSetup { message: "{e}" } }
-  var is_complete = true
-  for id in options.images {
-    image = finder.exposure(id)
-    if image is some(target) and rules.needs_of(target.value) is some(needs) {
-      for need in needs {
-        set = finder.best_set(target, need)
-        Console.print("{id} {need.kind}: {set.frames.map(frame => "{frame.id}").join(" ")}")
-        if not set.is_full() { is_complete = false }
-      }
-    } else {
-      is_complete = false
-    }
-  }
-
-  is_complete
+  finder = connect() catch e { fail BadSetup { message: "{e}" } }
+  collection = collector.collect(options.images, rules, finder)
+  io.write_stdout(tree.draw(collection))
+  collection.count_incomplete() == 0
 }
 
 fn report(exit_code: u8, message: Str) -> u8 {
@@ -72,6 +62,7 @@ fn main() -> u8 {
       ArchiveError(e) => report(3, "can't ask the archive: {e.reason.operator_message()}")
       LogError(e) => report(3, "can't ask the engineering log: {e.reason.operator_message()}")
       ConflictingRecords(e) => report(3, "the archive gave two different records for {e.id}")
+      io.Error(e) => report(3, "can't print the tree: {e}")
     }
   }
 

@@ -1,5 +1,6 @@
 // These tests run the real main against a fake observatory, on a simulated network and disk.
 import server/scenarios { CommandResult, Peers, peer_address, run_command, set_peer, write_file }
+import ./changes { Change }
 import ./exposures { Frame }
 import ./observatory { Observatory }
 import ./samples { change, frame }
@@ -26,6 +27,109 @@ fn with_tool(rules: [u8], scene: fn()) {
 fn science(id: Str, at: Int) -> Frame { frame(id, "science", at) }
 
 fn flat(id: Str, at: Int) -> Frame { frame(id, "flat", at) }
+
+fn bias(id: Str, at: Int) -> Frame { frame(id, "bias", at) }
+
+// Two images from one night, and all that they need. The flats are from two days before.
+fn night() -> List<Frame> {
+  [
+    science("s1", 2),
+    science("s2", 3),
+    flat("f1", -50),
+    flat("f2", -51),
+    bias("b1", 0),
+    bias("b2", -1),
+    bias("b3", -52),
+    bias("b4", -53),
+  ]
+}
+
+// ## The tree
+
+test "the frames' own needs are followed, and what's shared is drawn once" {
+  Peers.frames = night()
+  expected = """
+    s1  2027-01-05T02:00:00Z
+    ├─ flat: 2 of 2
+    │  ├─ f1  2027-01-02T22:00:00Z
+    │  │  └─ bias: 2 of 2
+    │  │     ├─ b3  2027-01-02T20:00:00Z
+    │  │     └─ b4  2027-01-02T19:00:00Z
+    │  └─ f2  2027-01-02T21:00:00Z
+    │     └─ bias: 2 of 2
+    │        ├─ b3  2027-01-02T20:00:00Z
+    │        └─ b4  2027-01-02T19:00:00Z
+    └─ bias: 2 of 2
+       ├─ b1  2027-01-05T00:00:00Z
+       └─ b2  2027-01-04T23:00:00Z
+
+    s2  2027-01-05T03:00:00Z
+    ├─ flat: 2 of 2
+    │  ├─ f1  2027-01-02T22:00:00Z  (see above)
+    │  └─ f2  2027-01-02T21:00:00Z  (see above)
+    └─ bias: 2 of 2
+       ├─ b1  2027-01-05T00:00:00Z
+       └─ b2  2027-01-04T23:00:00Z
+
+    2 images, 0 incomplete.
+
+    """
+  with_tool(example_rules, () => {
+    expect run_command("s1 s2 s1") == CommandResult { stdout: expected }
+  })
+}
+
+test "a short set marks everything above it, and names the changes that cut it off" {
+  Peers.frames = night()
+  Peers.changes = [
+    change("E1", -53, ["bias"]),
+    Change { ..change("E2", -9, ["bias"]), summary: "\n" },
+  ]
+  expected = """
+    s1  2027-01-05T02:00:00Z  INCOMPLETE
+    ├─ flat: 2 of 2
+    │  ├─ f1  2027-01-02T22:00:00Z  INCOMPLETE
+    │  │  └─ bias: 1 of 2  INCOMPLETE: WHY
+    │  │     └─ b3  2027-01-02T20:00:00Z
+    │  └─ f2  2027-01-02T21:00:00Z  INCOMPLETE
+    │     └─ bias: 1 of 2  INCOMPLETE: WHY
+    │        └─ b3  2027-01-02T20:00:00Z
+    └─ bias: 2 of 2
+       ├─ b1  2027-01-05T00:00:00Z
+       └─ b2  2027-01-04T23:00:00Z
+
+    1 image, 1 incomplete.
+
+    """
+  why = "too few within 3 days, others are cut off by E1 (maintenance), E2 (\u{fffd})"
+  with_tool(example_rules, () => {
+    expect run_command("s1") == CommandResult { exit_code: 1, stdout: expected.replace("WHY", why) }
+  })
+}
+
+test "an image that can't be matched is incomplete, and the others go on" {
+  Peers.frames = [
+    frame("arc", "arc", 0),
+    Frame { ..science("bare", 0), settings: Map() },
+    flat("f", 1),
+  ]
+  expected = """
+    unknown  INCOMPLETE: not in the archive
+
+    arc  INCOMPLETE: no rules for arc from wfc
+
+    bare  2027-01-05T00:00:00Z  INCOMPLETE
+    └─ flat: 0 of 2  INCOMPLETE: bare has no setting filter
+
+    f  2027-01-05T01:00:00Z
+
+    4 images, 3 incomplete.
+
+    """
+  with_tool(flat_rules, () => {
+    expect run_command("unknown arc bare f") == CommandResult { exit_code: 1, stdout: expected }
+  })
+}
 
 // ## Searching
 

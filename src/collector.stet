@@ -1,0 +1,46 @@
+// Follows the rules from each image down through the needs of its frames.
+import ./exposures { Frame, Id }
+import ./finder { Finder }
+import ./matching { FrameSet }
+import ./plans { Plan }
+import ./rulebook { Rulebook }
+
+// What became of an image that the user asked for.
+pub type Image = planned(Id) | not_found(Id) | no_rules(Frozen<Frame>)
+
+pub data Collection { images: List<Image>, plan: Plan }
+
+pub fn Collection.count_incomplete(self) -> Int {
+  @images.count(image => not (image is :planned(id) and @plan.entry(id).is_complete))
+}
+
+type Collector { rules: read Rulebook, finder: Finder, plan: Plan }
+
+// An identifier that's given twice counts once.
+pub fn collect(ids: [Id], rules: Rulebook, take finder: Finder) -> Collection {
+  var collector = Collector { rules, finder, plan: Plan.new() }, images = List<Image>()
+  for id in Set.of(ids) { images.push(collector.add_image(id)) }
+  Collection { images, plan: take collector.plan }
+}
+
+fn Collector.add_image(edit self, id: Id) -> Image {
+  image = @finder.exposure(id) else return :not_found(id)
+  if @rules.needs_of(image.value) is none { return :no_rules(image) }
+  @add(image)
+  :planned(id)
+}
+
+// The recursion ends, since no kind needs itself.
+fn Collector.add(edit self, target: Frozen<Frame>) {
+  if @plan.entries.has(target.id) { return }
+
+  var sets = List<FrameSet>()
+  needs = copy @rules.needs_of(target.value) else panic("every kind that's needed has rules")
+  for need in needs {
+    set = @finder.best_set(target, need)
+    for frame in set.frames { @add(frame) }
+    sets.push(set)
+  }
+
+  @plan.add(target, sets)
+}

@@ -1,0 +1,43 @@
+// What calibrates what. Each exposure has one entry, however many others depend on it.
+import ./exposures { Frame, Id }
+import ./matching { FrameSet }
+
+// An exposure, and a set for each of its needs.
+pub data Entry { frame: Frozen<Frame>, sets: List<FrameSet>, is_complete: Bool }
+
+pub type Plan { pub readonly entries: Map<Id, Entry> }
+  // **Every frame in a set has its own entry,** so its needs have been looked for too.
+  claim every _, entry in @entries { are_planned(@entries, entry.sets) }
+  // **An exposure is complete just if all its sets are full, of frames that are complete.**
+  claim every _, entry in @entries { entry.is_complete == are_complete(@entries, entry.sets) }
+
+spec fn are_planned(entries: Map<Id, Entry>, sets: [FrameSet]) -> Bool {
+  every set in sets {
+    every frame in set.frames { entries.has(frame.id) }
+  }
+}
+
+spec fn are_complete(entries: Map<Id, Entry>, sets: [FrameSet]) -> Bool {
+  every set in sets {
+    set.frames.size == set.need.count
+      and every frame in set.frames { entries.get(frame.id) is some(entry) and entry.is_complete }
+  }
+}
+
+pub fn Plan.new() -> Plan { Plan { entries: Map() } }
+
+pub fn Plan.entry(self, id: Id) -> read Entry {
+  @entries.get(id) else panic("an exposure is added before anything refers to it")
+}
+
+// The frames in `sets` have to be added first.
+pub fn Plan.add(edit self, frame: Frozen<Frame>, take sets: List<FrameSet>) {
+  require not @entries.has(frame.id)
+  require sets.all(set => set.frames.all(member => @entries.has(member.id)))
+
+  is_complete = sets.all(set => {
+    set.is_full() and set.frames.all(member => @entry(member.id).is_complete)
+  })
+
+  @entries[frame.id] = Entry { frame, sets, is_complete }
+}
