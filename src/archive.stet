@@ -47,3 +47,12 @@ pub fn Archive.search(self, query: Query, first: Date, last: Date) -> List<Frame
 
   frames
 }
+
+pub data DownloadError { id: Id, reason: error.Error }
+
+// Saves the frame's data, but only if all of it arrives and has the record's checksum.
+pub fn Archive.download(self, frame: Frame, file: Path) {
+  @api.download("/frames/{frame.id}/data", file, sha256: frame.sha256) catch reason {
+    fail DownloadError { id: frame.id, reason }
+  }
+}

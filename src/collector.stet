@@ -1,26 +1,27 @@
-// Follows the rules from each image down through the needs of its frames.
+// Follows the rules from each image down through the needs of its frames, and stores those frames.
 import ./exposures { Frame, Id }
 import ./finder { Finder }
 import ./matching { FrameSet }
 import ./plans { Plan }
 import ./rulebook { Rulebook }
+import ./store { Store, Tally }
 
 // What became of an image that the user asked for.
 pub type Image = planned(Id) | not_found(Id) | no_rules(Frozen<Frame>)
 
-pub data Collection { images: List<Image>, plan: Plan }
+pub data Collection { images: List<Image>, plan: Plan, tally: Tally }
 
 pub fn Collection.count_incomplete(self) -> Int {
   @images.count(image => not (image is :planned(id) and @plan.entry(id).is_complete))
 }
 
-type Collector { rules: read Rulebook, finder: Finder, plan: Plan }
+type Collector { rules: read Rulebook, finder: Finder, store: Store, plan: Plan }
 
 // An identifier that's given twice counts once.
-pub fn collect(ids: [Id], rules: Rulebook, take finder: Finder) -> Collection {
-  var collector = Collector { rules, finder, plan: Plan.new() }, images = List<Image>()
+pub fn collect(ids: [Id], rules: Rulebook, take finder: Finder, take store: Store) -> Collection {
+  var collector = Collector { rules, finder, store, plan: Plan.new() }, images = List<Image>()
   for id in Set.of(ids) { images.push(collector.add_image(id)) }
-  Collection { images, plan: take collector.plan }
+  Collection { images, tally: collector.store.tally(), plan: take collector.plan }
 }
 
 fn Collector.add_image(edit self, id: Id) -> Image {
@@ -38,6 +39,7 @@ fn Collector.add(edit self, target: Frozen<Frame>) {
   needs = copy @rules.needs_of(target.value) else panic("every kind that's needed has rules")
   for need in needs {
     set = @finder.best_set(target, need)
+    @store.keep(set.frames)
     for frame in set.frames { @add(frame) }
     sets.push(set)
   }

@@ -8,7 +8,7 @@ import ./exposures { Frame, Id, Name }
 import ./matching { Days, FrameSet, Need }
 
 pub type Finder {
-  archive: Archive,
+  archive: read Archive,
   log: EngineeringLog,
   histories: Map<Name, Frozen<List<Change>>> = Map(),
   records: Map<Id, Frozen<Frame>> = Map(),
@@ -21,9 +21,7 @@ type Searched = Map<Int, List<Frozen<Frame>>>
 // The archive gave two different records for one identifier, so neither can be trusted.
 pub data ConflictingRecords { id: Id }
 
-pub fn Finder.new(take archive: Archive, take log: EngineeringLog) -> Finder {
-  Finder { archive, log }
-}
+pub fn Finder.new(archive: Archive, take log: EngineeringLog) -> Finder { Finder { archive, log } }
 
 // Returns none if the archive has no such exposure.
 pub fn Finder.exposure(edit self, id: Id) -> Frozen<Frame>? {

@@ -1,29 +1,33 @@
-// calframes [--rules FILE] IMAGE...
+// calframes [--rules FILE] [--out DIR] IMAGE...
 //
-// Finds the calibration frames that science images need. ARCHIVE_URL and LOG_URL say where the
+// Downloads the calibration frames that science images need. ARCHIVE_URL and LOG_URL say where the
 // archive and the engineering log are.
 import cli
 import error
 import io
 import settings
 import system
-import ./archive { ArchiveError }
+import ./archive { Archive, ArchiveError, DownloadError }
 import ./collector
-import ./engineering_log { LogError }
+import ./engineering_log { EngineeringLog, LogError }
 import ./exposures { Id }
 import ./finder { ConflictingRecords, Finder }
 import ./rulebook { Rulebook }
+import ./store { Store, StoreError }
 import ./tree
 
-// Finds the calibration frames that science images need. Set ARCHIVE_URL and LOG_URL first.
+// Downloads the calibration frames that science images need. Set ARCHIVE_URL and LOG_URL first.
 data Options {
   images: Images,    // the archive's identifiers of the images
   rules: cli.File?,  // the observatory's matching rules (rules.json by default)
+  out: cli.File?,    // the folder for the frames (calibrations by default)
 }
 
 type Images = List<Id> where it.size > 0
 
-Options is cli.Cli { images as "IMAGE", rules as "--rules FILE" }
+Options is cli.Cli {
+  images as "IMAGE", rules as "--rules FILE", out as "--out DIR"
+}
 
 // Something that the user gave is wrong, and no server has been called.
 data BadSetup { message: Text }
@@ -35,17 +39,18 @@ fn read_rules(path: Path) -> Rulebook {
   }
 }
 
-fn connect() -> Finder {
+fn connect() -> (Archive, EngineeringLog) {
   archive_url = settings.url("ARCHIVE_URL") else fail error.other("ARCHIVE_URL isn't set")
   log_url = settings.url("LOG_URL") else fail error.other("LOG_URL isn't set")
-  Finder.new(archive.at(archive_url), engineering_log.at(log_url))
+  (archive.at(archive_url), engineering_log.at(log_url))
 }
 
 // Returns whether every image is complete.
 fn run(options: Options) -> Bool {
   rules = read_rules(options.rules?.path() else "rules.json")
-  finder = connect() catch e { fail BadSetup { message: "{e}" } }
-  collection = collector.collect(options.images, rules, finder)
+  (source, log) = connect() catch e { fail BadSetup { message: "{e}" } }
+  store = Store.open(options.out?.path() else "calibrations", source)
+  collection = collector.collect(options.images, rules, Finder.new(source, log), store)
   io.write_stdout(tree.draw(collection))
   collection.count_incomplete() == 0
 }
@@ -62,6 +67,8 @@ fn main() -> u8 {
       ArchiveError(e) => report(3, "can't ask the archive: {e.reason.operator_message()}")
       LogError(e) => report(3, "can't ask the engineering log: {e.reason.operator_message()}")
       ConflictingRecords(e) => report(3, "the archive gave two different records for {e.id}")
+      DownloadError(e) => report(3, "can't download {e.id}: {e.reason.operator_message()}")
+      StoreError(e) => report(3, "can't use the folder: {e.reason}")
       io.Error(e) => report(3, "can't print the tree: {e}")
     }
   }

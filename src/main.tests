@@ -1,9 +1,14 @@
 // These tests run the real main against a fake observatory, on a simulated network and disk.
-import server/scenarios { CommandResult, Peers, peer_address, run_command, set_peer, write_file }
+import file_trees
+import tasks
+import server/scenarios {
+  Behavior, CommandResult, Peers, check_concurrent, main_host, peer_address, read_file, run_command,
+  set_peer, set_peer_behavior, write_file,
+}
 import ./changes { Change }
 import ./exposures { Frame }
 import ./observatory { Observatory }
-import ./samples { change, frame }
+import ./samples { change, frame, pixels }
 
 with scenarios
 with Peers = Observatory {}
@@ -71,7 +76,7 @@ test "the frames' own needs are followed, and what's shared is drawn once" {
        ├─ b1  2027-01-05T00:00:00Z
        └─ b2  2027-01-04T23:00:00Z
 
-    2 images, 0 incomplete.
+    2 images, 0 incomplete. 6 frames, 6 newly downloaded.
 
     """
   with_tool(example_rules, () => {
@@ -98,7 +103,7 @@ test "a short set marks everything above it, and names the changes that cut it o
        ├─ b1  2027-01-05T00:00:00Z
        └─ b2  2027-01-04T23:00:00Z
 
-    1 image, 1 incomplete.
+    1 image, 1 incomplete. 5 frames, 5 newly downloaded.
 
     """
   why = "too few within 3 days, others are cut off by E1 (maintenance), E2 (\u{fffd})"
@@ -123,7 +128,7 @@ test "an image that can't be matched is incomplete, and the others go on" {
 
     f  2027-01-05T01:00:00Z
 
-    4 images, 3 incomplete.
+    4 images, 3 incomplete. 0 frames, 0 newly downloaded.
 
     """
   with_tool(flat_rules, () => {
@@ -157,6 +162,97 @@ test "the search stops at the ends of the calendar" {
   year = each(-2027, 7972)
   Peers.frames = [science("s", year * 8765), flat("f", year * 8765 + 1)]
   with_tool(flat_rules.replace("7", "40000"), () => expect run_command("s").exit_code == 1)
+}
+
+// ## Downloading
+
+const night_frames: List<Text> = ["b1", "b2", "b3", "b4", "f1", "f2"]
+
+// Returns the name and the contents of every file in the folder.
+fn files_in(folder: Str) -> List<(Text, Text)> {
+  var paths = List<Text>()
+  main_host().edit_disk(disk => paths = disk.files.keys())
+  paths.sorted().filter_map(path => {
+    (copy try path.strip_prefix("{folder}/"), read_file(path) else panic("it was just listed"))
+  })
+}
+
+fn files_of(ids: [Text]) -> List<(Text, Text)> { ids.map(id => ("{id}.fits", pixels(id))) }
+
+test "a frame that serves many is downloaded and stored once" {
+  Peers.frames = night()
+  with_tool(example_rules, () => {
+    expect run_command("s1 s2 --out night/frames").exit_code == 0
+    expect files_in("night/frames") == files_of(night_frames)
+  })
+
+  expect Peers.downloads.sorted() == night_frames
+}
+
+test "a later run only downloads what's missing or damaged" {
+  Peers.frames = night()
+  with_tool(example_rules, () => {
+    expect run_command("f1").exit_code == 0
+    write_file("calibrations/b3.fits", "pixels of b")
+    Peers.downloads = []
+    expect run_command("s2").stdout.ends_with("6 frames, 5 newly downloaded.\n")
+    expect files_in("calibrations") == files_of(night_frames)
+  })
+
+  expect Peers.downloads.sorted() == ["b1", "b2", "b3", "f1", "f2"]
+}
+
+test "a download that keeps failing stops the run" {
+  Peers.frames = night()
+  with_tool(example_rules, () => {
+    failure = Behavior {
+      path: "/frames/b3/data",
+      response: each(:status(500), :status(403), :drop),
+    }
+
+    set_peer_behavior("archive", failure)
+    run = run_command("s1")
+    expect run.exit_code == 3 and run.stdout == "" and run.stderr.contains("can't download b3: ")
+    expect read_file("calibrations/b3.fits") is none
+  })
+}
+
+test "a full disk, or a file in the folder's place, stops the run" {
+  Peers.frames = night()
+  with_tool(example_rules, () => {
+    write_file("taken", "")
+    expect run_command("s1 --out taken").exit_code == 3
+
+    main_host().edit_disk(disk => disk.free_bytes = 0)
+    run = run_command("s1")
+    expect run.exit_code == 3 and run.stdout == ""
+  })
+}
+
+test "two runs can share a folder at the same time" {
+  Peers.frames = night()
+  with_tool(example_rules, () => {
+    runs = simulate(only: [], () => tasks.map(["s1", "s2"], image => run_command(image)))
+    expect runs.all(run => run.exit_code == 0)
+    expect files_in("calibrations") == files_of(night_frames)
+  })
+}
+
+test "whatever fails, no frame is crossed or half saved, and the next run finishes the job" {
+  Peers.frames = [science("s", 3), flat("before", 2), flat("f1", 5), flat("f2", 6)]
+  Peers.changes = [change("E1", 2)]
+  with_tool(flat_rules, () => {
+    whole = files_of(["f1", "f2"])
+    run = simulate(() => run_command("s"))
+    expect run.exit_code != 1 and not run.stdout.contains("before")
+
+    // A kill may leave a hidden temporary file, but only until the next run.
+    expect files_in("calibrations").all(file => whole.has(file) or file_trees.is_unfinished(file.0))
+    if run.exit_code == 0 { expect files_in("calibrations") == whole }
+
+    expect run_command("s").exit_code == 0
+    expect files_in("calibrations") == whole
+  })
 }
 
 // ## Failures

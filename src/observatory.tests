@@ -4,12 +4,14 @@ import time
 import server/scenarios { FakeResponse, PeerRequest, Peers }
 import ./changes { Change }
 import ./exposures { Frame }
+import ./samples { pixels }
 
 pub shared type Observatory {
   pub frames: List<Frame> = [],
   pub changes: List<Change> = [],
   pub ignores_filters: Bool = false,  // Every search returns every frame.
   pub searches: List<Text> = [],
+  pub downloads: List<Text> = [],
 }
 
 const page_size = 3
@@ -33,6 +35,10 @@ pub Observatory is Peers {
         if @frames.first_where(frame => frame.id == id) is some(frame) => FakeResponse {
           body: json.encode(frame),
         }
+      ["GET", "frames", id, "data"] => {
+        @downloads.push(id)
+        FakeResponse { body: pixels(id) }
+      }
       else => FakeResponse { status: 404 }
     }
   }

@@ -23,8 +23,14 @@ pub fn draw(collection: Collection) -> Text {
     drawing.text.add("\n")
   }
 
+  drawing.text + summary(collection)
+}
+
+fn summary(collection: Collection) -> Text {
   images = collection.images.size.with_noun("image", "images")
-  "{drawing.text}{images}, {collection.count_incomplete()} incomplete.\n"
+  frames = collection.tally.stored.with_noun("frame", "frames")
+  "{images}, {collection.count_incomplete()} incomplete. "
+    + "{frames}, {collection.tally.downloaded} newly downloaded.\n"
 }
 
 // Returns what begins a child's first line, and what begins the lines below it.
@@ -69,6 +75,6 @@ fn shortfall(set: FrameSet) -> Text {
 }
 
 fn describe(change: Change) -> Text {
-  summary = if change.summary.is_empty() { "" } else { " ({change.summary})" }
-  printf.replace_control_chars("{change.id}{summary}")
+  detail = if change.summary.is_empty() { "" } else { " ({change.summary})" }
+  printf.replace_control_chars("{change.id}{detail}")
 }
