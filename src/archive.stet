@@ -50,9 +50,21 @@ pub fn Archive.search(self, query: Query, first: Date, last: Date) -> List<Frame
 
 pub data DownloadError { id: Id, reason: error.Error }
 
-// Saves the frame's data, but only if all of it arrives and has the record's checksum.
-pub fn Archive.download(self, frame: Frame, file: Path) {
+// Why the archive can't supply a frame that it lists. Asking again wouldn't help.
+pub table Loss | description: Str {
+  missing      | "the archive has no data for it"
+  damaged      | "its data doesn't match its checksum"
+}
+
+// Saves the frame's data, but only if all of it arrives and has the record's checksum. Returns none
+// if it was saved.
+pub fn Archive.download(self, frame: Frame, file: Path) -> Loss? {
   @api.download("/frames/{frame.id}/data", file, sha256: frame.sha256) catch reason {
+    // Trouble with our own disk can have the same causes, and says nothing about the frame.
+    if reason.source is :peer and (reason.code == "404" or reason.code == "410") { return :missing }
+    if reason.source is not :system and reason.cause is :damaged { return :damaged }
     fail DownloadError { id: frame.id, reason }
   }
+
+  none
 }

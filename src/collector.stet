@@ -1,7 +1,7 @@
 // Follows the rules from each image down through the needs of its frames, and stores those frames.
 import ./exposures { Frame, Id }
 import ./finder { Finder }
-import ./matching { FrameSet }
+import ./matching { FrameSet, Need }
 import ./plans { Plan }
 import ./rulebook { Rulebook }
 import ./store { Store, Tally }
@@ -38,11 +38,19 @@ fn Collector.add(edit self, target: Frozen<Frame>) {
   var sets = List<FrameSet>()
   needs = copy @rules.needs_of(target.value) else panic("every kind that's needed has rules")
   for need in needs {
-    set = @finder.best_set(target, need)
-    @store.keep(set.frames)
+    set = @stored_set(target, need)
     for frame in set.frames { @add(frame) }
     sets.push(set)
   }
 
   @plan.add(target, sets)
+}
+
+// Returns a set whose frames are all in the store. A lost frame gives way to the next best one.
+fn Collector.stored_set(edit self, target: Frozen<Frame>, need: Need) -> FrameSet {
+  loop {
+    set = @finder.best_set(target, need, id => @store.is_lost(id))
+    @store.keep(set.frames)
+    if not set.frames.any(frame => @store.is_lost(frame.id)) { return set }
+  }
 }

@@ -30,13 +30,20 @@ pub fn Finder.exposure(edit self, id: Id) -> Frozen<Frame>? {
 }
 
 // Looks within 1, 2, 4 … days of the target, and stops at the first window that fills the set.
-pub fn Finder.best_set(edit self, target: Frozen<Frame>, need: Need) -> FrameSet {
+pub fn Finder.best_set(
+  edit self,
+  target: Frozen<Frame>,
+  need: Need,
+  is_lost: fn(Id) -> Bool,
+) -> FrameSet {
   log = @history(target.instrument)
   query = query_for(target.value, need) else return matching.choose(target, need, log, [], 1)
 
   var days: Days = 1
   loop {
-    set = matching.choose(target, need, log, @candidates(query, target.start, days), days)
+    var candidates = @candidates(query, target.start, days)
+    candidates.retain(frame => not is_lost(frame.id))
+    set = matching.choose(target, need, log, candidates, days)
     if set.is_full() or days == need.max_days { return set }
     days = min(days * 2, need.max_days)
   }

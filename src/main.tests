@@ -2,8 +2,8 @@
 import file_trees
 import tasks
 import server/scenarios {
-  Behavior, CommandResult, Peers, check_concurrent, main_host, peer_address, read_file, run_command,
-  set_peer, set_peer_behavior, write_file,
+  Behavior, CommandResult, FakeResponse, Peers, check_concurrent, main_host, peer_address,
+  read_file, run_command, set_peer, set_peer_behavior, write_file,
 }
 import ./changes { Change }
 import ./exposures { Frame }
@@ -200,6 +200,35 @@ test "a later run only downloads what's missing or damaged" {
   })
 
   expect Peers.downloads.sorted() == ["b1", "b2", "b3", "f1", "f2"]
+}
+
+test "a frame that's damaged or gone gives way to the next nearest, and is tried only once" {
+  Peers.frames = [science("s1", 0), science("s2", 1), flat("f1", 2), flat("f2", 3), flat("f3", 99)]
+  (answer, why) = each(
+    (FakeResponse { body: "noise" }, "its data doesn't match its checksum"),
+    (FakeResponse { status: 404 }, "the archive has no data for it"),
+    (FakeResponse { status: 410 }, "the archive has no data for it"),
+  )
+  Peers.bad_data["f1"] = answer
+  with_tool(flat_rules, () => {
+    run = run_command("s1 s2")
+    expect run.exit_code == 0 and run.stdout.count("f1") == 1 and run.stdout.count("f3") == 2
+    expect run.stdout.ends_with(
+      "Left out f1: {why}.\n2 images, 0 incomplete. 2 frames, 2 newly downloaded.\n"
+    )
+    expect files_in("calibrations") == files_of(["f2", "f3"])
+  })
+
+  expect Peers.downloads.sorted() == ["f1", "f2", "f3"]
+}
+
+test "a damaged frame with no stand-in leaves its set incomplete" {
+  Peers.frames = [science("s", 0), flat("f1", 2), flat("f2", 3)]
+  Peers.bad_data["f1"] = FakeResponse { body: "" }
+  with_tool(flat_rules, () => {
+    run = run_command("s")
+    expect run.exit_code == 1 and run.stdout.contains("flat: 1 of 2  INCOMPLETE")
+  })
 }
 
 test "a download that keeps failing stops the run" {

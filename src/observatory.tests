@@ -9,7 +9,8 @@ import ./samples { pixels }
 pub shared type Observatory {
   pub frames: List<Frame> = [],
   pub changes: List<Change> = [],
-  pub ignores_filters: Bool = false,  // Every search returns every frame.
+  pub ignores_filters: Bool = false,              // Every search returns every frame.
+  pub bad_data: Map<Text, FakeResponse> = Map(),  // The answers to these frames' downloads.
   pub searches: List<Text> = [],
   pub downloads: List<Text> = [],
 }
@@ -37,7 +38,7 @@ pub Observatory is Peers {
         }
       ["GET", "frames", id, "data"] => {
         @downloads.push(id)
-        FakeResponse { body: pixels(id) }
+        @bad_data.get(id) else FakeResponse { body: pixels(id) }
       }
       else => FakeResponse { status: 404 }
     }

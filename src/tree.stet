@@ -23,6 +23,10 @@ pub fn draw(collection: Collection) -> Text {
     drawing.text.add("\n")
   }
 
+  for (id, loss) in collection.tally.lost {
+    drawing.text.add("Left out {id}: {loss.description}.\n")
+  }
+
   drawing.text + summary(collection)
 }
 
