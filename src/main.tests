@@ -1,5 +1,6 @@
 // These tests run the real main against a fake observatory, on a simulated network and disk.
 import file_trees
+import random
 import tasks
 import server/scenarios {
   Behavior, CommandResult, FakeResponse, Peers, check_concurrent, main_host, peer_address,
@@ -7,6 +8,7 @@ import server/scenarios {
 }
 import ./changes { Change }
 import ./exposures { Frame }
+import ./model { Fault, Kind, Model, Shot, Work }
 import ./observatory { Observatory }
 import ./samples { change, frame, pixels }
 
@@ -333,4 +335,70 @@ test "both servers have to be named" {
         == CommandResult { exit_code: 2, stderr: "calframes: LOG_URL isn't set\n" }
     },
   )
+}
+
+// ## Against a plain model
+
+// The times are few, so that ties and the exact ends of the windows are common.
+fn random_hour(edit rng: random.Rng) -> Int { (rng.below(41) - 20) * 6 }
+
+fn random_model(seed: u64) -> Model {
+  var rng = random.new(seed), model = Model { shots: [], works: [] }
+  for number in 0..3 + rng.below(30) {
+    model.shots.push(Shot {
+      id: "x{number}",
+      kind: if number < 3 { :science } else if rng.below(2) == 0 { :flat } else { :bias },
+      hour: random_hour(edit rng),
+      fault: if rng.below(2) == 0 { :sound } else { Fault.all[rng.below(4)] },
+    })
+  }
+
+  for _ in 0..rng.below(4) {
+    spoils: Kind? = if rng.below(3) == 0 { none } else { Kind.all[rng.below(3)] }
+    model.works.push(Work { hour: random_hour(edit rng), spoils })
+  }
+
+  model
+}
+
+fn stock_observatory(model: Model) {
+  for shot in model.shots {
+    filter = if shot.fault is :other_filter { "g" } else { "r" }
+    var record = frame(shot.id, shot.kind.name, shot.hour, filter)
+    if shot.fault is :bad_quality { record.quality = "saturated" }
+    if shot.fault is :damaged { Peers.bad_data[shot.id] = FakeResponse { body: "noise" } }
+    Peers.frames.push(record)
+  }
+
+  for work in model.works {
+    spoils: List<Text> = if work.spoils is some(kind) { [kind.name] } else { [] }
+    Peers.changes.push(change("work", work.hour, spoils))
+  }
+}
+
+// Returns the tree's lines in the model's form.
+fn outline(stdout: Str) -> List<Text> {
+  stdout.lines().filter(line => line.starts_with("x") or line.contains("─")).map(line => {
+    depth = (line.char_list().find_where(char => char is 'a'..='z') else panic("it has a name")) / 3
+    words = line.cut_text("─ ").1 else line
+    "{depth} {words.cut_text("  ").0}{if line.contains("INCOMPLETE") { "!" } else { "" }}"
+  })
+}
+
+test "the tree and the folder match a plain model" (seed: u64, ignores_filters: Bool) {
+  set_time_limit(120s)
+  var model = random_model(seed)
+  stock_observatory(model)
+  Peers.ignores_filters = ignores_filters
+  images = copy model.shots[..3]
+  for image in images { model.draw(image) }
+
+  with_tool(example_rules, () => {
+    run = run_command("x0 x1 x2")
+    expect outline(run.stdout) == model.lines
+    expect run.exit_code == if images.all(image => model.is_complete(image)) { 0 } else { 1 }
+    expect files_in("calibrations") == files_of(model.stored.keys().sorted())
+  })
+
+  expect Set.of(Peers.downloads).size == Peers.downloads.size
 }
