@@ -33,8 +33,8 @@ pub fn draw(collection: Collection) -> Text {
 fn summary(collection: Collection) -> Text {
   images = collection.images.size.with_noun("image", "images")
   frames = collection.tally.stored.with_noun("frame", "frames")
-  "{images}, {collection.count_incomplete()} incomplete. "
-    + "{frames}, {collection.tally.downloaded} newly downloaded.\n"
+  "{images}, {collection.count_incomplete().with_commas()} incomplete. "
+    + "{frames}, {collection.tally.downloaded.with_commas()} newly downloaded.\n"
 }
 
 // Returns what begins a child's first line, and what begins the lines below it.

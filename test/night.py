@@ -1,0 +1,79 @@
+#!/usr/bin/env python3
+# Runs the built program over real sockets, on 2,000 images, an archive of a year, a log of 5,000
+# changes and one frame of 200 MB. It checks every pairing that's printed against the raw data.
+import datetime
+import os
+import pathlib
+import re
+import subprocess
+import sys
+import time
+
+example = pathlib.Path(__file__).resolve().parent.parent / "example"
+sys.dont_write_bytecode = True
+sys.path.insert(0, str(example))
+from observatory import Observatory
+
+
+def at(day, seconds):
+    moment = datetime.datetime(2026, 1, 1) + datetime.timedelta(days=day, seconds=seconds)
+    return moment.strftime("%Y-%m-%dT%H:%M:%SZ")
+
+
+server = Observatory(int(os.environ["PORT"]))
+filters = "ugriz"
+for day in range(365):
+    for n in range(20):
+        server.add(f"bias:{day}.{n}", "bias", at(day, n), quality="good" if n % 3 else "noisy")
+        server.add(f"flat:{day}.{n}", "flat", at(day, 600 + n), filter=filters[n % 5])
+server.add("huge", "bias", at(180, 3600), data=os.urandom(1 << 20) * 200)
+
+# There are no flats for the filter "y", so those searches go as wide as they may.
+images = [f"image-{n}" for n in range(2000)]
+for n, id in enumerate(images):
+    server.add(id, "science", at(180 + n % 20, 7200 + n), filter=(filters + "y")[n % 6])
+
+for n in range(5000):
+    when = at(199 - n, 1800)
+    server.changes.append({"id": f"E{n}", "start": when, "end": when, "spoils": [["flat"], ["dark"]][n % 2]})
+server.changes.reverse()
+
+
+def run():
+    settings = {"ARCHIVE_URL": os.environ["URL"], "LOG_URL": os.environ["URL"]}
+    command = [os.environ["PROGRAM"], "--rules", example / "rules.json", "--out", "frames", *images]
+    began = time.monotonic()
+    result = subprocess.run(command, env={**os.environ, **settings}, capture_output=True, text=True)
+    print(f"{time.monotonic() - began:.1f} s, {sum(server.calls.values())} calls")
+    assert (result.returncode, result.stderr) == (1, ""), (result.returncode, result.stderr)
+    return result.stdout.splitlines()
+
+
+lines = run()
+assert max(server.calls.values()) == 1, server.calls.most_common(3)
+
+path, listed = [], set()
+for line in lines[:-1]:
+    if not (found := re.match(r"(\W*)(\S+)  20", line)):
+        continue
+    frame = server.frames[found[2]]
+    path[len(found[1]) // 6:] = [frame]
+    if len(path) == 1:
+        assert ("INCOMPLETE" in line) == (frame["settings"]["filter"] == "y"), line
+        continue
+    listed.add(frame["id"])
+    early, late = sorted([path[-2]["start"], frame["start"]])
+    assert frame["quality"] == "good", line
+    assert frame["kind"] == "bias" or frame["settings"] == path[-2]["settings"], line
+    assert not any(early <= c["start"] <= late and frame["kind"] in c["spoils"] for c in server.changes), line
+
+assert "huge" in listed
+assert {file.name: file.read_bytes() for file in pathlib.Path("frames").iterdir()} == {
+    f"{id}.fits": server.data[id] for id in listed
+}
+summary = f"2,000 images, 333 incomplete. {len(listed)} frames, "
+assert lines[-1] == f"{summary}{len(listed)} newly downloaded.", lines[-1]
+
+server.calls.clear()
+assert run() == lines[:-1] + [f"{summary}0 newly downloaded."]
+assert not any(call.endswith("/data") for call in server.calls)
