@@ -43,6 +43,7 @@ fn Collector.add(edit self, target: Frozen<Frame>) {
     sets.push(set)
   }
 
+  // allow(slow-guard): it only looks once more at each frame that was just added.
   @plan.add(target, sets)
 }
 

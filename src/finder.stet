@@ -15,8 +15,11 @@ pub type Finder {
   searches: Map<Query, Searched> = Map(),
 }
 
-// The dates that have been searched for one query, by day number, and what each of them had.
-type Searched = Map<Int, List<Frozen<Frame>>>
+// The first and the last of some consecutive days.
+type Run = (time.DayNumber, time.DayNumber)
+
+// The days that have been searched for one query, and what they had. Both are in order of time.
+data Searched { runs: List<Run> = [], frames: List<Frozen<Frame>> = [] }
 
 // The archive gave two different records for one identifier, so neither can be trusted.
 pub data ConflictingRecords { id: Id }
@@ -71,19 +74,18 @@ fn Finder.remember(edit self, take frame: Frame) -> Frozen<Frame> {
 
 // Returns what the archive has for every date that's within `days` of `around`.
 fn Finder.candidates(edit self, query: Query, around: Moment, days: Days) -> List<Frozen<Frame>> {
-  first = day_of(around - 24h * days)
-  last = day_of(around + 24h * days)
-  for (from, to) in gaps(@searches.get_or_insert(query, Map()), first, last) {
-    @search(query, from, to)
-  }
+  wanted = (day_of(around - 24h * days), day_of(around + 24h * days))
+  for run in gaps(@searches.get_or_insert(query, Searched {}).runs, wanted) { @search(query, run) }
 
-  var frames = List<Frozen<Frame>>()
   searched = @searches.get(query) else panic("the query was added above")
-  for day in first..=last {
-    frames.extend(searched.get(day) else panic("every gap was searched"))
-  }
+  copy frames_of(searched.frames, wanted)
+}
 
-  frames
+// `frames` has to be in order of their starts.
+fn frames_of(frames: [Frozen<Frame>], run: Run) -> [Frozen<Frame>] {
+  from = frames.partition_point(frame => day_of(frame.start) < run.0)
+  to = frames.partition_point(frame => day_of(frame.start) <= run.1)
+  frames[from..to]
 }
 
 // A moment outside the years 0 to 9999, where no frame can be, counts as the nearest day inside.
@@ -91,32 +93,30 @@ fn day_of(moment: Moment) -> time.DayNumber {
   moment.ms().clamp(time.min_millis, time.max_millis).floor_div(86_400_000)
 }
 
-// Returns each run of days from `first` to `last` that hasn't been searched.
-fn gaps(searched: Searched, first: Int, last: Int) -> List<(Int, Int)> {
-  var runs = List<(Int, Int)>()
-  for day in first..=last {
-    if searched.has(day) { continue }
-    if edit runs.last() is some(run) and run.1 == day - 1 {
-      run.1 = day
-    } else {
-      runs.push((day, day))
-    }
+// Returns the parts of `wanted` that lie outside `searched`.
+fn gaps(searched: [Run], wanted: Run) -> List<Run> {
+  var runs = List<Run>(), next: Int = wanted.0
+  for (first, last) in searched {
+    if first > wanted.1 { break }
+    if first > next { runs.push((next, first - 1)) }
+    next = max(next, last + 1)
   }
 
+  if next <= wanted.1 { runs.push((next, wanted.1)) }
   runs
 }
 
-fn Finder.search(edit self, query: Query, first: time.DayNumber, last: time.DayNumber) {
-  found = @archive.search(query, Date.from_day_number(first), Date.from_day_number(last))
+fn Finder.search(edit self, query: Query, run: Run) {
+  found = @archive.search(query, Date.from_day_number(run.0), Date.from_day_number(run.1))
   frames = found.map(frame => @remember(frame))
 
-  edit searched = @searches.get_or_insert(query, Map())
-  for day in first..=last { searched[day] = [] }
-  for frame in frames {
-    day = day_of(frame.start)
-    if first <= day <= last { searched.get_or_insert(day, []).push(frame) }
-  }
+  edit searched = @searches.get_or_insert(query, Searched {})
+  searched.runs.push(run)
+  searched.runs.sort()
+  searched.frames.append(frames.filter(frame => run.0 <= day_of(frame.start) <= run.1))
+  searched.frames.sort_by_int(frame => frame.start.micros())
 }
 
-expect gaps(Map(), 3, 5) == [(3, 5)]
-expect gaps(Map.of_pairs([(4, []), (7, [])]), 2, 7) == [(2, 3), (5, 6)]
+expect gaps([], (3, 5)) == [(3, 5)]
+expect gaps([(0, 0), (4, 4), (7, 8), (11, 12)], (2, 7)) == [(2, 3), (5, 6)]
+expect gaps([(1, 3), (4, 9)], (2, 7)) == []

@@ -163,7 +163,7 @@ test "the dates widen no further than the rule allows" {
 test "the search stops at the ends of the calendar" {
   year = each(-2027, 7972)
   Peers.frames = [science("s", year * 8765), flat("f", year * 8765 + 1)]
-  with_tool(flat_rules.replace("7", "40000"), () => expect run_command("s").exit_code == 1)
+  with_tool(flat_rules.replace("7", "3652425"), () => expect run_command("s").exit_code == 1)
 }
 
 // ## Downloading
