@@ -2,7 +2,7 @@
 
 ## Open questions about the spec
 - **What do the two servers speak?** The spec names no protocol, so this project defines a small
-  JSON one. A real archive or log would need its own client module.
+  JSON one (README.md). A real archive or log would need its own client module.
 - **Whose side of a change must a reference's reference be on?** That of the frame it calibrates.
   If the electronics were swapped between a flat and a science image, and that spoils only biases,
   the flat is still used, with biases from its own side of the swap.
@@ -19,3 +19,21 @@
 4. A frame that serves many images is stored only once.
 5. Every frame that the tree lists is in the folder, whole and with the archive's checksum.
 6. A server that fails is never taken to have said "no changes" or "no frames".
+
+## Other rules
+- A change separates two exposures if any instant of it falls during or between them, in either
+  order. So an image that was taken during the work gets no frames of the kinds that it spoils.
+- Nearness is measured between the exposures' starts, a day is 24 hours, and a tie goes to the
+  identifier that sorts first.
+- Two records with one checksum are one exposure, and count once in a set. Files go by identifier.
+- A frame whose data is gone (404 or 410) or fails its checksum is named below the tree, and the
+  next nearest takes its place. Any other failed download stops the run.
+- The frames of an incomplete set are still downloaded.
+- A file in the folder that has a needed frame's name but not its checksum is replaced. Frames from
+  earlier runs stay, and only the hidden temporary files of a killed run are removed.
+- An image that's unknown to the archive or the rules, or lacks a setting that has to match, is
+  marked incomplete, and the others go on. An image that's named twice counts once.
+- An exposure's sets are drawn the first time that it appears. After that it says "(see above)".
+- An identifier has only ASCII letters, digits and `. _ : + -`, and doesn't begin with a dot.
+- A malformed record, or two different records for one identifier, stops the run.
+- A call is tried up to five times, for a minute each. Up to four downloads run at once.
