@@ -88,7 +88,7 @@ test "the frames' own needs are followed, and what's shared is drawn once" {
 
 test "a short set marks everything above it, and names the changes that cut it off" {
   Peers.frames = night()
-  Peers.changes = [
+  Peers.logs["wfc"] = [
     change("E1", -53, ["bias"]),
     Change { ..change("E2", -9, ["bias"]), summary: "\n" },
   ]
@@ -135,6 +135,41 @@ test "an image that can't be matched is incomplete, and the others go on" {
     """
   with_tool(flat_rules, () => {
     expect run_command("unknown arc bare f") == CommandResult { exit_code: 1, stdout: expected }
+  })
+}
+
+// ## Several instruments
+
+// Both instruments have a flat on each side of their image, and were cleaned on opposite sides.
+test "each image gets its own instrument's frames, rules and log, in either order" {
+  rules = `
+    {"wfc": {"science": [{"kind": "flat", "count": 1, "same": [], "max_days": 1}], "flat": []},
+     "ir cam": {"science": [{"kind": "flat", "count": 2, "same": [], "max_days": 2}], "flat": []}}
+    `
+  infrared = [science("ir", 0), flat("ir-early", -3), flat("ir-late", 2), flat("ir-far", -40)]
+  Peers.frames = [science("w", 0), flat("w-early", -2), flat("w-late", 3)]
+  Peers.frames.extend(infrared.map(each => Frame { ..each, instrument: "ir cam" }))
+  Peers.logs["wfc"] = [change("E1", -1)]
+  Peers.logs["ir cam"] = [change("E2", 1)]
+  wide_tree = """
+    w  2027-01-05T00:00:00Z
+    └─ flat: 1 of 1
+       └─ w-late  2027-01-05T03:00:00Z
+
+    """
+  infrared_tree = """
+    ir  2027-01-05T00:00:00Z
+    └─ flat: 2 of 2
+       ├─ ir-early  2027-01-04T21:00:00Z
+       └─ ir-far  2027-01-03T08:00:00Z
+
+    """
+  (images, trees) =
+    each(("w ir", "{wide_tree}\n{infrared_tree}"), ("ir w", "{infrared_tree}\n{wide_tree}"))
+  with_tool(rules, () => {
+    expect run_command(images) == CommandResult {
+      stdout: "{trees}\n2 images, 0 incomplete. 3 frames, 3 newly downloaded.\n",
+    }
   })
 }
 
@@ -271,7 +306,7 @@ test "two runs can share a folder at the same time" {
 
 test "whatever fails, no frame is crossed or half saved, and the next run finishes the job" {
   Peers.frames = [science("s", 3), flat("before", 2), flat("f1", 5), flat("f2", 6)]
-  Peers.changes = [change("E1", 2)]
+  Peers.logs["wfc"] = [change("E1", 2)]
   with_tool(flat_rules, () => {
     whole = files_of(["f1", "f2"])
     run = simulate(() => run_command("s"))
@@ -372,7 +407,7 @@ fn stock_observatory(model: Model) {
 
   for work in model.works {
     spoils: List<Text> = if work.spoils is some(kind) { [kind.name] } else { [] }
-    Peers.changes.push(change("work", work.hour, spoils))
+    Peers.logs.get_or_insert("wfc", []).push(change("work", work.hour, spoils))
   }
 }
 

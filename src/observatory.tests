@@ -8,7 +8,7 @@ import ./samples { pixels }
 
 pub shared type Observatory {
   pub frames: List<Frame> = [],
-  pub changes: List<Change> = [],
+  pub logs: Map<Text, List<Change>> = Map(),      // Each instrument's changes.
   pub ignores_filters: Bool = false,              // Every search returns every frame.
   pub bad_data: Map<Text, FakeResponse> = Map(),  // The answers to these frames' downloads.
   pub searches: List<Text> = [],
@@ -21,7 +21,7 @@ pub Observatory is Peers {
   fn respond(edit self, request: PeerRequest) -> FakeResponse {
     match request.route {
       ["GET", "changes"] if request.peer == "log" => {
-        listed = if parameter(request, "instrument") == "wfc" { @changes } else { List<Change>() }
+        listed = @logs.get(parameter(request, "instrument")) else List<Change>()
         page("changes", listed.map(change => json.encode(change)), request)
       }
       ["GET", "frames"] => {
