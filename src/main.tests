@@ -1,5 +1,6 @@
 // These tests run the real main against a fake observatory, on a simulated network and disk.
 import file_trees
+import json
 import random
 import tasks
 import server/scenarios {
@@ -193,6 +194,17 @@ test "the dates widen no further than the rule allows" {
   with_tool(flat_rules, () => expect run_command("s").exit_code == 1)
 
   expect Peers.searches.last() == "flat 2027-01-10 2027-01-12"
+}
+
+test "a search finds the frames that have all of the settings, however those are spelled" {
+  (name, value) = each(("read mode", "H\u{3b1} + [N II]"), ("a&b", "50% &page=9"), ("grism", ""))
+  settings = Map.of_pairs([(copy name, copy value), ("filter", "r")])
+  Peers.frames =
+    [science("s", 3), flat("f1", 1), flat("f2", 2)].map(each => { Frame { ..each, settings } })
+
+  with_tool(flat_rules.replace(`"filter"`, "{json.quote(name)}, \"filter\""), () => {
+    expect run_command("s").exit_code == 0
+  })
 }
 
 test "the search stops at the ends of the calendar" {

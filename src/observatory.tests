@@ -1,6 +1,7 @@
 // A fake archive and engineering log, as they behave on a good day.
 import json
 import time
+import url
 import server/scenarios { FakeResponse, PeerRequest, Peers }
 import ./changes { Change }
 import ./exposures { Frame }
@@ -49,16 +50,25 @@ fn parameter(request: PeerRequest, name: Str) -> Text {
   request.query.get(name) else panic("a parameter is missing")
 }
 
-// A PeerRequest keeps only one of the settings that were sent.
+// The request's path and query.
+fn address(request: PeerRequest) -> Text {
+  request.header_text.words().get(1) else panic("the request line comes first")
+}
+
+// `request.query` keeps only one of the settings that were sent, so this reads the address.
+fn settings_asked_for(request: PeerRequest) -> List<(Text, Text)> {
+  parameters = url.parse_query(address(request).cut('?').1 else "")
+  parameters.filter(each => each.name == "setting").map(setting => {
+    (name, some(value)) = setting.value.cut('=') else panic("a setting has no value")
+    (copy name, copy value)
+  })
+}
+
 fn is_asked_for(frame: Frame, request: PeerRequest) -> Bool {
   frame.instrument == parameter(request, "instrument")
     and frame.kind == parameter(request, "kind")
     and parameter(request, "from") <= "{time.date(frame.start)}" <= parameter(request, "to")
-    and (if request.query.get("setting") is some(setting) {
-      frame.settings.any((name, value) => setting == "{name}={value}")
-    } else {
-      true
-    })
+    and settings_asked_for(request).all(((name, value)) => frame.settings.get(name) == value)
 }
 
 fn page(name: Str, items: [Text], request: PeerRequest) -> FakeResponse {
