@@ -25,6 +25,7 @@
   order. So an image that was taken during the work gets no frames of the kinds that it spoils.
 - Nearness is measured between the exposures' starts, a day is 24 hours, and a tie goes to the
   identifier that sorts first.
+- A setting with `=` in its name isn't sent in a search, which can't spell it. It still has to match.
 - Two records with one checksum are one exposure, and count once in a set. Files go by identifier.
 - A frame whose data is gone (404 or 410) or fails its checksum is named below the tree, and the
   next nearest takes its place. Any other failed download stops the run.

@@ -34,7 +34,10 @@ Page is Json
 // others too, so the caller has to check what it gets.
 pub fn Archive.search(self, query: Query, first: Date, last: Date) -> List<Frame> {
   var search: Url = "/frames?instrument={query.instrument}&kind={query.kind}&from={first}&to={last}"
-  for (name, value) in query.settings { search = "{search}&setting={name}%3D{value}" }
+  for (name, value) in query.settings {
+    // The archive would take a "=" for the end of the name, so only the caller checks those.
+    if not name.contains("=") { search = "{search}&setting={name}%3D{value}" }
+  }
 
   var frames = List<Frame>()
   servers.each_page(search, address => {

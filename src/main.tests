@@ -197,13 +197,14 @@ test "the dates widen no further than the rule allows" {
 }
 
 test "a search finds the frames that have all of the settings, however those are spelled" {
-  (name, value) = each(("read mode", "H\u{3b1} + [N II]"), ("a&b", "50% &page=9"), ("grism", ""))
+  (name, value) =
+    each(("read mode", "H\u{3b1} + [N II]"), ("a&b", "50% &page=9"), ("grism", ""), ("a=b", "c"))
   settings = Map.of_pairs([(copy name, copy value), ("filter", "r")])
-  Peers.frames =
-    [science("s", 3), flat("f1", 1), flat("f2", 2)].map(each => { Frame { ..each, settings } })
-
+  matching = [science("s", 3), flat("f1", 1), flat("f2", 2)]
+  Peers.frames = matching.map(each => Frame { ..each, settings }) + [flat("nearer", 3)]
   with_tool(flat_rules.replace(`"filter"`, "{json.quote(name)}, \"filter\""), () => {
-    expect run_command("s").exit_code == 0
+    run = run_command("s")
+    expect run.exit_code == 0 and not run.stdout.contains("nearer")
   })
 }
 
