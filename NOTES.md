@@ -32,7 +32,7 @@
 - The frames of an incomplete set are still downloaded.
 - A file in the folder that has a needed frame's name but not its checksum is replaced. Frames from
   earlier runs stay, and only the hidden temporary files of a killed run are removed.
-- An image that's unknown to the archive or the rules, or lacks a setting that has to match, is
+- An image that's unknown to the archive (404 or 410) or the rules, or lacks a setting that has to match, is
   marked incomplete, and the others go on. An image that's named twice counts once.
 - An exposure's sets are drawn the first time that it appears. After that it says "(see above)".
 - An identifier has only ASCII letters, digits and `. _ : + -`, and doesn't begin with a dot.

@@ -347,6 +347,44 @@ test "a server that fails stops the run, and nothing is printed" {
   })
 }
 
+// Whether the protocol gives this answer a meaning, so that it isn't a failure.
+fn is_meaningful(answer: FakeResponse, address: Str) -> Bool {
+  if address.contains("?") { return false }
+  answer.status is 404 | 410 or (answer.status == 200 and address.ends_with("/data"))
+}
+
+// It has a second page of the log and of a search, a wider search, and a frame's own needs.
+test "whichever one call fails, its answer isn't taken for an empty one" {
+  set_time_limit(120s)
+  Peers.frames = [science("s", 0), flat("f1", -2), flat("f2", -47)]
+  for hour in -28..-24 { Peers.frames.push(bias("b{-hour}", hour)) }
+  Peers.logs["wfc"] = [100, 200, 300, 400].map(hour => change("E{hour}", hour))
+  answer = each(
+    FakeResponse { status: 404, body: `{"frames":[],"changes":[]}` },
+    FakeResponse { status: 410 },
+    FakeResponse { status: 403 },
+    FakeResponse { status: 503 },
+    FakeResponse { status: 204 },
+    FakeResponse { status: 0 },
+    FakeResponse { body: `{}` },
+    FakeResponse { body: `{"frames":null,"changes":null}` },
+    FakeResponse { body: `{"frames":[{"id":"f3"}],"changes":[{"id":"E5"}]}` },
+    FakeResponse { body: `{"frames":[],"changes":[` },
+  )
+  with_tool(example_rules, () => {
+    expect run_command("s").exit_code == 0
+    addresses = Peers.addresses.keys()
+    expect addresses.any(each => each.starts_with("/changes?") and each.contains("&page="))
+    expect addresses.any(each => each.starts_with("/frames?") and each.contains("&page="))
+
+    for index, address in addresses.filter(each => not is_meaningful(answer, each)) {
+      Peers.bad_answers = Map.of_pairs([(address, answer)])
+      run = run_command("s --out run-{index}")
+      expect (address, run.exit_code, run.stdout) == (address, 3, "")
+    }
+  })
+}
+
 test "two different records for one identifier stop the run" {
   Peers.frames = [science("s", 3), flat("f", 1), flat("f", 2)]
   with_tool(flat_rules, () => {

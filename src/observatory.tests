@@ -1,4 +1,4 @@
-// A fake archive and engineering log, as they behave on a good day.
+// A fake archive and engineering log, which behave well unless a test gives them a bad answer.
 import json
 import time
 import url
@@ -9,9 +9,11 @@ import ./samples { pixels }
 
 pub shared type Observatory {
   pub frames: List<Frame> = [],
-  pub logs: Map<Text, List<Change>> = Map(),      // Each instrument's changes.
-  pub ignores_filters: Bool = false,              // Every search returns every frame.
-  pub bad_data: Map<Text, FakeResponse> = Map(),  // The answers to these frames' downloads.
+  pub logs: Map<Text, List<Change>> = Map(),         // Each instrument's changes.
+  pub ignores_filters: Bool = false,                 // Every search returns every frame.
+  pub bad_data: Map<Text, FakeResponse> = Map(),     // The answers to these frames' downloads.
+  pub bad_answers: Map<Text, FakeResponse> = Map(),  // The answers at these addresses.
+  pub addresses: Set<Text> = Set(),
   pub searches: List<Text> = [],
   pub downloads: List<Text> = [],
 }
@@ -20,6 +22,9 @@ const page_size = 3
 
 pub Observatory is Peers {
   fn respond(edit self, request: PeerRequest) -> FakeResponse {
+    @addresses.add(address(request))
+    if @bad_answers.get(address(request)) is some(answer) { return answer }
+
     match request.route {
       ["GET", "changes"] if request.peer == "log" => {
         listed = @logs.get(parameter(request, "instrument")) else List<Change>()
