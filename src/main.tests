@@ -1,17 +1,18 @@
 // These tests run the real main against a fake observatory, on a simulated network and disk.
 import file_trees
 import json
-import random
 import tasks
 import server/scenarios {
   Behavior, CommandResult, FakeResponse, Peers, check_concurrent, main_host, peer_address,
   read_file, run_command, set_peer, set_peer_behavior, write_file,
 }
 import ./changes { Change }
-import ./exposures { Frame }
-import ./model { Fault, Kind, Model, Shot, Work }
+import ./exposures { Frame, Name }
+import ./matching { Need }
+import ./model { Camera, Kind, Model }
 import ./observatory { Observatory }
-import ./samples { change, frame, pixels }
+import ./random_models { random_model }
+import ./samples { change, checksum, frame, hour, pixels }
 
 with scenarios
 with Peers = Observatory {}
@@ -357,8 +358,8 @@ fn is_meaningful(answer: FakeResponse, address: Str) -> Bool {
 test "whichever one call fails, its answer isn't taken for an empty one" {
   set_time_limit(120s)
   Peers.frames = [science("s", 0), flat("f1", -2), flat("f2", -47)]
-  for hour in -28..-24 { Peers.frames.push(bias("b{-hour}", hour)) }
-  Peers.logs["wfc"] = [100, 200, 300, 400].map(hour => change("E{hour}", hour))
+  for at in -28..-24 { Peers.frames.push(bias("b{-at}", at)) }
+  Peers.logs["wfc"] = [100, 200, 300, 400].map(at => change("E{at}", at))
   answer = each(
     FakeResponse { status: 404, body: `{"frames":[],"changes":[]}` },
     FakeResponse { status: 410 },
@@ -425,40 +426,43 @@ test "both servers have to be named" {
 
 // ## Against a plain model
 
-// The times are few, so that ties and the exact ends of the windows are common.
-fn random_hour(edit rng: random.Rng) -> Int { (rng.below(41) - 20) * 6 }
+fn rules_file(model: Model) -> Text {
+  json.encode(Map.of(Camera.all, camera => {
+    (copy camera.name, Map.of(Kind.all, kind => (copy kind.name, needs_of(model, camera, kind))))
+  }))
+}
 
-fn random_model(seed: u64) -> Model {
-  var rng = random.new(seed), model = Model { shots: [], works: [] }
-  for number in 0..3 + rng.below(30) {
-    model.shots.push(Shot {
-      id: "x{number}",
-      kind: if number < 3 { :science } else if rng.below(2) == 0 { :flat } else { :bias },
-      hour: random_hour(edit rng),
-      fault: if rng.below(2) == 0 { :sound } else { Fault.all[rng.below(4)] },
-    })
-  }
-
-  for _ in 0..rng.below(4) {
-    spoils: Kind? = if rng.below(3) == 0 { none } else { Kind.all[rng.below(3)] }
-    model.works.push(Work { hour: random_hour(edit rng), spoils })
-  }
-
-  model
+fn needs_of(model: Model, camera: Camera, kind: Kind) -> List<Need> {
+  model.needs(camera, kind).map(rule => {
+    same = rule.same.map(name => Name(name))
+    Need { kind: rule.kind.name, count: rule.count, same, max_days: rule.days }
+  })
 }
 
 fn stock_observatory(model: Model) {
   for shot in model.shots {
-    filter = if shot.fault is :other_filter { "g" } else { "r" }
-    var record = frame(shot.id, shot.kind.name, shot.hour, filter)
-    if shot.fault is :bad_quality { record.quality = "saturated" }
+    Peers.frames.push(Frame {
+      id: shot.id,
+      instrument: shot.camera.name,
+      kind: shot.kind.name,
+      start: hour(shot.start),
+      end: hour(shot.end),
+      settings: shot.settings,
+      quality: if shot.fault is :bad_quality { "saturated" } else { "good" },
+      sha256: checksum(shot.pixels),
+    })
+
     if shot.fault is :damaged { Peers.bad_data[shot.id] = FakeResponse { body: "noise" } }
-    Peers.frames.push(record)
+    if shot.fault is :gone { Peers.bad_data[shot.id] = FakeResponse { status: 404 } }
   }
 
   for work in model.works {
-    spoils: List<Text> = if work.spoils is some(kind) { [kind.name] } else { [] }
-    Peers.logs.get_or_insert("wfc", []).push(change("work", work.hour, spoils))
+    Peers.logs.get_or_insert(work.camera.name, []).push(Change {
+      id: "work",
+      start: hour(work.start),
+      end: work.end.map(end => hour(end)),
+      spoils: work.spoils.map(kind => copy kind.name),
+    })
   }
 }
 
@@ -473,17 +477,22 @@ fn outline(stdout: Str) -> List<Text> {
 
 test "the tree and the folder match a plain model" (seed: u64, ignores_filters: Bool) {
   set_time_limit(120s)
-  var model = random_model(seed)
+  var model = random_model(seed, image_count: 4)
   stock_observatory(model)
   Peers.ignores_filters = ignores_filters
-  images = copy model.shots[..3]
+  images = copy model.shots[..4]
   for image in images { model.draw(image) }
 
-  with_tool(example_rules, () => {
-    run = run_command("x0 x1 x2")
+  incomplete = images.count(image => not model.is_complete(image))
+  frames = model.stored.size.with_noun("frame", "frames")
+  with_tool(rules_file(model), () => {
+    run = run_command("x0 x1 x2 x3")
     expect outline(run.stdout) == model.lines
-    expect run.exit_code == if images.all(image => model.is_complete(image)) { 0 } else { 1 }
-    expect files_in("calibrations") == files_of(model.stored.keys().sorted())
+    expect run.stdout.ends_with(
+      "4 images, {incomplete} incomplete. {frames}, {model.stored.size} newly downloaded.\n"
+    )
+    expect run.exit_code == if incomplete == 0 { 0 } else { 1 }
+    expect files_in("calibrations") == files_of(model.stored.keys()).sorted()
   })
 
   expect Set.of(Peers.downloads).size == Peers.downloads.size

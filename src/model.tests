@@ -1,56 +1,79 @@
-// A slow, plain version of the whole command for example/rules.json, written from the spec. It sees
-// the entire archive at once, counts in whole hours, and calls none of the program's code.
+// A slow, plain version of the whole command, written from the spec. It sees the entire archive at
+// once, counts in whole hours, and calls none of the program's code.
 
-pub type Kind = science | flat | bias
-pub type Fault = sound | bad_quality | other_filter | damaged
+pub type Camera = wfc | ir
+pub type Kind = science | flat | dark | bias
+pub type Fault = sound | bad_quality | damaged | gone
 
-// An exposure of one minute, on the hour.
-pub data Shot { id: Text, kind: Kind, hour: Int, fault: Fault }
+// On this camera, an exposure of the kind `target` needs frames of `kind`.
+pub data Rule { camera: Camera, target: Kind, kind: Kind, count: Int, same: List<Text>, days: Int }
 
-// Ten minutes' work, from half past the hour. With no kind, it spoils them all.
-pub data Work { hour: Int, spoils: Kind? }
+// An exposure. Two with the same `pixels` are copies of each other.
+pub data Shot {
+  id: Text,
+  pixels: Text,
+  camera: Camera,
+  kind: Kind,
+  start: Int,
+  end: Int,
+  settings: Map<Text, Text>,
+  fault: Fault,
+}
+
+// With no end, the work is still going on. With no kinds, it spoils them all.
+pub data Work { camera: Camera, start: Int, end: Int?, spoils: List<Kind> }
 
 pub data Model {
-  shots: List<Shot>,
-  works: List<Work>,
+  rules: List<Rule> = [],
+  shots: List<Shot> = [],
+  works: List<Work> = [],
   lines: List<Text> = [],
   stored: Set<Text> = Set(),
   drawn: Set<Text> = Set(),
 }
 
-fn needs(kind: Kind) -> List<Kind> {
-  match kind {
-    :science => [:flat, :bias]
-    :flat => [:bias]
-    :bias => []
+pub fn Model.needs(self, camera: Camera, kind: Kind) -> List<Rule> {
+  @rules.filter(rule => rule.camera == camera and rule.target == kind)
+}
+
+// Looks at every hour from the first exposure's start to the last one's end.
+fn Model.is_crossed(self, target: Shot, shot: Shot) -> Bool {
+  for work in @works {
+    if work.camera != target.camera { continue }
+    if not work.spoils.is_empty() and not work.spoils.has(shot.kind) { continue }
+    for hour in min(target.start, shot.start)..=max(target.end, shot.end) {
+      if work.start <= hour <= (work.end else hour) { return true }
+    }
   }
+
+  false
 }
 
-fn Model.is_usable(self, target: Shot, kind: Kind, shot: Shot) -> Bool {
-  hours = if kind is :flat { 7 * 24 } else { 3 * 24 }
-  is_crossed = @works.any(work => {
-    (work.spoils else kind) == kind and (work.hour < shot.hour) != (work.hour < target.hour)
-  })
-
-  has_same_filter = (shot.fault is :other_filter) == (target.fault is :other_filter)
-  shot.kind == kind
-    and not (shot.fault is :bad_quality | :damaged)
-    and (kind is :bias or has_same_filter)
-    and (shot.hour - target.hour).abs() <= hours
-    and not is_crossed
+fn Model.is_usable(self, target: Shot, rule: Rule, shot: Shot) -> Bool {
+  shot.camera == target.camera
+    and shot.kind == rule.kind
+    and shot.fault is :sound
+    and rule.same.all(name => target.settings.has(name))
+    and rule.same.all(name => shot.settings.get(name) == target.settings.get(name))
+    and (shot.start - target.start).abs() <= rule.days * 24
+    and not @is_crossed(target, shot)
 }
 
-fn Model.set(self, target: Shot, kind: Kind) -> List<Shot> {
-  var usable = @shots.filter(shot => @is_usable(target, kind, shot))
-  usable.sort_by(shot => ((shot.hour - target.hour).abs(), shot.id[..]))
-  usable.truncate(2)
-  usable
+fn Model.set(self, target: Shot, rule: Rule) -> List<Shot> {
+  usable = @shots.filter(shot => @is_usable(target, rule, shot))
+  var set = List<Shot>()
+  for shot in usable.sorted_by(each => ((each.start - target.start).abs(), each.id[..])) {
+    if not set.any(nearer => nearer.pixels == shot.pixels) { set.push(shot) }
+  }
+
+  set.truncate(rule.count)
+  set
 }
 
 pub fn Model.is_complete(self, target: Shot) -> Bool {
-  needs(target.kind).all(kind => {
-    set = @set(target, kind)
-    set.size == 2 and set.all(shot => @is_complete(shot))
+  @needs(target.camera, target.kind).all(rule => {
+    set = @set(target, rule)
+    set.size == rule.count and set.all(shot => @is_complete(shot))
   })
 }
 
@@ -59,9 +82,10 @@ pub fn Model.draw(edit self, target: Shot, depth: Int = 0) {
   @lines.push("{depth} {target.id}{if @is_complete(target) { "" } else { "!" }}")
   if not @drawn.add(target.id) { return }
 
-  for kind in needs(target.kind) {
-    set = @set(target, kind)
-    @lines.push("{depth + 1} {kind.name}: {set.size} of 2{if set.size == 2 { "" } else { "!" }}")
+  for rule in @needs(target.camera, target.kind) {
+    set = @set(target, rule)
+    mark = if set.size == rule.count { "" } else { "!" }
+    @lines.push("{depth + 1} {rule.kind.name}: {set.size} of {rule.count}{mark}")
     for shot in set {
       @stored.add(shot.id)
       @draw(shot, depth + 2)

@@ -8,7 +8,8 @@ pub fn hour(hours: Int) -> Moment { Moment.from_seconds(1_799_107_200) + 1h * ho
 
 pub fn checksum(contents: Str) -> Text { codec.hex(sha256.sha256(contents)) }
 
-pub fn pixels(id: Str) -> Text { "pixels of {id}" }
+// A frame such as "a+copy" has the same pixels as "a".
+pub fn pixels(id: Str) -> Text { "pixels of {id.cut('+').0}" }
 
 // A good exposure of one minute.
 pub fn frame(id: Str, kind: Str, at: Int, filter: Str = "r") -> Frame {

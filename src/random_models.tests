@@ -1,0 +1,94 @@
+// Random rules, archives and logs for the plain model.
+import random { Rng }
+import ./model { Camera, Fault, Kind, Model, Rule, Shot, Work }
+import ./samples { pixels }
+
+const setting_names: List<Text> = ["binning", "filter", "read mode"]
+
+// The first `image_count` shots are science images.
+pub fn random_model(seed: u64, image_count: Int) -> Model {
+  var rng = random.new(seed), model = Model { rules: random_rules(edit rng) }
+  for _ in 0..image_count {
+    model.shots.push(random_shot(edit rng, "x{model.shots.size}", :science))
+  }
+
+  for _ in 0..rng.below(60) {
+    original = random_shot(edit rng, "x{model.shots.size}", Kind.all[1 + rng.below(3)])
+    model.shots.push(original)
+    if one_in(edit rng, 4) { model.shots.push(random_copy(edit rng, original)) }
+  }
+
+  for _ in 0..rng.below(5) { model.works.push(random_work(edit rng)) }
+  model
+}
+
+fn one_in(edit rng: Rng, count: Int) -> Bool { rng.below(count) == 0 }
+
+fn random_camera(edit rng: Rng) -> Camera {
+  if one_in(edit rng, 3) { :ir } else { :wfc }
+}
+
+// The times are few, so that ties and the exact ends of the windows are common.
+fn random_hour(edit rng: Rng) -> Int { (rng.below(41) - 20) * 6 }
+
+fn random_length(edit rng: Rng) -> Int {
+  if one_in(edit rng, 3) { 3 * rng.below(12) } else { 0 }
+}
+
+// A kind only needs later kinds, so no needs go round in a circle. It may need one kind twice.
+fn random_rules(edit rng: Rng) -> List<Rule> {
+  var rules = List<Rule>()
+  for camera in Camera.all {
+    for index, target in Kind.all[..3] {
+      for _ in 0..(if target is :science { 1 + rng.below(3) } else { rng.below(3) }) {
+        rules.push(Rule {
+          camera,
+          target,
+          kind: Kind.all[index + 1 + rng.below(3 - index)],
+          count: 1 + rng.below(3),
+          same: setting_names.filter(_ => one_in(edit rng, 3)),
+          days: 1 + rng.below(9),
+        })
+      }
+    }
+  }
+
+  rules
+}
+
+fn random_shot(edit rng: Rng, id: Str, kind: Kind) -> Shot {
+  var settings = Map<Text, Text>()
+  for name in setting_names {
+    if not one_in(edit rng, 20) {
+      settings[name] = if one_in(edit rng, 5) { "b" } else { "a" }
+    }
+  }
+
+  start = random_hour(edit rng)
+  Shot {
+    id,
+    pixels: pixels(id),
+    camera: random_camera(edit rng),
+    kind,
+    start,
+    end: start + random_length(edit rng),
+    settings,
+    fault: if one_in(edit rng, 3) { Fault.all[rng.below(4)] } else { :sound },
+  }
+}
+
+// The copy has faults of its own, and its record may even give another time.
+fn random_copy(edit rng: Rng, original: Shot) -> Shot {
+  other = random_shot(edit rng, "{original.id}+copy", original.kind)
+  if one_in(edit rng, 2) { other } else { Shot { ..original, id: other.id, fault: other.fault } }
+}
+
+fn random_work(edit rng: Rng) -> Work {
+  start = random_hour(edit rng) + 3 * rng.below(2)
+  Work {
+    camera: random_camera(edit rng),
+    start,
+    end: if one_in(edit rng, 5) { none } else { start + random_length(edit rng) },
+    spoils: Kind.all.filter(_ => one_in(edit rng, 3)),
+  }
+}
