@@ -10,7 +10,7 @@ test "every page of the log is read" {
   }
 
   with Http = edit http {
-    expect log().history("wfc").map(change => change.id) == ["a", "b"]
+    expect log().history("wfc").changes.map(change => change.id) == ["a", "b"]
   }
 
   expect http.sent[1].url == "https://log.example/changes?instrument=wfc&page=2%20%26"

@@ -2,18 +2,18 @@
 // servers said, since the images of one night ask nearly the same questions.
 import time { Date }
 import ./archive { Archive, Query }
-import ./changes { Change }
-import ./engineering_log { EngineeringLog }
+import ./engineering_log { EngineeringLog, History }
 import ./exposures { Frame, Id, Name }
 import ./matching { Days, FrameSet, Need }
 
 pub type Finder {
   archive: read Archive,
   log: EngineeringLog,
-  histories: Map<Name, Frozen<List<Change>>> = Map(),
+  histories: Map<Name, Frozen<History>> = Map(),
   records: Map<Id, Frozen<Frame>> = Map(),
   searches: Map<Query, Searched> = Map(),
 }
+  claim every instrument, history in @histories { history.instrument == instrument }
 
 // The first and the last of some consecutive days.
 type Run = (time.DayNumber, time.DayNumber)
@@ -59,7 +59,9 @@ fn query_for(target: Frame, need: Need) -> Query? {
   Query { instrument: target.instrument, kind: need.kind, settings }
 }
 
-fn Finder.history(edit self, instrument: Name) -> Frozen<List<Change>> {
+fn Finder.history(edit self, instrument: Name) -> Frozen<History> {
+  claim if succeeds { result.instrument == instrument }
+
   if @histories.get(instrument) is some(known) { return known }
   history = Frozen.of(@log.history(instrument))
   @histories[instrument] = history

@@ -1,6 +1,7 @@
 // Chooses the frames that meet one need of one exposure. Only this module can make a FrameSet.
 import json { Json }
 import ./changes { Change }
+import ./engineering_log { History }
 import ./exposures { Frame, Name }
 
 pub type Count = Int where it >= 1
@@ -12,17 +13,18 @@ pub type Days = Int where 1 <= it <= 3_652_425
 pub data Need { kind: Name, count: Count, same: List<Name>, max_days: Days }
 pub Need is Json
 
-// The frames that calibrate `target`, nearest first. `log` is all of its instrument's changes.
+// The frames that calibrate `target`, nearest first.
 pub type FrameSet {
   pub readonly target: Frozen<Frame>,
   pub readonly need: Need,
-  pub readonly log: Frozen<List<Change>>,
+  pub readonly log: Frozen<History>,
   pub readonly frames: List<Frozen<Frame>>,
   // The changes that ruled out a frame that would have done.
   pub readonly cut_off_by: List<Change>,
 }
-  // **No frame comes from across a change.**
-  claim every frame in @frames { is_clear(@log.value, @target.value, frame.value) }
+  // **No frame comes from across a change** in the log of the target's own instrument.
+  claim @log.instrument == @target.instrument
+  claim every frame in @frames { is_clear(@log.changes, @target.value, frame.value) }
   // **Every frame is good, and matches.**
   claim every frame in @frames { meets(@need, @target.value, frame.value, @need.max_days) }
   // **No exposure is counted twice,** even if the archive has it under two identifiers.
@@ -90,17 +92,18 @@ fn rank(need: Need, target: Frame, candidates: [Frozen<Frame>], days: Days) -> L
 pub fn choose(
   target: Frozen<Frame>,
   need: Need,
-  log: Frozen<List<Change>>,
+  log: Frozen<History>,
   candidates: [Frozen<Frame>],
   days: Days,
 ) -> FrameSet {
   require days <= need.max_days
+  proved require log.instrument == target.instrument
   claim identical(result.target, target) and result.need == need and result.log == log
 
   // **No usable frame is passed over,** unless the set is full of frames that are at least as near.
   claim every candidate in candidates {
     if meets(need, target.value, candidate.value, days)
-        and is_clear(log.value, target.value, candidate.value) {
+        and is_clear(log.changes, target.value, candidate.value) {
       (any frame in result.frames { is_repeat(frame.value, candidate.value) })
         or (result.frames.size == need.count and every frame in result.frames {
           gap(target.value, frame.value) <= gap(target.value, candidate.value)
@@ -119,7 +122,7 @@ pub fn choose(
     }
 
     invariant every seen in 0..at {
-      if is_clear(log.value, target.value, ranked[seen].value) {
+      if is_clear(log.changes, target.value, ranked[seen].value) {
         any chosen in frames { is_repeat(chosen.value, ranked[seen].value) }
       }
     }
@@ -127,7 +130,7 @@ pub fn choose(
     if frames.size == need.count { break }
     if frames.any(chosen => chosen.id == frame.id or chosen.sha256 == frame.sha256) { continue }
 
-    if log.value.first_where(change => change.comes_between(target.value, frame.value))
+    if log.changes.first_where(change => change.comes_between(target.value, frame.value))
         is some(change) {
       cut_off_by.push_unique(change)
     } else {

@@ -1,4 +1,4 @@
-import ./samples { change, frame }
+import ./samples { change, frame, history }
 
 fn flats(count: Count) -> Need { Need { kind: "flat", count, same: ["filter"], max_days: 3 } }
 
@@ -8,7 +8,7 @@ fn flat(id: Str, at: Int) -> Frame { frame(id, "flat", at) }
 
 fn set_of(count: Count, candidates: [Frame], take log: List<Change> = []) -> FrameSet {
   shared = candidates.map(candidate => Frozen.of(candidate))
-  choose(Frozen.of(image()), flats(count), Frozen.of(log), shared, 3)
+  choose(Frozen.of(image()), flats(count), Frozen.of(history(log)), shared, 3)
 }
 
 fn FrameSet.ids(self) -> Text { @frames.map(chosen => "{chosen.id}").join(" ") }

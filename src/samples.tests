@@ -1,7 +1,10 @@
 // Frames and changes for tests. Times are in hours from the start of 2027-01-05, in UTC.
 import codec
+import json
 import sha256
+import web
 import ./changes { Change }
+import ./engineering_log { History }
 import ./exposures { Frame }
 
 pub fn hour(hours: Int) -> Moment { Moment.from_seconds(1_799_107_200) + 1h * hours }
@@ -28,4 +31,12 @@ pub fn frame(id: Str, kind: Str, at: Int, filter: Str = "r") -> Frame {
 // Work that took ten minutes, from half past the hour.
 pub fn change(id: Str, at: Int, take spoils: List<Text> = []) -> Change {
   Change { id, summary: "maintenance", start: hour(at) + 30m, end: hour(at) + 40m, spoils }
+}
+
+// The log of the samples' instrument. A History can only be had from a log server.
+pub fn history(changes: List<Change>) -> History {
+  page = web.reply(200, "\{\"changes\":{json.encode(changes)}\}")
+  with Http = web.FakeHttp { replies: [page] } {
+    engineering_log.at("https://log.example").history("wfc")
+  }
 }
