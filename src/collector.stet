@@ -15,29 +15,33 @@ pub fn Collection.count_incomplete(self) -> Int {
   @images.count(image => not (image is :planned(id) and @plan.entry(id).is_complete))
 }
 
-type Collector { rules: read Rulebook, finder: Finder, store: Store, plan: Plan }
+type Collector { finder: Finder, store: Store, plan: Plan }
 
 // An identifier that's given twice counts once.
 pub fn collect(ids: [Id], rules: Rulebook, take finder: Finder, take store: Store) -> Collection {
-  var collector = Collector { rules, finder, store, plan: Plan.new() }, images = List<Image>()
+  var collector = Collector { finder, store, plan: Plan.new(rules) }, images = List<Image>()
   for id in Set.of(ids) { images.push(collector.add_image(id)) }
   Collection { images, tally: collector.store.tally(), plan: take collector.plan }
 }
 
 fn Collector.add_image(edit self, id: Id) -> Image {
   image = @finder.exposure(id) else return :not_found(id)
-  if @rules.needs_of(image.value) is none { return :no_rules(image) }
+  if @plan.rules.needs_of(image.value) is none { return :no_rules(image) }
   @add(image)
   :planned(id)
 }
 
 // The recursion ends, since no kind needs itself.
 fn Collector.add(edit self, target: Frozen<Frame>) {
+  claim identical(@plan.rules, old @plan.rules)
+
   if @plan.entries.has(target.id) { return }
 
   var sets = List<FrameSet>()
-  needs = copy @rules.needs_of(target.value) else panic("every kind that's needed has rules")
-  for need in needs {
+  needs = copy @plan.rules.needs_of(target.value) else panic("every kind that's needed has rules")
+  for done, need in needs {
+    invariant plans.are_for(sets, target, needs[..done])
+
     set = @stored_set(target, need)
     for frame in set.frames { @add(frame) }
     sets.push(set)
@@ -49,6 +53,8 @@ fn Collector.add(edit self, target: Frozen<Frame>) {
 
 // Returns a set whose frames are all in the store. A lost frame gives way to the next best one.
 fn Collector.stored_set(edit self, target: Frozen<Frame>, need: Need) -> FrameSet {
+  claim if succeeds { identical(result.target, target) and result.need == need }
+
   loop {
     set = @finder.best_set(target, need, id => @store.is_lost(id))
     @store.keep(set.frames)

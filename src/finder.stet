@@ -39,6 +39,8 @@ pub fn Finder.best_set(
   need: Need,
   is_lost: fn(Id) -> Bool,
 ) -> FrameSet {
+  claim if succeeds { identical(result.target, target) and result.need == need }
+
   log = @history(target.instrument)
   query = query_for(target.value, need) else return matching.choose(target, need, log, [], 1)
 
