@@ -9,9 +9,18 @@ import ./store { Store, Tally }
 // What became of an image that the user asked for.
 pub type Image = planned(Id) | not_found(Id) | no_rules(Frozen<Frame>)
 
+spec fn id_of(image: Image) -> Id {
+  match image {
+    :planned(id) | :not_found(id) => id
+    :no_rules(frame) => frame.id
+  }
+}
+
 pub data Collection { images: List<Image>, plan: Plan, tally: Tally }
 
 pub fn Collection.count_incomplete(self) -> Int {
+  claim (result == 0) == every image in @images { image is :planned(id) and @plan.is_complete(id) }
+
   @images.count(image => not (image is :planned(id) and @plan.entry(id).is_complete))
 }
 
@@ -19,12 +28,23 @@ type Collector { finder: Finder, store: Store, plan: Plan }
 
 // An identifier that's given twice counts once.
 pub fn collect(ids: [Id], rules: Rulebook, take finder: Finder, take store: Store) -> Collection {
+  claim if succeeds { identical(result.plan.rules, rules) }
+
+  // **No image that was asked for is left out.**
+  claim if succeeds {
+    every id in ids {
+      any image in result.images { id_of(image) == id }
+    }
+  }
+
   var collector = Collector { finder, store, plan: Plan.new(rules) }, images = List<Image>()
   for id in Set.of(ids) { images.push(collector.add_image(id)) }
   Collection { images, tally: collector.store.tally(), plan: take collector.plan }
 }
 
 fn Collector.add_image(edit self, id: Id) -> Image {
+  claim if succeeds { id_of(result) == id }
+
   image = @finder.exposure(id) else return :not_found(id)
   if @plan.rules.needs_of(image.value) is none { return :no_rules(image) }
   @add(image)

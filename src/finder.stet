@@ -14,6 +14,7 @@ pub type Finder {
   searches: Map<Query, Searched> = Map(),
 }
   claim every instrument, history in @histories { history.instrument == instrument }
+  claim every id, frame in @records { frame.id == id }
 
 // The first and the last of some consecutive days.
 type Run = (time.DayNumber, time.DayNumber)

@@ -47,6 +47,13 @@ fn connect() -> (Archive, EngineeringLog) {
 
 // Returns whether every image is complete.
 fn run(options: Options) -> Bool {
+  // **It only reports success if every image that was named is complete.**
+  claim if succeeds and result {
+    any collector.collect returned collection {
+      every id in options.images { collection.plan.is_complete(id) }
+    }
+  }
+
   rules = read_rules(options.rules?.path() else "rules.json")
   (source, log) = connect() catch e { fail BadSetup { message: "{e}" } }
   store = Store.open(options.out?.path() else "calibrations", source)
@@ -60,6 +67,8 @@ fn report(exit_code: u8, message: Str) -> u8 {
 }
 
 fn main() -> u8 {
+  claim if run called { (result == 0) == (run returned true) }
+
   options = cli.read<Options>("calframes") catch e { return cli.report(e) }
   is_complete = run(options) catch failure {
     return match failure {

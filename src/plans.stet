@@ -40,6 +40,10 @@ spec fn are_complete(entries: Map<Id, Entry>, sets: [FrameSet]) -> Bool {
 
 pub fn Plan.new(rules: Rulebook) -> Plan { Plan { rules, entries: Map() } }
 
+pub spec fn Plan.is_complete(self, id: Id) -> Bool {
+  @entries.get(id) is some(entry) and entry.is_complete
+}
+
 pub fn Plan.entry(self, id: Id) -> read Entry {
   @entries.get(id) else panic("an exposure is added before anything refers to it")
 }
