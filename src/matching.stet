@@ -51,6 +51,17 @@ spec fn meets(need: Need, target: Frame, frame: Frame, days: Int) -> Bool {
 
 spec fn is_repeat(a: Frame, b: Frame) -> Bool { a.id == b.id or a.sha256 == b.sha256 }
 
+// Whether the set would gain nothing from `other`: it has that exposure already, or else it's full.
+// Either way, what it has is at least as near.
+pub spec fn FrameSet.is_as_good_as(self, other: Frame) -> Bool {
+  limit = gap(@target.value, other)
+  (any frame in @frames {
+    is_repeat(frame.value, other) and gap(@target.value, frame.value) <= limit
+  })
+    or (@frames.size == @need.count
+      and every frame in @frames { gap(@target.value, frame.value) <= limit })
+}
+
 pub fn FrameSet.is_full(self) -> Bool {
   claim result == (@frames.size == @need.count)
 
@@ -73,7 +84,10 @@ fn Need.accepts(self, target: Frame, frame: Frame, days: Days) -> Bool {
 
 // Returns the candidates that `need` accepts, nearest first, and by identifier in a tie.
 fn rank(need: Need, target: Frame, candidates: [Frozen<Frame>], days: Days) -> List<Frozen<Frame>> {
-  claim every frame in result { meets(need, target, frame.value, days) }
+  claim every frame in result {
+    candidates.has(frame) and meets(need, target, frame.value, days)
+  }
+
   claim every frame in candidates {
     if meets(need, target, frame.value, days) { result.has(frame) }
   }
@@ -100,14 +114,15 @@ pub fn choose(
   proved require log.instrument == target.instrument
   claim identical(result.target, target) and result.need == need and result.log == log
 
-  // **No usable frame is passed over,** unless the set is full of frames that are at least as near.
+  claim every frame in result.frames {
+    candidates.has(frame) and meets(need, target.value, frame.value, days)
+  }
+
+  // **No usable candidate is passed over** for a farther one, or for none.
   claim every candidate in candidates {
     if meets(need, target.value, candidate.value, days)
         and is_clear(log.changes, target.value, candidate.value) {
-      (any frame in result.frames { is_repeat(frame.value, candidate.value) })
-        or (result.frames.size == need.count and every frame in result.frames {
-          gap(target.value, frame.value) <= gap(target.value, candidate.value)
-        })
+      result.is_as_good_as(candidate.value)
     }
   }
 
@@ -123,7 +138,10 @@ pub fn choose(
 
     invariant every seen in 0..at {
       if is_clear(log.changes, target.value, ranked[seen].value) {
-        any chosen in frames { is_repeat(chosen.value, ranked[seen].value) }
+        any chosen in frames {
+          is_repeat(chosen.value, ranked[seen].value)
+            and gap(target.value, chosen.value) <= gap(target.value, ranked[seen].value)
+        }
       }
     }
 
