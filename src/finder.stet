@@ -5,6 +5,7 @@ import ./archive { Archive, Query }
 import ./engineering_log { EngineeringLog, History }
 import ./exposures { Frame, Id, Name }
 import ./matching { Days, FrameSet, Need }
+import ./searched { Run, Searched, day_of, gaps }
 
 pub type Finder {
   archive: read Archive,
@@ -15,12 +16,6 @@ pub type Finder {
 }
   claim every instrument, history in @histories { history.instrument == instrument }
   claim every id, frame in @records { frame.id == id }
-
-// The first and the last of some consecutive days.
-type Run = (time.DayNumber, time.DayNumber)
-
-// The days that have been searched for one query, and what they had. Both are in order of time.
-data Searched { runs: List<Run> = [], frames: List<Frozen<Frame>> = [] }
 
 // The archive gave two different records for one identifier, so neither can be trusted.
 pub data ConflictingRecords { id: Id }
@@ -80,48 +75,16 @@ fn Finder.remember(edit self, take frame: Frame) -> Frozen<Frame> {
 // Returns what the archive has for every date that's within `days` of `around`.
 fn Finder.candidates(edit self, query: Query, around: Moment, days: Days) -> List<Frozen<Frame>> {
   wanted = (day_of(around - 24h * days), day_of(around + 24h * days))
-  for run in gaps(@searches.get_or_insert(query, Searched {}).runs, wanted) { @search(query, run) }
-
-  searched = @searches.get(query) else panic("the query was added above")
-  copy frames_of(searched.frames, wanted)
-}
-
-// `frames` has to be in order of their starts.
-fn frames_of(frames: [Frozen<Frame>], run: Run) -> [Frozen<Frame>] {
-  from = frames.partition_point(frame => day_of(frame.start) < run.0)
-  to = frames.partition_point(frame => day_of(frame.start) <= run.1)
-  frames[from..to]
-}
-
-// A moment outside the years 0 to 9999, where no frame can be, counts as the nearest day inside.
-fn day_of(moment: Moment) -> time.DayNumber {
-  moment.ms().clamp(time.min_millis, time.max_millis).floor_div(86_400_000)
-}
-
-// Returns the parts of `wanted` that lie outside `searched`.
-fn gaps(searched: [Run], wanted: Run) -> List<Run> {
-  var runs = List<Run>(), next: Int = wanted.0
-  for (first, last) in searched {
-    if first > wanted.1 { break }
-    if first > next { runs.push((next, first - 1)) }
-    next = max(next, last + 1)
+  for run in gaps(@searches.get_or_insert(query, Searched.new()).runs, wanted) {
+    @search(query, run)
   }
 
-  if next <= wanted.1 { runs.push((next, wanted.1)) }
-  runs
+  known = @searches.get(query) else panic("the query was added above")
+  copy known.frames_of(wanted)
 }
 
 fn Finder.search(edit self, query: Query, run: Run) {
   found = @archive.search(query, Date.from_day_number(run.0), Date.from_day_number(run.1))
   frames = found.map(frame => @remember(frame))
-
-  edit searched = @searches.get_or_insert(query, Searched {})
-  searched.runs.push(run)
-  searched.runs.sort()
-  searched.frames.append(frames.filter(frame => run.0 <= day_of(frame.start) <= run.1))
-  searched.frames.sort_by_int(frame => frame.start.micros())
+  @searches.get_or_insert(query, Searched.new()).add(run, frames)
 }
-
-expect gaps([], (3, 5)) == [(3, 5)]
-expect gaps([(0, 0), (4, 4), (7, 8), (11, 12)], (2, 7)) == [(2, 3), (5, 6)]
-expect gaps([(1, 3), (4, 9)], (2, 7)) == []
