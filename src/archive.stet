@@ -27,12 +27,42 @@ pub fn Archive.find(self, id: Id) -> Frame? {
 
 pub data Query { instrument: Name, kind: Name, settings: List<(Text, Text)> }
 
+pub spec fn Query.matches(self, frame: Frame) -> Bool {
+  frame.instrument == @instrument
+    and frame.kind == @kind
+    and every setting in @settings { frame.settings.get(setting.0) == setting.1 }
+}
+
+// A search, and the archive's answer. Only this module can make one.
+pub type Listing {
+  pub readonly query: Query,
+  pub readonly first: Date,
+  pub readonly last: Date,
+  pub readonly frames: List<Frame>,
+}
+
+// Whether `frame` is in every answer that ought to have it. If the archive keeps to its protocol,
+// that's true of each frame that it has. It's also true of any frame that nobody has searched for.
+pub spec fn is_never_withheld(listings: [Listing], frame: Frame) -> Bool {
+  day = time.date(frame.start).day_number()
+  every listing in listings {
+    if listing.query.matches(frame)
+        and listing.first.day_number() <= day <= listing.last.day_number() {
+      listing.frames.has(frame)
+    }
+  }
+}
+
 data Page { frames: List<Frame>, next: Text? }
 Page is Json
 
-// Returns the frames that start from `first` to `last`, inclusive and in UTC. An archive may send
+// Lists the frames that start from `first` to `last`, inclusive and in UTC. An archive may send
 // others too, so the caller has to check what it gets.
-pub fn Archive.search(self, query: Query, first: Date, last: Date) -> List<Frame> {
+pub fn Archive.search(self, query: Query, first: Date, last: Date) -> Listing {
+  claim if succeeds {
+    result.query == query and result.first == first and result.last == last
+  }
+
   var search: Url = "/frames?instrument={query.instrument}&kind={query.kind}&from={first}&to={last}"
   for (name, value) in query.settings {
     // The archive would take a "=" for the end of the name, so only the caller checks those.
@@ -48,7 +78,7 @@ pub fn Archive.search(self, query: Query, first: Date, last: Date) -> List<Frame
     fail ArchiveError { reason }
   }
 
-  frames
+  Listing { query, first, last, frames }
 }
 
 pub data DownloadError { id: Id, reason: error.Error }

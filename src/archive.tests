@@ -34,7 +34,7 @@ test "a search sends the settings and the dates, and reads every page" {
   query = Query { instrument: "wfc", kind: "flat", settings: [("filter", "r&g"), ("grism", "")] }
   with Http = edit http {
     found = archive().search(query, time.date(hour(0)), time.date(hour(48)))
-    expect found.map(each => "{each.id}") == ["a", "b"]
+    expect found.frames.map(each => "{each.id}") == ["a", "b"]
   }
 
   expect http.sent[1].url

@@ -1,11 +1,11 @@
 // Searches the archive for each set, widening the dates until it has enough. It remembers what the
 // servers said, since the images of one night ask nearly the same questions.
-import time { Date }
-import ./archive { Archive, Query }
+import time { Date, DayNumber }
+import ./archive { Archive, Listing, Query, is_never_withheld }
 import ./engineering_log { EngineeringLog, History }
 import ./exposures { Frame, Id, Name }
 import ./matching { Days, FrameSet, Need }
-import ./searched { Run, Searched, day_of, gaps }
+import ./searched { Run, Searched, covers, day_of, gaps, includes }
 
 pub type Finder {
   archive: read Archive,
@@ -13,9 +13,24 @@ pub type Finder {
   histories: Map<Name, Frozen<History>> = Map(),
   records: Map<Id, Frozen<Frame>> = Map(),
   searches: Map<Query, Searched> = Map(),
+  pub readonly listings: ProofOnly<List<Listing>> = proof_only([]),  // Every search so far.
 }
   claim every instrument, history in @histories { history.instrument == instrument }
   claim every id, frame in @records { frame.id == id }
+  // Nothing is missing from the days that count as searched.
+  claim every query, known in @searches {
+    every frame: Frame {
+      if is_never_withheld(@listings, frame)
+          and query.matches(frame)
+          and covers(known.runs, day_of(frame.start)) {
+        includes(known.frames, frame)
+      }
+    }
+  }
+
+spec fn is_searched(searches: Map<Query, Searched>, query: Query, day: Int) -> Bool {
+  searches.get(query) is some(known) and covers(known.runs, day)
+}
 
 // The archive gave two different records for one identifier, so neither can be trusted.
 pub data ConflictingRecords { id: Id }
@@ -36,6 +51,18 @@ pub fn Finder.best_set(
   is_lost: fn(Id) -> Bool,
 ) -> FrameSet {
   claim if succeeds { identical(result.target, target) and result.need == need }
+  claim if succeeds {
+    every frame in result.frames { not is_lost(frame.id) }
+  }
+
+  // **No usable frame in the whole archive is passed over** for a farther one, or for none.
+  claim if succeeds {
+    every frame: Frame {
+      if is_never_withheld(@listings, frame) and result.can_use(frame) and not is_lost(frame.id) {
+        result.is_as_good_as(frame)
+      }
+    }
+  }
 
   log = @history(target.instrument)
   query = query_for(target.value, need) else return matching.choose(target, need, log, [], 1)
@@ -44,7 +71,31 @@ pub fn Finder.best_set(
   loop {
     var candidates = @candidates(query, target.start, days)
     candidates.retain(frame => not is_lost(frame.id))
+    prove every frame: Frame {
+      if is_never_withheld(@listings, frame)
+          and matching.meets(need, target.value, frame, days)
+          and not is_lost(frame.id) {
+        includes(candidates, frame)
+      }
+    }
+
     set = matching.choose(target, need, log, candidates, days)
+    prove every frame: Frame {
+      if includes(candidates, frame)
+          and matching.meets(need, target.value, frame, days)
+          and set.can_use(frame) {
+        set.is_as_good_as(frame)
+      }
+    }
+
+    prove every frame: Frame {
+      if set.is_full()
+          and set.can_use(frame)
+          and not matching.meets(need, target.value, frame, days) {
+        set.is_as_good_as(frame)
+      }
+    }
+
     if set.is_full() or days == need.max_days { return set }
     days = min(days * 2, need.max_days)
   }
@@ -52,6 +103,12 @@ pub fn Finder.best_set(
 
 // Returns none if the target lacks a setting that has to match, since then no frame can.
 fn query_for(target: Frame, need: Need) -> Query? {
+  claim every frame: Frame {
+    if matching.meets(need, target, frame, need.max_days) {
+      result is some(query) and query.matches(frame)
+    }
+  }
+
   var settings = List<(Text, Text)>()
   for name in need.same { settings.push((name, try target.settings.get(name))) }
   Query { instrument: target.instrument, kind: need.kind, settings }
@@ -67,6 +124,8 @@ fn Finder.history(edit self, instrument: Name) -> Frozen<History> {
 }
 
 fn Finder.remember(edit self, take frame: Frame) -> Frozen<Frame> {
+  claim if succeeds { result.value == frame }
+
   known = @records.get_or_insert_by(frame.id, () => Frozen.of(frame))
   if known.value != frame { fail ConflictingRecords { id: frame.id } }
   known
@@ -74,17 +133,72 @@ fn Finder.remember(edit self, take frame: Frame) -> Frozen<Frame> {
 
 // Returns what the archive has for every date that's within `days` of `around`.
 fn Finder.candidates(edit self, query: Query, around: Moment, days: Days) -> List<Frozen<Frame>> {
+  claim if succeeds {
+    every frame: Frame {
+      if is_never_withheld(@listings, frame)
+          and query.matches(frame)
+          and (frame.start - around).abs() <= 24h * days {
+        includes(result, frame)
+      }
+    }
+  }
+
   wanted = (day_of(around - 24h * days), day_of(around + 24h * days))
-  for run in gaps(@searches.get_or_insert(query, Searched.new()).runs, wanted) {
+  missing = gaps(@searches.get_or_insert(query, Searched.new()).runs, wanted)
+  for done, run in missing {
+    invariant every day in wanted.0..=wanted.1 {
+      is_searched(@searches, query, day) or covers(missing[done..], day)
+    }
+
     @search(query, run)
   }
 
+  prove every frame: Frame {
+    if (frame.start - around).abs() <= 24h * days { wanted.0 <= day_of(frame.start) <= wanted.1 }
+  }
+
+  prove every day in wanted.0..=wanted.1 { is_searched(@searches, query, day) }
   known = @searches.get(query) else panic("the query was added above")
   copy known.frames_of(wanted)
 }
 
 fn Finder.search(edit self, query: Query, run: Run) {
-  found = @archive.search(query, Date.from_day_number(run.0), Date.from_day_number(run.1))
-  frames = found.map(frame => @remember(frame))
+  claim if succeeds {
+    every day: DayNumber {
+      if run.0 <= day <= run.1 or is_searched(old @searches, query, day) {
+        is_searched(@searches, query, day)
+      }
+    }
+  }
+
+  listing = @archive.search(query, Date.from_day_number(run.0), Date.from_day_number(run.1))
+  frames = listing.frames.map(frame => @remember(frame))
+  prove listing.first.day_number() == run.0 and listing.last.day_number() == run.1
+  prove every frame in listing.frames { includes(frames, frame) }
+  prove every frame: Frame {
+    if listing.frames.has(frame) { includes(frames, frame) }
+  } by {
+    includes_equals(frames, listing.frames, frame)
+  }
+
+  prove every frame: Frame {
+    if is_never_withheld(@listings + [listing], frame) { is_never_withheld(@listings, frame) }
+  }
+
+  prove every frame: Frame {
+    if is_never_withheld(@listings + [listing], frame)
+        and query.matches(frame)
+        and run.0 <= day_of(frame.start) <= run.1 {
+      includes(frames, frame)
+    }
+  }
+
   @searches.get_or_insert(query, Searched.new()).add(run, frames)
+  @listings = proof_only(@listings + [listing])
+}
+
+// Two equal records may have their settings in different orders, so this takes a step.
+proof fn includes_equals(frames: [Frozen<Frame>], listed: [Frame], frame: Frame) {
+  require every each in listed { includes(frames, each) }
+  claim if listed.has(frame) { includes(frames, frame) }
 }

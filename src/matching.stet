@@ -39,7 +39,7 @@ spec fn is_clear(log: [Change], target: Frame, frame: Frame) -> Bool {
 
 spec fn gap(a: Frame, b: Frame) -> Int { (a.start.micros() - b.start.micros()).abs() }
 
-spec fn meets(need: Need, target: Frame, frame: Frame, days: Int) -> Bool {
+pub spec fn meets(need: Need, target: Frame, frame: Frame, days: Int) -> Bool {
   frame.quality == "good"
     and frame.kind == need.kind
     and frame.instrument == target.instrument
@@ -50,6 +50,12 @@ spec fn meets(need: Need, target: Frame, frame: Frame, days: Int) -> Bool {
 }
 
 spec fn is_repeat(a: Frame, b: Frame) -> Bool { a.id == b.id or a.sha256 == b.sha256 }
+
+// Whether the rule and the log allow `frame` in this set.
+pub spec fn FrameSet.can_use(self, frame: Frame) -> Bool {
+  meets(@need, @target.value, frame, @need.max_days)
+    and is_clear(@log.changes, @target.value, frame)
+}
 
 // Whether the set would gain nothing from `other`: it has that exposure already, or else it's full.
 // Either way, what it has is at least as near.

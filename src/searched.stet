@@ -15,6 +15,10 @@ pub spec fn covers(runs: [Run], day: Int) -> Bool {
   any run in runs { run.0 <= day <= run.1 }
 }
 
+pub spec fn includes(frames: [Frozen<Frame>], frame: Frame) -> Bool {
+  any each in frames { each.value == frame }
+}
+
 // A moment outside the years 0 to 9999, where no frame can be, counts as the nearest day inside.
 pub fn day_of(moment: Moment) -> DayNumber {
   claim result == time.date(moment).day_number()
@@ -30,9 +34,11 @@ pub fn Searched.add(edit self, run: Run, found: [Frozen<Frame>]) {
     covers(@runs, day) == (covers(old @runs, day) or run.0 <= day <= run.1)
   }
 
-  claim every frame in old @frames { @frames.has(frame) }
-  claim every frame in found {
-    if run.0 <= day_of(frame.start) <= run.1 { @frames.has(frame) }
+  claim every frame: Frame {
+    if includes(old @frames, frame)
+        or (includes(found, frame) and run.0 <= day_of(frame.start) <= run.1) {
+      includes(@frames, frame)
+    }
   }
 
   @runs.push(run)
@@ -42,8 +48,10 @@ pub fn Searched.add(edit self, run: Run, found: [Frozen<Frame>]) {
 }
 
 pub fn Searched.frames_of(self, run: Run) -> [Frozen<Frame>] {
-  claim every frame in @frames {
-    if run.0 <= day_of(frame.start) <= run.1 { result.has(frame) }
+  claim every frame: Frame {
+    if includes(@frames, frame) and run.0 <= day_of(frame.start) <= run.1 {
+      includes(result, frame)
+    }
   }
 
   from = @frames.partition_point(frame => day_of(frame.start) < run.0)
