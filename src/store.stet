@@ -4,6 +4,7 @@ import file_changes
 import io
 import sha256 { Sha256 }
 import tasks
+import web
 import ./archive { Archive, Loss }
 import ./exposures { Frame, Id }
 
@@ -26,11 +27,44 @@ pub fn Store.open(take folder: Path, archive: Archive) -> Store {
   Store { archive, folder }
 }
 
+// Whether this run has downloaded the frame, or found it in the folder.
+pub spec fn Store.holds(self, id: Id) -> Bool {
+  @outcomes.get(id) is some(:downloaded | :already_there)
+}
+
 // Makes sure that the folder has each of these distinct frames, unless it turns out to be lost.
 pub fn Store.keep(edit self, frames: [Frozen<Frame>]) {
+  claim if succeeds {
+    every frame in frames { @holds(frame.id) or @is_lost(frame.id) }
+  }
+
+  // **A frame that an earlier set had isn't fetched again,** and what became of it stands.
+  claim before Store.fetch(_, frame) { not (old @outcomes).has(frame.id) }
+  claim every id, outcome in old @outcomes { @outcomes.get(id) == outcome }
+  claim if succeeds {
+    every id, outcome in @outcomes {
+      (old @outcomes).has(id)
+        or any Store.fetch(_, frame) returned fetched { frame.id == id and fetched == outcome }
+    }
+  }
+
   wanted = frames.filter(frame => not @outcomes.has(frame.id))
   outcomes = tasks.map(wanted, max_tasks: parallel_downloads, frame => @fetch(frame.value))
-  for index, frame in wanted { @outcomes[frame.id] = outcomes[index] }
+  prove every index in 0..wanted.size {
+    any Store.fetch(_, frame) returned fetched {
+      frame.id == wanted[index].id and fetched == outcomes[index]
+    }
+  }
+
+  for index, frame in wanted {
+    invariant every done in 0..index { @outcomes.has(wanted[done].id) }
+    invariant every id, outcome in @outcomes {
+      (old @outcomes).has(id)
+        or any done in 0..index { wanted[done].id == id and outcomes[done] == outcome }
+    }
+
+    @outcomes[frame.id] = outcomes[index]
+  }
 }
 
 pub fn Store.is_lost(self, id: Id) -> Bool { @outcomes.get(id) is some(:lost(_)) }
@@ -48,8 +82,21 @@ pub fn Store.tally(self) -> Tally {
   }
 }
 
+fn Store.file_of(self, frame: Frame) -> Path { "{@folder}/{frame.id}.fits" }
+
 fn Store.fetch(self, frame: Frame) -> Outcome {
-  file: Path = "{@folder}/{frame.id}.fits"
+  // **A frame only counts as stored if its file had the archive's checksum.**
+  claim if succeeds and result is :already_there {
+    any checksum_of(file) returned found { file == @file_of(frame) and found == frame.sha256 }
+  }
+
+  claim if succeeds and result is :downloaded {
+    any web.Client.download(_, _, file, sha256) returned _ {
+      file == @file_of(frame) and sha256 == frame.sha256
+    }
+  }
+
+  file = @file_of(frame)
   found = checksum_of(file) catch reason { fail StoreError { reason } }
   if found == frame.sha256 {
     // The run that saved it may have been killed before its name reached the disk.
