@@ -1,4 +1,5 @@
 // Follows the rules from each image down through the needs of its frames, and stores those frames.
+import ./archive { Listing, is_never_withheld }
 import ./exposures { Frame, Id }
 import ./finder { Finder }
 import ./matching { FrameSet, Need }
@@ -25,6 +26,31 @@ pub fn Collection.count_incomplete(self) -> Int {
 }
 
 type Collector { finder: Finder, store: Store, plan: Plan }
+  // **Every frame in the plan has been stored.**
+  claim every _, entry in @plan.entries {
+    every set in entry.sets { is_stored(set, @store) }
+  }
+  // **Every set in the plan is the best that the archive allows,** apart from frames that it lost.
+  claim every _, entry in @plan.entries {
+    every set in entry.sets { is_best(set, @finder.listings, @store) }
+  }
+
+spec fn is_stored(set: FrameSet, store: Store) -> Bool {
+  every frame in set.frames { store.holds(frame.id) }
+}
+
+spec fn is_best(set: FrameSet, listings: [Listing], store: Store) -> Bool {
+  every frame: Frame {
+    if is_never_withheld(listings, frame) and set.can_use(frame) and not store.is_lost(frame.id) {
+      set.is_as_good_as(frame)
+    }
+  }
+}
+
+// Later work can't undo what's claimed of a set, since answers and outcomes are only added.
+spec fn follows(later: Collector, earlier: Collector) -> Bool {
+  earlier.finder.listings.is_prefix_of(later.finder.listings) and later.store.follows(earlier.store)
+}
 
 // An identifier that's given twice counts once.
 pub fn collect(ids: [Id], rules: Rulebook, take finder: Finder, take store: Store) -> Collection {
@@ -54,6 +80,7 @@ fn Collector.add_image(edit self, id: Id) -> Image {
 // The recursion ends, since no kind needs itself.
 fn Collector.add(edit self, target: Frozen<Frame>) {
   claim identical(@plan.rules, old @plan.rules)
+  claim follows(self, old self)
 
   if @plan.entries.has(target.id) { return }
 
@@ -61,9 +88,21 @@ fn Collector.add(edit self, target: Frozen<Frame>) {
   needs = copy @plan.rules.needs_of(target.value) else panic("every kind that's needed has rules")
   for done, need in needs {
     invariant plans.are_for(sets, target, needs[..done])
+    invariant follows(self, old self)
+    invariant every set in sets {
+      is_stored(set, @store) and is_best(set, @finder.listings, @store)
+    }
 
     set = @stored_set(target, need)
-    for frame in set.frames { @add(frame) }
+    for frame in set.frames {
+      invariant is_stored(set, @store) and is_best(set, @finder.listings, @store)
+      invariant every earlier in sets {
+        is_stored(earlier, @store) and is_best(earlier, @finder.listings, @store)
+      }
+
+      @add(frame)
+    }
+
     sets.push(set)
   }
 
@@ -74,6 +113,11 @@ fn Collector.add(edit self, target: Frozen<Frame>) {
 // Returns a set whose frames are all in the store. A lost frame gives way to the next best one.
 fn Collector.stored_set(edit self, target: Frozen<Frame>, need: Need) -> FrameSet {
   claim if succeeds { identical(result.target, target) and result.need == need }
+  claim if succeeds {
+    is_stored(result, @store) and is_best(result, @finder.listings, @store)
+  }
+
+  claim follows(self, old self)
 
   loop {
     set = @finder.best_set(target, need, id => @store.is_lost(id))

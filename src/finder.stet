@@ -17,6 +17,7 @@ pub type Finder {
 }
   claim every instrument, history in @histories { history.instrument == instrument }
   claim every id, frame in @records { frame.id == id }
+  claim every method { (old @listings).is_prefix_of(@listings) }
   // Nothing is missing from the days that count as searched.
   claim every query, known in @searches {
     every frame: Frame {

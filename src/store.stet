@@ -32,6 +32,10 @@ pub spec fn Store.holds(self, id: Id) -> Bool {
   @outcomes.get(id) is some(:downloaded | :already_there)
 }
 
+pub spec fn Store.follows(self, earlier: Store) -> Bool {
+  every id, outcome in earlier.outcomes { @outcomes.get(id) == outcome }
+}
+
 // Makes sure that the folder has each of these distinct frames, unless it turns out to be lost.
 pub fn Store.keep(edit self, frames: [Frozen<Frame>]) {
   claim if succeeds {
@@ -40,7 +44,7 @@ pub fn Store.keep(edit self, frames: [Frozen<Frame>]) {
 
   // **A frame that an earlier set had isn't fetched again,** and what became of it stands.
   claim before Store.fetch(_, frame) { not (old @outcomes).has(frame.id) }
-  claim every id, outcome in old @outcomes { @outcomes.get(id) == outcome }
+  claim @follows(old self)
   claim if succeeds {
     every id, outcome in @outcomes {
       (old @outcomes).has(id)
