@@ -13,6 +13,10 @@ pub fn at(url: Url) -> Archive { Archive { api: servers.client(url) } }
 
 // Returns none if the archive has no such exposure.
 pub fn Archive.find(self, id: Id) -> Frame? {
+  claim if succeeds and result is none {
+    any web.Client.get_json failed reason { reason.cause is :missing }
+  }
+
   frame = @api.get_json<Frame>("/frames/{id}") catch reason {
     if reason.cause is :missing { return none }
     fail ArchiveError { reason }
@@ -63,6 +67,18 @@ pub fn Archive.search(self, query: Query, first: Date, last: Date) -> Listing {
     result.query == query and result.first == first and result.last == last
   }
 
+  // **No failed call is passed over, and nothing on any page is dropped.**
+  claim if succeeds { web.Client.get_json never failed }
+  claim if succeeds {
+    last web.Client.get_json<Page> returned page and page.next is none
+  }
+
+  claim if succeeds {
+    every web.Client.get_json<Page> returned page {
+      every frame in page.frames { result.frames.has(frame) }
+    }
+  }
+
   var search: Url = "/frames?instrument={query.instrument}&kind={query.kind}&from={first}&to={last}"
   for (name, value) in query.settings {
     // The archive would take a "=" for the end of the name, so only the caller checks those.
@@ -92,6 +108,14 @@ pub table Loss | description: Str {
 // Saves the frame's data, but only if all of it arrives and has the record's checksum. Returns none
 // if it was saved.
 pub fn Archive.download(self, frame: Frame, file: Path) -> Loss? {
+  // **No other failure counts as a loss,** such as a busy server or a full disk.
+  claim if succeeds and result is not none {
+    any web.Client.download failed reason {
+      reason.source is not :system
+        and (reason.code == "404" or reason.code == "410" or reason.cause is :damaged)
+    }
+  }
+
   @api.download("/frames/{frame.id}/data", file, sha256: frame.sha256) catch reason {
     // Trouble with our own disk can have the same causes, and says nothing about the frame.
     if reason.source is :peer and (reason.code == "404" or reason.code == "410") { return :missing }

@@ -34,12 +34,17 @@ type Collector { finder: Finder, store: Store, plan: Plan }
   claim every _, entry in @plan.entries {
     every set in entry.sets { is_best(set, @finder.listings, @store) }
   }
+  claim every method { follows(self, old self) }
+  claim every method {
+    if succeeds { has_no_failure() }
+  }
 
 spec fn is_stored(set: FrameSet, store: Store) -> Bool {
   every frame in set.frames { store.holds(frame.id) }
 }
 
 spec fn is_best(set: FrameSet, listings: [Listing], store: Store) -> Bool {
+  opaque
   every frame: Frame {
     if is_never_withheld(listings, frame) and set.can_use(frame) and not store.is_lost(frame.id) {
       set.is_as_good_as(frame)
@@ -52,9 +57,28 @@ spec fn follows(later: Collector, earlier: Collector) -> Bool {
   earlier.finder.listings.is_prefix_of(later.finder.listings) and later.store.follows(earlier.store)
 }
 
+proof fn stays_best(
+  set: FrameSet,
+  listings: [Listing],
+  store: Store,
+  more: [Listing],
+  later: Store,
+) {
+  about is_best(set, listings, store), is_best(set, more, later)
+  claim if is_best(set, listings, store) and listings.is_prefix_of(more) and later.follows(store) {
+    is_best(set, more, later)
+  }
+}
+
+// A server that fails makes one of these fail.
+pub spec fn has_no_failure() -> Bool {
+  Finder.exposure never failed and Finder.best_set never failed and Store.keep never failed
+}
+
 // An identifier that's given twice counts once.
 pub fn collect(ids: [Id], rules: Rulebook, take finder: Finder, take store: Store) -> Collection {
   claim if succeeds { identical(result.plan.rules, rules) }
+  claim if succeeds { has_no_failure() }
 
   // **No image that was asked for is left out.**
   claim if succeeds {
@@ -80,7 +104,6 @@ fn Collector.add_image(edit self, id: Id) -> Image {
 // The recursion ends, since no kind needs itself.
 fn Collector.add(edit self, target: Frozen<Frame>) {
   claim identical(@plan.rules, old @plan.rules)
-  claim follows(self, old self)
 
   if @plan.entries.has(target.id) { return }
 
@@ -95,6 +118,7 @@ fn Collector.add(edit self, target: Frozen<Frame>) {
 
     set = @stored_set(target, need)
     for frame in set.frames {
+      invariant follows(self, old self)
       invariant is_stored(set, @store) and is_best(set, @finder.listings, @store)
       invariant every earlier in sets {
         is_stored(earlier, @store) and is_best(earlier, @finder.listings, @store)
@@ -116,8 +140,6 @@ fn Collector.stored_set(edit self, target: Frozen<Frame>, need: Need) -> FrameSe
   claim if succeeds {
     is_stored(result, @store) and is_best(result, @finder.listings, @store)
   }
-
-  claim follows(self, old self)
 
   loop {
     set = @finder.best_set(target, need, id => @store.is_lost(id))

@@ -23,6 +23,18 @@ Page is Json
 pub fn EngineeringLog.history(self, instrument: Name) -> History {
   claim if succeeds { result.instrument == instrument }
 
+  // **No failed call is passed over, and nothing on any page is dropped.**
+  claim if succeeds { web.Client.get_json never failed }
+  claim if succeeds {
+    last web.Client.get_json<Page> returned page and page.next is none
+  }
+
+  claim if succeeds {
+    every web.Client.get_json<Page> returned page {
+      every change in page.changes { result.changes.has(change) }
+    }
+  }
+
   var changes = List<Change>()
   servers.each_page("/changes?instrument={instrument}", address => {
     page = @api.get_json<Page>(address)

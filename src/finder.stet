@@ -18,6 +18,14 @@ pub type Finder {
   claim every instrument, history in @histories { history.instrument == instrument }
   claim every id, frame in @records { frame.id == id }
   claim every method { (old @listings).is_prefix_of(@listings) }
+  // **A server's failure is always passed on.**
+  claim every method {
+    if succeeds {
+      Archive.find never failed
+        and Archive.search never failed
+        and EngineeringLog.history never failed
+    }
+  }
   // Nothing is missing from the days that count as searched.
   claim every query, known in @searches {
     every frame: Frame {

@@ -47,6 +47,9 @@ fn connect() -> (Archive, EngineeringLog) {
 
 // Returns whether every image is complete.
 fn run(options: Options) -> Bool {
+  // **There's no tree after a server has failed.**
+  claim before tree.draw(_) { collector.has_no_failure() }
+
   // **It only reports success if every image that was named is complete.**
   claim if succeeds and result {
     any collector.collect returned collection {

@@ -42,6 +42,8 @@ pub fn Store.keep(edit self, frames: [Frozen<Frame>]) {
     every frame in frames { @holds(frame.id) or @is_lost(frame.id) }
   }
 
+  claim if succeeds { Archive.download never failed }
+
   // **A frame that an earlier set had isn't fetched again,** and what became of it stands.
   claim before Store.fetch(_, frame) { not (old @outcomes).has(frame.id) }
   claim @follows(old self)
