@@ -29,6 +29,9 @@ Options is cli.Cli {
   images as "IMAGE", rules as "--rules FILE", out as "--out DIR"
 }
 
+// Only the store writes or removes files.
+claim never uses files except [files.read, Store.open, Store.fetch]
+
 // Something that the user gave is wrong, and no server has been called.
 data BadSetup { message: Text }
 
@@ -70,7 +73,7 @@ fn report(exit_code: u8, message: Str) -> u8 {
 }
 
 fn main() -> u8 {
-  claim if run called { (result == 0) == (run returned true) }
+  claim if run called { (result == 0) == (run returned true) } else { cli.read failed _ }
 
   options = cli.read<Options>("calframes") catch e { return cli.report(e) }
   is_complete = run(options) catch failure {

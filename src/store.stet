@@ -38,6 +38,10 @@ pub spec fn Store.follows(self, earlier: Store) -> Bool {
 
 // Makes sure that the folder has each of these distinct frames, unless it turns out to be lost.
 pub fn Store.keep(edit self, frames: [Frozen<Frame>]) {
+  proved require every i in 0..frames.size {
+    every j in 0..i { frames[i].id != frames[j].id }
+  }
+
   claim if succeeds {
     every frame in frames { @holds(frame.id) or @is_lost(frame.id) }
   }
@@ -73,7 +77,11 @@ pub fn Store.keep(edit self, frames: [Frozen<Frame>]) {
   }
 }
 
-pub fn Store.is_lost(self, id: Id) -> Bool { @outcomes.get(id) is some(:lost(_)) }
+pub fn Store.is_lost(self, id: Id) -> Bool {
+  claim result == (@outcomes.has(id) and not @holds(id))
+
+  @outcomes.get(id) is some(:lost(_))
+}
 
 pub fn Store.tally(self) -> Tally {
   var lost = List<(Id, Loss)>()
@@ -100,6 +108,10 @@ fn Store.fetch(self, frame: Frame) -> Outcome {
     any web.Client.download(_, _, file, sha256) returned _ {
       file == @file_of(frame) and sha256 == frame.sha256
     }
+  }
+
+  claim if succeeds and result is :lost(_) {
+    any Archive.download(_, asked, _) returned loss { asked.id == frame.id and loss is not none }
   }
 
   file = @file_of(frame)
