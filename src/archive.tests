@@ -23,6 +23,25 @@ test "a refusal, another frame's record or a damaged one is a failure" {
   }
 }
 
+test "a record that gives no quality isn't taken for a good one" {
+  with Http = web.FakeHttp {
+    replies: [web.reply(200, record("a").replace(`"quality":"good",`, ""))],
+  } {
+    expect archive().find("a") == Frame { ..frame("a", "flat", 0), quality: none }
+  }
+}
+
+test "a call is tried five times" {
+  busy = [429, 500, 502, 504].map(status => web.reply(u16(status)))
+  with Http = web.FakeHttp { replies: busy + [web.reply(200, record("a"))] } {
+    expect archive().find("a") is not none
+  }
+
+  with Http = web.FakeHttp { replies: busy + [web.reply(503), web.reply(200, record("a"))] } {
+    expect archive().find("a") fails ArchiveError { .. }
+  }
+}
+
 test "a search sends the settings and the dates, and reads every page" {
   var http = web.FakeHttp {
     replies: [

@@ -4,7 +4,7 @@ import json
 import tasks
 import server/scenarios {
   Behavior, CommandResult, FakeResponse, Peers, check_concurrent, main_host, peer_address,
-  read_file, run_command, set_peer, set_peer_behavior, write_file,
+  read_file, run_command, set_peer, set_peer_behavior, start_command, wait, write_file,
 }
 import ./changes { Change }
 import ./exposures { Frame, Name }
@@ -297,6 +297,36 @@ test "a download that keeps failing stops the run" {
   })
 }
 
+test "a download that breaks off stops the run, and isn't taken for a damaged frame" {
+  Peers.frames = [science("s", 0), flat("f1", 1), flat("f2", 2), flat("f3", 3)]
+  Peers.bad_data["f1"] = FakeResponse { headers: [("content-length", "12")], body: "pixels" }
+  with_tool(flat_rules, () => {
+    run = run_command("s")
+    expect run.exit_code == 3 and run.stdout == ""
+    expect run.stderr.contains("can't download f1: the response was incomplete")
+    expect read_file("calibrations/f1.fits") is none
+  })
+}
+
+test "the next run clears away the download that a kill interrupted, and nothing else" {
+  Peers.frames = [science("s", 0), flat("F1", 1), flat("f1", 2)]
+  with_tool(flat_rules, () => {
+    write_file("calibrations/.mine", "notes")
+    set_peer_behavior("archive", Behavior { path: "/frames/f1/data", send_duration: 20s })
+    running = start_command("s")
+    wait(18s)
+    running.signal(:kill)
+    expect files_in("calibrations").any(file => file_trees.is_unfinished(file.0))
+
+    set_peer("archive", :ok)
+    expect run_command("F1").exit_code == 0  // It downloads nothing, so it can't reuse that file.
+    expect files_in("calibrations") == [(".mine", "notes")] + files_of(["F1"])
+
+    expect run_command("s").exit_code == 0
+    expect files_in("calibrations") == [(".mine", "notes")] + files_of(["F1", "f1"])
+  })
+}
+
 test "a full disk, or a file in the folder's place, stops the run" {
   Peers.frames = night()
   with_tool(example_rules, () => {
@@ -387,7 +417,12 @@ test "whichever one call fails, its answer isn't taken for an empty one" {
 }
 
 test "two different records for one identifier stop the run" {
-  Peers.frames = [science("s", 3), flat("f", 1), flat("f", 2)]
+  other = each(
+    flat("f", 2),
+    Frame { ..flat("f", 1), quality: "saturated" },
+    Frame { ..flat("f", 1), sha256: checksum("other pixels") },
+  )
+  Peers.frames = [science("s", 3), flat("f", 1), other]
   with_tool(flat_rules, () => {
     expect run_command("s") == CommandResult {
       exit_code: 3,

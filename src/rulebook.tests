@@ -29,6 +29,11 @@ test "a kind can't need itself, even through another" {
     == "the needs of wfc go round in a circle: a, b"
 }
 
+test "every instrument's rules are checked" {
+  expect problem(`{"wfc":{"flat":[]},"ir":{"science":` + needing("flat") + "\}\}")
+    == "ir needs frames of kind flat, which has no entry (write [] if it needs nothing)"
+}
+
 test "a slip in the rules is refused, and not ignored" {
   (right, wrong) = each(
     (`"count": 2`, `"count": 0`),
