@@ -80,6 +80,8 @@ pub fn Finder.best_set(
   loop {
     var candidates = @candidates(query, target.start, days)
     candidates.retain(frame => not is_lost(frame.id))
+
+    // The candidates have every frame in this window,
     prove every frame: Frame {
       if is_never_withheld(@listings, frame)
           and matching.meets(need, target.value, frame, days)
@@ -89,14 +91,22 @@ pub fn Finder.best_set(
     }
 
     set = matching.choose(target, need, log, candidates, days)
+
+    // so none of those is passed over,
     prove every frame: Frame {
       if includes(candidates, frame)
           and matching.meets(need, target.value, frame, days)
           and set.can_use(frame) {
         set.is_as_good_as(frame)
       }
+    } by {
+      if candidates.first_where(each => each.value == frame) is some(same) {
+        prove matching.meets(need, target.value, same.value, days) and set.can_use(same.value)
+        prove set.is_as_good_as(same.value)
+      }
     }
 
+    // and a frame outside it is farther than any in a full set.
     prove every frame: Frame {
       if set.is_full()
           and set.can_use(frame)

@@ -135,7 +135,6 @@ pub fn choose(
   var frames = List<Frozen<Frame>>(), cut_off_by = List<Change>()
   ranked = rank(need, target.value, candidates, days)
   for at, frame in ranked {
-    invariant every chosen in frames { ranked[..at].has(chosen) }
     invariant every chosen in frames {
       every later in at..ranked.size {
         gap(target.value, chosen.value) <= gap(target.value, ranked[later].value)

@@ -66,6 +66,7 @@ pub fn gaps(searched: [Run], wanted: Run) -> List<Run> {
 
   var runs = List<Run>(), next: Int = wanted.0
   for (first, last) in searched {
+    // Each wanted day before `next` is accounted for.
     invariant every day in wanted.0..next { covers(searched, day) or covers(runs, day) }
 
     if first > wanted.1 { break }

@@ -68,10 +68,6 @@ pub fn Store.keep(edit self, frames: [Frozen<Frame>]) {
 
   for index, frame in wanted {
     invariant every done in 0..index { @outcomes.has(wanted[done].id) }
-    invariant every id, outcome in @outcomes {
-      (old @outcomes).has(id)
-        or any done in 0..index { wanted[done].id == id and outcomes[done] == outcome }
-    }
 
     @outcomes[frame.id] = outcomes[index]
   }
