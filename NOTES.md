@@ -9,6 +9,10 @@
 - **Is a frame good if its own references can't be found?** It's still chosen, and it and every
   image above it are marked incomplete. No farther frame is tried in its place.
 - **May settings be merely close,** such as a temperature? No: they match only as equal text.
+- **Is a wrong download always a damaged frame?** If it's whole and has the status 200, yes. So an
+  archive that sends a maintenance page with a 200 has that frame left out, and named as damaged.
+- **Can two identifiers differ only in case?** They're taken as two frames, with two files. On a
+  disk that ignores case, one would replace the other, and that would break rule 5.
 - **Are the science images downloaded too?** No, only the frames that calibrate them.
 
 ## What must always hold
@@ -25,15 +29,15 @@
   order. So an image that was taken during the work gets no frames of the kinds that it spoils.
 - Nearness is measured between the exposures' starts, a day is 24 hours, and a tie goes to the
   identifier that sorts first.
-- A setting with `=` in its name isn't sent in a search, which can't spell it. It still has to match.
+- A setting with `=` in its name isn't sent in a search, which can't spell it, but has to match.
 - Two records with one checksum are one exposure, and count once in a set. Files go by identifier.
 - A frame whose data is gone (404 or 410) or fails its checksum is named below the tree, and the
   next nearest takes its place. Any other failed download stops the run.
 - The frames of an incomplete set are still downloaded.
 - A file in the folder that has a needed frame's name but not its checksum is replaced. Frames from
   earlier runs stay, and only the hidden temporary files of a killed run are removed.
-- An image that's unknown to the archive (404 or 410) or the rules, or lacks a setting that has to match, is
-  marked incomplete, and the others go on. An image that's named twice counts once.
+- An image that's unknown to the archive (404 or 410) or the rules, or lacks a setting that has to
+  match, is marked incomplete, and the others go on. An image that's named twice counts once.
 - An exposure's sets are drawn the first time that it appears. After that it says "(see above)".
 - An identifier has only ASCII letters, digits and `. _ : + -`, and doesn't begin with a dot.
 - A malformed record, or two different records for one identifier, stops the run.

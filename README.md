@@ -74,20 +74,38 @@ A change is:
 missing or empty, the change spoils every kind. With no `end`, the work is still going on.
 
 ## What's proved, and what's tested
-**Proved,** of the records and the log that a set was chosen from (src/matching.stet):
-- No frame in a set comes from across a change that spoils its kind.
+The proofs start from the rules and the servers' answers as they were decoded, and end at the plan
+that the tree is drawn from, and the exit code. They're about runs that finish or report a failure.
+
+**Proved:**
+- No frame in a set comes from across a change that spoils its kind, in the log that was fetched
+  for that exposure's own instrument (src/matching.stet).
 - Every frame in a set is marked good, is of the right kind, instrument and settings, and is within
   the rule's days. No two share an identifier or a checksum, and there are never too many.
-- A usable frame among those that were found is left out only if the set has a copy of it, or is
-  full of frames that are at least as near.
+- A usable frame is left out of a set only if its data is gone or damaged, or the set has a copy of
+  it that's at least as near, or is full of frames that are. That covers the whole archive, provided
+  that each search is answered with all the frames it asks for (src/finder.stet,
+  src/collector.stet).
+- Each exposure in the plan has one set for each need of its kind, which was chosen for it, and so
+  does each frame in those sets. It counts as complete just if those sets have the required number
+  of frames, and those are all complete too (src/plans.stet).
+- Apart from `--help`, it exits with 0 only if every image that was named is complete
+  (src/main.stet).
+- Every frame in a set was downloaded with the archive's checksum, or found in the folder with it. A
+  frame that was fetched for one set isn't fetched for another, and only the store writes or
+  removes files (src/store.stet).
+- No tree is drawn after a call to a server has finally failed, apart from a 404 or 410 for an
+  image, and a 404, a 410 or a wrong checksum for a frame's data. A search or a log has all that was
+  on the pages that were read, and the last of those had no next one (src/archive.stet,
+  src/engineering_log.stet).
 
-**Proved** of the plan that the tree is drawn from (src/plans.stet): an exposure counts as complete
-just if each of its sets has the required number of frames, and those are all complete too.
+**Only tested:** reading the rules and looking up a kind's needs; the addresses that are sent, with
+their instrument, settings, dates and page; decoding the answers; the order of a set and its ties;
+naming and hashing the files, and that they survive a crash; printing the tree; and that a run ends,
+and exits with 0 when it should. The tests compare the whole command with a plain model on random
+rules, archives and logs for two instruments. They fail each call of a run in turn, and run it under
+kills and power cuts, beside another run, and on 2,000 images over real sockets. The servers in
+every test are this project's own fakes.
 
-**Only tested:** reading the rules and the servers' answers; widening the search so that it finds
-every candidate; giving each exposure its own instrument's log and a set for each need; storing each
-frame once; and printing the tree and the exit code. The tests compare the whole command with a plain
-model on random archives, and run it under failing servers, kills and power cuts, beside another
-run, and on 2,000 images over real sockets.
-
-**Checked on every run:** the checksum of each frame that's downloaded or found in the folder.
+**Checked on every run:** the checksum of each frame that's downloaded or found in the folder; that
+no kind ends up needing itself; and that one identifier never has two different records.
