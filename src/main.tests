@@ -10,7 +10,7 @@ import ./changes { Change }
 import ./exposures { Frame, Name }
 import ./matching { Need }
 import ./model { Camera, Kind, Model }
-import ./observatory { Observatory }
+import ./observatory { News, Observatory }
 import ./random_models { random_model }
 import ./samples { change, checksum, frame, hour, pixels }
 
@@ -362,6 +362,23 @@ test "whatever fails, no frame is crossed or half saved, and the next run finish
 
     expect run_command("s").exit_code == 0
     expect files_in("calibrations") == whole
+  })
+}
+
+// ## Work that's done during a run
+
+// The window is cleaned after the third call, when the log has been read. Then new flats are taken.
+test "a frame from after a change that was logged during the run isn't used" {
+  Peers.frames = [science("s", 0), flat("f1", -1)]
+  Peers.news = News { after: 3, frames: [flat("new", 60)], changes: [("wfc", change("E1", 59))] }
+  with_tool(flat_rules, () => {
+    expect run_command("s") == CommandResult {
+      exit_code: 3,
+      stderr: "calframes: E1 was logged during this run, and comes between s and new\n",
+    }
+
+    run = run_command("s")
+    expect run.exit_code == 1 and run.stdout.contains("cut off by E1")
   })
 }
 

@@ -13,15 +13,26 @@ pub shared type Observatory {
   pub ignores_filters: Bool = false,                 // Every search returns every frame.
   pub bad_data: Map<Text, FakeResponse> = Map(),     // The answers to these frames' downloads.
   pub bad_answers: Map<Text, FakeResponse> = Map(),  // The answers at these addresses.
+  pub news: News? = none,
+  pub calls: Int = 0,
   pub addresses: Set<Text> = Set(),
   pub searches: List<Text> = [],
   pub downloads: List<Text> = [],
 }
 
+// What the two servers are told during a run, once they've answered `after` calls.
+pub data News { after: Int, frames: List<Frame>, changes: List<(Text, Change)> }
+
 const page_size = 3
 
 pub Observatory is Peers {
   fn respond(edit self, request: PeerRequest) -> FakeResponse {
+    if @news is some(news) and news.after == @calls {
+      @frames.extend(news.frames)
+      for (instrument, change) in news.changes { @logs.get_or_insert(instrument, []).push(change) }
+    }
+
+    @calls += 1
     @addresses.add(address(request))
     if @bad_answers.get(address(request)) is some(answer) { return answer }
 
