@@ -9,7 +9,7 @@ import server/scenarios {
 import ./changes { Change }
 import ./exposures { Frame, Name }
 import ./matching { Need }
-import ./model { Camera, Kind, Model }
+import ./model { Camera, Kind, Model, Shot, Work }
 import ./observatory { News, Observatory }
 import ./random_models { random_model }
 import ./samples { change, checksum, frame, hour, pixels }
@@ -548,4 +548,50 @@ test "the tree and the folder match a plain model" (seed: u64, ignores_filters: 
   })
 
   expect Set.of(Peers.downloads).size == Peers.downloads.size
+}
+
+// Takes all that happens after `now` out of the observatory, to be told to it after some calls.
+fn withhold_future(now: Moment, after: Int) {
+  var news = News { after, frames: Peers.frames.filter(each => each.end > now), changes: [] }
+  Peers.frames.retain(each => each.end <= now)
+  for instrument in Peers.logs.keys() {
+    log = Peers.logs.get(instrument) else panic("it was just listed")
+    news.changes.extend(log.filter(work => work.start > now).map(work => (copy instrument, work)))
+    Peers.logs[instrument] = log.filter(work => work.start <= now)
+  }
+
+  Peers.news = news
+}
+
+// Returns each exposure in the tree with each frame that calibrates it.
+fn pairings(model: Model, stdout: Str) -> List<(Shot, Shot)> {
+  var pairs = List<(Shot, Shot)>(), path = List<Shot>()
+  for line in outline(stdout) {
+    (depth, some(name)) = line.trim_suffix("!").cut(' ') else panic("it has a depth")
+    shot = model.shots.first_where(each => each.id == name) else continue
+    path.truncate((depth.to_int() else panic("it's a number")) / 2)
+    if path.last() is some(target) { pairs.push((target, shot)) }
+    path.push(shot)
+  }
+
+  pairs
+}
+
+type CallCount = Int where 0 <= it <= 12
+
+test "whenever work is done and frames arrive, no tree crosses it" (seed: u64, after: CallCount) {
+  set_time_limit(120s)
+  var model = random_model(seed, image_count: 2)
+  now = max(model.shots[0].end, model.shots[1].end)
+  for camera in Camera.all {
+    model.works.push(Work { camera, start: now + 1, end: now + 2, spoils: [] })
+  }
+
+  stock_observatory(model)
+  withhold_future(hour(now), after)
+  with_tool(rules_file(model), () => {
+    run = run_command("x0 x1")
+    expect run.exit_code is 0 | 1 or run.stderr.contains("was logged during this run")
+    for (target, shot) in pairings(model, run.stdout) { expect not model.is_crossed(target, shot) }
+  })
 }

@@ -37,7 +37,7 @@ pub fn Model.needs(self, camera: Camera, kind: Kind) -> List<Rule> {
 }
 
 // Looks at every hour from the first exposure's start to the last one's end.
-fn Model.is_crossed(self, target: Shot, shot: Shot) -> Bool {
+pub fn Model.is_crossed(self, target: Shot, shot: Shot) -> Bool {
   for work in @works {
     if work.camera != target.camera { continue }
     if not work.spoils.is_empty() and not work.spoils.has(shot.kind) { continue }
