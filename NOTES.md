@@ -27,6 +27,8 @@
 ## Other rules
 - A change separates two exposures if any instant of it falls during or between them, in either
   order. So an image that was taken during the work gets no frames of the kinds that it spoils.
+- Each log is read again before the tree is drawn. If it now has a change between an exposure and
+  one of its frames, the run stops with 3, and the next run chooses around that change.
 - Nearness is measured between the exposures' starts, a day is 24 hours, and a tie goes to the
   identifier that sorts first.
 - A setting with `=` in its name isn't sent in a search, which can't spell it, but has to match.

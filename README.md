@@ -13,7 +13,7 @@ unless you name another file, and each frame is saved as `ID.fits` in `calibrati
 | 0 | Every image is complete. |
 | 1 | The tree marks some image INCOMPLETE, and says why. |
 | 2 | The command, the rules or an address is wrong. |
-| 3 | A server or the disk failed, and there's no tree. Run it again: finished downloads are kept. |
+| 3 | A server or the disk failed, or a change that was logged during the run spoiled a set. There's no tree. Run it again: finished downloads are kept. |
 
 ## Try it
 This builds the program as tmp/main, and runs it against a demo that serves for ten minutes.
@@ -78,8 +78,9 @@ The proofs start from the rules and the servers' answers as they were decoded, a
 that the tree is drawn from, and the exit code. They're about runs that finish or report a failure.
 
 **Proved:**
-- No frame in a set comes from across a change that spoils its kind, in the log that was fetched
-  for that exposure's own instrument (src/matching.stet).
+- No frame in a set comes from across a change that spoils its kind, in the log of that exposure's
+  own instrument, as it was read after every frame had been chosen (src/matching.stet,
+  src/recheck.stet).
 - Every frame in a set is marked good, is of the right kind, instrument and settings, and is within
   the rule's days. No two share an identifier or a checksum, and there are never too many.
 - A usable frame is left out of a set only if its data is gone or damaged, or the set has a copy of

@@ -9,7 +9,7 @@ import ./searched { Run, Searched, covers, day_of, gaps, includes }
 
 pub type Finder {
   archive: read Archive,
-  log: EngineeringLog,
+  log: read EngineeringLog,
   histories: Map<Name, Frozen<History>> = Map(),
   records: Map<Id, Frozen<Frame>> = Map(),
   searches: Map<Query, Searched> = Map(),
@@ -44,7 +44,7 @@ spec fn is_searched(searches: Map<Query, Searched>, query: Query, day: Int) -> B
 // The archive gave two different records for one identifier, so neither can be trusted.
 pub data ConflictingRecords { id: Id }
 
-pub fn Finder.new(archive: Archive, take log: EngineeringLog) -> Finder { Finder { archive, log } }
+pub fn Finder.new(archive: Archive, log: EngineeringLog) -> Finder { Finder { archive, log } }
 
 // Returns none if the archive has no such exposure.
 pub fn Finder.exposure(edit self, id: Id) -> Frozen<Frame>? {

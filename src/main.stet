@@ -12,6 +12,7 @@ import ./collector
 import ./engineering_log { EngineeringLog, LogError }
 import ./exposures { Id }
 import ./finder { ConflictingRecords, Finder }
+import ./recheck { LateChange }
 import ./rulebook { Rulebook }
 import ./store { Store, StoreError }
 import ./tree
@@ -51,7 +52,12 @@ fn connect() -> (Archive, EngineeringLog) {
 // Returns whether every image is complete.
 fn run(options: Options) -> Bool {
   // **There's no tree after a server has failed.**
-  claim before tree.draw(_) { collector.has_no_failure() }
+  claim before tree.draw(_) { collector.has_no_failure() and recheck.confirm never failed }
+
+  // **Nor is there one until its plan has been checked against the log again.**
+  claim before tree.draw(collection) {
+    any recheck.confirm(plan, _) returned _ { identical(plan, collection.plan) }
+  }
 
   // **It only reports success if every image that was named is complete.**
   claim if succeeds and result {
@@ -64,6 +70,7 @@ fn run(options: Options) -> Bool {
   (source, log) = connect() catch e { fail BadSetup { message: "{e}" } }
   store = Store.open(options.out?.path() else "calibrations", source)
   collection = collector.collect(options.images, rules, Finder.new(source, log), store)
+  recheck.confirm(collection.plan, log)
   io.write_stdout(tree.draw(collection))
   collection.count_incomplete() == 0
 }
@@ -82,6 +89,10 @@ fn main() -> u8 {
       ArchiveError(e) => report(3, "can't ask the archive: {e.reason.operator_message()}")
       LogError(e) => report(3, "can't ask the engineering log: {e.reason.operator_message()}")
       ConflictingRecords(e) => report(3, "the archive gave two different records for {e.id}")
+      LateChange(e) => report(
+        3,
+        "{e.change.id} was logged during this run, and comes between {e.target} and {e.frame}",
+      )
       DownloadError(e) => report(3, "can't download {e.id}: {e.reason.operator_message()}")
       StoreError(e) => report(3, "can't use the folder: {e.reason}")
       io.Error(e) => report(3, "can't print the tree: {e}")

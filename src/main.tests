@@ -382,6 +382,14 @@ test "a frame from after a change that was logged during the run isn't used" {
   })
 }
 
+test "a change that's logged during the run doesn't stop it, unless it comes between a pair" {
+  Peers.frames = [science("s", 0), flat("f1", -1), flat("f2", -2)]
+  work =
+    each(("wfc", change("E1", 1)), ("wfc", change("E1", -1, ["dark"])), ("ir", change("E1", -1)))
+  Peers.news = News { after: 3, frames: [], changes: [(copy work.0, work.1)] }
+  with_tool(flat_rules, () => expect run_command("s").exit_code == 0)
+}
+
 // ## Failures
 
 test "a server that fails stops the run, and nothing is printed" {

@@ -33,7 +33,7 @@ pub type FrameSet {
   }
   claim @frames.size <= @need.count
 
-spec fn is_clear(log: [Change], target: Frame, frame: Frame) -> Bool {
+pub spec fn is_clear(log: [Change], target: Frame, frame: Frame) -> Bool {
   every change in log { not changes.separates(change, target, frame) }
 }
 

@@ -50,7 +50,8 @@ def run():
 
 
 lines = run()
-assert max(server.calls.values()) == 1, server.calls.most_common(3)
+for call, count in server.calls.items():
+    assert count == (2 if call.startswith("/changes") else 1), (call, count)
 
 path, listed = [], set()
 for line in lines[:-1]:
