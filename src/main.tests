@@ -10,7 +10,7 @@ import ./changes { Change }
 import ./exposures { Frame, Name }
 import ./matching { Need }
 import ./model { Camera, Kind, Model, Shot, Work }
-import ./observatory { News, Observatory }
+import ./observatory { News, Observatory, Outage }
 import ./random_models { random_model }
 import ./samples { change, checksum, frame, hour, pixels }
 
@@ -400,6 +400,17 @@ test "a server that fails stops the run, and nothing is printed" {
     run = run_command("s")
     expect run.exit_code == 3 and run.stdout == ""
     expect run.stderr.contains("calframes: can't ask {words}: ")
+  })
+}
+
+// After the first search, a proxy has no route to the archive, or shows a maintenance page.
+test "an archive that goes down isn't taken to have lost its frames" {
+  Peers.frames = [science("s", 0), flat("f1", 1), flat("f2", 2)]
+  answer = each(FakeResponse { status: 404 }, FakeResponse { body: "<h1>Back soon</h1>" })
+  Peers.outage = Outage { after: 3, length: 1000, answer }
+  with_tool(flat_rules.replace("7", "1"), () => {
+    run = run_command("s")
+    expect (run.exit_code, run.stdout) == (3, "")
   })
 }
 

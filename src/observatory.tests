@@ -14,6 +14,7 @@ pub shared type Observatory {
   pub bad_data: Map<Text, FakeResponse> = Map(),     // The answers to these frames' downloads.
   pub bad_answers: Map<Text, FakeResponse> = Map(),  // The answers at these addresses.
   pub news: News? = none,
+  pub outage: Outage? = none,
   pub calls: Int = 0,
   pub addresses: Set<Text> = Set(),
   pub searches: List<Text> = [],
@@ -22,6 +23,9 @@ pub shared type Observatory {
 
 // What the two servers are told during a run, once they've answered `after` calls.
 pub data News { after: Int, frames: List<Frame>, changes: List<(Text, Change)> }
+
+// After `after` calls, something else answers the next `length` in the archive's place.
+pub data Outage { after: Int, length: Int, answer: FakeResponse }
 
 const page_size = 3
 
@@ -35,6 +39,9 @@ pub Observatory is Peers {
     @calls += 1
     @addresses.add(address(request))
     if @bad_answers.get(address(request)) is some(answer) { return answer }
+    if @outage is some(outage) and request.peer == "archive" {
+      if outage.after < @calls <= outage.after + outage.length { return outage.answer }
+    }
 
     match request.route {
       ["GET", "changes"] if request.peer == "log" => {
