@@ -452,6 +452,42 @@ test "whichever one call fails, its answer isn't taken for an empty one" {
   })
 }
 
+// Leaves out why each frame was lost. An outage can make one that's gone look damaged, or the
+// reverse.
+fn gist(run: CommandResult) -> (Int, List<Text>) {
+  lines = run.stdout.lines().map(line => {
+    copy if line.starts_with("Left out") { line.cut(':').0 } else { line }
+  })
+
+  (run.exit_code, lines)
+}
+
+// Besides sound frames, it has one that's gone, one that's damaged and an image that's unknown.
+test "whenever the archive is out, the run either stops or gives the same tree as without that" {
+  set_time_limit(120s)
+  Peers.frames = [science("s1", 0), science("s2", 5)] + [1, 2, 3, 4, 5].map(at => flat("f{at}", at))
+  Peers.bad_data["f1"] = FakeResponse { status: 404 }
+  Peers.bad_data["f4"] = FakeResponse { body: "noise" }
+  length = each(1, 2, 3, 1000)
+  answer = each(
+    FakeResponse { status: 404 },
+    FakeResponse { status: 410 },
+    FakeResponse { body: "<h1>Back soon</h1>" },
+    FakeResponse { body: `{"status":"maintenance"}` },
+  )
+  with_tool(flat_rules, () => {
+    usual = run_command("s1 unknown s2")
+    expect usual.exit_code == 1
+
+    call_count = Peers.calls
+    for after in 0..call_count {
+      Peers.outage = Outage { after: Peers.calls + after, length, answer }
+      run = run_command("s1 unknown s2 --out run-{after}")
+      expect gist(run) == gist(usual) or (run.exit_code, run.stdout) == (3, "")
+    }
+  })
+}
+
 test "two different records for one identifier stop the run" {
   other = each(
     flat("f", 2),
