@@ -9,8 +9,9 @@
 - **Is a frame good if its own references can't be found?** It's still chosen, and it and every
   image above it are marked incomplete. No farther frame is tried in its place.
 - **May settings be merely close,** such as a temperature? No: they match only as equal text.
-- **Is a wrong download always a damaged frame?** If it's whole and has the status 200, yes. So an
-  archive that sends a maintenance page with a 200 has that frame left out, and named as damaged.
+- **What if only the archive's downloads are down?** If its searches work, but it keeps answering
+  for a frame's data with a 404, or a maintenance page with a 200, that frame is left out and named
+  as gone or damaged. The alternative is to stop the run after some number of such frames.
 - **Can two identifiers differ only in case?** They're taken as two frames, with two files. On a
   disk that ignores case, one would replace the other, and that would break rule 5.
 - **Are the science images downloaded too?** No, only the frames that calibrate them.
@@ -35,6 +36,8 @@
 - Two records with one checksum are one exposure, and count once in a set. Files go by identifier.
 - A frame whose data is gone (404 or 410) or fails its checksum is named below the tree, and the
   next nearest takes its place. Any other failed download stops the run.
+- A frame only counts as gone or damaged, and an image as unknown, at a second try. Between the two,
+  the archive has to answer a search, or the run stops.
 - The frames of an incomplete set are still downloaded.
 - A file in the folder that has a needed frame's name but not its checksum is replaced. Frames from
   earlier runs stay, and only the hidden temporary files of a killed run are removed.

@@ -58,6 +58,8 @@ the entry `[]`, and no kind may end up needing itself.
 | Log | `GET /changes?instrument=` | `{"changes": […], "next": …}`, with every change that affects that instrument |
 
 Unless `next` is null or missing, it's a string, and the same request with `&page=NEXT` gives more.
+A search for an instrument or a kind that the archive doesn't have gives an empty list. To tell a
+missing frame from an outage, the command searches for the instrument `none`.
 
 A frame, or a science image, is:
 
@@ -96,9 +98,10 @@ that the tree is drawn from, and the exit code. They're about runs that finish o
   frame that was fetched for one set isn't fetched for another, and only the store writes or
   removes files (src/store.stet).
 - No tree is drawn after a call to a server has finally failed, apart from a 404 or 410 for an
-  image, and a 404, a 410 or a wrong checksum for a frame's data. A search or a log has all that was
-  on the pages that were read, and the last of those had no next one (src/archive.stet,
-  src/engineering_log.stet).
+  image, and a 404, a 410 or a wrong checksum for a frame's data. Those only count if they came
+  twice, and the archive answered a search in between.
+- A search or a log has all that was on the pages that were read, and the last of those had no next
+  one (src/archive.stet, src/engineering_log.stet).
 
 **Only tested:** reading the rules and looking up a kind's needs; the addresses that are sent, with
 their instrument, settings, dates and page; decoding the answers; the order of a set and its ties;

@@ -11,8 +11,30 @@ pub data ArchiveError { reason: error.Error }
 
 pub fn at(url: Url) -> Archive { Archive { api: servers.client(url) } }
 
+// While the archive is down, a proxy may answer every address with a 404 or a maintenance page. So
+// an answer that something is gone or damaged only counts if it comes both before and after this
+// search, which finds nothing, but which only the archive itself can answer.
+fn Archive.check_is_up(self) {
+  claim if succeeds { web.Client.get_json<Page> returned _ }
+
+  _ = @api.get_json<Page>("/frames?instrument=none&kind=none&from=1970-01-01&to=1970-01-01")
+}
+
 // Returns none if the archive has no such exposure.
 pub fn Archive.find(self, id: Id) -> Frame? {
+  claim before Archive.check_is_up(_) { Archive.find_once.calls.size == 1 }
+  claim if succeeds and result is none {
+    Archive.check_is_up returned _
+      and Archive.find_once.calls.size == 2
+      and every Archive.find_once returned found { found is none }
+  }
+
+  if @find_once(id) is some(frame) { return frame }
+  @check_is_up() catch reason { fail ArchiveError { reason } }
+  @find_once(id)
+}
+
+fn Archive.find_once(self, id: Id) -> Frame? {
   claim if succeeds and result is none {
     any web.Client.get_json failed reason { reason.cause is :missing }
   }
@@ -108,6 +130,19 @@ pub table Loss | description: Str {
 // Saves the frame's data, but only if all of it arrives and has the record's checksum. Returns none
 // if it was saved.
 pub fn Archive.download(self, frame: Frame, file: Path) -> Loss? {
+  claim before Archive.check_is_up(_) { Archive.download_once.calls.size == 1 }
+  claim if succeeds and result is not none {
+    Archive.check_is_up returned _
+      and Archive.download_once.calls.size == 2
+      and every Archive.download_once returned loss { loss is not none }
+  }
+
+  if @download_once(frame, file) is none { return none }
+  @check_is_up() catch reason { fail DownloadError { id: frame.id, reason } }
+  @download_once(frame, file)
+}
+
+fn Archive.download_once(self, frame: Frame, file: Path) -> Loss? {
   // **No other failure counts as a loss,** such as a busy server or a full disk.
   claim if succeeds and result is not none {
     any web.Client.download failed reason {

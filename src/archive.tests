@@ -4,8 +4,9 @@ fn archive() -> Archive { at("https://archive.example/v1") }
 
 fn record(id: Str) -> Text { json.encode(frame(id, "flat", 0)) }
 
-test "a frame is found by its identifier, and a 404 means that there's none" {
-  with Http = web.FakeHttp { replies: [web.reply(200, record("a")), web.reply(404)] } {
+test "a frame is found by its identifier, and a 404 from a working archive means that there's none" {
+  unknown = [web.reply(404), web.reply(200, `{"frames":[]}`), web.reply(404)]
+  with Http = web.FakeHttp { replies: [web.reply(200, record("a"))] + unknown } {
     expect archive().find("a") == frame("a", "flat", 0)
     expect archive().find("b") is none
   }

@@ -253,7 +253,7 @@ test "a later run only downloads what's missing or damaged" {
   expect Peers.downloads.sorted() == ["b1", "b2", "b3", "f1", "f2"]
 }
 
-test "a frame that's damaged or gone gives way to the next nearest, and is tried only once" {
+test "a frame that's damaged or gone gives way to the next nearest, and only one set tries it" {
   Peers.frames = [science("s1", 0), science("s2", 1), flat("f1", 2), flat("f2", 3), flat("f3", 99)]
   (answer, why) = each(
     (FakeResponse { body: "noise" }, "its data doesn't match its checksum"),
@@ -270,7 +270,7 @@ test "a frame that's damaged or gone gives way to the next nearest, and is tried
     expect files_in("calibrations") == files_of(["f2", "f3"])
   })
 
-  expect Peers.downloads.sorted() == ["f1", "f2", "f3"]
+  expect Peers.downloads.sorted() == ["f1", "f1", "f2", "f3"]
 }
 
 test "a damaged frame with no stand-in leaves its set incomplete" {
@@ -411,6 +411,14 @@ test "an archive that goes down isn't taken to have lost its frames" {
   with_tool(flat_rules.replace("7", "1"), () => {
     run = run_command("s")
     expect (run.exit_code, run.stdout) == (3, "")
+  })
+}
+
+test "a wrong address isn't taken for an archive without the image" {
+  Peers.outage = Outage { after: 0, length: 1000, answer: FakeResponse { status: 404 } }
+  with_tool(flat_rules, () => {
+    run = run_command("s")
+    expect run.exit_code == 3 and run.stderr.contains("can't ask the archive")
   })
 }
 
@@ -602,7 +610,9 @@ test "the tree and the folder match a plain model" (seed: u64, ignores_filters: 
     expect files_in("calibrations") == files_of(model.stored.keys()).sorted()
   })
 
-  expect Set.of(Peers.downloads).size == Peers.downloads.size
+  for id in Peers.downloads {
+    expect Peers.downloads.count(each => each == id) == if Peers.bad_data.has(id) { 2 } else { 1 }
+  }
 }
 
 // Takes all that happens after `now` out of the observatory, to be told to it after some calls.
