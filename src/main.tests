@@ -327,6 +327,25 @@ test "the next run clears away the download that a kill interrupted, and nothing
   })
 }
 
+// The filters r and R are different ones, and a Mac's disk takes their flats for one file.
+test "on a disk that ignores case, a frame doesn't replace one with nearly its name" {
+  Peers.frames = [
+    frame("s1", "science", 0, filter: "r"),
+    frame("s2", "science", 0, filter: "R"),
+    frame("flat-r", "flat", 1, filter: "r"),
+    frame("flat-R", "flat", 1, filter: "R"),
+  ]
+  with_tool(flat_rules.replace("2", "1"), () => {
+    main_host().edit_disk(disk => disk.ignores_case = true)
+    expect run_command("s1 s2") == CommandResult {
+      exit_code: 3,
+      stderr: "calframes: can't save flat-R.fits beside flat-r.fits, on a disk that ignores case\n",
+    }
+
+    expect files_in("calibrations") == files_of(["flat-r"])
+  })
+}
+
 test "a full disk, or a file in the folder's place, stops the run" {
   Peers.frames = night()
   with_tool(example_rules, () => {
