@@ -346,6 +346,33 @@ test "on a disk that ignores case, a frame doesn't replace one with nearly its n
   })
 }
 
+table FlatName | id: Str {
+  lower        | "ab"
+  mixed        | "aB"
+  upper        | "AB"
+  other        | "c"
+}
+
+// The two flats that are needed in each of some runs, which share a folder.
+type FlatNames = List<(FlatName, FlatName)> where it.size <= 3
+
+test "every frame that any tree has listed is in the folder" (runs: FlatNames, ignores_case: Bool) {
+  with_tool(flat_rules, () => {
+    main_host().edit_disk(disk => disk.ignores_case = ignores_case)
+    var needed = Set<Text>(), listed = Set<Text>()
+    for (first, second) in runs {
+      Peers.frames = [science("s", 0), flat(first.id, 1), flat(second.id, 1)]
+      ids: List<Text> = [first.id, second.id]
+      needed.extend(ids)
+      have_one_name = Set.of(needed.map(id => id.lower_ascii())).size < needed.size
+
+      run = run_command("s")
+      if run.exit_code == 3 { expect ignores_case and have_one_name } else { listed.extend(ids) }
+      for file in files_of(listed.keys()) { expect files_in("calibrations").has(file) }
+    }
+  })
+}
+
 test "a full disk, or a file in the folder's place, stops the run" {
   Peers.frames = night()
   with_tool(example_rules, () => {
