@@ -12,8 +12,9 @@
 - **What if only the archive's downloads are down?** If its searches work, but it keeps answering
   for a frame's data with a 404, or a maintenance page with a 200, that frame is left out and named
   as gone or damaged. The alternative is to stop the run after some number of such frames.
-- **Can two identifiers differ only in case?** They're taken as two frames, with two files. On a
-  disk that ignores case, one would replace the other, and that would break rule 5.
+- **Can two identifiers differ only in case?** They're taken as two frames, with two files. A
+  disk that ignores case can't hold both in one folder, so there the run stops before it saves the
+  second. The alternative is to give such a frame some other name than `ID.fits`.
 - **Are the science images downloaded too?** No, only the frames that calibrate them.
 
 ## What must always hold

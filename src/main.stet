@@ -14,7 +14,7 @@ import ./exposures { Id }
 import ./finder { ConflictingRecords, Finder }
 import ./recheck { LateChange }
 import ./rulebook { Rulebook }
-import ./store { Store, StoreError }
+import ./store { NameClash, Store, StoreError }
 import ./tree
 
 // Downloads the calibration frames that science images need. Set ARCHIVE_URL and LOG_URL first.
@@ -31,7 +31,7 @@ Options is cli.Cli {
 }
 
 // Only the store writes or removes files.
-claim never uses files except [files.read, Store.open, Store.fetch]
+claim never uses files except [files.read, Store.open, Store.fetch, Store.ignores_case]
 
 // Something that the user gave is wrong, and no server has been called.
 data BadSetup { message: Text }
@@ -95,6 +95,7 @@ fn main() -> u8 {
       )
       DownloadError(e) => report(3, "can't download {e.id}: {e.reason.operator_message()}")
       StoreError(e) => report(3, "can't use the folder: {e.reason}")
+      NameClash(e) => report(3, "can't save {e.name} beside {e.taken}, on a disk that ignores case")
       io.Error(e) => report(3, "can't print the tree: {e}")
     }
   }

@@ -12,9 +12,17 @@ const parallel_downloads = 4
 
 type Outcome = downloaded | already_there | lost(Loss)
 
-pub type Store { archive: read Archive, folder: Path, outcomes: Map<Id, Outcome> = Map() }
+pub type Store {
+  archive: read Archive,
+  folder: Path,
+  spellings: Map<Text, Text>,  // Each name that's in the folder or on its way, by its lower case.
+  outcomes: Map<Id, Outcome> = Map(),
+}
 
 pub data StoreError { reason: io.Error }
+
+// The disk would take these two names for one file.
+pub data NameClash { name: Text, taken: Text }
 
 // How many frames this run has stored, how many of those it had to download, and which it couldn't.
 pub data Tally { stored: Int, downloaded: Int, lost: List<(Id, Loss)> }
@@ -24,7 +32,8 @@ pub fn Store.open(take folder: Path, archive: Archive) -> Store {
 
   // A run that was killed may have left part of a download in a hidden file.
   _ = file_changes.remove_temps(folder) catch reason { fail StoreError { reason } }
-  Store { archive, folder }
+  names = io.list_names(folder) catch reason { fail StoreError { reason } }
+  Store { archive, folder, spellings: Map.of(names, name => (name.lower_ascii(), name)) }
 }
 
 // Whether this run has downloaded the frame, or found it in the folder.
@@ -59,6 +68,8 @@ pub fn Store.keep(edit self, frames: [Frozen<Frame>]) {
   }
 
   wanted = frames.filter(frame => not @outcomes.has(frame.id))
+  for frame in wanted { @reserve_name(frame.value) }
+
   outcomes = tasks.map(wanted, max_tasks: parallel_downloads, frame => @fetch(frame.value))
   prove every index in 0..wanted.size {
     any Store.fetch(_, frame) returned fetched {
@@ -92,7 +103,27 @@ pub fn Store.tally(self) -> Tally {
   }
 }
 
-fn Store.file_of(self, frame: Frame) -> Path { "{@folder}/{frame.id}.fits" }
+fn name_of(frame: Frame) -> Text { "{frame.id}.fits" }
+
+fn Store.file_of(self, frame: Frame) -> Path { "{@folder}/{name_of(frame)}" }
+
+// Fails if saving this frame would replace a file with another name.
+fn Store.reserve_name(edit self, frame: Frame) {
+  name = name_of(frame)
+  taken = copy @spellings.get_or_insert(name.lower_ascii(), name)
+  if taken == name { return }
+
+  is_one_file = @ignores_case() catch reason { fail StoreError { reason } }
+  if is_one_file { fail NameClash { name, taken } }
+}
+
+// Finds out by making a hidden file, and looking for it in capitals.
+fn Store.ignores_case(self) -> Bool {
+  (name, _file) = file_changes.create_temp(@folder)
+  is_found = io.exists("{@folder}/{name.upper_ascii()}")
+  io.remove("{@folder}/{name}")
+  is_found
+}
 
 fn Store.fetch(self, frame: Frame) -> Outcome {
   // **A frame only counts as stored if its file had the archive's checksum.**
