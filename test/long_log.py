@@ -1,6 +1,6 @@
 #!/usr/bin/env python3
 # The night after a repair, a year of biases is cut off, and each image's search goes all the way
-# back. That should take about as long with a long engineering log as with the repair alone.
+# back. That should take about as long with any long engineering log as with the repair alone.
 import datetime
 import json
 import os
@@ -46,5 +46,9 @@ def seconds_with(log):
 
 repair = [change(-1, "bias")]
 short = seconds_with(repair)
-long = seconds_with([change(hours, "flat") for hours in range(-10_000, -1)] + repair)
-assert long < 3 * short + 0.5, f"{long:.1f} s with a long log, and {short:.1f} s with a short one"
+for kind in ["bias", "flat"]:
+    for others in [range(-10_000, -1), range(1, 10_000), range(-30_000, -20_000)]:
+        oldest_first = sorted([change(hours, kind) for hours in others] + repair, key=lambda c: c["start"])
+        for log in [oldest_first[::-1], oldest_first]:
+            long = seconds_with(log)
+            assert long < 3 * short + 0.5, f"{kind}, {others}: {long:.1f} s, and {short:.1f} s with a short log"
