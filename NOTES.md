@@ -31,6 +31,7 @@
   order. So an image that was taken during the work gets no frames of the kinds that it spoils.
 - Each log is read again before the tree is drawn. If it now has a change between an exposure and
   one of its frames, the run stops with 3, and the next run chooses around that change.
+- An incomplete set names only the nearest change on each side, if it cut off a frame.
 - Nearness is measured between the exposures' starts, a day is 24 hours, and a tie goes to the
   identifier that sorts first.
 - A setting with `=` in its name isn't sent in a search, which can't spell it, but has to match.

@@ -30,5 +30,58 @@ pub fn Change.comes_between(self, target: Frame, frame: Frame) -> Bool {
 
   if @start > max(target.end, frame.end) { return false }
   if @end is some(end) and end < min(target.start, frame.start) { return false }
-  @spoils.is_empty() or @spoils.has(frame.kind)
+  @affects(frame.kind)
+}
+
+// Returns the change on each side of `target` that's nearest to it, of those that spoil `kind`.
+pub fn nearest(log: [Change], target: Frame, kind: Str) -> List<Change> {
+  // **These cut off every frame that the whole log does,** and no others.
+  claim every change in result { log.has(change) }
+  claim every frame: Frame {
+    every change in log {
+      if frame.kind == kind and separates(change, target, frame) {
+        any near in result { separates(near, target, frame) }
+      }
+    }
+  }
+
+  var earlier: read Change? = none, later: read Change? = none
+  for done, change in log {
+    invariant if earlier is some(near) {
+      log.has(near) and near.affects(kind) and near.start <= target.end
+    }
+
+    invariant if later is some(near) {
+      log.has(near) and near.affects(kind) and near.start > target.end
+    }
+
+    invariant every seen in log[..done] {
+      if seen.affects(kind) {
+        if seen.start <= target.end {
+          earlier is some(near) and not seen.outlasts(near)
+        } else {
+          later is some(near) and near.start <= seen.start
+        }
+      }
+    }
+
+    if not change.affects(kind) { continue }
+    if change.start <= target.end {
+      if earlier is not some(near) or change.outlasts(near) { earlier = change }
+    } else if later is not some(near) or change.start < near.start {
+      later = change
+    }
+  }
+
+  var found = List<Change>()
+  if earlier is some(near) { found.push(near) }
+  if later is some(near) { found.push(near) }
+  found
+}
+
+fn Change.affects(self, kind: Str) -> Bool { @spoils.is_empty() or @spoils.has(kind) }
+
+fn Change.outlasts(self, other: Change) -> Bool {
+  other_end = other.end else return false
+  if @end is some(end) { end > other_end } else { true }
 }

@@ -19,7 +19,7 @@ pub type FrameSet {
   pub readonly need: Need,
   pub readonly log: Frozen<History>,
   pub readonly frames: List<Frozen<Frame>>,
-  // The changes that ruled out a frame that would have done.
+  // The nearest change on each side, if it ruled out a frame that would have done.
   pub readonly cut_off_by: List<Change>,
 }
   // **No frame comes from across a change** in the log of the target's own instrument.
@@ -133,6 +133,7 @@ pub fn choose(
   }
 
   var frames = List<Frozen<Frame>>(), cut_off_by = List<Change>()
+  barriers = changes.nearest(log.changes, target.value, need.kind)
   ranked = rank(need, target.value, candidates, days)
   for at, frame in ranked {
     invariant every chosen in frames {
@@ -153,7 +154,7 @@ pub fn choose(
     if frames.size == need.count { break }
     if frames.any(chosen => chosen.id == frame.id or chosen.sha256 == frame.sha256) { continue }
 
-    if log.changes.first_where(change => change.comes_between(target.value, frame.value))
+    if barriers.first_where(change => change.comes_between(target.value, frame.value))
         is some(change) {
       cut_off_by.push_unique(change)
     } else {

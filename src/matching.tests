@@ -1,4 +1,4 @@
-import ./samples { change, frame, history }
+import ./samples { change, frame, history, hour }
 
 fn flats(count: Count) -> Need { Need { kind: "flat", count, same: ["filter"], max_days: 3 } }
 
@@ -57,4 +57,21 @@ test "an exposure that's listed twice, or under two identifiers, counts once" {
 test "a farther frame is chosen over one from across a change" {
   set = set_of(2, [flat("before", -2), flat("after", 40)], [change("old", -90), change("wash", -1)])
   expect set.ids() == "after" and set.cut_off_by == [change("wash", -1)]
+}
+
+test "only the nearest change on each side is named, though long work may have begun earlier" {
+  long = Change { id: "long", start: hour(-50), end: hour(-2) }
+  log = [
+    change("old", -20),
+    long,
+    change("dark", -1, ["dark"]),
+    change("far", 20),
+    change("near", 5),
+  ]
+  set = set_of(
+    9,
+    [flat("a", -60), flat("b", -10), flat("c", -1), flat("d", 12), flat("e", 30)],
+    log,
+  )
+  expect set.ids() == "c" and set.cut_off_by == [long, change("near", 5)]
 }
