@@ -78,7 +78,10 @@ pub fn Store.keep(edit self, frames: [Frozen<Frame>]) {
   }
 
   for index, frame in wanted {
-    invariant every done in 0..index { @outcomes.has(wanted[done].id) }
+    // Each frame has an outcome, or is still to come.
+    invariant every each in frames {
+      @outcomes.has(each.id) or any later in index..wanted.size { wanted[later].id == each.id }
+    }
 
     @outcomes[frame.id] = outcomes[index]
   }
