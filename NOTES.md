@@ -3,6 +3,12 @@
 ## Open questions about the spec
 - **What do the two servers speak?** The spec names no protocol, so this project defines a small
   JSON one (README.md). A real archive or log would need its own client module.
+- **What if the log misspells a kind?** A change that spoils `Flat` doesn't cut off frames of the
+  kind `flat`, and nothing warns of it. The alternative is that a kind that the rules don't know
+  spoils everything, but then so would work on a kind that the rules leave out on purpose.
+- **What makes two frames distinct?** Only their identifiers and checksums. So one exposure that's
+  archived in two formats counts twice. If a copy's record gives another time, both may be stored,
+  and a copy that's marked good is used though the original is marked bad.
 - **Whose side of a change must a reference's reference be on?** That of the frame it calibrates.
   If the electronics were swapped between a flat and a science image, and that spoils only biases,
   the flat is still used, with biases from its own side of the swap.
@@ -14,7 +20,8 @@
   as gone or damaged. The alternative is to stop the run after some number of such frames.
 - **Can two identifiers differ only in case?** They're taken as two frames, with two files. A
   disk that ignores case can't hold both in one folder, so there the run stops before it saves the
-  second. The alternative is to give such a frame some other name than `ID.fits`.
+  second, unless another run is saving the first at that moment. The alternative is to give such a
+  frame some other name than `ID.fits`.
 - **Are the science images downloaded too?** No, only the frames that calibrate them.
 
 ## What must always hold
@@ -48,4 +55,5 @@
 - An exposure's sets are drawn the first time that it appears. After that it says "(see above)".
 - An identifier has only ASCII letters, digits and `. _ : + -`, and doesn't begin with a dot.
 - A malformed record, or two different records for one identifier, stops the run.
-- A call is tried up to five times, for a minute each. Up to four downloads run at once.
+- A call is tried up to five times, for a minute each, though a download may take as long as it
+  keeps coming. Up to four downloads run at once.

@@ -87,8 +87,8 @@ that the tree is drawn from, and the exit code. They're about runs that finish o
   the rule's days. No two share an identifier or a checksum, and there are never too many.
 - A usable frame is left out of a set only if its data is gone or damaged, or the set has a copy of
   it that's at least as near, or is full of frames that are. That covers the whole archive, provided
-  that each search is answered with all the frames it asks for (src/finder.stet,
-  src/collector.stet).
+  that each search is answered with all the frames it asks for. It goes by what the servers said
+  when they were first asked (src/finder.stet, src/collector.stet).
 - Each exposure in the plan has one set for each need of its kind, which was chosen for it, and so
   does each frame in those sets. It counts as complete just if those sets have the required number
   of frames, and those are all complete too (src/plans.stet).
@@ -105,11 +105,13 @@ that the tree is drawn from, and the exit code. They're about runs that finish o
 
 **Only tested:** reading the rules and looking up a kind's needs; the addresses that are sent, with
 their instrument, settings, dates and page; decoding the answers; the order of a set and its ties;
-naming and hashing the files, and that they survive a crash; printing the tree; and that a run ends,
-and exits with 0 when it should. The tests compare the whole command with a plain model on random
-rules, archives and logs for two instruments. They fail each call of a run in turn, and run it under
-kills and power cuts, beside another run, and on 2,000 images over real sockets. The servers in
-every test are this project's own fakes.
+naming and hashing the files, that one never replaces another, and that they survive a crash;
+printing the tree; and that a run ends, and exits with 0 when it should. The tests compare the whole
+command with a plain model on random rules, archives and logs for two instruments. They fail each
+call of a run in turn, take the archive out at each, and log changes partway through. They run it
+under kills and power cuts, beside another run, on a simulated disk that ignores case, and on 2,000
+images over real sockets. The servers in every test are this project's own fakes.
 
 **Checked on every run:** the checksum of each frame that's downloaded or found in the folder; that
-no kind ends up needing itself; and that one identifier never has two different records.
+no kind ends up needing itself; that one identifier never has two different records; and that no
+change that was logged during the run comes between a pair.
