@@ -411,6 +411,57 @@ test "whatever fails, no frame is crossed or half saved, and the next run finish
   })
 }
 
+// ## Kinds that the rules don't list
+
+// Science images need any two flats, and the rules list no other kind.
+const any_flat_rules = `
+  {"wfc": {"science": [{"kind": "flat", "count": 2, "same": [], "max_days": 7}], "flat": []}}
+  `
+
+fn five_seconds(frame: Frame) -> Frame { Frame { ..frame, end: frame.start + 5s } }
+
+// The nearest flat is from before E1.
+fn stock_cleaned_night(take spoils: List<Text>) {
+  frames = [science("s", 0), flat("before", -3), flat("f1", 5), flat("f2", 6)]
+  Peers.frames = frames.map(each => five_seconds(each))
+  Peers.logs["wfc"] = [Change { id: "E1", start: hour(-2), end: hour(-1), spoils }]
+}
+
+test "a change that names a kind with no entry spoils every kind, and the run says so" {
+  (spoils, name) = each(("Flat", "Flat"), ("science arc", "arc"))
+  stock_cleaned_night(spoils.words().map(word => copy word))
+  expected = """
+    s  2027-01-05T00:00:00Z
+    └─ flat: 2 of 2
+       ├─ f1  2027-01-05T05:00:00Z
+       └─ f2  2027-01-05T06:00:00Z
+
+    The rules for wfc have no kind "{name}", so a change that spoils it spoils every kind.
+    1 image, 0 incomplete. 2 frames, 2 newly downloaded.
+
+    """
+  with_tool(any_flat_rules, () => {
+    expect run_command("s") == CommandResult { stdout: expected }
+    expect files_in("calibrations") == files_of(["f1", "f2"])
+  })
+}
+
+test "a change to a kind that has an entry leaves the other kinds alone" {
+  stock_cleaned_night(["science", "arc"])
+  expected = """
+    s  2027-01-05T00:00:00Z
+    └─ flat: 2 of 2
+       ├─ before  2027-01-04T21:00:00Z
+       └─ f1  2027-01-05T05:00:00Z
+
+    1 image, 0 incomplete. 2 frames, 2 newly downloaded.
+
+    """
+  with_tool(any_flat_rules.replace(`"flat": []`, `"flat": [], "arc": []`), () => {
+    expect run_command("s") == CommandResult { stdout: expected }
+  })
+}
+
 // ## Work that's done during a run
 
 // The window is cleaned after the third call, when the log has been read. Then new flats are taken.
