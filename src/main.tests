@@ -640,7 +640,12 @@ test "both servers have to be named" {
 
 fn rules_file(model: Model) -> Text {
   json.encode(Map.of(Camera.all, camera => {
-    (copy camera.name, Map.of(Kind.all, kind => (copy kind.name, needs_of(model, camera, kind))))
+    var kinds = Map.of(Kind.all, kind => (copy kind.name, needs_of(model, camera, kind)))
+    for (owner, name) in model.spare_kinds {
+      if owner == camera { kinds[name] = [] }
+    }
+
+    (copy camera.name, kinds)
   }))
 }
 
@@ -673,7 +678,7 @@ fn stock_observatory(model: Model) {
       id: "work",
       start: hour(work.start),
       end: work.end.map(end => hour(end)),
-      spoils: work.spoils.map(kind => copy kind.name),
+      spoils: work.spoils,
     })
   }
 }
@@ -700,6 +705,8 @@ test "the tree and the folder match a plain model" (seed: u64, ignores_filters: 
   with_tool(rules_file(model), () => {
     run = run_command("x0 x1 x2 x3")
     expect outline(run.stdout) == model.lines
+    expect run.stdout.lines().filter(line => line.starts_with("The rules")).map(line => copy line)
+      == model.warnings(images)
     expect run.stdout.ends_with(
       "4 images, {incomplete} incomplete. {frames}, {model.stored.size} newly downloaded.\n"
     )
@@ -741,12 +748,17 @@ fn pairings(model: Model, stdout: Str) -> List<(Shot, Shot)> {
 
 type CallCount = Int where 0 <= it <= 12
 
-test "whenever work is done and frames arrive, no tree crosses it" (seed: u64, after: CallCount) {
+test "whenever work is done and frames arrive, no tree crosses it" (
+  seed: u64,
+  after: CallCount,
+  is_misspelled: Bool,
+) {
   set_time_limit(120s)
   var model = random_model(seed, image_count: 2)
   now = max(model.shots[0].end, model.shots[1].end)
+  spoils: List<Text> = if is_misspelled { ["bias", "Flat"] } else { [] }
   for camera in Camera.all {
-    model.works.push(Work { camera, start: now + 1, end: now + 2, spoils: [] })
+    model.works.push(Work { camera, start: now + 1, end: now + 2, spoils })
   }
 
   stock_observatory(model)

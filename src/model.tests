@@ -20,11 +20,12 @@ pub data Shot {
   fault: Fault,
 }
 
-// With no end, the work is still going on. With no kinds, it spoils them all.
-pub data Work { camera: Camera, start: Int, end: Int?, spoils: List<Kind> }
+// With no end, the work is still going on. `spoils` has whatever the engineer typed.
+pub data Work { camera: Camera, start: Int, end: Int?, spoils: List<Text> }
 
 pub data Model {
   rules: List<Rule> = [],
+  spare_kinds: List<(Camera, Text)> = [],  // The rules list these too, though nothing needs them.
   shots: List<Shot> = [],
   works: List<Work> = [],
   lines: List<Text> = [],
@@ -36,11 +37,36 @@ pub fn Model.needs(self, camera: Camera, kind: Kind) -> List<Rule> {
   @rules.filter(rule => rule.camera == camera and rule.target == kind)
 }
 
+fn Model.lists(self, camera: Camera, name: Str) -> Bool {
+  Kind.from_name(name) is not none or @spare_kinds.has((camera, copy name))
+}
+
+// Work is only harmless to a kind if it names some others, and the rules list them all.
+fn Model.is_harmless(self, work: Work, kind: Kind) -> Bool {
+  not work.spoils.is_empty()
+    and work.spoils.all(name => name != kind.name and @lists(work.camera, name))
+}
+
+// The lines about the kinds that the rules don't list. Every image has a set.
+pub fn Model.warnings(self, images: [Shot]) -> List<Text> {
+  var lines = List<Text>()
+  for work in @works {
+    if not images.any(image => image.camera == work.camera) { continue }
+    for name in work.spoils.filter(each => not @lists(work.camera, each)) {
+      lines.push_unique(
+        "The rules for {work.camera.name} have no kind \"{name}\", "
+          + "so a change that spoils it spoils every kind."
+      )
+    }
+  }
+
+  lines.sorted()
+}
+
 // Looks at every hour from the first exposure's start to the last one's end.
 pub fn Model.is_crossed(self, target: Shot, shot: Shot) -> Bool {
   for work in @works {
-    if work.camera != target.camera { continue }
-    if not work.spoils.is_empty() and not work.spoils.has(shot.kind) { continue }
+    if work.camera != target.camera or @is_harmless(work, shot.kind) { continue }
     for hour in min(target.start, shot.start)..=max(target.end, shot.end) {
       if work.start <= hour <= (work.end else hour) { return true }
     }

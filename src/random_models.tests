@@ -5,6 +5,9 @@ import ./samples { pixels }
 
 const setting_names: List<Text> = ["binning", "filter", "read mode"]
 
+// Kinds that no shot has. A camera's rules may or may not list them.
+const other_kinds: List<Text> = ["arc", "sky"]
+
 // The first `image_count` shots are science images.
 pub fn random_model(seed: u64, image_count: Int) -> Model {
   var rng = random.new(seed), model = Model { rules: random_rules(edit rng) }
@@ -19,6 +22,12 @@ pub fn random_model(seed: u64, image_count: Int) -> Model {
   }
 
   for _ in 0..rng.below(5) { model.works.push(random_work(edit rng)) }
+  for camera in Camera.all {
+    for name in other_kinds.filter(_ => one_in(edit rng, 2)) {
+      model.spare_kinds.push((camera, name))
+    }
+  }
+
   model
 }
 
@@ -89,6 +98,18 @@ fn random_work(edit rng: Rng) -> Work {
     camera: random_camera(edit rng),
     start,
     end: if one_in(edit rng, 5) { none } else { start + random_length(edit rng) },
-    spoils: Kind.all.filter(_ => one_in(edit rng, 3)),
+    spoils: Kind.all.filter(_ => one_in(edit rng, 3)).map(kind => random_spelling(edit rng, kind))
+      + other_kinds.filter(_ => one_in(edit rng, 6)),
+  }
+}
+
+fn random_spelling(edit rng: Rng, kind: Kind) -> Text {
+  match rng.below(20) {
+    0 => kind.name.upper_ascii()
+    1 => "{kind.name}s"
+    2 => " {kind.name}"
+    3 => copy kind.name[1..]
+    4 => ""
+    else => copy kind.name
   }
 }
