@@ -3,9 +3,6 @@
 ## Open questions about the spec
 - **What do the two servers speak?** The spec names no protocol, so this project defines a small
   JSON one (README.md). A real archive or log would need its own client module.
-- **What if the log misspells a kind?** A change that spoils `Flat` doesn't cut off frames of the
-  kind `flat`, and nothing warns of it. The alternative is that a kind that the rules don't know
-  spoils everything, but then so would work on a kind that the rules leave out on purpose.
 - **What makes two frames distinct?** Only their identifiers and checksums. So one exposure that's
   archived in two formats counts twice. If a copy's record gives another time, both may be stored,
   and a copy that's marked good is used though the original is marked bad.
@@ -25,7 +22,8 @@
 - **Are the science images downloaded too?** No, only the frames that calibrate them.
 
 ## What must always hold
-1. No image or frame is paired with a frame from across a relevant instrument change.
+1. No image or frame is paired with a frame from across a change that spoils that frame's kind, or
+   that names a kind that the instrument's rules don't list.
 2. A set has the required number of distinct, good, matching frames, or is marked incomplete, and
    then so is every image that depends on it.
 3. A set gets the nearest frames in time, and is never left short while the archive has a usable one.
@@ -38,6 +36,10 @@
   order. So an image that was taken during the work gets no frames of the kinds that it spoils.
 - Each log is read again before the tree is drawn. If it now has a change between an exposure and
   one of its frames, the run stops with 3, and the next run chooses around that change.
+- The lines about kinds that the rules don't list come after the trees, and before any "Left out"
+  lines. There's one for each such name in either reading of the log, for each instrument that has a
+  set in the tree, even if nothing was cut off. They're sorted by instrument and then name, by the
+  bytes that were logged, and control characters are then replaced.
 - An incomplete set names only the nearest change on each side, if it cut off a frame.
 - Nearness is measured between the exposures' starts, a day is 24 hours, and a tie goes to the
   identifier that sorts first.

@@ -75,6 +75,16 @@ A change is:
 `spoils` has the kinds of frame that can't be used across it, spelled as in the archive. If it's
 missing or empty, the change spoils every kind. With no `end`, the work is still going on.
 
+The log is typed by hand, so if any name in `spoils` has no entry in that instrument's rules, as
+exact text, the change spoils every kind. A line below the trees says so, and doesn't affect the
+exit code:
+
+    The rules for wfc have no kind "Flat", so a change that spoils it spoils every kind.
+
+If you know that a kind is irrelevant, give it an entry, such as `"arc": []`. **Never give a
+misspelling an entry:** with `"Flat": []`, flats would be used from across that cleaning, with no
+warning. And a slip that spells another listed kind, such as `bias` for `flat`, can't be noticed.
+
 ## What's proved, and what's tested
 The proofs start from the rules and the servers' answers as they were decoded, and end at the plan
 that the tree is drawn from, and the exit code. They're about runs that finish or report a failure.

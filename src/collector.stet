@@ -1,5 +1,6 @@
 // Follows the rules from each image down through the needs of its frames, and stores those frames.
 import ./archive { Listing, is_never_withheld }
+import ./engineering_log { UnlistedKind }
 import ./exposures { Frame, Id }
 import ./finder { Finder }
 import ./matching { FrameSet, Need }
@@ -17,7 +18,12 @@ spec fn id_of(image: Image) -> Id {
   }
 }
 
-pub data Collection { images: List<Image>, plan: Plan, tally: Tally }
+pub data Collection {
+  images: List<Image>,
+  plan: Plan,
+  tally: Tally,
+  unlisted_kinds: Set<UnlistedKind>,
+}
 
 pub fn Collection.count_incomplete(self) -> Int {
   claim (result == 0) == every image in @images { image is :planned(id) and @plan.is_complete(id) }
@@ -89,7 +95,12 @@ pub fn collect(ids: [Id], rules: Rulebook, take finder: Finder, take store: Stor
 
   var collector = Collector { finder, store, plan: Plan.new(rules) }, images = List<Image>()
   for id in Set.of(ids) { images.push(collector.add_image(id)) }
-  Collection { images, tally: collector.store.tally(), plan: take collector.plan }
+  Collection {
+    images,
+    tally: collector.store.tally(),
+    unlisted_kinds: collector.finder.unlisted_kinds(),
+    plan: take collector.plan,
+  }
 }
 
 fn Collector.add_image(edit self, id: Id) -> Image {

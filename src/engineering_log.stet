@@ -4,16 +4,35 @@ import json { Json }
 import web
 import ./changes { Change }
 import ./exposures { Name }
+import ./rulebook { Rulebook }
 import ./servers
 
-pub type EngineeringLog { api: web.Client }
+pub type EngineeringLog { api: web.Client, rules: Rulebook }
 pub data LogError { reason: error.Error }
 
-pub fn at(url: Url) -> EngineeringLog { EngineeringLog { api: servers.client(url) } }
+pub fn at(url: Url, take rules: Rulebook) -> EngineeringLog {
+  EngineeringLog { api: servers.client(url), rules }
+}
+
+// An instrument, and a kind that its log names but its rules don't list.
+pub type UnlistedKind = (Name, Text)
 
 // All of one instrument's changes. Only this module can make one, so no other code can make up an
 // empty log, or pass one instrument's off as another's.
-pub type History { pub readonly instrument: Name, pub readonly changes: List<Change> }
+pub type History {
+  pub readonly instrument: Name,
+  pub readonly changes: List<Change>,
+  pub readonly unlisted_kinds: Set<UnlistedKind>,
+}
+
+// **A change that names a kind that the rules don't list spoils every kind.** Any other stands.
+spec fn History.heeds(self, logged: Change, rules: Rulebook) -> Bool {
+  if every kind in logged.spoils { rules.lists(@instrument, kind) } {
+    @changes.has(logged)
+  } else {
+    @changes.has(Change { ..logged, spoils: [] })
+  }
+}
 
 // `changes` has no default, so that an answer of some other shape can't pass for an empty log.
 data Page { changes: List<Change>, next: Text? }
@@ -31,7 +50,7 @@ pub fn EngineeringLog.history(self, instrument: Name) -> History {
 
   claim if succeeds {
     every web.Client.get_json<Page> returned page {
-      every change in page.changes { result.changes.has(change) }
+      every change in page.changes { result.heeds(change, @rules) }
     }
   }
 
@@ -44,5 +63,24 @@ pub fn EngineeringLog.history(self, instrument: Name) -> History {
     fail LogError { reason }
   }
 
-  History { instrument, changes }
+  prove every web.Client.get_json<Page> returned page {
+    every change in page.changes { changes.has(change) }
+  }
+
+  History.of(instrument, changes, @rules)
+}
+
+// The log is typed by hand, so a kind with no entry may be a slip for any other.
+fn History.of(instrument: Name, logged: [Change], rules: Rulebook) -> History {
+  claim result.instrument == instrument
+  claim every change in logged { result.heeds(change, rules) }
+
+  var changes = List<Change>(), unlisted_kinds = Set<UnlistedKind>()
+  for change in logged {
+    unlisted = change.spoils.filter(kind => not rules.lists(instrument, kind))
+    for kind in unlisted { unlisted_kinds.add((instrument, kind)) }
+    changes.push(if unlisted.is_empty() { change } else { Change { ..change, spoils: [] } })
+  }
+
+  History { instrument, changes, unlisted_kinds }
 }

@@ -1,4 +1,6 @@
-fn log() -> EngineeringLog { at("https://log.example") }
+import ./samples { rules }
+
+fn read_log() -> History { at("https://log.example", rules()).history("wfc") }
 
 test "every page of the log is read" {
   var http = web.FakeHttp {
@@ -10,7 +12,7 @@ test "every page of the log is read" {
   }
 
   with Http = edit http {
-    expect log().history("wfc").changes.map(change => change.id) == ["a", "b"]
+    expect read_log().changes.map(change => change.id) == ["a", "b"]
   }
 
   expect http.sent[1].url == "https://log.example/changes?instrument=wfc&page=2%20%26"
@@ -28,14 +30,12 @@ test "an answer that isn't a log is never taken for an empty one" {
       `{"changes":[{"id":"a","start":"2027-01-05T00:00:00Z","end":"2026-01-05T00:00:00Z"}]}`,
     ),
   )
-  with Http = web.FakeHttp { replies: [reply] } {
-    expect log().history("wfc") fails LogError { .. }
-  }
+  with Http = web.FakeHttp { replies: [reply] } { expect read_log() fails LogError { .. } }
 }
 
 test "pages that never end are refused" {
   page = web.reply(200, `{"changes":[],"next":"same"}`)
   with Http = web.FakeHttp { replies: [page, page] } {
-    expect log().history("wfc") fails LogError { reason: error.Error { cause: :other, .. } }
+    expect read_log() fails LogError { reason: error.Error { cause: :other, .. } }
   }
 }

@@ -2,7 +2,7 @@
 // servers said, since the images of one night ask nearly the same questions.
 import time { Date, DayNumber }
 import ./archive { Archive, Listing, Query, is_never_withheld }
-import ./engineering_log { EngineeringLog, History }
+import ./engineering_log { EngineeringLog, History, UnlistedKind }
 import ./exposures { Frame, Id, Name }
 import ./matching { Days, FrameSet, Need }
 import ./searched { Run, Searched, covers, day_of, gaps, includes }
@@ -131,6 +131,13 @@ fn query_for(target: Frame, need: Need) -> Query? {
   var settings = List<(Text, Text)>()
   for name in need.same { settings.push((name, try target.settings.get(name))) }
   Query { instrument: target.instrument, kind: need.kind, settings }
+}
+
+// Returns those of every log that a set has needed.
+pub fn Finder.unlisted_kinds(self) -> Set<UnlistedKind> {
+  var kinds = Set<UnlistedKind>()
+  for _, history in @histories { kinds.add_all(history.unlisted_kinds) }
+  kinds
 }
 
 fn Finder.history(edit self, instrument: Name) -> Frozen<History> {

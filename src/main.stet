@@ -43,19 +43,19 @@ fn read_rules(path: Path) -> Rulebook {
   }
 }
 
-fn connect() -> (Archive, EngineeringLog) {
+fn connect(rules: Rulebook) -> (Archive, EngineeringLog) {
   archive_url = settings.url("ARCHIVE_URL") else fail error.other("ARCHIVE_URL isn't set")
   log_url = settings.url("LOG_URL") else fail error.other("LOG_URL isn't set")
-  (archive.at(archive_url), engineering_log.at(log_url))
+  (archive.at(archive_url), engineering_log.at(log_url, rules))
 }
 
 // Returns whether every image is complete.
 fn run(options: Options) -> Bool {
   // **There's no tree after a server has failed.**
-  claim before tree.draw(_) { collector.has_no_failure() and recheck.confirm never failed }
+  claim before tree.draw(_, _) { collector.has_no_failure() and recheck.confirm never failed }
 
   // **Nor is there one until its plan has been checked against the log again.**
-  claim before tree.draw(collection) {
+  claim before tree.draw(collection, _) {
     any recheck.confirm(plan, _) returned _ { identical(plan, collection.plan) }
   }
 
@@ -67,11 +67,11 @@ fn run(options: Options) -> Bool {
   }
 
   rules = read_rules(options.rules?.path() else "rules.json")
-  (source, log) = connect() catch e { fail BadSetup { message: "{e}" } }
+  (source, log) = connect(rules) catch e { fail BadSetup { message: "{e}" } }
   store = Store.open(options.out?.path() else "calibrations", source)
   collection = collector.collect(options.images, rules, Finder.new(source, log), store)
-  recheck.confirm(collection.plan, log)
-  io.write_stdout(tree.draw(collection))
+  unlisted_kinds = collection.unlisted_kinds.union(recheck.confirm(collection.plan, log))
+  io.write_stdout(tree.draw(collection, unlisted_kinds))
   collection.count_incomplete() == 0
 }
 

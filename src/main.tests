@@ -462,12 +462,50 @@ test "a change to a kind that has an entry leaves the other kinds alone" {
   })
 }
 
+fn warning(instrument: Str, name: Str) -> Text {
+  "The rules for {instrument} have no kind \"{name}\", so a change that spoils it spoils every kind.\n"
+}
+
+// No change cuts anything off. The image of "uv" needs nothing, so it has no set.
+test "each unlisted kind is named once for each instrument with a set, in order and safely" {
+  rules = `
+    {"wfc": {"science": [{"kind": "flat", "count": 1, "same": [], "max_days": 1}], "flat": []},
+     "wfc 2": {"science": [{"kind": "arc", "count": 1, "same": [], "max_days": 1}], "arc": []},
+     "uv": {"science": []}}
+    `
+  Peers.frames = [science("s", 0), flat("gone", 1), flat("f", 2)]
+  Peers.frames.extend([science("t", 0), frame("a", "arc", 1)].map(each => Frame {
+    ..each,
+    instrument: "wfc 2",
+  }))
+
+  Peers.frames.push(Frame { ..science("u", 0), instrument: "uv" })
+  Peers.bad_data["gone"] = FakeResponse { status: 404 }
+  Peers.logs["wfc"] = [
+    change("E1", 50, ["\u{e9}", "arc", "flat", "arc lamp", "arc"]),
+    change("E2", 60, ["arc", "Z", "\n\u{1b}[2J", ""]),
+  ]
+  Peers.logs["wfc 2"] = [change("E3", 50, ["flat", "arc", "Z"])]
+  Peers.logs["uv"] = [change("E4", 50, ["Z"])]
+  names: [Str] = ["", "\u{fffd}\u{fffd}[2J", "Z", "arc", "arc lamp", "\u{e9}"]
+  expected = names.map(name => warning("wfc", name)).join("")
+    + warning("wfc 2", "Z")
+    + warning("wfc 2", "flat")
+    + "Left out gone: the archive has no data for it.\n"
+    + "3 images, 0 incomplete. 2 frames, 2 newly downloaded.\n"
+  with_tool(rules, () => {
+    run = run_command("u t s")
+    expect run.exit_code == 0 and run.stdout.cut_text("02:00:00Z\n\n").1 == expected
+  })
+}
+
 // ## Work that's done during a run
 
 // The window is cleaned after the third call, when the log has been read. Then new flats are taken.
 test "a frame from after a change that was logged during the run isn't used" {
   Peers.frames = [science("s", 0), flat("f1", -1)]
-  Peers.news = News { after: 3, frames: [flat("new", 60)], changes: [("wfc", change("E1", 59))] }
+  work = each(change("E1", 59), change("E1", 59, ["Flat"]))
+  Peers.news = News { after: 3, frames: [flat("new", 60)], changes: [("wfc", work)] }
   with_tool(flat_rules, () => {
     expect run_command("s") == CommandResult {
       exit_code: 3,
@@ -484,7 +522,22 @@ test "a change that's logged during the run doesn't stop it, unless it comes bet
   work =
     each(("wfc", change("E1", 1)), ("wfc", change("E1", -1, ["dark"])), ("ir", change("E1", -1)))
   Peers.news = News { after: 3, frames: [], changes: [(copy work.0, work.1)] }
-  with_tool(flat_rules, () => expect run_command("s").exit_code == 0)
+  rules = flat_rules.replace(`"flat": []`, `"flat": [], "dark": []`)
+  with_tool(rules, () => expect run_command("s").exit_code == 0)
+}
+
+test "an unlisted kind is named, even if only one reading of the log has it" {
+  Peers.frames = [science("s", 0), flat("f1", -1), flat("f2", -2)]
+  Peers.logs["wfc"] = [change("E1", 9, ["first", "both"])]
+  changes: List<(Text, Change)> = [("wfc", change("E1", 9, ["both", "added"]))]
+  Peers.news = News { after: 3, frames: [], changes, replaces_logs: true }
+  with_tool(flat_rules, () => {
+    run = run_command("s")
+    expect run.exit_code == 0
+      and run.stdout.cut_text("\n\n").1
+        == ["added", "both", "first"].map(name => warning("wfc", name)).join("")
+          + "1 image, 0 incomplete. 2 frames, 2 newly downloaded.\n"
+  })
 }
 
 // ## Failures

@@ -22,7 +22,12 @@ pub shared type Observatory {
 }
 
 // What the two servers are told during a run, once they've answered `after` calls.
-pub data News { after: Int, frames: List<Frame>, changes: List<(Text, Change)> }
+pub data News {
+  after: Int,
+  frames: List<Frame>,
+  changes: List<(Text, Change)>,
+  replaces_logs: Bool = false,
+}
 
 // After `after` calls, something else answers the next `length` in the archive's place.
 pub data Outage { after: Int, length: Int, answer: FakeResponse }
@@ -33,6 +38,7 @@ pub Observatory is Peers {
   fn respond(edit self, request: PeerRequest) -> FakeResponse {
     if @news is some(news) and news.after == @calls {
       @frames.extend(news.frames)
+      if news.replaces_logs { @logs = Map() }
       for (instrument, change) in news.changes { @logs.get_or_insert(instrument, []).push(change) }
     }
 

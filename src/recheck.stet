@@ -1,7 +1,7 @@
 // A run can take hours, in which an instrument may be worked on and new frames may arrive. So when
 // the plan is finished, the log is read again.
 import ./changes { Change }
-import ./engineering_log { EngineeringLog, History }
+import ./engineering_log { EngineeringLog, History, UnlistedKind }
 import ./exposures { Id, Name }
 import ./matching { FrameSet, is_clear }
 import ./plans { Plan }
@@ -22,8 +22,9 @@ spec fn agrees_with(plan: Plan, history: History) -> Bool {
   }
 }
 
-// Fails if the log now has a change between an exposure and one of its frames.
-pub fn confirm(plan: Plan, log: EngineeringLog) {
+// Fails if the log now has a change between an exposure and one of its frames. Returns the kinds
+// that it now names and the rules don't list.
+pub fn confirm(plan: Plan, log: EngineeringLog) -> Set<UnlistedKind> {
   // **No frame comes from across a change in a log that was read after it was chosen.**
   claim if succeeds {
     every _, entry in plan.entries {
@@ -35,6 +36,7 @@ pub fn confirm(plan: Plan, log: EngineeringLog) {
 
   claim if succeeds { EngineeringLog.history never failed }
 
+  var unlisted_kinds = Set<UnlistedKind>()
   instruments = instruments_of(plan)
   for done, instrument in instruments {
     invariant every earlier in instruments[..done] {
@@ -43,8 +45,12 @@ pub fn confirm(plan: Plan, log: EngineeringLog) {
       }
     }
 
-    confirm_instrument(plan, log.history(instrument))
+    latest = log.history(instrument)
+    confirm_instrument(plan, latest)
+    unlisted_kinds.add_all(latest.unlisted_kinds)
   }
+
+  unlisted_kinds
 }
 
 fn instruments_of(plan: Plan) -> List<Name> {

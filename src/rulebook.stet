@@ -49,6 +49,11 @@ fn check_order(instrument: Name, needs: NeedsByKind) {
   }
 }
 
+// Whether the instrument's rules have an entry with exactly this name.
+pub fn Rulebook.lists(self, instrument: Name, kind: Str) -> Bool {
+  @instruments.get(instrument) is some(needs) and needs.has(kind)
+}
+
 // Returns none if the rules don't cover this frame, which isn't the same as needing nothing.
 pub fn Rulebook.needs_of(self, frame: Frame) -> read List<Need>? {
   (try @instruments.get(frame.instrument)).get(frame.kind)

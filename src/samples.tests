@@ -6,6 +6,7 @@ import web
 import ./changes { Change }
 import ./engineering_log { History }
 import ./exposures { Frame }
+import ./rulebook { Rulebook }
 
 pub fn hour(hours: Int) -> Moment { Moment.from_seconds(1_799_107_200) + 1h * hours }
 
@@ -33,10 +34,13 @@ pub fn change(id: Str, at: Int, take spoils: List<Text> = []) -> Change {
   Change { id, summary: "maintenance", start: hour(at) + 30m, end: hour(at) + 40m, spoils }
 }
 
+// Rules for the samples' instrument, which list darks and flats.
+pub fn rules() -> Rulebook { rulebook.parse(`{"wfc": {"dark": [], "flat": []}}`) }
+
 // The log of the samples' instrument. A History can only be had from a log server.
 pub fn history(changes: List<Change>) -> History {
   page = web.reply(200, "\{\"changes\":{json.encode(changes)}\}")
   with Http = web.FakeHttp { replies: [page] } {
-    engineering_log.at("https://log.example").history("wfc")
+    engineering_log.at("https://log.example", rules()).history("wfc")
   }
 }

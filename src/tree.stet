@@ -3,13 +3,14 @@ import printf
 import time
 import ./changes { Change }
 import ./collector { Collection }
+import ./engineering_log { UnlistedKind }
 import ./exposures { Id }
 import ./matching { FrameSet }
 import ./plans { Plan }
 
 type Drawing { plan: read Plan, text: Text = "", drawn: Set<Id> = Set() }
 
-pub fn draw(collection: Collection) -> Text {
+pub fn draw(collection: Collection, unlisted_kinds: Set<UnlistedKind>) -> Text {
   var drawing = Drawing { plan: collection.plan }
   for image in collection.images {
     match image {
@@ -21,6 +22,13 @@ pub fn draw(collection: Collection) -> Text {
     }
 
     drawing.text.add("\n")
+  }
+
+  for (instrument, kind) in unlisted_kinds.keys().sorted() {
+    drawing.text.add(
+      "The rules for {instrument} have no kind \"{printf.replace_control_chars(kind)}\", "
+        + "so a change that spoils it spoils every kind.\n"
+    )
   }
 
   for (id, loss) in collection.tally.lost {

@@ -31,7 +31,7 @@ for id in images:
     server.add(id, "science", at(0))
 
 need = {"kind": "bias", "count": 10, "same": [], "max_days": 365}
-pathlib.Path("rules.json").write_text(json.dumps({"wfc": {"science": [need], "bias": []}}))
+pathlib.Path("rules.json").write_text(json.dumps({"wfc": {"science": [need], "bias": [], "flat": []}}))
 
 
 # It counts the program's own time, so that a busy machine makes little difference.
@@ -46,7 +46,7 @@ def seconds_with(log):
 
 repair = [change(-1, "bias")]
 short = seconds_with(repair)
-for kind in ["bias", "flat"]:
+for kind in ["bias", "flat", "unlisted"]:
     for others in [range(-10_000, -1), range(1, 10_000), range(-30_000, -20_000)]:
         oldest_first = sorted([change(hours, kind) for hours in others] + repair, key=lambda c: c["start"])
         for log in [oldest_first[::-1], oldest_first]:

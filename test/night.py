@@ -2,6 +2,7 @@
 # Runs the built program over real sockets, on 2,000 images, an archive of a year, a log of 5,000
 # changes and one frame of 200 MB. It checks every pairing that's printed against the raw data.
 import datetime
+import json
 import os
 import pathlib
 import re
@@ -38,10 +39,14 @@ for n in range(5000):
     server.changes.append({"id": f"E{n}", "start": when, "end": when, "spoils": [["flat"], ["dark"]][n % 2]})
 server.changes.reverse()
 
+rules = json.loads((example / "rules.json").read_text())
+rules["wfc"]["dark"] = []
+pathlib.Path("rules.json").write_text(json.dumps(rules))
+
 
 def run():
     settings = {"ARCHIVE_URL": os.environ["URL"], "LOG_URL": os.environ["URL"]}
-    command = [os.environ["PROGRAM"], "--rules", example / "rules.json", "--out", "frames", *images]
+    command = [os.environ["PROGRAM"], "--out", "frames", *images]
     began = time.monotonic()
     result = subprocess.run(command, env={**os.environ, **settings}, capture_output=True, text=True)
     print(f"{time.monotonic() - began:.1f} s, {sum(server.calls.values())} calls")
