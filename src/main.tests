@@ -540,6 +540,51 @@ test "an unlisted kind is named, even if only one reading of the log has it" {
   })
 }
 
+// ## The limit on lost frames
+
+fn too_many_lost(limit: Int) -> CommandResult {
+  CommandResult {
+    exit_code: 3,
+    stderr: "calframes: too many frames are gone or damaged (--max-lost is {limit}), "
+      + "so the archive's downloads may be down\n",
+  }
+}
+
+// The nearest flats, from g01 on, have no data.
+fn stock_lossy_night(lost_count: Int) {
+  Peers.frames = [science("s", 0), flat("f1", 5), flat("f2", 6)].map(each => five_seconds(each))
+  for number in 1..=lost_count {
+    id = "g{number.zero_pad(2)}"
+    start = hour(1) + 1m * number
+    Peers.frames.push(Frame { ..flat(id, 1), start, end: start + 5s })
+    Peers.bad_data[id] = FakeResponse { status: 404 }
+  }
+}
+
+test "a run that loses more than 20 frames stops, since the downloads may be down" {
+  stock_lossy_night(21)
+  with_tool(any_flat_rules, () => expect run_command("s") == too_many_lost(20))
+}
+
+test "a run may lose as many frames as the limit" {
+  (command, lost_count) = each(("s", 20), ("--max-lost 21 s", 21))
+  stock_lossy_night(lost_count)
+  var expected = """
+    s  2027-01-05T00:00:00Z
+    └─ flat: 2 of 2
+       ├─ f1  2027-01-05T05:00:00Z
+       └─ f2  2027-01-05T06:00:00Z
+
+
+    """
+  for number in 1..=lost_count {
+    expected.add("Left out g{number.zero_pad(2)}: the archive has no data for it.\n")
+  }
+
+  expected.add("1 image, 0 incomplete. 2 frames, 2 newly downloaded.\n")
+  with_tool(any_flat_rules, () => expect run_command(command) == CommandResult { stdout: expected })
+}
+
 // ## Failures
 
 test "a server that fails stops the run, and nothing is printed" {
