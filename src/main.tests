@@ -585,6 +585,43 @@ test "a run may lose as many frames as the limit" {
   with_tool(any_flat_rules, () => expect run_command(command) == CommandResult { stdout: expected })
 }
 
+type FrameCount = Int where 1 <= it <= 30
+type ImageCount = Int where 1 <= it <= 3
+
+// Each image has a filter of its own, with `flats` flats.
+test "when the downloads are down, the run stops soon after the limit, however its sets are made" (
+  images: ImageCount,
+  flats: FrameCount,
+  needed: FrameCount,
+  is_404: Bool,
+) {
+  set_time_limit(120s)
+  answer = if is_404 { FakeResponse { status: 404 } } else { FakeResponse { body: "Back soon" } }
+  var command = "unknown"
+  for image in 0..images {
+    command.add(" s{image}")
+    Peers.frames.push(frame("s{image}", "science", 0, filter: "{image}"))
+    for at in 0..flats {
+      Peers.frames.push(frame("f{image}-{at}", "flat", at, filter: "{image}"))
+      Peers.bad_data["f{image}-{at}"] = answer
+    }
+  }
+
+  with_tool(flat_rules.replace("2", "{needed}"), () => {
+    run = run_command(command)
+    if images * flats > 20 {
+      expect run == too_many_lost(20)
+    } else {
+      expect run.exit_code == 1 and run.stdout.count("Left out") == images * flats
+    }
+
+    expect files_in("calibrations") == []
+  })
+
+  // Three others may have been under way when the 21st was lost.
+  expect Set.of(Peers.downloads).size <= 21 + 3
+}
+
 // ## Failures
 
 test "a server that fails stops the run, and nothing is printed" {
@@ -801,8 +838,9 @@ test "the tree and the folder match a plain model" (seed: u64, ignores_filters: 
   incomplete = images.count(image => not model.is_complete(image))
   frames = model.stored.size.with_noun("frame", "frames")
   with_tool(rules_file(model), () => {
-    run = run_command("x0 x1 x2 x3")
+    run = run_command("x0 x1 x2 x3 --max-lost {model.lost.size}")
     expect outline(run.stdout) == model.lines
+    expect run.stdout.count("Left out") == model.lost.size
     expect run.stdout.lines().filter(line => line.starts_with("The rules")).map(line => copy line)
       == model.warnings(images)
     expect run.stdout.ends_with(
@@ -815,6 +853,20 @@ test "the tree and the folder match a plain model" (seed: u64, ignores_filters: 
   for id in Peers.downloads {
     expect Peers.downloads.count(each => each == id) == if Peers.bad_data.has(id) { 2 } else { 1 }
   }
+}
+
+test "a run stops if it may lose one frame fewer than the plain model does" (seed: u64) {
+  set_time_limit(120s)
+  var model = random_model(seed, image_count: 4)
+  stock_observatory(model)
+  for image in copy model.shots[..4] { model.draw(image) }
+  if model.lost.is_empty() { return }
+
+  limit = model.lost.size - 1
+  with_tool(rules_file(model), () => {
+    expect run_command("x0 x1 x2 x3 --max-lost {limit}") == too_many_lost(limit)
+    expect files_in("calibrations").all(file => files_of(model.stored.keys()).has(file))
+  })
 }
 
 // Takes all that happens after `now` out of the observatory, to be told to it after some calls.

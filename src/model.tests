@@ -30,6 +30,7 @@ pub data Model {
   works: List<Work> = [],
   lines: List<Text> = [],
   stored: Set<Text> = Set(),
+  lost: Set<Text> = Set(),
   drawn: Set<Text> = Set(),
 }
 
@@ -75,30 +76,31 @@ pub fn Model.is_crossed(self, target: Shot, shot: Shot) -> Bool {
   false
 }
 
-fn Model.is_usable(self, target: Shot, rule: Rule, shot: Shot) -> Bool {
+fn Model.is_suitable(self, target: Shot, rule: Rule, shot: Shot) -> Bool {
   shot.camera == target.camera
     and shot.kind == rule.kind
-    and shot.fault is :sound
+    and shot.fault is not :bad_quality
     and rule.same.all(name => target.settings.has(name))
     and rule.same.all(name => shot.settings.get(name) == target.settings.get(name))
     and (shot.start - target.start).abs() <= rule.days * 24
     and not @is_crossed(target, shot)
 }
 
-fn Model.set(self, target: Shot, rule: Rule) -> List<Shot> {
-  usable = @shots.filter(shot => @is_usable(target, rule, shot))
-  var set = List<Shot>()
-  for shot in usable.sorted_by(each => ((each.start - target.start).abs(), each.id[..])) {
-    if not set.any(nearer => nearer.pixels == shot.pixels) { set.push(shot) }
+// Returns the set, and the shots that turn out to be gone or damaged before it's full.
+fn Model.set(self, target: Shot, rule: Rule) -> (List<Shot>, List<Shot>) {
+  suitable = @shots.filter(shot => @is_suitable(target, rule, shot))
+  var set = List<Shot>(), lost = List<Shot>()
+  for shot in suitable.sorted_by(each => ((each.start - target.start).abs(), each.id[..])) {
+    if set.size == rule.count or set.any(nearer => nearer.pixels == shot.pixels) { continue }
+    if shot.fault is :sound { set.push(shot) } else { lost.push(shot) }
   }
 
-  set.truncate(rule.count)
-  set
+  (set, lost)
 }
 
 pub fn Model.is_complete(self, target: Shot) -> Bool {
   @needs(target.camera, target.kind).all(rule => {
-    set = @set(target, rule)
+    (set, _) = @set(target, rule)
     set.size == rule.count and set.all(shot => @is_complete(shot))
   })
 }
@@ -109,7 +111,9 @@ pub fn Model.draw(edit self, target: Shot, depth: Int = 0) {
   if not @drawn.add(target.id) { return }
 
   for rule in @needs(target.camera, target.kind) {
-    set = @set(target, rule)
+    (set, lost) = @set(target, rule)
+    for shot in lost { @lost.add(shot.id) }
+
     mark = if set.size == rule.count { "" } else { "!" }
     @lines.push("{depth + 1} {rule.kind.name}: {set.size} of {rule.count}{mark}")
     for shot in set {
