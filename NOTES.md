@@ -12,9 +12,6 @@
 - **Is a frame good if its own references can't be found?** It's still chosen, and it and every
   image above it are marked incomplete. No farther frame is tried in its place.
 - **May settings be merely close,** such as a temperature? No: they match only as equal text.
-- **What if only the archive's downloads are down?** If its searches work, but it keeps answering
-  for a frame's data with a 404, or a maintenance page with a 200, that frame is left out and named
-  as gone or damaged. The alternative is to stop the run after some number of such frames.
 - **Can two identifiers differ only in case?** They're taken as two frames, with two files. A
   disk that ignores case can't hold both in one folder, so there the run stops before it saves the
   second, unless another run is saving the first at that moment. The alternative is to give such a
@@ -30,6 +27,7 @@
 4. A frame that serves many images is stored only once.
 5. Every frame that the tree lists is in the folder, whole and with the archive's checksum.
 6. A server that fails is never taken to have said "no changes" or "no frames".
+7. No tree is printed by a run that lost more frames than `--max-lost` allows.
 
 ## Other rules
 - A change separates two exposures if any instant of it falls during or between them, in either
@@ -49,6 +47,8 @@
   next nearest takes its place. Any other failed download stops the run.
 - A frame only counts as gone or damaged, and an image as unknown, at a second try. Between the two,
   the archive has to answer a search, or the run stops.
+- Once a run has lost more frames than it may, it begins no more downloads. It stops when those that
+  are under way, three at most, have ended, and keeps them if they're sound.
 - The frames of an incomplete set are still downloaded.
 - A file in the folder that has a needed frame's name but not its checksum is replaced. Frames from
   earlier runs stay, and only the hidden temporary files of a killed run are removed.

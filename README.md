@@ -3,7 +3,7 @@ Collects the calibration frames that science images need, and the frames that th
 without crossing a cleaning or a repair. It downloads each frame once, and prints a tree of what
 calibrates what.
 
-    calframes [--rules FILE] [--out DIR] IMAGE...
+    calframes [--rules FILE] [--out DIR] [--max-lost N] IMAGE...
 
 `ARCHIVE_URL` and `LOG_URL` name the archive and the engineering log. The rules are in `rules.json`
 unless you name another file, and each frame is saved as `ID.fits` in `calibrations` or DIR.
@@ -13,7 +13,13 @@ unless you name another file, and each frame is saved as `ID.fits` in `calibrati
 | 0 | Every image is complete. |
 | 1 | The tree marks some image INCOMPLETE, and says why. |
 | 2 | The command, the rules or an address is wrong. |
-| 3 | A server or the disk failed, or a change that was logged during the run spoiled a set. There's no tree. Run it again: finished downloads are kept. |
+| 3 | A server or the disk failed, too many frames were gone or damaged, or a change that was logged during the run spoiled a set. There's no tree. Run it again: finished downloads are kept. |
+
+A frame whose data is gone or damaged is left out, and named below the trees. One answer can't tell
+such a loss from an outage of the archive's downloads, so a run may leave out 20 frames, or N with
+`--max-lost N`, and stops with 3 at the next. N is written in digits, and may be 0. Each identifier
+counts once over the whole run, and unknown images don't count. An outage that touches no more than
+N frames still looks like a loss.
 
 ## Try it
 This builds the program as tmp/main, and runs it against a demo that serves for ten minutes.

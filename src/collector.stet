@@ -85,6 +85,7 @@ pub spec fn has_no_failure() -> Bool {
 pub fn collect(ids: [Id], rules: Rulebook, take finder: Finder, take store: Store) -> Collection {
   claim if succeeds { identical(result.plan.rules, rules) }
   claim if succeeds { has_no_failure() }
+  claim if succeeds { result.tally.lost.size <= store.max_lost }
 
   // **No image that was asked for is left out.**
   claim if succeeds {

@@ -1,4 +1,4 @@
-// calframes [--rules FILE] [--out DIR] IMAGE...
+// calframes [--rules FILE] [--out DIR] [--max-lost N] IMAGE...
 //
 // Downloads the calibration frames that science images need. ARCHIVE_URL and LOG_URL say where the
 // archive and the engineering log are.
@@ -14,20 +14,39 @@ import ./exposures { Id }
 import ./finder { ConflictingRecords, Finder }
 import ./recheck { LateChange }
 import ./rulebook { Rulebook }
-import ./store { NameClash, Store, StoreError }
+import ./store { NameClash, Store, StoreError, TooManyLost }
 import ./tree
 
 // Downloads the calibration frames that science images need. Set ARCHIVE_URL and LOG_URL first.
 data Options {
-  images: Images,    // the archive's identifiers of the images
+  images: Images,  // the archive's identifiers of the images
   rules: cli.File?,  // the observatory's matching rules (rules.json by default)
-  out: cli.File?,    // the folder for the frames (calibrations by default)
+  out: cli.File?,  // the folder for the frames (calibrations by default)
+  max_lost: Limit = Limit { count: 20 },  // how many frames may be gone or damaged
 }
 
 type Images = List<Id> where it.size > 0
 
+// The value of --max-lost.
+data Limit { count: Int } where count >= 0
+
+Limit is Shown {
+  fn text(self) -> Text { "{@count}" }
+}
+
+Limit is FromText {
+  misfit = "must be a whole number from 0 up"
+
+  fn read(text: Str) -> Limit? {
+    if text.is_empty() or not text.bytes.all(b => b.is_digit()) { return none }
+
+    // A number that's too large for an Int acts just as the largest does, since no run gets there.
+    Limit { count: text.to_int() else Int.max_value() }
+  }
+}
+
 Options is cli.Cli {
-  images as "IMAGE", rules as "--rules FILE", out as "--out DIR"
+  images as "IMAGE", rules as "--rules FILE", out as "--out DIR", max_lost as "--max-lost N"
 }
 
 // Only the store writes or removes files.
@@ -59,6 +78,9 @@ fn run(options: Options) -> Bool {
     any recheck.confirm(plan, _) returned _ { identical(plan, collection.plan) }
   }
 
+  // **Nor if more frames were lost than the user allows.**
+  claim before tree.draw(collection, _) { collection.tally.lost.size <= options.max_lost.count }
+
   // **It only reports success if every image that was named is complete.**
   claim if succeeds and result {
     any collector.collect returned collection {
@@ -68,7 +90,7 @@ fn run(options: Options) -> Bool {
 
   rules = read_rules(options.rules?.path() else "rules.json")
   (source, log) = connect(rules) catch e { fail BadSetup { message: "{e}" } }
-  store = Store.open(options.out?.path() else "calibrations", source)
+  store = Store.open(options.out?.path() else "calibrations", source, options.max_lost.count)
   collection = collector.collect(options.images, rules, Finder.new(source, log), store)
   unlisted_kinds = collection.unlisted_kinds.union(recheck.confirm(collection.plan, log))
   io.write_stdout(tree.draw(collection, unlisted_kinds))
@@ -94,6 +116,11 @@ fn main() -> u8 {
         "{e.change.id} was logged during this run, and comes between {e.target} and {e.frame}",
       )
       DownloadError(e) => report(3, "can't download {e.id}: {e.reason.operator_message()}")
+      TooManyLost(e) => report(
+        3,
+        "too many frames are gone or damaged (--max-lost is {e.max_lost}), "
+          + "so the archive's downloads may be down",
+      )
       StoreError(e) => report(3, "can't use the folder: {e.reason}")
       NameClash(e) => report(3, "can't save {e.name} beside {e.taken}, on a disk that ignores case")
       io.Error(e) => report(3, "can't print the tree: {e}")

@@ -585,6 +585,30 @@ test "a run may lose as many frames as the limit" {
   with_tool(any_flat_rules, () => expect run_command(command) == CommandResult { stdout: expected })
 }
 
+test "at the limit, the downloads that are under way are finished and kept, and no more begin" {
+  Peers.frames = [science("s", 0), flat("gone", 0)] + [1, 2, 3, 4].map(at => flat("f{at}", at))
+  Peers.bad_data["gone"] = FakeResponse { status: 404 }
+  for id in ["f1", "f2", "f3"] {
+    Peers.bad_data[id] = FakeResponse { body: pixels(id), delay_ms: 1000 }
+  }
+
+  with_tool(flat_rules.replace("2", "5"), () => {
+    expect run_command("--max-lost 0 s") == too_many_lost(0)
+    expect files_in("calibrations") == files_of(["f1", "f2", "f3"])
+    expect not Peers.downloads.has("f4")
+
+    Peers.bad_data = Map()
+    expect run_command("--max-lost 0 s").stdout.ends_with("5 frames, 2 newly downloaded.\n")
+  })
+}
+
+test "a download that fails after the limit was passed doesn't hide why the run stopped" {
+  Peers.frames = [science("s", 0), flat("busy", 1), flat("gone", 2)]
+  Peers.bad_data["busy"] = FakeResponse { status: 503, delay_ms: 1000 }
+  Peers.bad_data["gone"] = FakeResponse { status: 404 }
+  with_tool(flat_rules, () => expect run_command("--max-lost 0 s") == too_many_lost(0))
+}
+
 type FrameCount = Int where 1 <= it <= 30
 type ImageCount = Int where 1 <= it <= 3
 
@@ -755,6 +779,24 @@ test "a mistake in the command or the rules exits with 2" {
     write_file("other.json", flat_rules.replace("2", "0"))
     run = run_command("s --rules other.json")
     expect run.exit_code == 2 and run.stderr.contains("wfc.science[0].count")
+  })
+}
+
+// Neither address is set, so a limit that's accepted gets as far as that.
+test "the limit on lost frames is any whole number from 0 up" {
+  (limit, words) = each(
+    ("-1", "--max-lost"),
+    ("2.5", "--max-lost"),
+    ("1e3", "--max-lost"),
+    ("many", "--max-lost"),
+    ("0", "ARCHIVE_URL"),
+    ("1000000", "ARCHIVE_URL"),
+    ("100000000000000000000", "ARCHIVE_URL"),
+  )
+  rules = any_flat_rules.replace(`"flat": []`, `"flat": [], "arc": []`)
+  scenarios.run(main, autostart: false, files: [("rules.json", rules.bytes)], () => {
+    run = run_command("--max-lost {limit} s")
+    expect (run.exit_code, run.stdout) == (2, "") and run.stderr.contains(words)
   })
 }
 

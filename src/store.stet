@@ -16,24 +16,44 @@ pub type Store {
   archive: read Archive,
   folder: Path,
   spellings: Map<Text, Text>,  // Each name that's in the folder or on its way, by its lower case.
+  pub readonly max_lost: Int,
   outcomes: Map<Id, Outcome> = Map(),
+  lost_count: Int = 0,
 }
+  claim @lost_count == @outcomes.count((_, outcome) => outcome is :lost(_))
+  // **The store never takes more frames for lost than the user allows.**
+  claim @lost_count <= @max_lost
+
+// Counts the run's losses while downloads are under way, and their outcomes aren't recorded yet.
+shared port Losses = LossCounter { add, so_far }
+
+type LossCounter { count: Int }
+
+fn LossCounter.add(edit self) { @count += 1 }
+
+fn LossCounter.so_far(self) -> Int { @count }
 
 pub data StoreError { reason: io.Error }
 
 // The disk would take these two names for one file.
 pub data NameClash { name: Text, taken: Text }
 
+// One answer can't tell a loss from an outage of the downloads, but this many suggest an outage.
+pub data TooManyLost { max_lost: Int }
+
 // How many frames this run has stored, how many of those it had to download, and which it couldn't.
 pub data Tally { stored: Int, downloaded: Int, lost: List<(Id, Loss)> }
 
-pub fn Store.open(take folder: Path, archive: Archive) -> Store {
+pub fn Store.open(take folder: Path, archive: Archive, max_lost: Int) -> Store {
+  require max_lost >= 0
+  claim if succeeds { result.max_lost == max_lost }
+
   io.make_folders(folder) catch reason { fail StoreError { reason } }
 
   // A run that was killed may have left part of a download in a hidden file.
   _ = file_changes.remove_temps(folder) catch reason { fail StoreError { reason } }
   names = io.list_names(folder) catch reason { fail StoreError { reason } }
-  Store { archive, folder, spellings: Map.of(names, name => (name.lower_ascii(), name)) }
+  Store { archive, folder, spellings: Map.of(names, name => (name.lower_ascii(), name)), max_lost }
 }
 
 // Whether this run has downloaded the frame, or found it in the folder.
@@ -42,7 +62,8 @@ pub spec fn Store.holds(self, id: Id) -> Bool {
 }
 
 pub spec fn Store.follows(self, earlier: Store) -> Bool {
-  every id, outcome in earlier.outcomes { @outcomes.get(id) == outcome }
+  @max_lost == earlier.max_lost
+    and every id, outcome in earlier.outcomes { @outcomes.get(id) == outcome }
 }
 
 // Makes sure that the folder has each of these distinct frames, unless it turns out to be lost.
@@ -70,10 +91,15 @@ pub fn Store.keep(edit self, frames: [Frozen<Frame>]) {
   wanted = frames.filter(frame => not @outcomes.has(frame.id))
   for frame in wanted { @reserve_name(frame.value) }
 
-  outcomes = tasks.map(wanted, max_tasks: parallel_downloads, frame => @fetch(frame.value))
+  outcomes = with Losses = LossCounter { count: @lost_count } {
+    tasks.map(wanted, max_tasks: parallel_downloads, frame => @fetch_within_limit(frame.value))
+  }
+
   prove every index in 0..wanted.size {
-    any Store.fetch(_, frame) returned fetched {
-      frame.id == wanted[index].id and fetched == outcomes[index]
+    if outcomes[index] is some(outcome) {
+      any Store.fetch(_, frame) returned fetched {
+        frame.id == wanted[index].id and fetched == outcome
+      }
     }
   }
 
@@ -83,8 +109,40 @@ pub fn Store.keep(edit self, frames: [Frozen<Frame>]) {
       @outcomes.has(each.id) or any later in index..wanted.size { wanted[later].id == each.id }
     }
 
-    @outcomes[frame.id] = outcomes[index]
+    invariant every later in index..wanted.size { not @outcomes.has(wanted[later].id) }
+
+    outcome = outcomes[index] else fail TooManyLost { max_lost: @max_lost }
+    @record(frame.id, outcome)
   }
+}
+
+// A set may be far larger than the limit, so this returns none once that has been passed. Failing
+// then would cancel the other downloads, even one that has arrived and is being saved.
+fn Store.fetch_within_limit(self, frame: Frame) -> Outcome? {
+  if Losses.so_far() > @max_lost { return none }
+
+  outcome = @fetch(frame) catch failure {
+    @check_limit(Losses.so_far())  // If the limit was passed first, that's what stopped the run.
+    fail failure
+  }
+
+  if outcome is :lost(_) { Losses.add() }
+  outcome
+}
+
+fn Store.check_limit(self, lost_count: Int) {
+  if lost_count > @max_lost { fail TooManyLost { max_lost: @max_lost } }
+}
+
+fn Store.record(edit self, id: Id, outcome: Outcome) {
+  proved require not @outcomes.has(id)
+
+  if outcome is :lost(_) {
+    @check_limit(@lost_count + 1)
+    @lost_count += 1
+  }
+
+  @outcomes[id] = outcome
 }
 
 pub fn Store.is_lost(self, id: Id) -> Bool {
@@ -94,8 +152,12 @@ pub fn Store.is_lost(self, id: Id) -> Bool {
 }
 
 pub fn Store.tally(self) -> Tally {
+  claim result.lost.size == @lost_count
+
   var lost = List<(Id, Loss)>()
   for id, outcome in @outcomes {
+    invariant lost.size + _rest.entry_list().count(each => each.value is :lost(_)) == @lost_count
+
     if outcome is :lost(loss) { lost.push((id, loss)) }
   }
 
