@@ -240,6 +240,20 @@ test "a frame that serves many is downloaded and stored once" {
   expect Peers.downloads.sorted() == night_frames
 }
 
+test "four downloads run at once, and no more" {
+  Peers.frames = [science("s", 0)]
+  for at in 1..=12 { Peers.frames.push(bias("b{at}", at)) }
+  Peers.download_ms = 200
+  with_tool(
+    flat_rules.replace("flat", "bias").replace("2", "12"),
+    () => expect run_command("s").exit_code == 0,
+  )
+
+  starts = Peers.download_times
+  in_hand = starts.map(now => starts.count(start => start <= now < start + 200ms))
+  expect starts.size == 12 and in_hand.max() == 4
+}
+
 test "a later run only downloads what's missing or damaged" {
   Peers.frames = night()
   with_tool(example_rules, () => {
@@ -588,10 +602,7 @@ test "a run may lose as many frames as the limit" {
 test "at the limit, the downloads that are under way are finished and kept, and no more begin" {
   Peers.frames = [science("s", 0), flat("gone", 0)] + [1, 2, 3, 4].map(at => flat("f{at}", at))
   Peers.bad_data["gone"] = FakeResponse { status: 404 }
-  for id in ["f1", "f2", "f3"] {
-    Peers.bad_data[id] = FakeResponse { body: pixels(id), delay_ms: 1000 }
-  }
-
+  Peers.download_ms = 1000
   with_tool(flat_rules.replace("2", "5"), () => {
     expect run_command("--max-lost 0 s") == too_many_lost(0)
     expect files_in("calibrations") == files_of(["f1", "f2", "f3"])

@@ -13,12 +13,14 @@ pub shared type Observatory {
   pub ignores_filters: Bool = false,                 // Every search returns every frame.
   pub bad_data: Map<Text, FakeResponse> = Map(),     // The answers to these frames' downloads.
   pub bad_answers: Map<Text, FakeResponse> = Map(),  // The answers at these addresses.
+  pub download_ms: Int = 0,                          // How long each sound download takes.
   pub news: News? = none,
   pub outage: Outage? = none,
   pub calls: Int = 0,
   pub addresses: Set<Text> = Set(),
   pub searches: List<Text> = [],
   pub downloads: List<Text> = [],
+  pub download_times: List<Moment> = [],  // When each was asked for.
 }
 
 // What the two servers are told during a run, once they've answered `after` calls.
@@ -68,7 +70,8 @@ pub Observatory is Peers {
         }
       ["GET", "frames", id, "data"] => {
         @downloads.push(id)
-        @bad_data.get(id) else FakeResponse { body: pixels(id) }
+        @download_times.push(request.at)
+        @bad_data.get(id) else FakeResponse { body: pixels(id), delay_ms: @download_ms }
       }
       else => FakeResponse { status: 404 }
     }
