@@ -1,22 +1,7 @@
 # Notes
 
 ## Open questions about the spec
-- **What do the two servers speak?** The spec names no protocol, so this project defines a small
-  JSON one (README.md). A real archive or log would need its own client module.
-- **What makes two frames distinct?** Only their identifiers and checksums. So one exposure that's
-  archived in two formats counts twice. If a copy's record gives another time, both may be stored,
-  and a copy that's marked good is used though the original is marked bad.
-- **Whose side of a change must a reference's reference be on?** That of the frame it calibrates.
-  If the electronics were swapped between a flat and a science image, and that spoils only biases,
-  the flat is still used, with biases from its own side of the swap.
-- **Is a frame good if its own references can't be found?** It's still chosen, and it and every
-  image above it are marked incomplete. No farther frame is tried in its place.
-- **May settings be merely close,** such as a temperature? No: they match only as equal text.
-- **Can two identifiers differ only in case?** They're taken as two frames, with two files. A
-  disk that ignores case can't hold both in one folder, so there the run stops before it saves the
-  second, unless another run is saving the first at that moment. The alternative is to give such a
-  frame some other name than `ID.fits`.
-- **Are the science images downloaded too?** No, only the frames that calibrate them.
+None.
 
 ## What must always hold
 1. No image or frame is paired with a frame from across a change that spoils that frame's kind, or
@@ -41,15 +26,20 @@
 - An incomplete set names only the nearest change on each side, if it cut off a frame.
 - Nearness is measured between the exposures' starts, a day is 24 hours, and a tie goes to the
   identifier that sorts first.
+- A frame's own references are on its side of a change. So if a change between a flat and an image
+  spoils only biases, the flat is still used, with biases from its own side.
+- A frame whose own references are short is still chosen, and no farther one is tried in its place.
+- Settings match only as equal text, even a temperature.
 - A setting with `=` in its name isn't sent in a search, which can't spell it, but has to match.
-- Two records with one checksum are one exposure, and count once in a set. Files go by identifier.
 - A frame whose data is gone (404 or 410) or fails its checksum is named below the tree, and the
   next nearest takes its place. Any other failed download stops the run.
 - A frame only counts as gone or damaged, and an image as unknown, at a second try. Between the two,
   the archive has to answer a search, or the run stops.
 - Once a run has lost more frames than it may, it begins no more downloads. It stops when those that
   are under way, three at most, have ended, and keeps them if they're sound.
-- The frames of an incomplete set are still downloaded.
+- The frames of an incomplete set are still downloaded. Science images aren't.
+- Identifiers that differ only in case are two frames, with two files. On a disk that ignores case,
+  the run stops before it saves the second, unless another run is saving the first at that moment.
 - A file in the folder that has a needed frame's name but not its checksum is replaced. Frames from
   earlier runs stay, and only the hidden temporary files of a killed run are removed.
 - An image that's unknown to the archive (404 or 410) or the rules, or lacks a setting that has to

@@ -73,6 +73,11 @@ A frame, or a science image, is:
      "start": "2027-01-04T22:10:00Z", "end": "2027-01-04T22:10:05Z",
      "settings": {"binning": "1x1", "filter": "g"}, "sha256": "64 lower-case hex digits"}
 
+Frames are distinct if both their identifiers and their checksums differ. Each record is taken at its
+word on time and quality, and files go by identifier. So two copies count once in a set, but one
+exposure that's archived in a second format counts twice. A copy whose record gives another time may
+be stored beside the original, and a copy that's marked good is used though the original is bad.
+
 A change is:
 
     {"id": "E17", "summary": "window cleaned", "spoils": ["flat"],
