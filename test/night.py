@@ -1,6 +1,7 @@
 #!/usr/bin/env python3
 # Runs the built program over real sockets, on 2,000 images, an archive of a year, a log of 5,000
-# changes and one frame of 200 MB. It checks every pairing that's printed against the raw data.
+# changes and one frame of 200 MB. It checks every pairing that's printed against the raw data,
+# and that the run soon stops when the downloads are down.
 import datetime
 import json
 import os
@@ -44,13 +45,13 @@ rules["wfc"]["dark"] = []
 pathlib.Path("rules.json").write_text(json.dumps(rules))
 
 
-def run():
+def run(out="frames", expected=(1, "")):
     settings = {"ARCHIVE_URL": os.environ["URL"], "LOG_URL": os.environ["URL"]}
-    command = [os.environ["PROGRAM"], "--out", "frames", *images]
+    command = [os.environ["PROGRAM"], "--out", out, *images]
     began = time.monotonic()
     result = subprocess.run(command, env={**os.environ, **settings}, capture_output=True, text=True)
     print(f"{time.monotonic() - began:.1f} s, {sum(server.calls.values())} calls")
-    assert (result.returncode, result.stderr) == (1, ""), (result.returncode, result.stderr)
+    assert (result.returncode, result.stderr) == expected, (result.returncode, result.stderr)
     return result.stdout.splitlines()
 
 
@@ -83,3 +84,9 @@ assert lines[-1] == f"{summary}{len(listed)} newly downloaded.", lines[-1]
 server.calls.clear()
 assert run() == lines[:-1] + [f"{summary}0 newly downloaded."]
 assert not any(call.endswith("/data") for call in server.calls)
+
+server.calls.clear()
+server.data.clear()
+message = "too many frames are gone or damaged (--max-lost is 20), so the archive's downloads may be down"
+assert run("outage", (3, f"calframes: {message}\n")) == []
+assert 21 <= sum(call.endswith("/data") for call in server.calls) <= 24, server.calls
