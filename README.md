@@ -104,6 +104,8 @@ that the tree is drawn from, and the exit code. They're about runs that finish o
 - No frame in a set comes from across a change that spoils its kind, in the log of that exposure's
   own instrument, as it was read after every frame had been chosen (src/matching.stet,
   src/recheck.stet).
+- In each reading of the log, a change that names a kind that the rules don't list is taken to spoil
+  every kind (src/engineering_log.stet). Looking that name up in the rules is only tested.
 - Every frame in a set is marked good, is of the right kind, instrument and settings, and is within
   the rule's days. No two share an identifier or a checksum, and there are never too many.
 - A usable frame is left out of a set only if its data is gone or damaged, or the set has a copy of
@@ -121,17 +123,21 @@ that the tree is drawn from, and the exit code. They're about runs that finish o
 - No tree is drawn after a call to a server has finally failed, apart from a 404 or 410 for an
   image, and a 404, a 410 or a wrong checksum for a frame's data. Those only count if they came
   twice, and the archive answered a search in between.
-- A search or a log has all that was on the pages that were read, and the last of those had no next
-  one (src/archive.stet, src/engineering_log.stet).
+- No tree is drawn by a run that found more frames gone or damaged than `--max-lost` allows
+  (src/main.stet, src/store.stet). That it stops promptly, and only past the limit, is only tested.
+- A search or a log has every frame or change that was on the pages that were read, and the last of
+  those had no next one (src/archive.stet, src/engineering_log.stet).
 
-**Only tested:** reading the rules and looking up a kind's needs; the addresses that are sent, with
-their instrument, settings, dates and page; decoding the answers; the order of a set and its ties;
-naming and hashing the files, that one never replaces another, and that they survive a crash;
-printing the tree; and that a run ends, and exits with 0 when it should. The tests compare the whole
-command with a plain model on random rules, archives and logs for two instruments. They fail each
-call of a run in turn, take the archive out at each, and log changes partway through. They run it
-under kills and power cuts, beside another run, on a simulated disk that ignores case, and on 2,000
-images over real sockets. The servers in every test are this project's own fakes.
+**Only tested:** reading the options and the rules, and looking up a kind's needs; the addresses
+that are sent, with their instrument, settings, dates and page; decoding the answers; the order of a
+set and its ties; that at most four downloads run at once; naming and hashing the files, that one
+never replaces another, and that they survive a crash; printing the tree, and the lines about
+unlisted kinds; and that a run ends, and exits with 0 when it should. The tests compare the whole
+command with a plain model on random rules, archives and logs for two instruments, with misspelled
+kinds and lost frames. They fail each call of a run in turn, take the archive out at each, take out
+just its downloads, and log changes partway through. They run it under kills and power cuts, beside
+another run, on a simulated disk that ignores case, and on 2,000 images over real sockets. The
+servers in every test are this project's own fakes.
 
 **Checked on every run:** the checksum of each frame that's downloaded or found in the folder; that
 no kind ends up needing itself; that one identifier never has two different records; and that no
