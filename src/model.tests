@@ -50,18 +50,17 @@ fn Model.is_harmless(self, work: Work, kind: Kind) -> Bool {
 
 // The lines about the kinds that the rules don't list. Every image has a set.
 pub fn Model.warnings(self, images: [Shot]) -> List<Text> {
-  var lines = List<Text>()
+  var unlisted = List<(Text, Text)>()
   for work in @works {
     if not images.any(image => image.camera == work.camera) { continue }
     for name in work.spoils.filter(each => not @lists(work.camera, each)) {
-      lines.push_unique(
-        "The rules for {work.camera.name} have no kind \"{name}\", "
-          + "so a change that spoils it spoils every kind."
-      )
+      unlisted.push_unique((copy work.camera.name, name))
     }
   }
 
-  lines.sorted()
+  unlisted.sorted().map(((camera, name)) => {
+    "The rules for {camera} have no kind \"{name}\", so a change that spoils it spoils every kind."
+  })
 }
 
 // Looks at every hour from the first exposure's start to the last one's end.
