@@ -9,10 +9,14 @@ None.
 2. A set has the required number of distinct, good, matching frames, or is marked incomplete, and
    then so is every image that depends on it.
 3. A set gets the nearest frames in time, and is never left short while the archive has a usable one.
+   With `at_least`, that's among the frames of the set's value.
 4. A frame that serves many images is stored only once.
 5. Every frame that the tree lists is in the folder, whole and with the archive's checksum.
 6. A server that fails is never taken to have said "no changes" or "no frames".
 7. No tree is printed by a run that lost more frames than `--max-lost` allows.
+8. No set has a frame outside a tolerance or below the exposure's value, or mixes two values of its
+   `at_least` setting.
+9. No set is short while one allowed value has enough usable frames.
 
 ## Other rules
 - A change separates two exposures if any instant of it falls during or between them, in either
@@ -23,16 +27,29 @@ None.
   lines. There's one for each such name in either reading of the log, for each instrument that has a
   set in the tree, even if nothing was cut off. They're sorted by instrument and then name, by the
   bytes that were logged, and control characters are then replaced.
-- An incomplete set names only the nearest change on each side, if it cut off a frame.
+- An incomplete set names only the nearest change on each side, if it cut off a matching frame of
+  any allowed value, other than a copy of a nearer frame in the set.
 - Nearness is measured between the exposures' starts, a day is 24 hours, and a tie goes to the
   identifier that sorts first.
 - A frame's own references are on its side of a change. So if a change between a flat and an image
   spoils only biases, the flat is still used, with biases from its own side.
 - A frame whose own references are short is still chosen, and no farther one is tried in its place.
-- Settings match only as equal text, even a temperature.
+- `same` compares text, so `300` isn't `300.0` there, even if both are JSON numbers. A record that
+  gives `300` is the same record as one that gives `"300"`.
+- `within` and `at_least` compare exact decimals. `-0` is 0, even as a tolerance. An `at_least` of
+  null is the same as none.
+- An exposure with no number for one of those settings gets an empty set, which names the first such
+  setting by bytes, unless a `same` setting is missing too. No search is made for it.
+- A set takes the smallest value that has enough frames, or else the one with the most, and the
+  smaller in a tie. Copies that give different values count once for each of those values.
+- A search stops widening when its set is full. If the set's value is larger than the exposure's, it
+  goes on to `max_days`, or until changes on both sides cut off every farther frame.
 - A setting with `=` in its name isn't sent in a search, which can't spell it, but has to match.
 - A frame whose data is gone (404 or 410) or fails its checksum is named below the tree, and the
-  next nearest takes its place. Any other failed download stops the run.
+  set is chosen again without it, which may move it to another value. Any other failed download stops
+  the run.
+- Frames that were fetched for a value that was then abandoned stay in the folder. Their own
+  references aren't fetched, and the summary only counts them if another set has them.
 - A frame only counts as gone or damaged, and an image as unknown, at a second try. Between the two,
   the archive has to answer a search, or the run stops.
 - Once a run has lost more frames than it may, it begins no more downloads. It stops when those that
