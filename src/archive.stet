@@ -3,7 +3,7 @@ import error
 import json { Json }
 import time { Date }
 import web
-import ./exposures { Frame, Id, Name }
+import ./exposures { Frame, Id, Name, Value }
 import ./servers
 
 pub type Archive { api: web.Client }
@@ -51,7 +51,7 @@ fn Archive.find_once(self, id: Id) -> Frame? {
   frame
 }
 
-pub data Query { instrument: Name, kind: Name, settings: List<(Text, Text)> }
+pub data Query { instrument: Name, kind: Name, settings: List<(Text, Value)> }
 
 pub spec fn Query.matches(self, frame: Frame) -> Bool {
   frame.instrument == @instrument

@@ -1,4 +1,4 @@
-import ./samples { frame, hour }
+import ./samples { frame, hour, settings }
 
 fn archive() -> Archive { at("https://archive.example/v1") }
 
@@ -32,6 +32,20 @@ test "a record that gives no quality isn't taken for a good one" {
   }
 }
 
+test "a setting that's a JSON number counts as the text that it's written in" {
+  written = each("300", "300.0", "-1.004E+02", "-0", "1e400", "12345678901234567890123456789.10")
+  with Http = web.FakeHttp { replies: [web.reply(200, record("a").replace(`"r"`, written))] } {
+    expect archive().find("a")?.settings == settings([("binning", "1x1"), ("filter", written)])
+  }
+}
+
+test "a setting can't be any other kind of JSON" {
+  written = each("true", "null", "[1]", `{"value":1}`, "01", "NaN")
+  with Http = web.FakeHttp { replies: [web.reply(200, record("a").replace(`"r"`, written))] } {
+    expect archive().find("a") fails ArchiveError { .. }
+  }
+}
+
 test "a call is tried five times" {
   busy = [429, 500, 502, 504].map(status => web.reply(u16(status)))
   with Http = web.FakeHttp { replies: busy + [web.reply(200, record("a"))] } {
@@ -51,7 +65,8 @@ test "a search sends the settings and the dates, and reads every page" {
     ],
   }
 
-  query = Query { instrument: "wfc", kind: "flat", settings: [("filter", "r&g"), ("grism", "")] }
+  wanted: List<(Text, Value)> = [("filter", Value { text: "r&g" }), ("grism", Value { text: "" })]
+  query = Query { instrument: "wfc", kind: "flat", settings: wanted }
   with Http = edit http {
     found = archive().search(query, time.date(hour(0)), time.date(hour(48)))
     expect found.frames.map(each => "{each.id}") == ["a", "b"]

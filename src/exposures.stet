@@ -28,13 +28,24 @@ fn is_checksum(text: Str) -> Bool {
   text.size == 64 and text.bytes.all(b => b is '0'..='9' | 'a'..='f')
 }
 
+// A setting's value, as its record writes it, whether that's as a JSON string or a JSON number.
+pub data Value { text: Text }
+
+pub Value is Shown, FromText {
+  is_number = true
+
+  fn text(self) -> Text { @text }
+
+  fn read(text: Str) -> Value? { Value { text } }
+}
+
 pub data Frame {
   id: Id,
   instrument: Name,
   kind: Name,
   start: Moment,
   end: Moment,
-  settings: Map<Text, Text>,
+  settings: Map<Text, Value>,
   quality: Text? = none,  // Only "good" frames calibrate anything.
   sha256: Checksum,
 } where start <= end, "an exposure can't end before it starts"

@@ -3,7 +3,7 @@
 import time { Date, DayNumber }
 import ./archive { Archive, Listing, Query, is_never_withheld }
 import ./engineering_log { EngineeringLog, History, UnlistedKind }
-import ./exposures { Frame, Id, Name }
+import ./exposures { Frame, Id, Name, Value }
 import ./matching { Days, FrameSet, Need }
 import ./searched { Run, Searched, covers, day_of, gaps, includes }
 
@@ -128,7 +128,7 @@ fn query_for(target: Frame, need: Need) -> Query? {
     }
   }
 
-  var settings = List<(Text, Text)>()
+  var settings = List<(Text, Value)>()
   for name in need.same { settings.push((name, try target.settings.get(name))) }
   Query { instrument: target.instrument, kind: need.kind, settings }
 }

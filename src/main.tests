@@ -200,12 +200,27 @@ test "the dates widen no further than the rule allows" {
 test "a search finds the frames that have all of the settings, however those are spelled" {
   (name, value) =
     each(("read mode", "H\u{3b1} + [N II]"), ("a&b", "50% &page=9"), ("grism", ""), ("a=b", "c"))
-  settings = Map.of_pairs([(copy name, copy value), ("filter", "r")])
+  settings = samples.settings([(copy name, copy value), ("filter", "r")])
   matching = [science("s", 3), flat("f1", 1), flat("f2", 2)]
   Peers.frames = matching.map(each => Frame { ..each, settings }) + [flat("nearer", 3)]
   with_tool(flat_rules.replace(`"filter"`, "{json.quote(name)}, \"filter\""), () => {
     run = run_command("s")
     expect run.exit_code == 0 and not run.stdout.contains("nearer")
+  })
+}
+
+test "`same` compares the text of a JSON number, and not its value" {
+  Peers.frames = [
+    frame("s", "science", 0, filter: "1.50"),
+    frame("nearer", "flat", 1, filter: "1.5"),
+    frame("f1", "flat", 2, filter: "1.50"),
+    frame("f2", "flat", 3, filter: "1.50"),
+  ]
+  Peers.unquoted = ["1.5", "1.50"]
+  Peers.ignores_filters = each(false, true)
+  with_tool(flat_rules, () => {
+    expect run_command("s").exit_code == 0
+    expect files_in("calibrations") == files_of(["f1", "f2"])
   })
 }
 
@@ -852,7 +867,7 @@ fn stock_observatory(model: Model) {
       kind: shot.kind.name,
       start: hour(shot.start),
       end: hour(shot.end),
-      settings: shot.settings,
+      settings: samples.settings(shot.settings.map((name, value) => (name, value))),
       quality: if shot.fault is :bad_quality { "saturated" } else { "good" },
       sha256: checksum(shot.pixels),
     })

@@ -1,4 +1,4 @@
-import ./samples { change, frame, history, hour }
+import ./samples { change, frame, history, hour, settings }
 
 fn flats(count: Count) -> Need { Need { kind: "flat", count, same: ["filter"], max_days: 3 } }
 
@@ -40,7 +40,7 @@ test "a frame has to be good, and of the right kind, instrument and settings" {
 }
 
 test "a setting that the rule doesn't name may differ" {
-  binned = Frame { ..flat("a", 1), settings: Map.of_pairs([("filter", "r"), ("binning", "2x2")]) }
+  binned = Frame { ..flat("a", 1), settings: settings([("filter", "r"), ("binning", "2x2")]) }
   expect set_of(1, [binned]).ids() == "a"
 }
 

@@ -10,6 +10,7 @@ import ./samples { pixels }
 pub shared type Observatory {
   pub frames: List<Frame> = [],
   pub logs: Map<Text, List<Change>> = Map(),         // Each instrument's changes.
+  pub unquoted: List<Text> = [],                     // These values are sent as JSON numbers.
   pub ignores_filters: Bool = false,                 // Every search returns every frame.
   pub bad_data: Map<Text, FakeResponse> = Map(),     // The answers to these frames' downloads.
   pub bad_answers: Map<Text, FakeResponse> = Map(),  // The answers at these addresses.
@@ -62,11 +63,11 @@ pub Observatory is Peers {
         }
 
         found = @frames.filter(frame => @ignores_filters or is_asked_for(frame, request))
-        page("frames", found.map(frame => json.encode(frame)), request)
+        page("frames", found.map(frame => record(frame, @unquoted)), request)
       }
       ["GET", "frames", id]
         if @frames.first_where(frame => frame.id == id) is some(frame) => FakeResponse {
-          body: json.encode(frame),
+          body: record(frame, @unquoted),
         }
       ["GET", "frames", id, "data"] => {
         @downloads.push(id)
@@ -76,6 +77,12 @@ pub Observatory is Peers {
       else => FakeResponse { status: 404 }
     }
   }
+}
+
+fn record(frame: Frame, unquoted: [Text]) -> Text {
+  var text = json.encode(frame)
+  for value in unquoted { text = text.replace(json.quote(value), value) }
+  text
 }
 
 fn parameter(request: PeerRequest, name: Str) -> Text {
@@ -100,7 +107,7 @@ fn is_asked_for(frame: Frame, request: PeerRequest) -> Bool {
   frame.instrument == parameter(request, "instrument")
     and frame.kind == parameter(request, "kind")
     and parameter(request, "from") <= "{time.date(frame.start)}" <= parameter(request, "to")
-    and settings_asked_for(request).all(((name, value)) => frame.settings.get(name) == value)
+    and settings_asked_for(request).all(((name, value)) => frame.settings.get(name)?.text == value)
 }
 
 fn page(name: Str, items: [Text], request: PeerRequest) -> FakeResponse {

@@ -5,7 +5,7 @@ import sha256
 import web
 import ./changes { Change }
 import ./engineering_log { History }
-import ./exposures { Frame }
+import ./exposures { Frame, Value }
 import ./rulebook { Rulebook }
 
 pub fn hour(hours: Int) -> Moment { Moment.from_seconds(1_799_107_200) + 1h * hours }
@@ -15,6 +15,10 @@ pub fn checksum(contents: Str) -> Text { codec.hex(sha256.sha256(contents)) }
 // A frame such as "a+copy" has the same pixels as "a".
 pub fn pixels(id: Str) -> Text { "pixels of {id.cut('+').0}" }
 
+pub fn settings(pairs: [(Text, Text)]) -> Map<Text, Value> {
+  Map.of(pairs, ((name, text)) => (name, Value { text }))
+}
+
 // A good exposure of one minute.
 pub fn frame(id: Str, kind: Str, at: Int, filter: Str = "r") -> Frame {
   Frame {
@@ -23,7 +27,7 @@ pub fn frame(id: Str, kind: Str, at: Int, filter: Str = "r") -> Frame {
     kind,
     start: hour(at),
     end: hour(at) + 1m,
-    settings: Map.of_pairs([("binning", "1x1"), ("filter", copy filter)]),
+    settings: settings([("binning", "1x1"), ("filter", copy filter)]),
     quality: "good",
     sha256: checksum(pixels(id)),
   }
