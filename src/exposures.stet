@@ -1,5 +1,6 @@
 // What the archive knows about an exposure, whether it's a science image or a calibration frame.
 import json { Json }
+import ./numbers { Number }
 
 // The name of an instrument, a kind of frame or a setting. Names are printed as they are.
 pub type Name = Text where is_name(it), "must be printable text that isn't empty"
@@ -51,6 +52,9 @@ pub data Frame {
 } where start <= end, "an exposure can't end before it starts"
 
 pub Frame is Json
+
+// Returns none if the record lacks that setting, or it isn't a number.
+pub fn Frame.number(self, name: Str) -> Number? { numbers.read((try @settings.get(name)).text) }
 
 expect is_id("WFC.2027-01-05T03:10:00.250") and is_id("a+b_c")
 expect not is_id(each("", ".", "..", ".hidden", "a/b", "a b", "a\n", "%2e"))

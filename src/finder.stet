@@ -120,13 +120,16 @@ pub fn Finder.best_set(
   }
 }
 
-// Returns none if the target lacks a setting that has to match, since then no frame can.
+// Returns none if the target lacks a setting or a number that has to match, since then no frame
+// can.
 fn query_for(target: Frame, need: Need) -> Query? {
   claim every frame: Frame {
     if matching.meets(need, target, frame, need.max_days) {
       result is some(query) and query.matches(frame)
     }
   }
+
+  if need.missing_number(target) is not none { return none }
 
   var settings = List<(Text, Value)>()
   for name in need.same { settings.push((name, try target.settings.get(name))) }

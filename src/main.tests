@@ -569,6 +569,89 @@ test "an unlisted kind is named, even if only one reading of the log has it" {
   })
 }
 
+// ## Settings that are numbers
+
+// Science images need darks, which need nothing.
+fn dark_rules(count: Int, fields: Str) -> Text {
+  need = `{"kind": "dark", "same": [], "max_days": 7, "count": ` + "{count}, {fields}\}"
+  `{"wfc": {"dark": [], "science": [` + need + "]\}\}"
+}
+
+// An exposure of five seconds, with settings such as "temp=-100 gain=2".
+fn exposure(id: Str, kind: Str, start: Moment, settings: Str) -> Frame {
+  pairs = settings.words().map(word => {
+    (name, some(value)) = word.cut('=') else panic("a setting has a value")
+    (copy name, copy value)
+  })
+
+  Frame { ..frame(id, kind, 0), start, end: start + 5s, settings: samples.settings(pairs) }
+}
+
+fn image_with(settings: Str) -> Frame { exposure("s", "science", hour(0), settings) }
+
+fn dark(id: Str, at: Int, settings: Str) -> Frame { exposure(id, "dark", hour(at), settings) }
+
+fn stock_cooled_night(image_settings: Str) {
+  Peers.frames = [
+    image_with(image_settings),
+    dark("a", 1, "temp=-100.41"),
+    dark("b", 2, "temp=cold"),
+    dark("c", 3, ""),
+    dark("d", 4, "temp=-99.8"),
+    dark("e", 5, "temp=-1.004E+02"),
+    dark("f", 6, "temp=-100.1"),
+  ]
+  Peers.unquoted = ["-99.8"]
+}
+
+test "the nearest frames within the tolerance are chosen, by one search that doesn't send it" {
+  stock_cooled_night("temp=-100.1")
+  expected = """
+    s  2027-01-05T00:00:00Z
+    └─ dark: 2 of 2
+       ├─ d  2027-01-05T04:00:00Z
+       └─ e  2027-01-05T05:00:00Z
+
+    1 image, 0 incomplete. 2 frames, 2 newly downloaded.
+
+    """
+  with_tool(dark_rules(2, `"within": {"temp": 0.3}`), () => {
+    expect run_command("s") == CommandResult { stdout: expected }
+  })
+
+  expect Peers.searches.size == 1 and not Peers.addresses.any(each => each.contains("temp"))
+}
+
+// Runs the image `s`, which has to be incomplete, and returns the line of its first set.
+fn short_set_line() -> Text {
+  run = run_command("s")
+  expect run.exit_code == 1
+  run.stdout.lines()[1]
+}
+
+test "an image with no number for a setting gets an empty set, and no search" {
+  stock_cooled_night(each("temp=n/a", "temp=", ""))
+  with_tool(dark_rules(2, `"within": {"temp": 0.3}`), () => {
+    expect short_set_line() == "└─ dark: 0 of 2  INCOMPLETE: s has no number for temp"
+  })
+
+  expect Peers.searches == []
+}
+
+test "a missing `same` setting is named, or else the first by bytes that has no number" {
+  (settings, reason) = each(
+    ("", "no setting zone"),
+    ("zone=1", "no number for Z"),
+    ("zone=1 Z=1", "no number for gain"),
+    ("zone=1 Z=1 gain=1", "no number for temp"),
+  )
+  stock_cooled_night(settings)
+  rules = dark_rules(2, `"within": {"temp": 1, "Z": 1, "gain": 1}`)
+  with_tool(rules.replace(`"same": []`, `"same": ["zone"]`), () => {
+    expect short_set_line() == "└─ dark: 0 of 2  INCOMPLETE: s has {reason}"
+  })
+}
+
 // ## The limit on lost frames
 
 fn too_many_lost(limit: Int) -> CommandResult {
@@ -822,6 +905,22 @@ test "the limit on lost frames is any whole number from 0 up" {
   rules = any_flat_rules.replace(`"flat": []`, `"flat": [], "arc": []`)
   scenarios.run(main, autostart: false, files: [("rules.json", rules.bytes)], () => {
     run = run_command("--max-lost {limit} s")
+    expect (run.exit_code, run.stdout) == (2, "") and run.stderr.contains(words)
+  })
+}
+
+// Neither address is set, so rules that are accepted get as far as that.
+test "a wrong rule about a number exits with 2, and names the setting" {
+  (fields, words) = each(
+    (`"same": ["binning"], "within": {"ccdtemp": -0.5}`, "ccdtemp"),
+    (`"same": ["binning"], "within": {"ccdtemp": "0.5"}`, "ccdtemp"),
+  )
+  rules = `{"wfc": {"science": [{"kind": "dark", "count": 3, "max_days": 14, FIELDS}], "dark": []}}`.replace(
+    "FIELDS",
+    fields,
+  )
+  scenarios.run(main, autostart: false, files: [("rules.json", rules.bytes)], () => {
+    run = run_command("s")
     expect (run.exit_code, run.stdout) == (2, "") and run.stderr.contains(words)
   })
 }

@@ -3,6 +3,7 @@ import json { Json }
 import ./changes { Change }
 import ./engineering_log { History }
 import ./exposures { Frame, Name }
+import ./numbers { Tolerance }
 
 pub type Count = Int where it >= 1
 
@@ -10,8 +11,23 @@ pub type Count = Int where it >= 1
 pub type Days = Int where 1 <= it <= 3_652_425
 
 // One of the observatory's rules, such as "five flats with the same filter, from within a week".
-pub data Need { kind: Name, count: Count, same: List<Name>, max_days: Days }
+pub data Need {
+  kind: Name,
+  count: Count,
+  same: List<Name>,
+  max_days: Days,
+  within: Map<Name, Tolerance> = Map(),
+}
+
 pub Need is Json
+
+// The settings that are compared as numbers.
+pub fn Need.numeric_settings(self) -> List<Name> { @within.keys() }
+
+// Returns the first of those, by bytes, that `target` has no number for.
+pub fn Need.missing_number(self, target: Frame) -> Name? {
+  @numeric_settings().filter(name => target.number(name) is none).min()
+}
 
 // The frames that calibrate `target`, nearest first.
 pub type FrameSet {
@@ -47,6 +63,17 @@ pub spec fn meets(need: Need, target: Frame, frame: Frame, days: Int) -> Bool {
     and every name in need.same {
       target.settings.has(name) and frame.settings.get(name) == target.settings.get(name)
     }
+    and is_in_tolerance(need, target, frame)
+}
+
+spec fn is_in_tolerance(need: Need, target: Frame, frame: Frame) -> Bool {
+  every name, tolerance in need.within {
+    target.number(name) is some(own)
+      and frame.number(name) is some(value)
+      and own.exact() - tolerance.margin.exact()
+        <= value.exact()
+        <= own.exact() + tolerance.margin.exact()
+  }
 }
 
 spec fn is_repeat(a: Frame, b: Frame) -> Bool { a.id == b.id or a.sha256 == b.sha256 }
@@ -86,6 +113,11 @@ fn Need.accepts(self, target: Frame, frame: Frame, days: Days) -> Bool {
   if frame.kind != @kind or frame.instrument != target.instrument { return false }
   if frame.quality != "good" or distance(target, frame) > 24h * days { return false }
   @same.all(name => target.settings.get(name) is some(value) and frame.settings.get(name) == value)
+    and @within.all((name, tolerance) => {
+      target.number(name) is some(own)
+        and frame.number(name) is some(value)
+        and value.is_within(tolerance.margin, own)
+    })
 }
 
 // Returns the candidates that `need` accepts, nearest first, and by identifier in a tie.

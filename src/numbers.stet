@@ -1,5 +1,6 @@
 // The numbers that settings can be, which compare exactly, as decimals.
 import big { Integer }
+import json { RawJson }
 
 const max_size = 40
 const max_exponent = 99
@@ -47,4 +48,18 @@ pub fn Number.is_within(self, margin: Number, other: Number) -> Bool {
   claim result == ((@exact() - other.exact()).abs() <= margin.exact())
 
   @units.sub(other.units).abs().compare(margin.units) <= 0
+}
+
+// How far apart two values of a setting may be. The rules give it as a JSON number.
+pub type Tolerance { pub readonly margin: Number, written: RawJson }
+
+pub Tolerance is StandIn {
+  rejection = "must be a number from 0 up, in 40 characters at most, with no more than two digits in an exponent"
+
+  fn stand_in(self) -> RawJson { @written }
+
+  fn from_stand_in(take written: RawJson) -> Tolerance? {
+    margin = try read(written.text())
+    if margin.units.negative { none } else { Tolerance { margin, written } }
+  }
 }

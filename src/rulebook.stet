@@ -13,6 +13,7 @@ pub type Problem =
   | malformed(json.Error)
   | undeclared(instrument: Name, kind: Name)
   | circular(instrument: Name, kinds: List<Name>)
+  | text_and_number(instrument: Name, kind: Name, setting: Name)
 
 pub fn Problem.message(self) -> Text {
   match self {
@@ -21,6 +22,8 @@ pub fn Problem.message(self) -> Text {
       "{instrument} needs frames of kind {kind}, which has no entry (write [] if it needs nothing)"
     :circular(instrument, kinds) =>
       "the needs of {instrument} go round in a circle: {kinds.join(", ")}"
+    :text_and_number(instrument, kind, setting) =>
+      "{instrument}.{kind}: {setting} is in same, so it can't be compared as a number too"
   }
 }
 
@@ -29,7 +32,10 @@ pub fn parse(source: [u8]) -> Rulebook {
     fail Problem.malformed(e)
   }
 
-  for instrument, needs in instruments { check_order(instrument, needs) }
+  for instrument, needs in instruments {
+    check_order(instrument, needs)
+    check_settings(instrument, needs)
+  }
 
   Rulebook { instruments }
 }
@@ -46,6 +52,17 @@ fn check_order(instrument: Name, needs: NeedsByKind) {
 
   _ = Graph.of_lists(needed).reverse_toposort() catch cycle {
     fail Problem.circular(instrument, cycle.nodes.map(node => kinds[node]))
+  }
+}
+
+// Fails if a need compares a setting both as text and as a number.
+fn check_settings(instrument: Name, needs: NeedsByKind) {
+  for kind, list in needs {
+    for need in list {
+      if need.numeric_settings().first_where(name => need.same.has(name)) is some(name) {
+        fail Problem.text_and_number(instrument, kind, name)
+      }
+    }
   }
 }
 

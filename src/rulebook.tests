@@ -45,3 +45,34 @@ test "a slip in the rules is refused, and not ignored" {
   )
   expect parse(example.replace(right, wrong)) fails :malformed(_)
 }
+
+fn binned_darks(fields: Str) -> Text {
+  need = `{"kind":"dark","count":3,"same":["binning"],"max_days":14, ` + fields + " \}"
+  `{"wfc":{"dark":[],"science":[` + need + "]\}\}"
+}
+
+test "a tolerance is a JSON number from 0 up, in the form that a setting has" {
+  good = each("0", "-0.0", "0.5", "5E-01", "1e99", "1234567890123456789012345678901234567890")
+  expect problem(binned_darks("\"within\": \{ \"temp\": {good} \}")) == "accepted"
+}
+
+test "any other tolerance is refused, with its setting's name" {
+  bad = each(
+    "-0.5",
+    "-1e-99",
+    `"0.5"`,
+    "null",
+    "true",
+    "[1]",
+    "1e100",
+    "1e001",
+    "0.{"0".repeat(39)}",
+  )
+  expect problem(binned_darks("\"within\": \{\"gain\": 0, \"ccd temp\": {bad}\}"))
+    .starts_with("wfc.science[0].within.ccd temp: must be a number from 0 up")
+}
+
+test "a setting can't be compared both as text and as a number" {
+  expect problem(binned_darks(`"within": {"temp": 1, "binning": 0}`))
+    == "wfc.science: binning is in same, so it can't be compared as a number too"
+}

@@ -81,6 +81,10 @@ fn shortfall(set: FrameSet) -> Text {
     return "{set.target.id} has no setting {name}"
   }
 
+  if set.need.missing_number(set.target.value) is some(name) {
+    return "{set.target.id} has no number for {name}"
+  }
+
   reason = "too few within {set.need.max_days.with_noun("day", "days")}"
   if set.cut_off_by.is_empty() { return reason }
   "{reason}, others are cut off by {set.cut_off_by.map(change => describe(change)).join(", ")}"
