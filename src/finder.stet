@@ -52,7 +52,7 @@ pub fn Finder.exposure(edit self, id: Id) -> Frozen<Frame>? {
   @remember(try @archive.find(id))
 }
 
-// Looks within 1, 2, 4 … days of the target, and stops at the first window that fills the set.
+// Looks within 1, 2, 4 … days of the target, and stops when no farther frame could change the set.
 pub fn Finder.best_set(
   edit self,
   target: Frozen<Frame>,
@@ -115,7 +115,8 @@ pub fn Finder.best_set(
       }
     }
 
-    if set.is_full() or days == need.max_days { return set }
+    // Farther frames could make up a set of a smaller value, unless it has the target's own.
+    if (set.is_full() and not set.is_scaled()) or days == need.max_days { return set }
     days = min(days * 2, need.max_days)
   }
 }

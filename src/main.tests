@@ -642,13 +642,106 @@ test "a missing `same` setting is named, or else the first by bytes that has no 
   (settings, reason) = each(
     ("", "no setting zone"),
     ("zone=1", "no number for Z"),
-    ("zone=1 Z=1", "no number for gain"),
-    ("zone=1 Z=1 gain=1", "no number for temp"),
+    ("zone=1 Z=1", "no number for exptime"),
+    ("zone=1 Z=1 exptime=1", "no number for gain"),
+    ("zone=1 Z=1 exptime=1 gain=1", "no number for temp"),
   )
   stock_cooled_night(settings)
-  rules = dark_rules(2, `"within": {"temp": 1, "Z": 1, "gain": 1}`)
+  rules = dark_rules(2, `"within": {"temp": 1, "Z": 1, "gain": 1}, "at_least": "exptime"`)
   with_tool(rules.replace(`"same": []`, `"same": ["zone"]`), () => {
     expect short_set_line() == "└─ dark: 0 of 2  INCOMPLETE: s has {reason}"
+  })
+}
+
+const by_exptime = `"at_least": "exptime"`
+
+fn stock_timed_night() {
+  Peers.frames = [
+    image_with("exptime=120"),
+    exposure("short1", "dark", hour(0) + 10m, "exptime=60"),
+    exposure("short2", "dark", hour(0) + 20m, "exptime=60"),
+    exposure("own1", "dark", hour(0) + 30m, "exptime=120"),
+    dark("long1", 1, "exptime=600"),
+    dark("long2", 2, "exptime=600"),
+    dark("mid1", 72, "exptime=300.0"),
+    dark("mid2", 96, "exptime=300"),
+  ]
+}
+
+test "a set takes the smallest value that has enough frames, though a larger one's are nearer" {
+  stock_timed_night()
+  expected = """
+    s  2027-01-05T00:00:00Z
+    └─ dark: 2 of 2  exptime 300.0 for 120
+       ├─ mid1  2027-01-08T00:00:00Z
+       └─ mid2  2027-01-09T00:00:00Z
+
+    1 image, 0 incomplete. 2 frames, 2 newly downloaded.
+
+    """
+  with_tool(dark_rules(2, by_exptime), () => {
+    expect run_command("s") == CommandResult { stdout: expected }
+    expect files_in("calibrations") == files_of(["mid1", "mid2"])
+  })
+
+  expect not Peers.addresses.any(each => each.contains("exptime"))
+}
+
+test "a set of the image's own value says nothing of scaling, however that's written" {
+  stock_timed_night()
+  Peers.frames.push(dark("own2", 144, "exptime=120.0"))
+  with_tool(dark_rules(2, by_exptime), () => {
+    run = run_command("s")
+    expect run.exit_code == 0 and run.stdout.lines()[1] == "└─ dark: 2 of 2"
+    expect files_in("calibrations") == files_of(["own1", "own2"])
+  })
+}
+
+test "the dates stop widening at a full set of the image's own value" {
+  stock_timed_night()
+  Peers.frames.push(dark("own2", 30, "exptime=1.2e2"))
+  with_tool(dark_rules(2, by_exptime), () => expect run_command("s").exit_code == 0)
+
+  expect Peers.searches.last() == "dark 2027-01-07 2027-01-07"
+}
+
+test "copies count once toward a value's frames" {
+  stock_timed_night()
+  Peers.frames.push(dark("own1+copy", 3, "exptime=120"))
+  with_tool(dark_rules(2, by_exptime), () => {
+    expect run_command("s").exit_code == 0
+    expect files_in("calibrations") == files_of(["mid1", "mid2"])
+  })
+}
+
+test "if no value has enough, the set takes the one with the most, and the smaller in a tie" {
+  stock_timed_night()
+  with_tool(dark_rules(3, by_exptime), () => {
+    expect short_set_line()
+      == "└─ dark: 2 of 3  exptime 300.0 for 120  INCOMPLETE: too few within 7 days"
+    expect files_in("calibrations") == files_of(["mid1", "mid2"])
+  })
+}
+
+test "a short set names a change that cut off frames of another value, and a tolerance caps it" {
+  stock_timed_night()
+  Peers.logs["wfc"] = [Change { id: "E1", start: hour(60), end: hour(61), spoils: ["dark"] }]
+  (cap, heading, ids) = each(
+    ("", "2 of 3  exptime 600 for 120", "long1 long2"),
+    (`, "within": {"exptime": 180}`, "1 of 3", "own1"),
+  )
+  with_tool(dark_rules(3, by_exptime + cap), () => {
+    expect short_set_line()
+      == "└─ dark: {heading}  INCOMPLETE: too few within 7 days, others are cut off by E1"
+    expect files_in("calibrations") == files_of(ids.words().map(id => copy id))
+  })
+}
+
+test "a change isn't named for cutting off frames whose value isn't allowed" {
+  stock_timed_night()
+  Peers.logs["wfc"] = [change("E1", 60)]
+  with_tool(dark_rules(3, by_exptime + `, "within": {"exptime": 179.9}`), () => {
+    expect short_set_line() == "└─ dark: 1 of 3  INCOMPLETE: too few within 7 days"
   })
 }
 
@@ -912,6 +1005,11 @@ test "the limit on lost frames is any whole number from 0 up" {
 // Neither address is set, so rules that are accepted get as far as that.
 test "a wrong rule about a number exits with 2, and names the setting" {
   (fields, words) = each(
+    (
+      `"same": ["binning"], "within": {"ccdtemp": 0.5, "exptime": 180, "gain": 0}, "at_least": "exptime"`,
+      "ARCHIVE_URL",
+    ),
+    (`"same": ["binning", "exptime"], "at_least": "exptime"`, "exptime"),
     (`"same": ["binning"], "within": {"ccdtemp": -0.5}`, "ccdtemp"),
     (`"same": ["binning"], "within": {"ccdtemp": "0.5"}`, "ccdtemp"),
   )

@@ -2,8 +2,8 @@
 import json { Json }
 import ./changes { Change }
 import ./engineering_log { History }
-import ./exposures { Frame, Name }
-import ./numbers { Tolerance }
+import ./exposures { Checksum, Frame, Name }
+import ./numbers { Number, Tolerance }
 
 pub type Count = Int where it >= 1
 
@@ -17,17 +17,25 @@ pub data Need {
   same: List<Name>,
   max_days: Days,
   within: Map<Name, Tolerance> = Map(),
+  at_least: Name? = none,
 }
 
 pub Need is Json
 
 // The settings that are compared as numbers.
-pub fn Need.numeric_settings(self) -> List<Name> { @within.keys() }
+pub fn Need.numeric_settings(self) -> List<Name> {
+  var names = @within.keys()
+  if @at_least is some(name) { names.push(name) }
+  names
+}
 
 // Returns the first of those, by bytes, that `target` has no number for.
 pub fn Need.missing_number(self, target: Frame) -> Name? {
   @numeric_settings().filter(name => target.number(name) is none).min()
 }
+
+// Returns the frame's value of the `at_least` setting, if there is one.
+fn Need.value_of(self, frame: Frame) -> Number? { frame.number(try @at_least) }
 
 // The frames that calibrate `target`, nearest first.
 pub type FrameSet {
@@ -48,6 +56,10 @@ pub type FrameSet {
     every j in 0..i { not is_repeat(@frames[i].value, @frames[j].value) }
   }
   claim @frames.size <= @need.count
+  // **No set mixes two values** of its `at_least` setting.
+  claim every a in @frames {
+    every b in @frames { level(@need, a.value) == level(@need, b.value) }
+  }
 
 pub spec fn is_clear(log: [Change], target: Frame, frame: Frame) -> Bool {
   every change in log { not changes.separates(change, target, frame) }
@@ -64,6 +76,7 @@ pub spec fn meets(need: Need, target: Frame, frame: Frame, days: Int) -> Bool {
       target.settings.has(name) and frame.settings.get(name) == target.settings.get(name)
     }
     and is_in_tolerance(need, target, frame)
+    and is_large_enough(need, target, frame)
 }
 
 spec fn is_in_tolerance(need: Need, target: Frame, frame: Frame) -> Bool {
@@ -76,12 +89,26 @@ spec fn is_in_tolerance(need: Need, target: Frame, frame: Frame) -> Bool {
   }
 }
 
+spec fn is_large_enough(need: Need, target: Frame, frame: Frame) -> Bool {
+  if need.at_least is some(name) {
+    target.number(name) is some(own)
+      and frame.number(name) is some(value)
+      and value.exact() >= own.exact()
+  }
+}
+
+// The value of the `at_least` setting. If the need has no such setting, all frames are level.
+spec fn level(need: Need, frame: Frame) -> Int {
+  if need.at_least is some(name) and frame.number(name) is some(value) { value.exact() } else { 0 }
+}
+
 spec fn is_repeat(a: Frame, b: Frame) -> Bool { a.id == b.id or a.sha256 == b.sha256 }
 
-// Whether the rule and the log allow `frame` in this set.
+// Whether the rule and the log allow `frame` in this set, beside the frames that it has.
 pub spec fn FrameSet.can_use(self, frame: Frame) -> Bool {
   meets(@need, @target.value, frame, @need.max_days)
     and is_clear(@log.changes, @target.value, frame)
+    and every chosen in @frames { level(@need, chosen.value) == level(@need, frame) }
 }
 
 // Whether the set would gain nothing from `other`: it has that exposure already, or else it's full.
@@ -101,6 +128,12 @@ pub fn FrameSet.is_full(self) -> Bool {
   @frames.size >= @need.count
 }
 
+// Whether its frames have a larger value of the `at_least` setting than the target has.
+pub fn FrameSet.is_scaled(self) -> Bool {
+  @frames.first() is some(nearest)
+    and @need.value_of(nearest.value) != @need.value_of(@target.value)
+}
+
 fn distance(a: Frame, b: Frame) -> Duration {
   claim result.micros() == gap(a, b)
 
@@ -118,6 +151,10 @@ fn Need.accepts(self, target: Frame, frame: Frame, days: Days) -> Bool {
         and frame.number(name) is some(value)
         and value.is_within(tolerance.margin, own)
     })
+    and (@at_least is none
+      or (@value_of(target) is some(own)
+        and @value_of(frame) is some(value)
+        and not value.is_below(own)))
 }
 
 // Returns the candidates that `need` accepts, nearest first, and by identifier in a tie.
@@ -140,6 +177,29 @@ fn rank(need: Need, target: Frame, candidates: [Frozen<Frame>], days: Days) -> L
   ranked
 }
 
+// Returns the value of the `at_least` setting that fills most of a set, and the smaller in a tie.
+fn best_value(need: Need, target: Frame, barriers: [Change], accepted: [Frozen<Frame>]) -> Number? {
+  if need.at_least is none { return none }
+
+  var checksums = Map<Number, Set<Checksum>>()
+  for frame in accepted {
+    if barriers.any(change => change.comes_between(target, frame.value)) { continue }
+    value = need.value_of(frame.value) else panic("a frame that's accepted has a number")
+    checksums.get_or_insert(value, Set()).add(frame.sha256)
+  }
+
+  var best: Number? = none, most = 0
+  for value, distinct in checksums {
+    size = min(distinct.size, need.count)
+    if best is not some(other) or size > most or (size == most and value.is_below(other)) {
+      best = value
+      most = size
+    }
+  }
+
+  best
+}
+
 // Returns the best set that can be made of the candidates that start within `days` of the target.
 pub fn choose(
   target: Frozen<Frame>,
@@ -158,8 +218,7 @@ pub fn choose(
 
   // **No usable candidate is passed over** for a farther one, or for none.
   claim every candidate in candidates {
-    if meets(need, target.value, candidate.value, days)
-        and is_clear(log.changes, target.value, candidate.value) {
+    if meets(need, target.value, candidate.value, days) and result.can_use(candidate.value) {
       result.is_as_good_as(candidate.value)
     }
   }
@@ -167,6 +226,7 @@ pub fn choose(
   var frames = List<Frozen<Frame>>(), cut_off_by = List<Change>()
   barriers = changes.nearest(log.changes, target.value, need.kind)
   ranked = rank(need, target.value, candidates, days)
+  value = best_value(need, target.value, barriers, ranked)
   for at, frame in ranked {
     invariant every chosen in frames {
       every later in at..ranked.size {
@@ -175,7 +235,8 @@ pub fn choose(
     }
 
     invariant every seen in 0..at {
-      if is_clear(log.changes, target.value, ranked[seen].value) {
+      if is_clear(log.changes, target.value, ranked[seen].value)
+          and need.value_of(ranked[seen].value) == value {
         any chosen in frames {
           is_repeat(chosen.value, ranked[seen].value)
             and gap(target.value, chosen.value) <= gap(target.value, ranked[seen].value)
@@ -189,7 +250,7 @@ pub fn choose(
     if barriers.first_where(change => change.comes_between(target.value, frame.value))
         is some(change) {
       cut_off_by.push_unique(change)
-    } else {
+    } else if need.value_of(frame.value) == value {
       frames.push(frame)
     }
   }

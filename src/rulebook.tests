@@ -41,6 +41,10 @@ test "a slip in the rules is refused, and not ignored" {
     (`"max_days": 7`, `"max_days": 99999999`),
     (`"same": ["binning"], `, ""),
     (`"max_days": 7`, `"max_days": 7, "min_days": 1`),
+    (`"max_days": 7`, `"max_days": 7, "at_least": ["exptime"]`),
+    (`"max_days": 7`, `"max_days": 7, "at_least": ""`),
+    (`"max_days": 7`, `"max_days": 7, "within": null`),
+    (`"max_days": 7`, `"max_days": 7, "within": {"temp": 1, "temp": 2}`),
     (`"bias": []`, `"bias": [], "science": []`),
   )
   expect parse(example.replace(right, wrong)) fails :malformed(_)
@@ -73,6 +77,6 @@ test "any other tolerance is refused, with its setting's name" {
 }
 
 test "a setting can't be compared both as text and as a number" {
-  expect problem(binned_darks(`"within": {"temp": 1, "binning": 0}`))
+  expect problem(binned_darks(each(`"within": {"temp": 1, "binning": 0}`, `"at_least": "binning"`)))
     == "wfc.science: binning is in same, so it can't be compared as a number too"
 }

@@ -4,7 +4,7 @@ import time
 import ./changes { Change }
 import ./collector { Collection }
 import ./engineering_log { UnlistedKind }
-import ./exposures { Id }
+import ./exposures { Frame, Id }
 import ./matching { FrameSet }
 import ./plans { Plan }
 
@@ -72,8 +72,20 @@ fn Drawing.add_exposure(edit self, id: Id, start: Str, indent: Str) {
 }
 
 fn heading(set: FrameSet) -> Text {
-  tally = "{set.need.kind}: {set.frames.size} of {set.need.count}"
+  tally = "{set.need.kind}: {set.frames.size} of {set.need.count}{scaling(set)}"
   if set.is_full() { tally } else { "{tally}  INCOMPLETE: {shortfall(set)}" }
+}
+
+fn scaling(set: FrameSet) -> Text {
+  if set.need.at_least is some(name) and set.is_scaled() {
+    "  {name} {written(set.frames[0].value, name)} for {written(set.target.value, name)}"
+  } else {
+    ""
+  }
+}
+
+fn written(frame: Frame, name: Str) -> Str {
+  (frame.settings.get(name) else panic("the setting was matched")).text
 }
 
 fn shortfall(set: FrameSet) -> Text {
