@@ -98,7 +98,7 @@ pub fn collect(ids: [Id], rules: Rulebook, take finder: Finder, take store: Stor
   for id in Set.of(ids) { images.push(collector.add_image(id)) }
   Collection {
     images,
-    tally: collector.store.tally(),
+    tally: collector.store.tally(collector.plan.frames_in_sets()),
     unlisted_kinds: collector.finder.unlisted_kinds(),
     plan: take collector.plan,
   }
@@ -146,7 +146,7 @@ fn Collector.add(edit self, target: Frozen<Frame>) {
   @plan.add(target, sets)
 }
 
-// Returns a set whose frames are all in the store. A lost frame gives way to the next best one.
+// Returns a set whose frames are all in the store. After a loss, the set is chosen again.
 fn Collector.stored_set(edit self, target: Frozen<Frame>, need: Need) -> FrameSet {
   claim if succeeds { identical(result.target, target) and result.need == need }
   claim if succeeds {

@@ -745,6 +745,40 @@ test "a change isn't named for cutting off frames whose value isn't allowed" {
   })
 }
 
+test "a lost frame may move the set to another value, and counts toward the limit" {
+  stock_timed_night()
+  Peers.bad_data["mid2"] = FakeResponse { status: 404 }
+  expected = """
+    s  2027-01-05T00:00:00Z
+    └─ dark: 2 of 2  exptime 600 for 120
+       ├─ long1  2027-01-05T01:00:00Z
+       └─ long2  2027-01-05T02:00:00Z
+
+    Left out mid2: the archive has no data for it.
+    1 image, 0 incomplete. 2 frames, 2 newly downloaded.
+
+    """
+  with_tool(dark_rules(2, by_exptime), () => {
+    expect run_command("s") == CommandResult { stdout: expected }
+    expect run_command("s --max-lost 0") == too_many_lost(0)
+  })
+}
+
+// The set of `s` abandons mid1, which is the only dark with a bias in reach. `t` is then short.
+test "an abandoned frame isn't counted, and its own needs aren't met, unless another set has it" {
+  stock_timed_night()
+  Peers.frames.extend([bias("b", 73), exposure("t", "science", hour(200), "exptime=300")])
+  Peers.bad_data["mid2"] = FakeResponse { body: "noise" }
+  (images, counts) = each(("s", "2 frames, 2"), ("s t", "4 frames, 4"))
+  needs_bias = `"bias": [], "dark": [{"kind": "bias", "count": 1, "same": [], "max_days": 1}]`
+  with_tool(dark_rules(2, by_exptime).replace(`"dark": []`, needs_bias), () => {
+    expect run_command(images).stdout.ends_with("incomplete. {counts} newly downloaded.\n")
+  })
+
+  expect Peers.downloads.count(id => id == "mid1") == 1
+  expect Peers.downloads.has("b") == (images == "s t")
+}
+
 // ## The limit on lost frames
 
 fn too_many_lost(limit: Int) -> CommandResult {

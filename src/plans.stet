@@ -48,6 +48,17 @@ pub fn Plan.entry(self, id: Id) -> read Entry {
   @entries.get(id) else panic("an exposure is added before anything refers to it")
 }
 
+pub fn Plan.frames_in_sets(self) -> Set<Id> {
+  var ids = Set<Id>()
+  for _, entry in @entries {
+    for set in entry.sets {
+      for frame in set.frames { ids.add(frame.id) }
+    }
+  }
+
+  ids
+}
+
 // The frames in `sets` have to be added first.
 pub fn Plan.add(edit self, frame: Frozen<Frame>, take sets: List<FrameSet>) {
   require not @entries.has(frame.id)

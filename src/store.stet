@@ -41,7 +41,7 @@ pub data NameClash { name: Text, taken: Text }
 // One answer can't tell a loss from an outage of the downloads, but this many suggest an outage.
 pub data TooManyLost { max_lost: Int }
 
-// How many frames this run has stored, how many of those it had to download, and which it couldn't.
+// How many stored frames are used, how many of those had to be downloaded, and which were lost.
 pub data Tally { stored: Int, downloaded: Int, lost: List<(Id, Loss)> }
 
 pub fn Store.open(take folder: Path, archive: Archive, max_lost: Int) -> Store {
@@ -151,7 +151,8 @@ pub fn Store.is_lost(self, id: Id) -> Bool {
   @outcomes.get(id) is some(:lost(_))
 }
 
-pub fn Store.tally(self) -> Tally {
+// Frames that were fetched for a value that their set then abandoned may not be among the `used`.
+pub fn Store.tally(self, used: Set<Id>) -> Tally {
   claim result.lost.size == @lost_count
 
   var lost = List<(Id, Loss)>()
@@ -162,8 +163,8 @@ pub fn Store.tally(self) -> Tally {
   }
 
   Tally {
-    stored: @outcomes.size - lost.size,
-    downloaded: @outcomes.count((_, outcome) => outcome is :downloaded),
+    stored: used.size,
+    downloaded: used.count(id => @outcomes.get(id) is some(:downloaded)),
     lost,
   }
 }
