@@ -10,6 +10,7 @@ import ./changes { Change }
 import ./exposures { Frame, Name }
 import ./matching { Need }
 import ./model { Camera, Kind, Model, Shot, Work }
+import ./numbers { Tolerance }
 import ./observatory { News, Observatory, Outage }
 import ./random_models { random_model }
 import ./samples { change, checksum, frame, hour, pixels }
@@ -1086,11 +1087,15 @@ fn rules_file(model: Model) -> Text {
 fn needs_of(model: Model, camera: Camera, kind: Kind) -> List<Need> {
   model.needs(camera, kind).map(rule => {
     same = rule.same.map(name => Name(name))
-    Need { kind: rule.kind.name, count: rule.count, same, max_days: rule.days }
+    within =
+      Map.of(rule.within, ((name, tenths)) => (Name(name), json.decode<Tolerance>("{tenths}e-1")))
+    at_least = rule.at_least.map(name => Name(name))
+    Need { kind: rule.kind.name, count: rule.count, same, max_days: rule.days, within, at_least }
   })
 }
 
 fn stock_observatory(model: Model) {
+  Peers.unquoted = ["-1E-01", "0.3"]
   for shot in model.shots {
     Peers.frames.push(Frame {
       id: shot.id,
@@ -1122,17 +1127,29 @@ fn outline(stdout: Str) -> List<Text> {
   stdout.lines().filter(line => line.starts_with("x") or line.contains("─")).map(line => {
     depth = (line.char_list().find_where(char => char is 'a'..='z') else panic("it has a name")) / 3
     words = line.cut_text("─ ").1 else line
-    "{depth} {words.cut_text("  ").0}{if line.contains("INCOMPLETE") { "!" } else { "" }}"
+    scaling = if words.cut_text("  exptime").1 is some(rest) {
+      "  exptime{rest.cut_text("  ").0}"
+    } else {
+      ""
+    }
+
+    "{depth} {words.cut_text("  ").0}{scaling}{if line.contains("INCOMPLETE") { "!" } else { "" }}"
   })
 }
 
-test "the tree and the folder match a plain model" (seed: u64, ignores_filters: Bool) {
+test "the tree and the folder match a plain model" (
+  seed: u64,
+  ignores_filters: Bool,
+  has_numbers: Bool,
+) {
   set_time_limit(120s)
-  var model = random_model(seed, image_count: 4)
+  var model = random_model(seed, image_count: 4, has_numbers: has_numbers)
   stock_observatory(model)
   Peers.ignores_filters = ignores_filters
   images = copy model.shots[..4]
   for image in images { model.draw(image) }
+
+  if not has_numbers { expect model.fetched == model.stored }
 
   incomplete = images.count(image => not model.is_complete(image))
   frames = model.stored.size.with_noun("frame", "frames")
@@ -1146,7 +1163,7 @@ test "the tree and the folder match a plain model" (seed: u64, ignores_filters: 
       "4 images, {incomplete} incomplete. {frames}, {model.stored.size} newly downloaded.\n"
     )
     expect run.exit_code == if incomplete == 0 { 0 } else { 1 }
-    expect files_in("calibrations") == files_of(model.stored.keys()).sorted()
+    expect files_in("calibrations") == files_of(model.fetched.keys()).sorted()
   })
 
   for id in Peers.downloads {
@@ -1154,9 +1171,12 @@ test "the tree and the folder match a plain model" (seed: u64, ignores_filters: 
   }
 }
 
-test "a run stops if it may lose one frame fewer than the plain model does" (seed: u64) {
+test "a run stops if it may lose one frame fewer than the plain model does" (
+  seed: u64,
+  has_numbers: Bool,
+) {
   set_time_limit(120s)
-  var model = random_model(seed, image_count: 4)
+  var model = random_model(seed, image_count: 4, has_numbers: has_numbers)
   stock_observatory(model)
   for image in copy model.shots[..4] { model.draw(image) }
   if model.lost.is_empty() { return }
@@ -1164,7 +1184,7 @@ test "a run stops if it may lose one frame fewer than the plain model does" (see
   limit = model.lost.size - 1
   with_tool(rules_file(model), () => {
     expect run_command("x0 x1 x2 x3 --max-lost {limit}") == too_many_lost(limit)
-    expect files_in("calibrations").all(file => files_of(model.stored.keys()).has(file))
+    expect files_in("calibrations").all(file => files_of(model.fetched.keys()).has(file))
   })
 }
 
@@ -1201,9 +1221,10 @@ test "whenever work is done and frames arrive, no tree crosses it" (
   seed: u64,
   after: CallCount,
   is_misspelled: Bool,
+  has_numbers: Bool,
 ) {
   set_time_limit(120s)
-  var model = random_model(seed, image_count: 2)
+  var model = random_model(seed, image_count: 2, has_numbers: has_numbers)
   now = max(model.shots[0].end, model.shots[1].end)
   spoils: List<Text> = if is_misspelled { ["bias", "Flat"] } else { [] }
   for camera in Camera.all {

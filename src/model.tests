@@ -6,7 +6,27 @@ pub type Kind = science | flat | dark | bias
 pub type Fault = sound | bad_quality | damaged | gone
 
 // On this camera, an exposure of the kind `target` needs frames of `kind`.
-pub data Rule { camera: Camera, target: Kind, kind: Kind, count: Int, same: List<Text>, days: Int }
+pub data Rule {
+  camera: Camera,
+  target: Kind,
+  kind: Kind,
+  count: Int,
+  same: List<Text>,
+  days: Int,
+  within: List<(Text, Int)>,  // Each tolerance is in tenths.
+  at_least: Text?,
+}
+
+// The only numbers that a setting can be, each with its value in tenths.
+pub const numbers: List<(Text, Int)> = [
+  ("-0.1", -1),
+  ("-1E-01", -1),
+  ("0.2", 2),
+  ("+00.20", 2),
+  ("0.3", 3),
+  ("30e-2", 3),
+  ("1", 10),
+]
 
 // An exposure. Two with the same `pixels` are copies of each other.
 pub data Shot {
@@ -20,6 +40,16 @@ pub data Shot {
   fault: Fault,
 }
 
+fn Shot.tenths(self, name: Str) -> Int? {
+  text = try @settings.get(name)
+  (try numbers.first_where(number => number.0 == text)).1
+}
+
+// Without `at_least`, all shots have one value.
+fn Rule.value(self, shot: Shot) -> Int? {
+  if @at_least is some(name) { shot.tenths(name) } else { 0 }
+}
+
 // With no end, the work is still going on. `spoils` has whatever the engineer typed.
 pub data Work { camera: Camera, start: Int, end: Int?, spoils: List<Text> }
 
@@ -29,7 +59,8 @@ pub data Model {
   shots: List<Shot> = [],
   works: List<Work> = [],
   lines: List<Text> = [],
-  stored: Set<Text> = Set(),
+  stored: Set<Text> = Set(),   // The frames of the tree's sets.
+  fetched: Set<Text> = Set(),  // Those, and the sound frames of values that were abandoned.
   lost: Set<Text> = Set(),
   drawn: Set<Text> = Set(),
 }
@@ -81,40 +112,75 @@ fn Model.is_suitable(self, target: Shot, rule: Rule, shot: Shot) -> Bool {
     and shot.fault is not :bad_quality
     and rule.same.all(name => target.settings.has(name))
     and rule.same.all(name => shot.settings.get(name) == target.settings.get(name))
+    and rule.within.all(((name, tolerance)) => {
+      shot.tenths(name) is some(a) and target.tenths(name) is some(b) and (a - b).abs() <= tolerance
+    })
+    and (rule.value(shot) is some(value) and rule.value(target) is some(own) and value >= own)
     and (shot.start - target.start).abs() <= rule.days * 24
     and not @is_crossed(target, shot)
 }
 
-// Returns the set, and the shots that turn out to be gone or damaged before it's full.
-fn Model.set(self, target: Shot, rule: Rule) -> (List<Shot>, List<Shot>) {
-  suitable = @shots.filter(shot => @is_suitable(target, rule, shot))
-  var set = List<Shot>(), lost = List<Shot>()
-  for shot in suitable.sorted_by(each => ((each.start - target.start).abs(), each.id[..])) {
-    if set.size == rule.count or set.any(nearer => nearer.pixels == shot.pixels) { continue }
-    if shot.fault is :sound { set.push(shot) } else { lost.push(shot) }
+// Returns the set that the target would have, if the archive had only these shots, all sound.
+fn Model.set_from(self, shots: [Shot], target: Shot, rule: Rule) -> List<Shot> {
+  suitable = shots
+    .filter(shot => @is_suitable(target, rule, shot))
+    .sorted_by(each => ((each.start - target.start).abs(), each.id[..]))
+  var fullest = List<Shot>()
+  for value in suitable.filter_map(shot => rule.value(shot)).sorted() {
+    var set = List<Shot>()
+    for shot in suitable.filter(each => rule.value(each) == value) {
+      if not set.any(nearer => nearer.pixels == shot.pixels) { set.push(shot) }
+      if set.size == rule.count { return set }
+    }
+
+    if set.size > fullest.size { fullest = set }
   }
 
-  (set, lost)
+  fullest
+}
+
+fn Model.set(self, target: Shot, rule: Rule) -> List<Shot> {
+  @set_from(@shots.filter(shot => shot.fault is :sound), target, rule)
+}
+
+// Nobody knows that a shot is gone or damaged until a set has tried it.
+fn Model.fetch(edit self, target: Shot, rule: Rule) {
+  loop {
+    tried = @set_from(@shots.filter(shot => not @lost.has(shot.id)), target, rule)
+    for shot in tried {
+      if shot.fault is :sound { @fetched.add(shot.id) } else { @lost.add(shot.id) }
+    }
+
+    if tried.all(shot => shot.fault is :sound) { return }
+  }
 }
 
 pub fn Model.is_complete(self, target: Shot) -> Bool {
   @needs(target.camera, target.kind).all(rule => {
-    (set, _) = @set(target, rule)
+    set = @set(target, rule)
     set.size == rule.count and set.all(shot => @is_complete(shot))
   })
 }
 
-// Adds the lines of the target's tree, each as its depth, its first words and "!" if it's marked.
+fn scaling(target: Shot, rule: Rule, set: [Shot]) -> Text {
+  name = rule.at_least else return ""
+  if set.is_empty() or rule.value(set[0]) == rule.value(target) { return "" }
+  "  {name} {set[0].settings.get(name) else "?"} for {target.settings.get(name) else "?"}"
+}
+
+// Adds the lines of the target's tree, each as its depth, its words before any INCOMPLETE and "!"
+// if it's marked.
 pub fn Model.draw(edit self, target: Shot, depth: Int = 0) {
   @lines.push("{depth} {target.id}{if @is_complete(target) { "" } else { "!" }}")
   if not @drawn.add(target.id) { return }
 
   for rule in @needs(target.camera, target.kind) {
-    (set, lost) = @set(target, rule)
-    for shot in lost { @lost.add(shot.id) }
-
+    @fetch(target, rule)
+    set = @set(target, rule)
     mark = if set.size == rule.count { "" } else { "!" }
-    @lines.push("{depth + 1} {rule.kind.name}: {set.size} of {rule.count}{mark}")
+    @lines.push(
+      "{depth + 1} {rule.kind.name}: {set.size} of {rule.count}{scaling(target, rule, set)}{mark}"
+    )
     for shot in set {
       @stored.add(shot.id)
       @draw(shot, depth + 2)

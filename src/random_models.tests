@@ -1,21 +1,23 @@
 // Random rules, archives and logs for the plain model.
 import random { Rng }
-import ./model { Camera, Fault, Kind, Model, Rule, Shot, Work }
+import ./model { Camera, Fault, Kind, Model, Rule, Shot, Work, numbers }
 import ./samples { pixels }
 
 const setting_names: List<Text> = ["binning", "filter", "read mode"]
+const numeric_names: List<Text> = ["exptime", "temp"]
 
 // Kinds that no shot has. A camera's rules may or may not list them.
 const other_kinds: List<Text> = ["arc", "sky"]
 
-// The first `image_count` shots are science images.
-pub fn random_model(seed: u64, image_count: Int) -> Model {
-  var rng = random.new(seed), model = Model { rules: random_rules(edit rng) }
+// The first `image_count` shots are science images. Rules that compare numbers are choosier, so
+// they get a larger archive.
+pub fn random_model(seed: u64, image_count: Int, has_numbers: Bool) -> Model {
+  var rng = random.new(seed), model = Model { rules: random_rules(edit rng, has_numbers) }
   for _ in 0..image_count {
     model.shots.push(random_shot(edit rng, "x{model.shots.size}", :science))
   }
 
-  for _ in 0..rng.below(60) {
+  for _ in 0..rng.below(if has_numbers { 150 } else { 60 }) {
     original = random_shot(edit rng, "x{model.shots.size}", Kind.all[1 + rng.below(3)])
     model.shots.push(original)
     if one_in(edit rng, 4) { model.shots.push(random_copy(edit rng, original)) }
@@ -45,7 +47,7 @@ fn random_length(edit rng: Rng) -> Int {
 }
 
 // A kind only needs later kinds, so no needs go round in a circle. It may need one kind twice.
-fn random_rules(edit rng: Rng) -> List<Rule> {
+fn random_rules(edit rng: Rng, has_numbers: Bool) -> List<Rule> {
   var rules = List<Rule>()
   for camera in Camera.all {
     for index, target in Kind.all[..3] {
@@ -57,6 +59,10 @@ fn random_rules(edit rng: Rng) -> List<Rule> {
           count: 1 + rng.below(3),
           same: setting_names.filter(_ => one_in(edit rng, 3)),
           days: 1 + rng.below(9),
+          within: numeric_names
+            .filter(_ => has_numbers and one_in(edit rng, 4))
+            .map(name => { (name, [0, 1, 3, 4, 8][rng.below(5)]) }),
+          at_least: if has_numbers and not one_in(edit rng, 3) { "exptime" } else { none },
         })
       }
     }
@@ -73,6 +79,12 @@ fn random_shot(edit rng: Rng, id: Str, kind: Kind) -> Shot {
     }
   }
 
+  for name in numeric_names {
+    if not one_in(edit rng, 20) {
+      settings[name] = if one_in(edit rng, 20) { "1." } else { numbers[rng.below(numbers.size)].0 }
+    }
+  }
+
   start = random_hour(edit rng)
   Shot {
     id,
@@ -86,7 +98,7 @@ fn random_shot(edit rng: Rng, id: Str, kind: Kind) -> Shot {
   }
 }
 
-// The copy has faults of its own, and its record may even give another time.
+// The copy has faults of its own, and its record may even give another time, or other settings.
 fn random_copy(edit rng: Rng, original: Shot) -> Shot {
   other = random_shot(edit rng, "{original.id}+copy", original.kind)
   if one_in(edit rng, 2) { other } else { Shot { ..original, id: other.id, fault: other.fault } }
@@ -112,4 +124,19 @@ fn random_spelling(edit rng: Rng, kind: Kind) -> Text {
     4 => ""
     else => copy kind.name
   }
+}
+
+test "the models often have scaled sets, both full and short, and values that are abandoned" {
+  models = List.filled_by(100, seed => {
+    var model = random_model(u64(seed), image_count: 4, has_numbers: true)
+    for image in copy model.shots[..4] { model.draw(image) }
+    model
+  })
+
+  is_short = each(false, true)
+  expect models.count(model => {
+    model.lines.any(line => line.contains(" for ") and line.ends_with("!") == is_short)
+  }) >= 20
+
+  expect models.count(model => model.fetched != model.stored) >= 5
 }
