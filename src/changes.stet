@@ -79,6 +79,24 @@ pub fn nearest(log: [Change], target: Frame, kind: Str) -> List<Change> {
   found
 }
 
+// Whether changes on both sides cut off all frames of `kind` that are beyond `reach` of the target.
+pub fn enclose(log: [Change], target: Frame, kind: Str, reach: Duration) -> Bool {
+  claim every frame: Frame {
+    if result and frame.kind == kind and (frame.start - target.start).abs() > reach {
+      any change in log { separates(change, target, frame) }
+    }
+  }
+
+  log.any(change => change.affects(kind) and change.overlaps(target.start - reach, target.end))
+    and log.any(
+      change => change.affects(kind) and change.overlaps(target.start, target.start + reach)
+    )
+}
+
+fn Change.overlaps(self, from: Moment, to: Moment) -> Bool {
+  @start <= to and (@end else from) >= from
+}
+
 fn Change.affects(self, kind: Str) -> Bool { @spoils.is_empty() or @spoils.has(kind) }
 
 fn Change.outlasts(self, other: Change) -> Bool {

@@ -115,8 +115,7 @@ pub fn Finder.best_set(
       }
     }
 
-    // Farther frames could make up a set of a smaller value, unless it has the target's own.
-    if (set.is_full() and not set.is_scaled()) or days == need.max_days { return set }
+    if set.is_settled(days) or days == need.max_days { return set }
     days = min(days * 2, need.max_days)
   }
 }

@@ -706,6 +706,22 @@ test "the dates stop widening at a full set of the image's own value" {
   expect Peers.searches.last() == "dark 2027-01-07 2027-01-07"
 }
 
+test "the dates stop widening at a full, scaled set only if changes cut off both sides" {
+  stock_timed_night()
+  (log, last_search) = each(
+    ([change("E1", -9), change("E2", 30)], "dark 2027-01-07 2027-01-07"),
+    ([change("E1", -9, ["science"]), change("E2", 30)], "dark 2027-01-10 2027-01-12"),
+    ([change("E1", 20), change("E2", 30)], "dark 2027-01-10 2027-01-12"),
+  )
+  Peers.logs["wfc"] = copy log[..]
+  with_tool(dark_rules(2, by_exptime), () => {
+    expect run_command("s").exit_code == 0
+    expect files_in("calibrations") == files_of(["long1", "long2"])
+  })
+
+  expect Peers.searches.last() == last_search
+}
+
 test "copies count once toward a value's frames" {
   stock_timed_night()
   Peers.frames.push(dark("own1+copy", 3, "exptime=120"))

@@ -134,6 +134,13 @@ pub fn FrameSet.is_scaled(self) -> Bool {
     and @need.value_of(nearest.value) != @need.value_of(@target.value)
 }
 
+// Whether no frame from beyond `days` could change the set. Such frames could fill a short one, or
+// give a scaled one a smaller value.
+pub fn FrameSet.is_settled(self, days: Days) -> Bool {
+  @is_full()
+    and (not @is_scaled() or changes.enclose(@log.changes, @target.value, @need.kind, 24h * days))
+}
+
 fn distance(a: Frame, b: Frame) -> Duration {
   claim result.micros() == gap(a, b)
 
