@@ -1,0 +1,86 @@
+#!/usr/bin/env python3
+# Runs the built program on a season of 720 images and a year of darks, whose settings are written in
+# many ways. It checks each set against one that's worked out here, with Python's exact fractions.
+import collections
+import datetime
+import fractions
+import json
+import os
+import pathlib
+import random
+import subprocess
+import sys
+import time
+
+sys.dont_write_bytecode = True
+sys.path.insert(0, str(pathlib.Path(__file__).resolve().parent.parent / "example"))
+from observatory import Observatory
+
+COUNT, MAX_DAYS, TOLERANCE = 5, 30, "0.3"
+rng = random.Random(1)
+server = Observatory(int(os.environ["PORT"]))
+Exposure = collections.namedtuple("Exposure", "id hours exptime temp")
+
+
+def spell(tenths):
+    return rng.choice([tenths / 10, f"{tenths}e-1", f"{tenths / 10:+.4f}", f"{tenths / 10:.4E}"])
+
+
+def add(id, kind, hours, exptime):
+    start = datetime.datetime(2026, 1, 1) + datetime.timedelta(hours=hours)
+    temp = spell(rng.randrange(-1030, -970))
+    server.add(id, kind, start.strftime("%Y-%m-%dT%H:%M:%SZ"), exptime=exptime, temp=temp)
+    return Exposure(id, hours, fractions.Fraction(str(exptime)), fractions.Fraction(str(temp)))
+
+
+# Half of the darks have an exposure time that hardly any other has.
+usual = [600, 1200, 3000, 6000, 9000]
+darks = [
+    add(f"dark{n}", "dark", n, spell(rng.choice(usual) if n % 2 else rng.randrange(12000)))
+    for n in range(365 * 24)
+]
+images = [add(f"image{n}", "science", 12 * n, spell(rng.choice(usual + [450, 9500]))) for n in range(720)]
+
+need = {"kind": "dark", "count": COUNT, "same": ["binning"], "max_days": MAX_DAYS}
+need |= {"within": {"temp": float(TOLERANCE)}, "at_least": "exptime"}
+pathlib.Path("rules.json").write_text(json.dumps({"wfc": {"science": [need], "dark": []}}))
+
+
+def best_set(image):
+    tolerance, by_value = fractions.Fraction(TOLERANCE), collections.defaultdict(list)
+    for dark in darks[max(image.hours - 24 * MAX_DAYS, 0):image.hours + 24 * MAX_DAYS + 1]:
+        if dark.exptime >= image.exptime and abs(dark.temp - image.temp) <= tolerance:
+            by_value[dark.exptime].append(dark)
+    value = min(by_value, key=lambda value: (-min(len(by_value[value]), COUNT), value))
+    return sorted(by_value[value], key=lambda dark: (abs(dark.hours - image.hours), dark.id))[:COUNT]
+
+
+def written(exposure):
+    return server.frames[exposure.id]["settings"]["exptime"]
+
+
+settings = {**os.environ, "ARCHIVE_URL": os.environ["URL"], "LOG_URL": os.environ["URL"]}
+command = [os.environ["PROGRAM"], *(image.id for image in images)]
+began = time.monotonic()
+result = subprocess.run(command, env=settings, capture_output=True, text=True)
+print(f"{time.monotonic() - began:.1f} s, {sum(server.calls.values())} calls")
+assert (result.returncode, result.stderr) == (1, ""), (result.returncode, result.stderr)
+
+*trees, summary = result.stdout.split("\n\n")
+assert len(trees) == len(images)
+used, incomplete = set(), 0
+for image, tree in zip(images, trees):
+    expected = best_set(image)
+    heading = f"└─ dark: {len(expected)} of {COUNT}"
+    if expected[0].exptime > image.exptime:
+        heading += f"  exptime {written(expected[0])} for {written(image)}"
+    if len(expected) < COUNT:
+        heading += f"  INCOMPLETE: too few within {MAX_DAYS} days"
+        incomplete += 1
+    lines = tree.splitlines()
+    assert lines[1] == heading, (tree, heading)
+    assert [line.split()[1] for line in lines[2:]] == [dark.id for dark in expected], (tree, expected)
+    used.update(dark.id for dark in expected)
+
+assert summary == f"720 images, {incomplete} incomplete. {len(used):,} frames, {len(used):,} newly downloaded.\n"
+assert {file.stem for file in pathlib.Path("calibrations").iterdir()} == used
