@@ -51,11 +51,18 @@ spec fn is_stored(set: FrameSet, store: Store) -> Bool {
 
 spec fn is_best(set: FrameSet, listings: [Listing], store: Store) -> Bool {
   opaque
-  every frame: Frame {
+  (every frame: Frame {
     if is_never_withheld(listings, frame) and set.can_use(frame) and not store.is_lost(frame.id) {
       set.is_as_good_as(frame)
     }
-  }
+  })
+    and every rival: List<Frame> {
+      if set.has_rival(rival) and every frame in rival {
+        is_never_withheld(listings, frame) and not store.is_lost(frame.id)
+      } {
+        set.holds_against(rival)
+      }
+    }
 }
 
 // Later work can't undo what's claimed of a set, since answers and outcomes are only added.
@@ -148,7 +155,10 @@ fn Collector.add(edit self, target: Frozen<Frame>) {
 
 // Returns a set whose frames are all in the store. After a loss, the set is chosen again.
 fn Collector.stored_set(edit self, target: Frozen<Frame>, need: Need) -> FrameSet {
-  claim if succeeds { identical(result.target, target) and result.need == need }
+  claim if succeeds {
+    identical(result.target, target) and identical(result.need, need)
+  }
+
   claim if succeeds {
     is_stored(result, @store) and is_best(result, @finder.listings, @store)
   }

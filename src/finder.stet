@@ -17,6 +17,7 @@ pub type Finder {
 }
   claim every instrument, history in @histories { history.instrument == instrument }
   claim every id, frame in @records { frame.id == id }
+  claim every _, known in @searches { are_recorded(known.frames, @records) }
   claim every method { (old @listings).is_prefix_of(@listings) }
   // **A server's failure is always passed on.**
   claim every method {
@@ -36,6 +37,12 @@ pub type Finder {
       }
     }
   }
+
+spec fn are_recorded(frames: [Frozen<Frame>], records: Map<Id, Frozen<Frame>>) -> Bool {
+  every frame in frames {
+    records.get(frame.id) is some(record) and record.sha256 == frame.sha256
+  }
+}
 
 spec fn is_searched(searches: Map<Query, Searched>, query: Query, day: Int) -> Bool {
   searches.get(query) is some(known) and covers(known.runs, day)
@@ -59,7 +66,10 @@ pub fn Finder.best_set(
   need: Need,
   is_lost: fn(Id) -> Bool,
 ) -> FrameSet {
-  claim if succeeds { identical(result.target, target) and result.need == need }
+  claim if succeeds {
+    identical(result.target, target) and identical(result.need, need)
+  }
+
   claim if succeeds {
     every frame in result.frames { not is_lost(frame.id) }
   }
@@ -73,8 +83,29 @@ pub fn Finder.best_set(
     }
   }
 
+  // **No other value in the whole archive would give a fuller set,** or be smaller and as full.
+  claim if succeeds {
+    every rival: List<Frame> {
+      if result.has_rival(rival) and every frame in rival {
+        is_never_withheld(@listings, frame) and not is_lost(frame.id)
+      } {
+        result.holds_against(rival)
+      }
+    }
+  }
+
   log = @history(target.instrument)
-  query = query_for(target.value, need) else return matching.choose(target, need, log, [], 1)
+  query = query_for(target.value, need) else {
+    empty = matching.choose(target, need, log, [], 1)
+    prove every rival: List<Frame> {
+      if empty.has_rival(rival) { false }
+    } by {
+      matching.rivals_meet_need(empty, rival)
+      prove matching.meets(need, target.value, rival[0], need.max_days)
+    }
+
+    return empty
+  }
 
   var days: Days = 1
   loop {
@@ -90,6 +121,7 @@ pub fn Finder.best_set(
       }
     }
 
+    prove are_recorded(candidates, @records)
     set = matching.choose(target, need, log, candidates, days)
 
     // so none of those is passed over,
@@ -100,10 +132,7 @@ pub fn Finder.best_set(
         set.is_as_good_as(frame)
       }
     } by {
-      if candidates.first_where(each => each.value == frame) is some(same) {
-        prove matching.meets(need, target.value, same.value, days) and set.can_use(same.value)
-        prove set.is_as_good_as(same.value)
-      }
+      matching.covers_equals(set, candidates, days, frame)
     }
 
     // and a frame outside it is farther than any in a full set.
@@ -115,7 +144,23 @@ pub fn Finder.best_set(
       }
     }
 
-    if set.is_settled(days) or days == need.max_days { return set }
+    if set.is_settled(days) or days == need.max_days {
+      prove every rival: List<Frame> {
+        if set.has_rival(rival) and every frame in rival {
+          is_never_withheld(@listings, frame) and not is_lost(frame.id)
+        } {
+          set.holds_against(rival)
+        }
+      } by {
+        matching.rivals_meet_need(set, rival)
+        prove set.holds_against(rival)
+          or every frame in rival { matching.meets(need, target.value, frame, days) }
+        prove set.holds_against(rival) or every frame in rival { includes(candidates, frame) }
+      }
+
+      return set
+    }
+
     days = min(days * 2, need.max_days)
   }
 }
@@ -154,6 +199,13 @@ fn Finder.history(edit self, instrument: Name) -> Frozen<History> {
 
 fn Finder.remember(edit self, take frame: Frame) -> Frozen<Frame> {
   claim if succeeds { result.value == frame }
+  claim if succeeds {
+    @records.get(result.id) is some(record) and record.sha256 == result.sha256
+  }
+
+  claim every id, before in old @records {
+    @records.get(id) is some(record) and record.sha256 == before.sha256
+  }
 
   known = @records.get_or_insert_by(frame.id, () => Frozen.of(frame))
   if known.value != frame { fail ConflictingRecords { id: frame.id } }
@@ -162,6 +214,7 @@ fn Finder.remember(edit self, take frame: Frame) -> Frozen<Frame> {
 
 // Returns what the archive has for every date that's within `days` of `around`.
 fn Finder.candidates(edit self, query: Query, around: Moment, days: Days) -> List<Frozen<Frame>> {
+  claim if succeeds { are_recorded(result, @records) }
   claim if succeeds {
     every frame: Frame {
       if is_never_withheld(@listings, frame)
@@ -202,6 +255,7 @@ fn Finder.search(edit self, query: Query, run: Run) {
 
   listing = @archive.search(query, Date.from_day_number(run.0), Date.from_day_number(run.1))
   frames = listing.frames.map(frame => @remember(frame))
+  prove are_recorded(frames, @records)
   prove listing.first.day_number() == run.0 and listing.last.day_number() == run.1
   prove every frame in listing.frames { includes(frames, frame) }
   prove every frame: Frame {

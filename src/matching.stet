@@ -1,9 +1,12 @@
 // Chooses the frames that meet one need of one exposure. Only this module can make a FrameSet.
+part proofs/matching
+
 import json { Json }
 import ./changes { Change }
 import ./engineering_log { History }
 import ./exposures { Checksum, Frame, Name }
 import ./numbers { Number, Tolerance }
+import ./searched { includes }
 
 pub type Count = Int where it >= 1
 
@@ -80,6 +83,7 @@ pub spec fn meets(need: Need, target: Frame, frame: Frame, days: Int) -> Bool {
 }
 
 spec fn is_in_tolerance(need: Need, target: Frame, frame: Frame) -> Bool {
+  opaque
   every name, tolerance in need.within {
     target.number(name) is some(own)
       and frame.number(name) is some(value)
@@ -90,6 +94,7 @@ spec fn is_in_tolerance(need: Need, target: Frame, frame: Frame) -> Bool {
 }
 
 spec fn is_large_enough(need: Need, target: Frame, frame: Frame) -> Bool {
+  opaque
   if need.at_least is some(name) {
     target.number(name) is some(own)
       and frame.number(name) is some(value)
@@ -99,6 +104,7 @@ spec fn is_large_enough(need: Need, target: Frame, frame: Frame) -> Bool {
 
 // The value of the `at_least` setting. If the need has no such setting, all frames are level.
 spec fn level(need: Need, frame: Frame) -> Int {
+  opaque
   if need.at_least is some(name) and frame.number(name) is some(value) { value.exact() } else { 0 }
 }
 
@@ -122,6 +128,37 @@ pub spec fn FrameSet.is_as_good_as(self, other: Frame) -> Bool {
       and every frame in @frames { gap(@target.value, frame.value) <= limit })
 }
 
+// Whether `rival` is another way to make up this set, in full or in part: distinct frames that the
+// rule and the log allow, and that all have one value of the `at_least` setting.
+pub spec fn FrameSet.has_rival(self, rival: [Frame]) -> Bool {
+  opaque
+  @need.at_least is not none
+    and 1 <= rival.size <= @need.count
+    and rival.all_distinct(frame => frame.sha256)
+    and every frame in rival {
+      meets(@need, @target.value, frame, @need.max_days)
+        and is_clear(@log.changes, @target.value, frame)
+        and level(@need, frame) == level(@need, rival[0])
+    }
+}
+
+// Whether the set has more frames than `rival`, or as many, of a value that's no larger.
+pub spec fn FrameSet.holds_against(self, rival: [Frame]) -> Bool {
+  opaque
+  @frames.size > rival.size
+    or (@frames.size == rival.size
+      and every i in 0..rival.size { level(@need, @frames[i].value) <= level(@need, rival[i]) })
+}
+
+// Whether each identifier stands for one checksum.
+pub spec fn are_consistent(frames: [Frozen<Frame>]) -> Bool {
+  every a in frames {
+    every b in frames {
+      if a.id == b.id { a.sha256 == b.sha256 }
+    }
+  }
+}
+
 pub fn FrameSet.is_full(self) -> Bool {
   claim result == (@frames.size == @need.count)
 
@@ -137,6 +174,13 @@ pub fn FrameSet.is_scaled(self) -> Bool {
 // Whether no frame from beyond `days` could change the set. Such frames could fill a short one, or
 // give a scaled one a smaller value.
 pub fn FrameSet.is_settled(self, days: Days) -> Bool {
+  claim if result { @frames.size == @need.count }
+  claim every rival: List<Frame> {
+    if result and @has_rival(rival) {
+      @holds_against(rival) or every frame in rival { meets(@need, @target.value, frame, days) }
+    }
+  }
+
   @is_full()
     and (not @is_scaled() or changes.enclose(@log.changes, @target.value, @need.kind, 24h * days))
 }
@@ -184,20 +228,44 @@ fn rank(need: Need, target: Frame, candidates: [Frozen<Frame>], days: Days) -> L
   ranked
 }
 
-// Returns the value of the `at_least` setting that fills most of a set, and the smaller in a tie.
-fn best_value(need: Need, target: Frame, barriers: [Change], accepted: [Frozen<Frame>]) -> Number? {
-  if need.at_least is none { return none }
+// For each value of the `at_least` setting, the checksums of the frames that no change cuts off.
+type Supply = Map<Number, Set<Checksum>>
 
-  var checksums = Map<Number, Set<Checksum>>()
-  for frame in accepted {
+fn supply_of(need: Need, target: Frame, barriers: [Change], accepted: [Frozen<Frame>]) -> Supply {
+  claim is_supply(result, need, target, barriers, accepted)
+
+  var supply = Map<Number, Set<Checksum>>()
+  if need.at_least is none { return supply }
+
+  for done, frame in accepted {
+    invariant is_supply(supply, need, target, barriers, accepted[..done])
+
     if barriers.any(change => change.comes_between(target, frame.value)) { continue }
     value = need.value_of(frame.value) else panic("a frame that's accepted has a number")
-    checksums.get_or_insert(value, Set()).add(frame.sha256)
+    supply.get_or_insert(value, Set()).add(frame.sha256)
   }
 
+  supply
+}
+
+// Returns the value that fills most of a set of `count` frames, and the smaller in a tie.
+fn best_value(supply: Supply, count: Count) -> Number? {
+  claim is_best_value(result, supply, count)
+
   var best: Number? = none, most = 0
-  for value, distinct in checksums {
-    size = min(distinct.size, need.count)
+  for value, checksums in supply {
+    invariant if best is some(chosen) {
+      supply.get(chosen) is some(its) and most == min(its.size, count)
+    }
+
+    invariant every other, its in supply {
+      _rest.has(other)
+        or (best is some(chosen)
+          and (min(its.size, count) < most
+            or (min(its.size, count) == most and chosen.exact() <= other.exact())))
+    }
+
+    size = min(checksums.size, count)
     if best is not some(other) or size > most or (size == most and value.is_below(other)) {
       best = value
       most = size
@@ -217,7 +285,8 @@ pub fn choose(
 ) -> FrameSet {
   require days <= need.max_days
   proved require log.instrument == target.instrument
-  claim identical(result.target, target) and result.need == need and result.log == log
+  proved require are_consistent(candidates)
+  claim identical(result.target, target) and identical(result.need, need) and result.log == log
 
   claim every frame in result.frames {
     candidates.has(frame) and meets(need, target.value, frame.value, days)
@@ -230,11 +299,22 @@ pub fn choose(
     }
   }
 
+  // **No other value would give a fuller set,** and no smaller one would give a set as full.
+  claim every rival: List<Frame> {
+    if result.has_rival(rival) and every frame in rival {
+      includes(candidates, frame) and meets(need, target.value, frame, days)
+    } {
+      result.holds_against(rival)
+    }
+  }
+
   var frames = List<Frozen<Frame>>(), cut_off_by = List<Change>()
   barriers = changes.nearest(log.changes, target.value, need.kind)
   ranked = rank(need, target.value, candidates, days)
-  value = best_value(need, target.value, barriers, ranked)
+  supply = supply_of(need, target.value, barriers, ranked)
+  value = best_value(supply, need.count)
   for at, frame in ranked {
+    invariant every chosen in frames { need.value_of(chosen.value) == value }
     invariant every chosen in frames {
       every later in at..ranked.size {
         gap(target.value, chosen.value) <= gap(target.value, ranked[later].value)
@@ -262,5 +342,41 @@ pub fn choose(
     }
   }
 
-  FrameSet { target, need, log, frames, cut_off_by }
+  proof one_level(need, frames, value)
+  set = FrameSet { target, need, log, frames, cut_off_by }
+  prove every frame in ranked {
+    is_clear(barriers, target.value, frame.value)
+      == is_clear(log.changes, target.value, frame.value)
+  }
+
+  prove every frame in ranked {
+    if is_clear(barriers, target.value, frame.value) and need.value_of(frame.value) == value {
+      set.is_as_good_as(frame.value)
+    }
+  }
+
+  prove are_consistent(ranked)
+  prove every chosen in set.frames { ranked.has(chosen) }
+  prove every frame in ranked { is_large_enough(need, target.value, frame.value) }
+  prove is_chosen(set, barriers, ranked, supply, value)
+  prove every candidate in candidates {
+    if meets(need, target.value, candidate.value, days) and set.can_use(candidate.value) {
+      set.is_as_good_as(candidate.value)
+    }
+  } by {
+    is_not_passed_over(set, barriers, ranked, supply, value, candidate)
+  }
+
+  prove every rival: List<Frame> {
+    if set.has_rival(rival) and every frame in rival {
+      includes(candidates, frame) and meets(need, target.value, frame, days)
+    } {
+      set.holds_against(rival)
+    }
+  } by {
+    is_ranked(set, candidates, ranked, days, rival)
+    holds(set, barriers, ranked, supply, value, rival)
+  }
+
+  set
 }

@@ -15,6 +15,13 @@ pub type Number { units: Integer }
 
 pub spec fn Number.exact(self) -> Int { @units.value() }
 
+pub proof fn equals_by_value(a: Number, b: Number) {
+  about a.exact(), b.exact()
+  claim (a == b) == (a.exact() == b.exact())
+
+  a.units.equals_by_value(b.units)
+}
+
 // Returns none unless all of `text` is a number, such as 300, +0.5 or -1.004E+02.
 pub fn read(text: Str) -> Number? {
   if text.size > max_size { return none }

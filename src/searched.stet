@@ -41,6 +41,8 @@ pub fn Searched.add(edit self, run: Run, found: [Frozen<Frame>]) {
     }
   }
 
+  claim every frame in @frames { (old @frames).has(frame) or found.has(frame) }
+
   @runs.push(run)
   @runs.sort()
   @frames.append(found.filter(frame => run.0 <= day_of(frame.start) <= run.1))
@@ -53,6 +55,8 @@ pub fn Searched.frames_of(self, run: Run) -> [Frozen<Frame>] {
       includes(result, frame)
     }
   }
+
+  claim every frame in result { @frames.has(frame) }
 
   from = @frames.partition_point(frame => day_of(frame.start) < run.0)
   to = @frames.partition_point(frame => day_of(frame.start) <= run.1)
