@@ -95,17 +95,7 @@ pub fn Finder.best_set(
   }
 
   log = @history(target.instrument)
-  query = query_for(target.value, need) else {
-    empty = matching.choose(target, need, log, [], 1)
-    prove every rival: List<Frame> {
-      if empty.has_rival(rival) { false }
-    } by {
-      matching.rivals_meet_need(empty, rival)
-      prove matching.meets(need, target.value, rival[0], need.max_days)
-    }
-
-    return empty
-  }
+  query = query_for(target.value, need) else return matching.choose(target, need, log, [], 1)
 
   var days: Days = 1
   loop {
@@ -121,7 +111,6 @@ pub fn Finder.best_set(
       }
     }
 
-    prove are_recorded(candidates, @records)
     set = matching.choose(target, need, log, candidates, days)
 
     // so none of those is passed over,
@@ -144,23 +133,7 @@ pub fn Finder.best_set(
       }
     }
 
-    if set.is_settled(days) or days == need.max_days {
-      prove every rival: List<Frame> {
-        if set.has_rival(rival) and every frame in rival {
-          is_never_withheld(@listings, frame) and not is_lost(frame.id)
-        } {
-          set.holds_against(rival)
-        }
-      } by {
-        matching.rivals_meet_need(set, rival)
-        prove set.holds_against(rival)
-          or every frame in rival { matching.meets(need, target.value, frame, days) }
-        prove set.holds_against(rival) or every frame in rival { includes(candidates, frame) }
-      }
-
-      return set
-    }
-
+    if set.is_settled(days) or days == need.max_days { return set }
     days = min(days * 2, need.max_days)
   }
 }

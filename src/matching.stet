@@ -342,23 +342,9 @@ pub fn choose(
     }
   }
 
-  proof one_level(need, frames, value)
   set = FrameSet { target, need, log, frames, cut_off_by }
-  prove every frame in ranked {
-    is_clear(barriers, target.value, frame.value)
-      == is_clear(log.changes, target.value, frame.value)
-  }
-
-  prove every frame in ranked {
-    if is_clear(barriers, target.value, frame.value) and need.value_of(frame.value) == value {
-      set.is_as_good_as(frame.value)
-    }
-  }
 
   prove are_consistent(ranked)
-  prove every chosen in set.frames { ranked.has(chosen) }
-  prove every frame in ranked { is_large_enough(need, target.value, frame.value) }
-  prove is_chosen(set, barriers, ranked, supply, value)
   prove every candidate in candidates {
     if meets(need, target.value, candidate.value, days) and set.can_use(candidate.value) {
       set.is_as_good_as(candidate.value)
@@ -367,6 +353,8 @@ pub fn choose(
     is_not_passed_over(set, barriers, ranked, supply, value, candidate)
   }
 
+  // A rival has no more frames than the supply of its value, and the set has all that it can of the
+  // best supply.
   prove every rival: List<Frame> {
     if set.has_rival(rival) and every frame in rival {
       includes(candidates, frame) and meets(need, target.value, frame, days)

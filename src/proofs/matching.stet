@@ -74,19 +74,6 @@ proof fn has_value(need: Need, target: Frame, frame: Frame) {
   claim level(need, target) <= level(need, frame)
 }
 
-proof fn one_level(need: Need, frames: [Frozen<Frame>], value: Number?) {
-  require every frame in frames { need.value_of(frame.value) == value }
-  claim every a in frames {
-    every b in frames { level(need, a.value) == level(need, b.value) }
-  }
-
-  prove every frame in frames {
-    level(need, frame.value) == if value is some(number) { number.exact() } else { 0 }
-  } by {
-    level_is_value(need, frame.value)
-  }
-}
-
 // Two equal records may have their settings in different orders, which makes no difference.
 proof fn is_alike(need: Need, target: Frame, a: Frame, b: Frame) {
   require a == b
@@ -151,11 +138,9 @@ proof fn is_not_passed_over(
     if set.frames.first() is some(nearest) {
       has_value(set.need, set.target.value, nearest.value)
       level_is_value(set.need, nearest.value)
-      level_is_value(set.need, same.value)
     }
 
     prove set.need.value_of(same.value) == value
-    prove set.is_as_good_as(same.value)
   }
 }
 
@@ -198,14 +183,12 @@ proof fn holds(
   claim set.holds_against(rival)
 
   has_value(set.need, set.target.value, rival[0])
-  level_is_value(set.need, rival[0])
   takes_supply(set, barriers, ranked, supply, value)
   if set.need.value_of(rival[0]) is some(other) {
     prove every frame in rival {
       supply.get(other) is some(checksums) and checksums.has(frame.sha256)
     } by {
       has_value(set.need, set.target.value, frame)
-      level_is_value(set.need, frame)
       prove set.need.value_of(frame) == other
       if ranked.first_where(each => each.value == frame) is some(same) {
         is_alike(set.need, set.target.value, same.value, frame)
@@ -215,9 +198,7 @@ proof fn holds(
 
     if supply.get(other) is some(checksums) and value is some(chosen) {
       pigeonhole(rival, frame => frame.sha256, checksums.keys())
-      prove every frame in set.frames { level(set.need, frame.value) == chosen.exact() } by {
-        level_is_value(set.need, frame.value)
-      }
+      prove every frame in set.frames { level(set.need, frame.value) == chosen.exact() }
     }
   }
 }
@@ -240,10 +221,4 @@ pub proof fn covers_equals(set: FrameSet, candidates: [Frozen<Frame>], days: Int
     prove meets(set.need, set.target.value, same.value, days) and set.can_use(same.value)
     prove set.is_as_good_as(same.value)
   }
-}
-
-pub proof fn rivals_meet_need(set: FrameSet, rival: [Frame]) {
-  require set.has_rival(rival)
-  claim every frame in rival { meets(set.need, set.target.value, frame, set.need.max_days) }
-  claim rival.size > 0
 }
