@@ -58,3 +58,37 @@ test "numbers are in the order that the JSON library puts them in" (seed: u64) {
 }
 
 test "no text makes the reader panic" (text: Text) { _ = read(text) }
+
+// Writes each run of digits as its length, each sign as + and each exponent's mark as e.
+fn shape(text: Str) -> Text {
+  text.bytes
+    .chunks_by(b => b.is_digit())
+    .map(run => {
+      if run[0].is_digit() {
+        "{run.size}"
+      } else {
+        run.utf8_lossy().lower_ascii().replace("-", "+")
+      }
+    })
+    .join("")
+}
+
+test "of all short texts, just those of the ticket's form are numbers" {
+  var shapes = Set<Text>(), texts: List<Text> = [""]
+  for sign in ["", "+"] {
+    for whole in 1..=6 {
+      for fraction in ["", ".1", ".2", ".3", ".4"] {
+        for exponent in ["", "e1", "e2", "e+1", "e+2"] {
+          shapes.add("{sign}{whole}{fraction}{exponent}")
+        }
+      }
+    }
+  }
+
+  for _ in 0..6 {
+    texts = texts.flat_map(text => "7+-.eE".char_list().map(char => "{text}{char}"))
+    for text in texts {
+      expect (text, read(text) is not none) == (text, shapes.has(shape(text)))
+    }
+  }
+}
