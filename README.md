@@ -55,6 +55,30 @@ So a flat needs the two nearest good biases that have its binning, from up to th
 after it. The search looks within 1, 2, 4 … days until it has enough. A kind that needs nothing has
 the entry `[]`, and no kind may end up needing itself.
 
+### Settings that are numbers
+`same` compares text. A need may also compare numbers, with either or both of these fields:
+
+    {"kind": "dark", "count": 3, "same": ["binning"], "max_days": 14,
+     "within": {"temp": 0.5}, "at_least": "exptime"}
+
+Both compare a frame with the exposure that it directly calibrates.
+- `within` gives tolerances, as JSON numbers from 0 up. A frame's value may differ from the
+  exposure's by that much, either way. The nearest in time still win.
+- `at_least` names one setting, whose value must be no less than the exposure's, and the same for the
+  whole set. The set takes the smallest value that has enough usable frames, even if a larger one's
+  are nearer. If none has enough, it takes the one with the most, or the smaller in a tie. If that's
+  larger than the exposure's, its line says so: `dark: 3 of 3  exptime 300 for 120`.
+
+A setting may be in both, which caps its value, but not in `same` as well. A frame with no number for
+such a setting doesn't match, and an exposure with none gets an empty, incomplete set.
+
+A number has an optional sign, digits, optionally a point and more digits, and optionally `e` or `E`
+with an optional sign and one or two digits, in 40 characters at most. Numbers compare exactly, so
+`300`, `300.0` and `3.0E+02` are one value.
+
+A frame that's gone or damaged may move its set to another value. Frames that were fetched for the
+first value stay in the folder, but the summary only counts those in the tree.
+
 ## The servers
 | Server | Request | Answer |
 |-|-|-|
@@ -72,6 +96,9 @@ A frame, or a science image, is:
     {"id": "flat-g2", "instrument": "wfc", "kind": "flat", "quality": "good",
      "start": "2027-01-04T22:10:00Z", "end": "2027-01-04T22:10:05Z",
      "settings": {"binning": "1x1", "filter": "g"}, "sha256": "64 lower-case hex digits"}
+
+A setting may also be a JSON number, which counts as the text that it's written in. A search only
+sends the settings in `same`.
 
 Frames are distinct if both their identifiers and their checksums differ. Each record is taken at its
 word on time and quality, and files go by identifier. So two copies count once in a set, but one
@@ -108,10 +135,15 @@ that the tree is drawn from, and the exit code. They're about runs that finish o
   every kind (src/engineering_log.stet). Looking that name up in the rules is only tested.
 - Every frame in a set is marked good, is of the right kind, instrument and settings, and is within
   the rule's days. No two share an identifier or a checksum, and there are never too many.
-- A usable frame is left out of a set only if its data is gone or damaged, or the set has a copy of
-  it that's at least as near, or is full of frames that are. That covers the whole archive, provided
-  that each search is answered with all the frames it asks for. It goes by what the servers said
-  when they were first asked (src/finder.stet, src/collector.stet).
+- No set has a frame outside a tolerance or below the exposure's value, or mixes two values of its
+  `at_least` setting (src/matching.stet). Reading a number from a setting's text is only tested.
+- A usable frame is left out of a set only if its data is gone or damaged, or the set's frames have
+  another `at_least` value, or the set has a copy of it that's at least as near, or is full of frames
+  that are. That covers the whole archive, provided that each search is answered with all the frames
+  it asks for. It goes by what the servers said when they were first asked (src/finder.stet,
+  src/collector.stet).
+- On the same terms, no other `at_least` value would give a fuller set, and no smaller one would give
+  a set as full. So no set is short while one allowed value has enough usable frames.
 - Each exposure in the plan has one set for each need of its kind, which was chosen for it, and so
   does each frame in those sets. It counts as complete just if those sets have the required number
   of frames, and those are all complete too (src/plans.stet).
@@ -129,15 +161,17 @@ that the tree is drawn from, and the exit code. They're about runs that finish o
   those had no next one (src/archive.stet, src/engineering_log.stet).
 
 **Only tested:** reading the options and the rules, and looking up a kind's needs; the addresses
-that are sent, with their instrument, settings, dates and page; decoding the answers; the order of a
-set and its ties; that at most four downloads run at once; naming and hashing the files, that one
-never replaces another, and that they survive a crash; printing the tree, and the lines about
-unlisted kinds; and that a run ends, and exits with 0 when it should. The tests compare the whole
-command with a plain model on random rules, archives and logs for two instruments, with misspelled
-kinds and lost frames. They fail each call of a run in turn, take the archive out at each, take out
-just its downloads, and log changes partway through. They run it under kills and power cuts, beside
-another run, on a simulated disk that ignores case, and on 2,000 images over real sockets. The
-servers in every test are this project's own fakes.
+that are sent, with their instrument, settings, dates and page; decoding the answers, and reading
+numbers; the order of a set and its ties; that a search widens no further than it has to; which
+changes a short set names; that at most four downloads run at once; naming and hashing the files,
+that one never replaces another, and that they survive a crash; printing the tree, with its scaled
+sets, its counts and the lines about unlisted kinds; and that a run ends, and exits with 0 when it
+should. The tests compare the whole command with a plain model on random rules, archives and logs
+for two instruments, with tolerances, scaled sets, misspelled kinds and lost frames. They fail each
+call of a run in turn, take the archive out at each, take out just its downloads, and log changes
+partway through. They run it under kills and power cuts, beside another run, on a simulated disk
+that ignores case, and on 2,000 images over real sockets. A season of 720 images is checked against
+Python's exact fractions. The servers in every test are this project's own fakes.
 
 **Checked on every run:** the checksum of each frame that's downloaded or found in the folder; that
 no kind ends up needing itself; that one identifier never has two different records; and that no
