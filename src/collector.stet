@@ -23,6 +23,7 @@ pub data Collection {
   plan: Plan,
   tally: Tally,
   unlisted_kinds: Set<UnlistedKind>,
+  unused: List<Id>,  // The preferred frames that are in no set, in the order given.
 }
 
 pub fn Collection.count_incomplete(self) -> Int {
@@ -89,7 +90,13 @@ pub spec fn has_no_failure() -> Bool {
 }
 
 // An identifier that's given twice counts once.
-pub fn collect(ids: [Id], rules: Rulebook, take finder: Finder, take store: Store) -> Collection {
+pub fn collect(
+  ids: [Id],
+  preferred: [Id],
+  rules: Rulebook,
+  take finder: Finder,
+  take store: Store,
+) -> Collection {
   claim if succeeds { identical(result.plan.rules, rules) }
   claim if succeeds { has_no_failure() }
   claim if succeeds { result.tally.lost.size <= store.max_lost }
@@ -103,9 +110,11 @@ pub fn collect(ids: [Id], rules: Rulebook, take finder: Finder, take store: Stor
 
   var collector = Collector { finder, store, plan: Plan.new(rules) }, images = List<Image>()
   for id in Set.of(ids) { images.push(collector.add_image(id)) }
+  used = collector.plan.frames_in_sets()
   Collection {
     images,
-    tally: collector.store.tally(collector.plan.frames_in_sets()),
+    tally: collector.store.tally(used),
+    unused: Set.of(preferred).keys().filter(id => not used.has(id)),
     unlisted_kinds: collector.finder.unlisted_kinds(),
     plan: take collector.plan,
   }

@@ -1,4 +1,4 @@
-// calframes [--rules FILE] [--out DIR] [--max-lost N] IMAGE...
+// calframes [--rules FILE] [--out DIR] [--max-lost N] [--prefer ID]... IMAGE...
 //
 // Downloads the calibration frames that science images need. ARCHIVE_URL and LOG_URL say where the
 // archive and the engineering log are.
@@ -23,6 +23,7 @@ data Options {
   rules: cli.File?,  // the observatory's matching rules (rules.json by default)
   out: cli.File?,  // the folder for the frames (calibrations by default)
   max_lost: Limit = Limit { count: 20 },  // how many frames may be gone or damaged
+  prefer: List<Id>,  // use this frame ahead of nearer ones, even from beyond max_days
 }
 
 type Images = List<Id> where it.size > 0
@@ -46,7 +47,11 @@ Limit is FromText {
 }
 
 Options is cli.Cli {
-  images as "IMAGE", rules as "--rules FILE", out as "--out DIR", max_lost as "--max-lost N"
+  images as "IMAGE",
+  rules as "--rules FILE",
+  out as "--out DIR",
+  max_lost as "--max-lost N",
+  prefer as "--prefer ID"
 }
 
 // Only the store writes or removes files.
@@ -91,7 +96,8 @@ fn run(options: Options) -> Bool {
   rules = read_rules(options.rules?.path() else "rules.json")
   (source, log) = connect(rules) catch e { fail BadSetup { message: "{e}" } }
   store = Store.open(options.out?.path() else "calibrations", source, options.max_lost.count)
-  collection = collector.collect(options.images, rules, Finder.new(source, log), store)
+  collection =
+    collector.collect(options.images, options.prefer, rules, Finder.new(source, log), store)
   unlisted_kinds = collection.unlisted_kinds.union(recheck.confirm(collection.plan, log))
   io.write_stdout(tree.draw(collection, unlisted_kinds))
   collection.count_incomplete() == 0

@@ -796,6 +796,68 @@ test "an abandoned frame isn't counted, and its own needs aren't met, unless ano
   expect Peers.downloads.has("b") == (images == "s t")
 }
 
+// ## Preferred frames
+
+// Science images need two flats, and the rules list biases too.
+fn preferring_rules(flat_needs: Str = "") -> Text {
+  flat_rules.replace(`"flat": []`, "\"flat\": [{flat_needs}], \"bias\": []")
+}
+
+// The flat d is from beyond the rule's seven days.
+fn stock_hazy_night() {
+  Peers.frames = [
+    science("s", 0),
+    flat("a", 1),
+    flat("b", 2),
+    flat("c", 3 * 24),
+    flat("d", 10 * 24),
+    frame("g", "flat", 3, filter: "g"),
+    Frame { ..bias("x", 4), settings: Map() },
+    Frame { ..bias("y", 5), settings: Map() },
+  ].map(each => five_seconds(each))
+}
+
+// Neither address is set, so identifiers that are accepted get as far as that.
+test "--prefer takes an identifier, any number of times" {
+  (command, words) = each(
+    ("--prefer d s", "ARCHIVE_URL"),
+    ("--prefer d --max-lost 0 --prefer WFC.2027-01-04T22:10:00 --prefer d s", "ARCHIVE_URL"),
+    ("--prefer ../d s", "--prefer"),
+    ("s --prefer", "--prefer"),
+    ("s --prefer=", "--prefer"),
+    ("--prefer --max-lost 0 s", "--prefer"),
+  )
+  rules = preferring_rules()
+  scenarios.run(main, autostart: false, files: [("rules.json", rules.bytes)], () => {
+    run = run_command(command)
+    expect (run.exit_code, run.stdout) == (2, "") and run.stderr.contains(words)
+  })
+}
+
+test "each preferred frame that's in no set is named once, in the order given, even if it's an image" {
+  stock_hazy_night()
+  expected = """
+    s  2027-01-05T00:00:00Z
+    └─ flat: 2 of 2
+       ├─ a  2027-01-05T01:00:00Z
+       └─ b  2027-01-05T02:00:00Z
+
+    g  2027-01-05T03:00:00Z
+
+    Preferred frame x wasn't used.
+    Preferred frame nobody wasn't used.
+    Preferred frame s wasn't used.
+    Preferred frame g wasn't used.
+    2 images, 0 incomplete. 2 frames, 2 newly downloaded.
+
+    """
+  with_tool(preferring_rules(), () => {
+    expect run_command(
+      "--prefer x --prefer nobody --prefer a --prefer s --prefer g --prefer x --max-lost 0 s g"
+    ) == CommandResult { stdout: expected }
+  })
+}
+
 // ## The limit on lost frames
 
 fn too_many_lost(limit: Int) -> CommandResult {

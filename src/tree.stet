@@ -35,6 +35,8 @@ pub fn draw(collection: Collection, unlisted_kinds: Set<UnlistedKind>) -> Text {
     drawing.text.add("Left out {id}: {loss.description}.\n")
   }
 
+  for id in collection.unused { drawing.text.add("Preferred frame {id} wasn't used.\n") }
+
   drawing.text + summary(collection)
 }
 

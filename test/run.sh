@@ -17,6 +17,7 @@ expect() {
 
 unset ARCHIVE_URL LOG_URL
 expect 0 usage --help
+expect 0 '--prefer ID' --help
 expect 2 'no such file or folder' image
 echo '{}' > rules.json
 expect 2 "ARCHIVE_URL isn't set" image
