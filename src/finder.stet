@@ -5,11 +5,13 @@ import ./archive { Archive, Listing, Query, is_never_withheld }
 import ./engineering_log { EngineeringLog, History, UnlistedKind }
 import ./exposures { Frame, Id, Name, Value }
 import ./matching { Days, FrameSet, Need }
+import ./preferences { Preferences }
 import ./searched { Run, Searched, covers, day_of, gaps, includes }
 
 pub type Finder {
   archive: read Archive,
   log: read EngineeringLog,
+  pub readonly preferred: Frozen<Preferences>,
   histories: Map<Name, Frozen<History>> = Map(),
   records: Map<Id, Frozen<Frame>> = Map(),
   searches: Map<Query, Searched> = Map(),
@@ -51,7 +53,13 @@ spec fn is_searched(searches: Map<Query, Searched>, query: Query, day: Int) -> B
 // The archive gave two different records for one identifier, so neither can be trusted.
 pub data ConflictingRecords { id: Id }
 
-pub fn Finder.new(archive: Archive, log: EngineeringLog) -> Finder { Finder { archive, log } }
+// Looks up the preferred frames, since they may be from dates that no search covers.
+pub fn Finder.new(archive: Archive, log: EngineeringLog, preferred: [Id]) -> Finder {
+  var finder = Finder { archive, log, preferred: Frozen.of(Preferences.of([])) }
+  found = Set.of(preferred).keys().filter_map(id => finder.exposure(id))
+  finder.preferred = Frozen.of(Preferences.of(found))
+  finder
+}
 
 // Returns none if the archive has no such exposure.
 pub fn Finder.exposure(edit self, id: Id) -> Frozen<Frame>? {
@@ -74,7 +82,7 @@ pub fn Finder.best_set(
     every frame in result.frames { not is_lost(frame.id) }
   }
 
-  // **No usable frame in the whole archive is passed over** for a farther one, or for none.
+  // **No usable frame in the whole archive is passed over** for one that ranks lower, or for none.
   claim if succeeds {
     every frame: Frame {
       if is_never_withheld(@listings, frame) and result.can_use(frame) and not is_lost(frame.id) {
@@ -95,28 +103,30 @@ pub fn Finder.best_set(
   }
 
   log = @history(target.instrument)
-  query = query_for(target.value, need) else return matching.choose(target, need, log, [], 1)
+  query =
+    query_for(target.value, need) else return matching.choose(target, need, log, @preferred, [], 1)
 
   var days: Days = 1
   loop {
     var candidates = @candidates(query, target.start, days)
+    candidates.append(@preferred.records.values())
     candidates.retain(frame => not is_lost(frame.id))
 
-    // The candidates have every frame in this window,
+    // The candidates have every frame that's preferred or in this window,
     prove every frame: Frame {
       if is_never_withheld(@listings, frame)
-          and matching.meets(need, target.value, frame, days)
+          and matching.meets(need, @preferred.value, target.value, frame, days)
           and not is_lost(frame.id) {
         includes(candidates, frame)
       }
     }
 
-    set = matching.choose(target, need, log, candidates, days)
+    set = matching.choose(target, need, log, @preferred, candidates, days)
 
     // so none of those is passed over,
     prove every frame: Frame {
       if includes(candidates, frame)
-          and matching.meets(need, target.value, frame, days)
+          and matching.meets(need, @preferred.value, target.value, frame, days)
           and set.can_use(frame) {
         set.is_as_good_as(frame)
       }
@@ -124,11 +134,11 @@ pub fn Finder.best_set(
       matching.covers_equals(set, candidates, days, frame)
     }
 
-    // and a frame outside it is farther than any in a full set.
+    // and any other ranks below all those in a full set.
     prove every frame: Frame {
       if set.is_full()
           and set.can_use(frame)
-          and not matching.meets(need, target.value, frame, days) {
+          and not matching.meets(need, @preferred.value, target.value, frame, days) {
         set.is_as_good_as(frame)
       }
     }
@@ -142,9 +152,7 @@ pub fn Finder.best_set(
 // can.
 fn query_for(target: Frame, need: Need) -> Query? {
   claim every frame: Frame {
-    if matching.meets(need, target, frame, need.max_days) {
-      result is some(query) and query.matches(frame)
-    }
+    if matching.matches(need, target, frame) { result is some(query) and query.matches(frame) }
   }
 
   if need.missing_number(target) is not none { return none }

@@ -96,8 +96,8 @@ fn run(options: Options) -> Bool {
   rules = read_rules(options.rules?.path() else "rules.json")
   (source, log) = connect(rules) catch e { fail BadSetup { message: "{e}" } }
   store = Store.open(options.out?.path() else "calibrations", source, options.max_lost.count)
-  collection =
-    collector.collect(options.images, options.prefer, rules, Finder.new(source, log), store)
+  finder = Finder.new(source, log, options.prefer)
+  collection = collector.collect(options.images, options.prefer, rules, finder, store)
   unlisted_kinds = collection.unlisted_kinds.union(recheck.confirm(collection.plan, log))
   io.write_stdout(tree.draw(collection, unlisted_kinds))
   collection.count_incomplete() == 0

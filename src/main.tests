@@ -858,6 +858,128 @@ test "each preferred frame that's in no set is named once, in the order given, e
   })
 }
 
+test "a preferred frame goes ahead of nearer ones, even from beyond the rule's days" {
+  stock_hazy_night()
+  expected = """
+    s  2027-01-05T00:00:00Z
+    └─ flat: 2 of 2
+       ├─ d  2027-01-15T00:00:00Z
+       └─ a  2027-01-05T01:00:00Z
+
+    1 image, 0 incomplete. 2 frames, 2 newly downloaded.
+
+    """
+  with_tool(preferring_rules(), () => {
+    expect run_command("--prefer d s") == CommandResult { stdout: expected }
+    expect files_in("calibrations") == files_of(["a", "d"])
+  })
+
+  expect Peers.searches == ["flat 2027-01-04 2027-01-06"]
+}
+
+test "if more frames are preferred than a set has room for, it takes the nearest" {
+  stock_hazy_night()
+  expected = """
+    s  2027-01-05T00:00:00Z
+    └─ flat: 2 of 2
+       ├─ b  2027-01-05T02:00:00Z
+       └─ c  2027-01-08T00:00:00Z
+
+    Preferred frame d wasn't used.
+    1 image, 0 incomplete. 2 frames, 2 newly downloaded.
+
+    """
+  with_tool(preferring_rules(), () => {
+    expect run_command("--prefer d --prefer c --prefer b s") == CommandResult { stdout: expected }
+    expect files_in("calibrations") == files_of(["b", "c"])
+  })
+}
+
+test "a preferred frame that's lost counts toward the limit, and an unknown one doesn't" {
+  stock_hazy_night()
+  Peers.bad_data["c"] = FakeResponse { status: 404 }
+  expected = """
+    s  2027-01-05T00:00:00Z
+    └─ flat: 2 of 2
+       ├─ a  2027-01-05T01:00:00Z
+       └─ b  2027-01-05T02:00:00Z
+
+    Left out c: the archive has no data for it.
+    Preferred frame nobody wasn't used.
+    Preferred frame g wasn't used.
+    Preferred frame c wasn't used.
+    1 image, 0 incomplete. 2 frames, 2 newly downloaded.
+
+    """
+  with_tool(preferring_rules(), () => {
+    expect run_command("--max-lost 1 --prefer nobody --prefer g --prefer c --prefer g s")
+      == CommandResult { stdout: expected }
+    expect run_command("--max-lost 0 --prefer c s") == too_many_lost(0)
+  })
+}
+
+test "a preferred frame goes into each set that it matches, at any depth" {
+  stock_hazy_night()
+  expected = """
+    s  2027-01-05T00:00:00Z
+    └─ flat: 2 of 2
+       ├─ a  2027-01-05T01:00:00Z
+       │  └─ bias: 1 of 1
+       │     └─ y  2027-01-05T05:00:00Z
+       └─ b  2027-01-05T02:00:00Z
+          └─ bias: 1 of 1
+             └─ y  2027-01-05T05:00:00Z
+
+    1 image, 0 incomplete. 3 frames, 3 newly downloaded.
+
+    """
+  with_tool(preferring_rules(`{"kind": "bias", "count": 1, "same": [], "max_days": 1}`), () => {
+    expect run_command("--prefer y s") == CommandResult { stdout: expected }
+  })
+}
+
+test "a preferred frame isn't used across a change, even one that's logged during the run" {
+  stock_hazy_night()
+  Peers.news = News { after: 3, frames: [], changes: [("wfc", change("E1", 9 * 24))] }
+  with_tool(preferring_rules(), () => {
+    expect run_command("--prefer d s") == CommandResult {
+      exit_code: 3,
+      stderr: "calframes: E1 was logged during this run, and comes between s and d\n",
+    }
+
+    run = run_command("--prefer d s")
+    expect run.exit_code == 0 and not run.stdout.contains("─ d")
+    expect run.stdout.contains("Preferred frame d wasn't used.")
+  })
+}
+
+test "a preferred frame counts toward its value from any date, but doesn't choose the value" {
+  stock_timed_night()
+  Peers.frames.extend([dark("own2", 900, "exptime=120"), dark("lone", 900, "exptime=200")])
+  (id, heading, ids, is_used) = each(
+    ("own2", "2 of 2", "own1 own2", true),
+    ("mid2", "2 of 2  exptime 300 for 120", "mid1 mid2", true),
+    ("lone", "2 of 2  exptime 300.0 for 120", "mid1 mid2", false),
+    ("long1", "2 of 2  exptime 300.0 for 120", "mid1 mid2", false),
+    ("short1", "2 of 2  exptime 300.0 for 120", "mid1 mid2", false),
+  )
+  with_tool(dark_rules(2, by_exptime), () => {
+    run = run_command("--prefer {id} s")
+    expect run.exit_code == 0 and run.stdout.lines()[1] == "└─ dark: {heading}"
+    expect run.stdout.contains("Preferred frame {id} wasn't used.") != is_used
+    expect files_in("calibrations") == files_of(ids.words().map(word => copy word))
+  })
+}
+
+test "a preferred frame that was only fetched for an abandoned value wasn't used" {
+  stock_timed_night()
+  Peers.bad_data["mid2"] = FakeResponse { status: 404 }
+  with_tool(dark_rules(2, by_exptime), () => {
+    expect run_command("--prefer mid1 s").stdout.contains("Preferred frame mid1 wasn't used.")
+    expect files_in("calibrations") == files_of(["long1", "long2", "mid1"])
+  })
+}
+
 // ## The limit on lost frames
 
 fn too_many_lost(limit: Int) -> CommandResult {

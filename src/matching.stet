@@ -6,6 +6,7 @@ import ./changes { Change }
 import ./engineering_log { History }
 import ./exposures { Checksum, Frame, Name }
 import ./numbers { Number, Tolerance }
+import ./preferences { Preferences }
 import ./searched { includes }
 
 pub type Count = Int where it >= 1
@@ -40,11 +41,12 @@ pub fn Need.missing_number(self, target: Frame) -> Name? {
 // Returns the frame's value of the `at_least` setting, if there is one.
 fn Need.value_of(self, frame: Frame) -> Number? { frame.number(try @at_least) }
 
-// The frames that calibrate `target`, nearest first.
+// The frames that calibrate `target`: the preferred ones and then the rest, each nearest first.
 pub type FrameSet {
   pub readonly target: Frozen<Frame>,
   pub readonly need: Need,
   pub readonly log: Frozen<History>,
+  pub readonly preferred: Frozen<Preferences>,
   pub readonly frames: List<Frozen<Frame>>,
   // The nearest change on each side, if it ruled out a frame that would have done.
   pub readonly cut_off_by: List<Change>,
@@ -52,8 +54,10 @@ pub type FrameSet {
   // **No frame comes from across a change** in the log of the target's own instrument.
   claim @log.instrument == @target.instrument
   claim every frame in @frames { is_clear(@log.changes, @target.value, frame.value) }
-  // **Every frame is good, and matches.**
-  claim every frame in @frames { meets(@need, @target.value, frame.value, @need.max_days) }
+  // **Every frame is good, and matches.** Only a preferred one is from beyond the rule's days.
+  claim every frame in @frames {
+    meets(@need, @preferred.value, @target.value, frame.value, @need.max_days)
+  }
   // **No exposure is counted twice,** even if the archive has it under two identifiers.
   claim every i in 0..@frames.size {
     every j in 0..i { not is_repeat(@frames[i].value, @frames[j].value) }
@@ -70,11 +74,21 @@ pub spec fn is_clear(log: [Change], target: Frame, frame: Frame) -> Bool {
 
 spec fn gap(a: Frame, b: Frame) -> Int { (a.start.micros() - b.start.micros()).abs() }
 
-pub spec fn meets(need: Need, target: Frame, frame: Frame, days: Int) -> Bool {
+pub spec fn meets(
+  need: Need,
+  preferred: Preferences,
+  target: Frame,
+  frame: Frame,
+  days: Int,
+) -> Bool {
+  matches(need, target, frame)
+    and (gap(target, frame) <= days * 86_400_000_000 or preferred.has(frame))
+}
+
+pub spec fn matches(need: Need, target: Frame, frame: Frame) -> Bool {
   frame.quality == "good"
     and frame.kind == need.kind
     and frame.instrument == target.instrument
-    and gap(target, frame) <= days * 86_400_000_000
     and every name in need.same {
       target.settings.has(name) and frame.settings.get(name) == target.settings.get(name)
     }
@@ -112,20 +126,31 @@ spec fn is_repeat(a: Frame, b: Frame) -> Bool { a.id == b.id or a.sha256 == b.sh
 
 // Whether the rule and the log allow `frame` in this set, beside the frames that it has.
 pub spec fn FrameSet.can_use(self, frame: Frame) -> Bool {
-  meets(@need, @target.value, frame, @need.max_days)
+  meets(@need, @preferred.value, @target.value, frame, @need.max_days)
     and is_clear(@log.changes, @target.value, frame)
     and every chosen in @frames { level(@need, chosen.value) == level(@need, frame) }
 }
 
+// Whether `a` has at least as much right to a place as `b`: it's preferred and `b` isn't, or else
+// both or neither are, and it's at least as near.
+spec fn ranks_with(preferred: Preferences, target: Frame, a: Frame, b: Frame) -> Bool {
+  if preferred.has(a) == preferred.has(b) {
+    gap(target, a) <= gap(target, b)
+  } else {
+    preferred.has(a)
+  }
+}
+
 // Whether the set would gain nothing from `other`: it has that exposure already, or else it's full.
-// Either way, what it has is at least as near.
+// Either way, what it has ranks at least as high.
 pub spec fn FrameSet.is_as_good_as(self, other: Frame) -> Bool {
-  limit = gap(@target.value, other)
   (any frame in @frames {
-    is_repeat(frame.value, other) and gap(@target.value, frame.value) <= limit
+    is_repeat(frame.value, other)
+      and ranks_with(@preferred.value, @target.value, frame.value, other)
   })
-    or (@frames.size == @need.count
-      and every frame in @frames { gap(@target.value, frame.value) <= limit })
+    or (@frames.size == @need.count and every frame in @frames {
+      ranks_with(@preferred.value, @target.value, frame.value, other)
+    })
 }
 
 // Whether `rival` is another way to make up this set, in full or in part: distinct frames that the
@@ -136,7 +161,7 @@ pub spec fn FrameSet.has_rival(self, rival: [Frame]) -> Bool {
     and 1 <= rival.size <= @need.count
     and rival.all_distinct(frame => frame.sha256)
     and every frame in rival {
-      meets(@need, @target.value, frame, @need.max_days)
+      meets(@need, @preferred.value, @target.value, frame, @need.max_days)
         and is_clear(@log.changes, @target.value, frame)
         and level(@need, frame) == level(@need, rival[0])
     }
@@ -167,17 +192,17 @@ pub fn FrameSet.is_full(self) -> Bool {
 
 // Whether its frames have a larger value of the `at_least` setting than the target has.
 pub fn FrameSet.is_scaled(self) -> Bool {
-  @frames.first() is some(nearest)
-    and @need.value_of(nearest.value) != @need.value_of(@target.value)
+  @frames.first() is some(first) and @need.value_of(first.value) != @need.value_of(@target.value)
 }
 
-// Whether no frame from beyond `days` could change the set. Such frames could fill a short one, or
-// give a scaled one a smaller value.
+// Whether no frame that's beyond `days`, and isn't preferred, could change the set. Such frames
+// could fill a short one, or give a scaled one a smaller value.
 pub fn FrameSet.is_settled(self, days: Days) -> Bool {
   claim if result { @frames.size == @need.count }
   claim every rival: List<Frame> {
     if result and @has_rival(rival) {
-      @holds_against(rival) or every frame in rival { meets(@need, @target.value, frame, days) }
+      @holds_against(rival)
+        or every frame in rival { meets(@need, @preferred.value, @target.value, frame, days) }
     }
   }
 
@@ -191,11 +216,12 @@ fn distance(a: Frame, b: Frame) -> Duration {
   (a.start - b.start).abs()
 }
 
-fn Need.accepts(self, target: Frame, frame: Frame, days: Days) -> Bool {
-  claim result == meets(self, target, frame, days)
+fn Need.accepts(self, preferred: Preferences, target: Frame, frame: Frame, days: Days) -> Bool {
+  claim result == meets(self, preferred, target, frame, days)
 
   if frame.kind != @kind or frame.instrument != target.instrument { return false }
-  if frame.quality != "good" or distance(target, frame) > 24h * days { return false }
+  if frame.quality != "good" { return false }
+  if distance(target, frame) > 24h * days and not preferred.has(frame) { return false }
   @same.all(name => target.settings.get(name) is some(value) and frame.settings.get(name) == value)
     and @within.all((name, tolerance) => {
       target.number(name) is some(own)
@@ -208,23 +234,44 @@ fn Need.accepts(self, target: Frame, frame: Frame, days: Days) -> Bool {
         and not value.is_below(own)))
 }
 
-// Returns the candidates that `need` accepts, nearest first, and by identifier in a tie.
-fn rank(need: Need, target: Frame, candidates: [Frozen<Frame>], days: Days) -> List<Frozen<Frame>> {
+// Returns the candidates that `need` accepts: the preferred ones and then the rest, each nearest
+// first, and by identifier in a tie. A frame that's cut off gains nothing by being preferred, so
+// that a short set still names its changes in the order of the nearest frames that they cut off.
+fn rank(
+  need: Need,
+  preferred: Preferences,
+  target: Frame,
+  barriers: [Change],
+  candidates: [Frozen<Frame>],
+  days: Days,
+) -> List<Frozen<Frame>> {
   claim every frame in result {
-    candidates.has(frame) and meets(need, target, frame.value, days)
+    candidates.has(frame) and meets(need, preferred, target, frame.value, days)
   }
 
   claim every frame in candidates {
-    if meets(need, target, frame.value, days) { result.has(frame) }
+    if meets(need, preferred, target, frame.value, days) { result.has(frame) }
   }
 
   claim every i in 0..result.size {
-    every j in 0..i { gap(target, result[j].value) <= gap(target, result[i].value) }
+    every j in 0..i {
+      if is_clear(barriers, target, result[j].value)
+          and is_clear(barriers, target, result[i].value) {
+        ranks_with(preferred, target, result[j].value, result[i].value)
+      }
+    }
   }
 
-  var ranked = candidates.filter(frame => need.accepts(target, frame.value, days))
+  var ranked = candidates.filter(frame => need.accepts(preferred, target, frame.value, days))
   ranked.sort_by(frame => frame.id[..])
   ranked.sort_by_int(frame => distance(target, frame.value).micros())
+  if preferred.records.is_empty() { return ranked }
+
+  ranked.sort_by_int(frame => {
+    is_cut_off = barriers.any(change => change.comes_between(target, frame.value))
+    if preferred.has(frame.value) and not is_cut_off { 0 } else { 1 }
+  })
+
   ranked
 }
 
@@ -275,11 +322,13 @@ fn best_value(supply: Supply, count: Count) -> Number? {
   best
 }
 
-// Returns the best set that can be made of the candidates that start within `days` of the target.
+// Returns the best set that can be made of the candidates that are preferred, or start within
+// `days` of the target.
 pub fn choose(
   target: Frozen<Frame>,
   need: Need,
   log: Frozen<History>,
+  preferred: Frozen<Preferences>,
   candidates: [Frozen<Frame>],
   days: Days,
 ) -> FrameSet {
@@ -287,14 +336,16 @@ pub fn choose(
   proved require log.instrument == target.instrument
   proved require are_consistent(candidates)
   claim identical(result.target, target) and identical(result.need, need) and result.log == log
+  claim identical(result.preferred, preferred)
 
   claim every frame in result.frames {
-    candidates.has(frame) and meets(need, target.value, frame.value, days)
+    candidates.has(frame) and meets(need, preferred.value, target.value, frame.value, days)
   }
 
-  // **No usable candidate is passed over** for a farther one, or for none.
+  // **No usable candidate is passed over** for one that ranks lower, or for none.
   claim every candidate in candidates {
-    if meets(need, target.value, candidate.value, days) and result.can_use(candidate.value) {
+    if meets(need, preferred.value, target.value, candidate.value, days)
+        and result.can_use(candidate.value) {
       result.is_as_good_as(candidate.value)
     }
   }
@@ -302,7 +353,7 @@ pub fn choose(
   // **No other value would give a fuller set,** and no smaller one would give a set as full.
   claim every rival: List<Frame> {
     if result.has_rival(rival) and every frame in rival {
-      includes(candidates, frame) and meets(need, target.value, frame, days)
+      includes(candidates, frame) and meets(need, preferred.value, target.value, frame, days)
     } {
       result.holds_against(rival)
     }
@@ -310,14 +361,16 @@ pub fn choose(
 
   var frames = List<Frozen<Frame>>(), cut_off_by = List<Change>()
   barriers = changes.nearest(log.changes, target.value, need.kind)
-  ranked = rank(need, target.value, candidates, days)
+  ranked = rank(need, preferred.value, target.value, barriers, candidates, days)
   supply = supply_of(need, target.value, barriers, ranked)
   value = best_value(supply, need.count)
   for at, frame in ranked {
     invariant every chosen in frames { need.value_of(chosen.value) == value }
     invariant every chosen in frames {
       every later in at..ranked.size {
-        gap(target.value, chosen.value) <= gap(target.value, ranked[later].value)
+        if is_clear(barriers, target.value, ranked[later].value) {
+          ranks_with(preferred.value, target.value, chosen.value, ranked[later].value)
+        }
       }
     }
 
@@ -326,7 +379,7 @@ pub fn choose(
           and need.value_of(ranked[seen].value) == value {
         any chosen in frames {
           is_repeat(chosen.value, ranked[seen].value)
-            and gap(target.value, chosen.value) <= gap(target.value, ranked[seen].value)
+            and ranks_with(preferred.value, target.value, chosen.value, ranked[seen].value)
         }
       }
     }
@@ -342,11 +395,12 @@ pub fn choose(
     }
   }
 
-  set = FrameSet { target, need, log, frames, cut_off_by }
+  set = FrameSet { target, need, log, preferred, frames, cut_off_by }
 
   prove are_consistent(ranked)
   prove every candidate in candidates {
-    if meets(need, target.value, candidate.value, days) and set.can_use(candidate.value) {
+    if meets(need, preferred.value, target.value, candidate.value, days)
+        and set.can_use(candidate.value) {
       set.is_as_good_as(candidate.value)
     }
   } by {
@@ -357,7 +411,7 @@ pub fn choose(
   // best supply.
   prove every rival: List<Frame> {
     if set.has_rival(rival) and every frame in rival {
-      includes(candidates, frame) and meets(need, target.value, frame, days)
+      includes(candidates, frame) and meets(need, preferred.value, target.value, frame, days)
     } {
       set.holds_against(rival)
     }

@@ -6,9 +6,15 @@ fn image() -> Frame { frame("image", "science", 0) }
 
 fn flat(id: Str, at: Int) -> Frame { frame(id, "flat", at) }
 
-fn set_of(count: Count, candidates: [Frame], take log: List<Change> = []) -> FrameSet {
+fn set_of(
+  count: Count,
+  candidates: [Frame],
+  take log: List<Change> = [],
+  prefer: Str = "",
+) -> FrameSet {
   shared = candidates.map(candidate => Frozen.of(candidate))
-  choose(Frozen.of(image()), flats(count), Frozen.of(history(log)), shared, 3)
+  preferred = Preferences.of(shared.filter(candidate => prefer.words().has(candidate.id)))
+  choose(Frozen.of(image()), flats(count), Frozen.of(history(log)), Frozen.of(preferred), shared, 3)
 }
 
 fn FrameSet.ids(self) -> Text { @frames.map(chosen => "{chosen.id}").join(" ") }
@@ -36,7 +42,8 @@ test "a frame has to be good, and of the right kind, instrument and settings" {
     frame("dark", "dark", 1),
     frame("green", "flat", 1, filter: "g"),
   ]
-  expect set_of(9, unsuitable).ids() == ""
+  prefer = each("", "bad unchecked elsewhere no-filter dark green")
+  expect set_of(9, unsuitable, prefer: prefer).ids() == ""
 }
 
 test "a setting that the rule doesn't name may differ" {
@@ -45,8 +52,12 @@ test "a setting that the rule doesn't name may differ" {
 }
 
 test "a setting that both lack isn't a match" {
-  expect not flats(1)
-    .accepts(Frame { ..image(), settings: Map() }, Frame { ..flat("a", 1), settings: Map() }, 3)
+  expect not flats(1).accepts(
+    Preferences.of([]),
+    Frame { ..image(), settings: Map() },
+    Frame { ..flat("a", 1), settings: Map() },
+    3,
+  )
 }
 
 test "an exposure that's listed twice, or under two identifiers, counts once" {
@@ -74,4 +85,27 @@ test "only the nearest change on each side is named, though long work may have b
     log,
   )
   expect set.ids() == "c" and set.cut_off_by == [long, change("near", 5)]
+}
+
+test "preferred frames come first, by nearness and then identifier, from any date" {
+  flats = [flat("near", 1), flat("next", 2), flat("b", -30), flat("a", 30), flat("old", -90_000)]
+  (count, ids) = each((1, "a"), (3, "a b old"), (4, "a b old near"))
+  expect set_of(count, flats, prefer: "old b a").ids() == ids
+}
+
+test "a preferred frame takes the place of its copies, unless a nearer one is preferred too" {
+  flats = [flat("a", 1), flat("a+copy", 99), flat("b", 2)]
+  expect set_of(9, flats, prefer: "a+copy").ids() == "a+copy b"
+  expect set_of(9, flats, prefer: "a+copy a").ids() == "a b"
+}
+
+test "a preferred frame doesn't cross a change, which a short set then names" {
+  set = set_of(2, [flat("a", 1), flat("old", -900)], [change("wash", -800)], prefer: "old")
+  expect set.ids() == "a" and set.cut_off_by == [change("wash", -800)]
+}
+
+test "preferring a frame that's cut off doesn't reorder the changes, or name one for a copy" {
+  log = [change("early", -5), change("late", 5)]
+  expect set_of(9, [flat("a", -9), flat("b", 20)], log, prefer: "b").cut_off_by == log
+  expect set_of(9, [flat("a", 1), flat("a+copy", 20)], log, prefer: "a+copy").cut_off_by == []
 }

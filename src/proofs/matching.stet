@@ -152,11 +152,14 @@ proof fn is_ranked(
   rival: [Frame],
 ) {
   require every frame in candidates {
-    if meets(set.need, set.target.value, frame.value, days) { ranked.has(frame) }
+    if meets(set.need, set.preferred.value, set.target.value, frame.value, days) {
+      ranked.has(frame)
+    }
   }
 
   require every frame in rival {
-    includes(candidates, frame) and meets(set.need, set.target.value, frame, days)
+    includes(candidates, frame)
+      and meets(set.need, set.preferred.value, set.target.value, frame, days)
   }
 
   claim every frame in rival { includes(ranked, frame) }
@@ -164,7 +167,7 @@ proof fn is_ranked(
   prove every frame in rival { includes(ranked, frame) } by {
     if candidates.first_where(each => each.value == frame) is some(same) {
       is_alike(set.need, set.target.value, same.value, frame)
-      prove meets(set.need, set.target.value, same.value, days)
+      prove meets(set.need, set.preferred.value, set.target.value, same.value, days)
     }
   }
 }
@@ -206,19 +209,21 @@ proof fn holds(
 // What's true of a candidate is true of any record that equals it.
 pub proof fn covers_equals(set: FrameSet, candidates: [Frozen<Frame>], days: Int, frame: Frame) {
   require every candidate in candidates {
-    if meets(set.need, set.target.value, candidate.value, days) and set.can_use(candidate.value) {
+    if meets(set.need, set.preferred.value, set.target.value, candidate.value, days)
+        and set.can_use(candidate.value) {
       set.is_as_good_as(candidate.value)
     }
   }
 
   require includes(candidates, frame)
-    and meets(set.need, set.target.value, frame, days)
+    and meets(set.need, set.preferred.value, set.target.value, frame, days)
     and set.can_use(frame)
   claim set.is_as_good_as(frame)
 
   if candidates.first_where(each => each.value == frame) is some(same) {
     is_alike(set.need, set.target.value, same.value, frame)
-    prove meets(set.need, set.target.value, same.value, days) and set.can_use(same.value)
+    prove meets(set.need, set.preferred.value, set.target.value, same.value, days)
+      and set.can_use(same.value)
     prove set.is_as_good_as(same.value)
   }
 }
