@@ -12,7 +12,7 @@ import ./matching { Need }
 import ./model { Camera, Kind, Model, Shot, Work }
 import ./numbers { Tolerance }
 import ./observatory { News, Observatory, Outage }
-import ./random_models { random_model }
+import ./random_models { random_model, random_preferences }
 import ./samples { change, checksum, frame, hour, pixels }
 
 with scenarios
@@ -1189,6 +1189,36 @@ test "whenever the archive is out, the run either stops or gives the same tree a
   })
 }
 
+test "a failed lookup isn't taken for a preferred frame that the archive doesn't have" {
+  stock_hazy_night()
+  Peers.bad_answers["/frames/d"] =
+    each(FakeResponse { status: 403 }, FakeResponse { status: 503 }, FakeResponse { body: "\{\}" })
+  with_tool(preferring_rules(), () => {
+    run = run_command("--prefer d s")
+    expect (run.exit_code, run.stdout) == (3, "") and run.stderr.contains("can't ask the archive")
+  })
+}
+
+test "a brief outage doesn't make a preferred frame unknown" {
+  stock_hazy_night()
+  Peers.outage = Outage { after: 0, length: 1, answer: FakeResponse { status: 404 } }
+  with_tool(preferring_rules(), () => {
+    expect run_command("--prefer d s").exit_code == 0
+    expect files_in("calibrations") == files_of(["a", "d"])
+  })
+}
+
+test "a search that contradicts a preferred frame's record stops the run" {
+  stock_hazy_night()
+  Peers.frames.push(flat("d", 3))
+  with_tool(preferring_rules(), () => {
+    expect run_command("--prefer d s") == CommandResult {
+      exit_code: 3,
+      stderr: "calframes: the archive gave two different records for d\n",
+    }
+  })
+}
+
 test "two different records for one identifier stop the run" {
   other = each(
     flat("f", 2),
@@ -1337,13 +1367,21 @@ fn outline(stdout: Str) -> List<Text> {
   })
 }
 
+fn prefer_options(model: Model) -> Text { model.preferred.map(id => " --prefer {id}").join("") }
+
+fn lines_starting(run: CommandResult, words: Str) -> List<Text> {
+  run.stdout.lines().filter(line => line.starts_with(words)).map(line => copy line)
+}
+
 test "the tree and the folder match a plain model" (
   seed: u64,
   ignores_filters: Bool,
   has_numbers: Bool,
+  has_preferences: Bool,
 ) {
   set_time_limit(120s)
   var model = random_model(seed, image_count: 4, has_numbers: has_numbers)
+  if has_preferences { model.preferred = random_preferences(seed, model) }
   stock_observatory(model)
   Peers.ignores_filters = ignores_filters
   images = copy model.shots[..4]
@@ -1354,11 +1392,11 @@ test "the tree and the folder match a plain model" (
   incomplete = images.count(image => not model.is_complete(image))
   frames = model.stored.size.with_noun("frame", "frames")
   with_tool(rules_file(model), () => {
-    run = run_command("x0 x1 x2 x3 --max-lost {model.lost.size}")
+    run = run_command("x0 x1 x2 x3 --max-lost {model.lost.size}{prefer_options(model)}")
     expect outline(run.stdout) == model.lines
     expect run.stdout.count("Left out") == model.lost.size
-    expect run.stdout.lines().filter(line => line.starts_with("The rules")).map(line => copy line)
-      == model.warnings(images)
+    expect lines_starting(run, "The rules") == model.warnings(images)
+    expect lines_starting(run, "Preferred") == model.unused()
     expect run.stdout.ends_with(
       "4 images, {incomplete} incomplete. {frames}, {model.stored.size} newly downloaded.\n"
     )
@@ -1374,16 +1412,19 @@ test "the tree and the folder match a plain model" (
 test "a run stops if it may lose one frame fewer than the plain model does" (
   seed: u64,
   has_numbers: Bool,
+  has_preferences: Bool,
 ) {
   set_time_limit(120s)
   var model = random_model(seed, image_count: 4, has_numbers: has_numbers)
+  if has_preferences { model.preferred = random_preferences(seed, model) }
   stock_observatory(model)
   for image in copy model.shots[..4] { model.draw(image) }
   if model.lost.is_empty() { return }
 
   limit = model.lost.size - 1
   with_tool(rules_file(model), () => {
-    expect run_command("x0 x1 x2 x3 --max-lost {limit}") == too_many_lost(limit)
+    expect run_command("x0 x1 x2 x3 --max-lost {limit}{prefer_options(model)}")
+      == too_many_lost(limit)
     expect files_in("calibrations").all(file => files_of(model.fetched.keys()).has(file))
   })
 }
@@ -1415,6 +1456,48 @@ fn pairings(model: Model, stdout: Str) -> List<(Shot, Shot)> {
   pairs
 }
 
+// Returns the sizes of each exposure's sets, by the exposure's identifier.
+fn set_sizes(stdout: Str) -> Map<Text, List<Int>> {
+  var sizes = Map<Text, List<Int>>(), path = List<Text>()
+  for line in outline(stdout) {
+    words = line.trim_suffix("!").words().list()
+    depth = words[0].to_int() else panic("it's a number")
+    path.truncate(depth)
+    if depth % 2 == 1 {
+      sizes.get_or_insert(path[depth - 1], []).push(words[2].to_int() else panic("it's a number"))
+    }
+
+    path.push(words[1])
+  }
+
+  sizes
+}
+
+// The model only supplies the archive here, and has no say in the answers.
+test "a preferred frame is used or named, never both, and no set is the shorter for it" (
+  seed: u64,
+  has_numbers: Bool,
+) {
+  set_time_limit(120s)
+  var model = random_model(seed, image_count: 2, has_numbers: has_numbers)
+  model.preferred = random_preferences(seed, model)
+  stock_observatory(model)
+  with_tool(rules_file(model), () => {
+    plain = run_command("x0 x1 --max-lost 999")
+    run = run_command("x0 x1 --max-lost 999{prefer_options(model)}")
+    expect plain.exit_code is 0 | 1 and run.exit_code is 0 | 1
+    for id in model.preferred {
+      expect run.stdout.contains("─ {id}  ") != run.stdout.contains("frame {id} wasn't used")
+    }
+
+    sizes = set_sizes(run.stdout)
+    for id, before in set_sizes(plain.stdout) {
+      after = sizes.get(id) else continue  // A preferred frame took this one's place.
+      for index, size in before { expect after[index] >= size }
+    }
+  })
+}
+
 type CallCount = Int where 0 <= it <= 12
 
 test "whenever work is done and frames arrive, no tree crosses it" (
@@ -1422,9 +1505,11 @@ test "whenever work is done and frames arrive, no tree crosses it" (
   after: CallCount,
   is_misspelled: Bool,
   has_numbers: Bool,
+  has_preferences: Bool,
 ) {
   set_time_limit(120s)
   var model = random_model(seed, image_count: 2, has_numbers: has_numbers)
+  if has_preferences { model.preferred = random_preferences(seed, model) }
   now = max(model.shots[0].end, model.shots[1].end)
   spoils: List<Text> = if is_misspelled { ["bias", "Flat"] } else { [] }
   for camera in Camera.all {
@@ -1434,7 +1519,7 @@ test "whenever work is done and frames arrive, no tree crosses it" (
   stock_observatory(model)
   withhold_future(hour(now), after)
   with_tool(rules_file(model), () => {
-    run = run_command("x0 x1")
+    run = run_command("x0 x1{prefer_options(model)}")
     expect run.exit_code is 0 | 1 or run.stderr.contains("was logged during this run")
     for (target, shot) in pairings(model, run.stdout) { expect not model.is_crossed(target, shot) }
   })

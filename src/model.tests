@@ -58,6 +58,7 @@ pub data Model {
   spare_kinds: List<(Camera, Text)> = [],  // The rules list these too, though nothing needs them.
   shots: List<Shot> = [],
   works: List<Work> = [],
+  preferred: List<Text> = [],  // As they're given, with any repeats.
   lines: List<Text> = [],
   stored: Set<Text> = Set(),   // The frames of the tree's sets.
   fetched: Set<Text> = Set(),  // Those, and the sound frames of values that were abandoned.
@@ -94,6 +95,16 @@ pub fn Model.warnings(self, images: [Shot]) -> List<Text> {
   })
 }
 
+// The lines about the preferred shots that no set has, once the images have been drawn.
+pub fn Model.unused(self) -> List<Text> {
+  var lines = List<Text>()
+  for id in @preferred {
+    if not @stored.has(id) { lines.push_unique("Preferred frame {id} wasn't used.") }
+  }
+
+  lines
+}
+
 // Looks at every hour from the first exposure's start to the last one's end.
 pub fn Model.is_crossed(self, target: Shot, shot: Shot) -> Bool {
   for work in @works {
@@ -116,7 +127,7 @@ fn Model.is_suitable(self, target: Shot, rule: Rule, shot: Shot) -> Bool {
       shot.tenths(name) is some(a) and target.tenths(name) is some(b) and (a - b).abs() <= tolerance
     })
     and (rule.value(shot) is some(value) and rule.value(target) is some(own) and value >= own)
-    and (shot.start - target.start).abs() <= rule.days * 24
+    and ((shot.start - target.start).abs() <= rule.days * 24 or @preferred.has(shot.id))
     and not @is_crossed(target, shot)
 }
 
@@ -124,12 +135,14 @@ fn Model.is_suitable(self, target: Shot, rule: Rule, shot: Shot) -> Bool {
 fn Model.set_from(self, shots: [Shot], target: Shot, rule: Rule) -> List<Shot> {
   suitable = shots
     .filter(shot => @is_suitable(target, rule, shot))
-    .sorted_by(each => ((each.start - target.start).abs(), each.id[..]))
+    .sorted_by(
+      each => (not @preferred.has(each.id), (each.start - target.start).abs(), each.id[..])
+    )
   var fullest = List<Shot>()
   for value in suitable.filter_map(shot => rule.value(shot)).sorted() {
     var set = List<Shot>()
     for shot in suitable.filter(each => rule.value(each) == value) {
-      if not set.any(nearer => nearer.pixels == shot.pixels) { set.push(shot) }
+      if not set.any(earlier => earlier.pixels == shot.pixels) { set.push(shot) }
       if set.size == rule.count { return set }
     }
 
@@ -139,7 +152,7 @@ fn Model.set_from(self, shots: [Shot], target: Shot, rule: Rule) -> List<Shot> {
   fullest
 }
 
-fn Model.set(self, target: Shot, rule: Rule) -> List<Shot> {
+pub fn Model.set(self, target: Shot, rule: Rule) -> List<Shot> {
   @set_from(@shots.filter(shot => shot.fault is :sound), target, rule)
 }
 

@@ -33,6 +33,13 @@ pub fn random_model(seed: u64, image_count: Int, has_numbers: Bool) -> Model {
   model
 }
 
+// Any of the shots, even an image or one that's named twice, and perhaps one that doesn't exist.
+pub fn random_preferences(seed: u64, model: Model) -> List<Text> {
+  var rng = random.new(~seed), ids: List<Text> = ["nobody"]
+  ids.extend(model.shots.map(shot => shot.id))
+  List.filled_by(1 + rng.below(min(ids.size, 40)), _ => ids[rng.below(ids.size)])
+}
+
 fn one_in(edit rng: Rng, count: Int) -> Bool { rng.below(count) == 0 }
 
 fn random_camera(edit rng: Rng) -> Camera {
@@ -139,4 +146,19 @@ test "the models often have scaled sets, both full and short, and values that ar
   }) >= 20
 
   expect models.count(model => model.fetched != model.stored) >= 5
+}
+
+test "preferring shots often changes a set's size, or just its shots" {
+  var fuller = 0, changed = 0
+  for seed in u64(0)..100 {
+    plain = random_model(seed, image_count: 4, has_numbers: true)
+    model = Model { ..plain, preferred: random_preferences(seed, plain) }
+    image = plain.shots[0]
+    for rule in plain.needs(image.camera, image.kind) {
+      (before, after) = (plain.set(image, rule), model.set(image, rule))
+      if after.size > before.size { fuller += 1 } else if after != before { changed += 1 }
+    }
+  }
+
+  expect fuller >= 5 and changed >= 5
 }
