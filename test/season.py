@@ -1,6 +1,7 @@
 #!/usr/bin/env python3
 # Runs the built program on a season of 720 images and a year of darks, whose settings are written in
 # many ways. It checks each set against one that's worked out here, with Python's exact fractions.
+# Then it does so again, with 2,000 of the darks preferred.
 import collections
 import datetime
 import fractions
@@ -46,41 +47,51 @@ need |= {"within": {"temp": float(TOLERANCE)}, "at_least": "exptime"}
 pathlib.Path("rules.json").write_text(json.dumps({"wfc": {"science": [need], "dark": []}}))
 
 
-def best_set(image):
+def best_set(image, preferred):
     tolerance, by_value = fractions.Fraction(TOLERANCE), collections.defaultdict(list)
-    for dark in darks[max(image.hours - 24 * MAX_DAYS, 0):image.hours + 24 * MAX_DAYS + 1]:
+    in_reach = darks[max(image.hours - 24 * MAX_DAYS, 0):image.hours + 24 * MAX_DAYS + 1]
+    for dark in (preferred | {dark.id: dark for dark in in_reach}).values():
         if dark.exptime >= image.exptime and abs(dark.temp - image.temp) <= tolerance:
             by_value[dark.exptime].append(dark)
     value = min(by_value, key=lambda value: (-min(len(by_value[value]), COUNT), value))
-    return sorted(by_value[value], key=lambda dark: (abs(dark.hours - image.hours), dark.id))[:COUNT]
+    by_value[value].sort(key=lambda dark: (dark.id not in preferred, abs(dark.hours - image.hours), dark.id))
+    return by_value[value][:COUNT]
 
 
 def written(exposure):
     return server.frames[exposure.id]["settings"]["exptime"]
 
 
-settings = {**os.environ, "ARCHIVE_URL": os.environ["URL"], "LOG_URL": os.environ["URL"]}
-command = [os.environ["PROGRAM"], *(image.id for image in images)]
-began = time.monotonic()
-result = subprocess.run(command, env=settings, capture_output=True, text=True)
-print(f"{time.monotonic() - began:.1f} s, {sum(server.calls.values())} calls")
-assert (result.returncode, result.stderr) == (1, ""), (result.returncode, result.stderr)
+def check(out, preferred):
+    settings = {**os.environ, "ARCHIVE_URL": os.environ["URL"], "LOG_URL": os.environ["URL"]}
+    options = ["--out", out, *(f"--prefer={id}" for id in preferred)]
+    command = [os.environ["PROGRAM"], *options, *(image.id for image in images)]
+    began = time.monotonic()
+    result = subprocess.run(command, env=settings, capture_output=True, text=True)
+    print(f"{time.monotonic() - began:.1f} s, {sum(server.calls.values())} calls")
+    assert (result.returncode, result.stderr) == (1, ""), (result.returncode, result.stderr)
 
-*trees, summary = result.stdout.split("\n\n")
-assert len(trees) == len(images)
-used, incomplete = set(), 0
-for image, tree in zip(images, trees):
-    expected = best_set(image)
-    heading = f"└─ dark: {len(expected)} of {COUNT}"
-    if expected[0].exptime > image.exptime:
-        heading += f"  exptime {written(expected[0])} for {written(image)}"
-    if len(expected) < COUNT:
-        heading += f"  INCOMPLETE: too few within {MAX_DAYS} days"
-        incomplete += 1
-    lines = tree.splitlines()
-    assert lines[1] == heading, (tree, heading)
-    assert [line.split()[1] for line in lines[2:]] == [dark.id for dark in expected], (tree, expected)
-    used.update(dark.id for dark in expected)
+    *trees, ending = result.stdout.split("\n\n")
+    assert len(trees) == len(images)
+    used, incomplete = set(), 0
+    for image, tree in zip(images, trees):
+        expected = best_set(image, preferred)
+        heading = f"└─ dark: {len(expected)} of {COUNT}"
+        if expected[0].exptime > image.exptime:
+            heading += f"  exptime {written(expected[0])} for {written(image)}"
+        if len(expected) < COUNT:
+            heading += f"  INCOMPLETE: too few within {MAX_DAYS} days"
+            incomplete += 1
+        lines = tree.splitlines()
+        assert lines[1] == heading, (tree, heading)
+        assert [line.split()[1] for line in lines[2:]] == [dark.id for dark in expected], (tree, expected)
+        used.update(dark.id for dark in expected)
 
-assert summary == f"720 images, {incomplete} incomplete. {len(used):,} frames, {len(used):,} newly downloaded.\n"
-assert {file.stem for file in pathlib.Path("calibrations").iterdir()} == used
+    unused = [f"Preferred frame {id} wasn't used." for id in preferred if id not in used]
+    summary = f"720 images, {incomplete} incomplete. {len(used):,} frames, {len(used):,} newly downloaded."
+    assert ending.splitlines() == unused + [summary]
+    assert {file.stem for file in pathlib.Path(out).iterdir()} == used
+
+
+check("plain", {})
+check("preferred", {dark.id: dark for dark in rng.sample(darks, 2000)})
