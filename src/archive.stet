@@ -22,6 +22,7 @@ fn Archive.check_is_up(self) {
 
 // Returns none if the archive has no such exposure.
 pub fn Archive.find(self, id: Id) -> Frame? {
+  claim if succeeds and result is some(frame) { frame.id == id }
   claim before Archive.check_is_up(_) { Archive.find_once.calls.size == 1 }
   claim if succeeds and result is none {
     Archive.check_is_up returned _

@@ -41,6 +41,7 @@ type Collector { finder: Finder, store: Store, plan: Plan }
   claim every _, entry in @plan.entries {
     every set in entry.sets { is_best(set, @finder.listings, @store) }
   }
+  claim @plan.was_chosen_with(@finder.preferred)
   claim every method { follows(self, old self) }
   claim every method {
     if succeeds { has_no_failure() }
@@ -66,9 +67,23 @@ spec fn is_best(set: FrameSet, listings: [Listing], store: Store) -> Bool {
     }
 }
 
+// **Preferring frames never leaves a set with fewer** than the archive could have given it without.
+pub proof fn is_never_shorter(set: FrameSet, plain: FrameSet, listings: [Listing], store: Store) {
+  require is_best(set, listings, store) and matching.is_plain_version(plain, set)
+  require every frame in plain.frames {
+    is_never_withheld(listings, frame.value) and not store.is_lost(frame.id)
+  }
+
+  claim set.frames.size >= plain.frames.size
+
+  if not plain.frames.is_empty() { matching.plain_set_is_rival(set, plain) }
+}
+
 // Later work can't undo what's claimed of a set, since answers and outcomes are only added.
 spec fn follows(later: Collector, earlier: Collector) -> Bool {
-  earlier.finder.listings.is_prefix_of(later.finder.listings) and later.store.follows(earlier.store)
+  identical(later.finder.preferred, earlier.finder.preferred)
+    and earlier.finder.listings.is_prefix_of(later.finder.listings)
+    and later.store.follows(earlier.store)
 }
 
 proof fn stays_best(
@@ -86,7 +101,10 @@ proof fn stays_best(
 
 // A server that fails makes one of these fail.
 pub spec fn has_no_failure() -> Bool {
-  Finder.exposure never failed and Finder.best_set never failed and Store.keep never failed
+  Finder.new never failed
+    and Finder.exposure never failed
+    and Finder.best_set never failed
+    and Store.keep never failed
 }
 
 // An identifier that's given twice counts once.
@@ -98,8 +116,13 @@ pub fn collect(
   take store: Store,
 ) -> Collection {
   claim if succeeds { identical(result.plan.rules, rules) }
+  claim if succeeds { result.plan.was_chosen_with(finder.preferred) }
   claim if succeeds { has_no_failure() }
   claim if succeeds { result.tally.lost.size <= store.max_lost }
+
+  claim if succeeds {
+    every id in preferred { result.plan.has_in_a_set(id) != result.unused.has(id) }
+  }
 
   // **No image that was asked for is left out.**
   claim if succeeds {
@@ -140,6 +163,7 @@ fn Collector.add(edit self, target: Frozen<Frame>) {
   for done, need in needs {
     invariant plans.are_for(sets, target, needs[..done])
     invariant follows(self, old self)
+    invariant every set in sets { identical(set.preferred, @finder.preferred) }
     invariant every set in sets {
       is_stored(set, @store) and is_best(set, @finder.listings, @store)
     }
@@ -165,7 +189,9 @@ fn Collector.add(edit self, target: Frozen<Frame>) {
 // Returns a set whose frames are all in the store. After a loss, the set is chosen again.
 fn Collector.stored_set(edit self, target: Frozen<Frame>, need: Need) -> FrameSet {
   claim if succeeds {
-    identical(result.target, target) and identical(result.need, need)
+    identical(result.target, target)
+      and identical(result.need, need)
+      and identical(result.preferred, @finder.preferred)
   }
 
   claim if succeeds {

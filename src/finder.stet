@@ -20,6 +20,10 @@ pub type Finder {
   claim every instrument, history in @histories { history.instrument == instrument }
   claim every id, frame in @records { frame.id == id }
   claim every _, known in @searches { are_recorded(known.frames, @records) }
+  claim every id, frame in @preferred.records {
+    frame.id == id and @records.get(id) is some(record) and record.sha256 == frame.sha256
+  }
+  claim every method { identical(@preferred, old @preferred) }
   claim every method { (old @listings).is_prefix_of(@listings) }
   // **A server's failure is always passed on.**
   claim every method {
@@ -50,15 +54,37 @@ spec fn is_searched(searches: Map<Query, Searched>, query: Query, day: Int) -> B
   searches.get(query) is some(known) and covers(known.runs, day)
 }
 
+// Whether the archive has said that it has no such exposure.
+spec fn is_unknown(id: Id) -> Bool {
+  any Archive.find(_, asked) returned found { asked == id and found is none }
+}
+
 // The archive gave two different records for one identifier, so neither can be trusted.
 pub data ConflictingRecords { id: Id }
 
 // Looks up the preferred frames, since they may be from dates that no search covers.
 pub fn Finder.new(archive: Archive, log: EngineeringLog, preferred: [Id]) -> Finder {
-  var finder = Finder { archive, log, preferred: Frozen.of(Preferences.of([])) }
-  found = Set.of(preferred).keys().filter_map(id => finder.exposure(id))
-  finder.preferred = Frozen.of(Preferences.of(found))
-  finder
+  claim if succeeds { Archive.find never failed }
+
+  // **The preferred frames are just those that were named, and that the archive has.**
+  claim if succeeds {
+    every id, _ in result.preferred.records { preferred.has(id) }
+  }
+
+  claim if succeeds {
+    every id in preferred { result.preferred.records.has(id) or is_unknown(id) }
+  }
+
+  var records = Map<Id, Frozen<Frame>>()
+  ids = Set.of(preferred).keys()
+  for done, id in ids {
+    invariant every key, frame in records { frame.id == key and preferred.has(key) }
+    invariant every key in ids[..done] { records.has(key) or is_unknown(key) }
+
+    if archive.find(id) is some(frame) { records[id] = Frozen.of(frame) }
+  }
+
+  Finder { archive, log, preferred: Frozen.of(Preferences { records }), records }
 }
 
 // Returns none if the archive has no such exposure.
@@ -75,7 +101,9 @@ pub fn Finder.best_set(
   is_lost: fn(Id) -> Bool,
 ) -> FrameSet {
   claim if succeeds {
-    identical(result.target, target) and identical(result.need, need)
+    identical(result.target, target)
+      and identical(result.need, need)
+      and identical(result.preferred, @preferred)
   }
 
   claim if succeeds {

@@ -86,6 +86,20 @@ fn run(options: Options) -> Bool {
   // **Nor if more frames were lost than the user allows.**
   claim before tree.draw(collection, _) { collection.tally.lost.size <= options.max_lost.count }
 
+  // **Every set goes by the user's preferences.**
+  claim before tree.draw(collection, _) {
+    any Finder.new(_, _, ids) returned made {
+      ids == options.prefer and collection.plan.was_chosen_with(made.preferred)
+    }
+  }
+
+  // **Each preferred frame is in a set or is listed as unused, and never both.**
+  claim before tree.draw(collection, _) {
+    every id in options.prefer {
+      collection.plan.has_in_a_set(id) != collection.unused.has(id)
+    }
+  }
+
   // **It only reports success if every image that was named is complete.**
   claim if succeeds and result {
     any collector.collect returned collection {

@@ -154,11 +154,10 @@ pub spec fn FrameSet.is_as_good_as(self, other: Frame) -> Bool {
 }
 
 // Whether `rival` is another way to make up this set, in full or in part: distinct frames that the
-// rule and the log allow, and that all have one value of the `at_least` setting.
+// rule and the log allow, and that all have one value of any `at_least` setting.
 pub spec fn FrameSet.has_rival(self, rival: [Frame]) -> Bool {
   opaque
-  @need.at_least is not none
-    and 1 <= rival.size <= @need.count
+  1 <= rival.size <= @need.count
     and rival.all_distinct(frame => frame.sha256)
     and every frame in rival {
       meets(@need, @preferred.value, @target.value, frame, @need.max_days)
@@ -173,6 +172,14 @@ pub spec fn FrameSet.holds_against(self, rival: [Frame]) -> Bool {
   @frames.size > rival.size
     or (@frames.size == rival.size
       and every i in 0..rival.size { level(@need, @frames[i].value) <= level(@need, rival[i]) })
+}
+
+// Whether `plain` is for the same exposure, need and log as `set`, but with no frame preferred.
+pub spec fn is_plain_version(plain: FrameSet, set: FrameSet) -> Bool {
+  plain.preferred.records.is_empty()
+    and identical(plain.target, set.target)
+    and identical(plain.need, set.need)
+    and plain.log.changes == set.log.changes
 }
 
 // Whether each identifier stands for one checksum.

@@ -13,7 +13,8 @@ fn set_of(
   prefer: Str = "",
 ) -> FrameSet {
   shared = candidates.map(candidate => Frozen.of(candidate))
-  preferred = Preferences.of(shared.filter(candidate => prefer.words().has(candidate.id)))
+  named = shared.filter(candidate => prefer.words().has(candidate.id))
+  preferred = Preferences { records: Map.of(named, each => (each.id, each)) }
   choose(Frozen.of(image()), flats(count), Frozen.of(history(log)), Frozen.of(preferred), shared, 3)
 }
 
@@ -53,7 +54,7 @@ test "a setting that the rule doesn't name may differ" {
 
 test "a setting that both lack isn't a match" {
   expect not flats(1).accepts(
-    Preferences.of([]),
+    Preferences {},
     Frame { ..image(), settings: Map() },
     Frame { ..flat("a", 1), settings: Map() },
     3,

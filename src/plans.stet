@@ -1,6 +1,7 @@
 // What calibrates what. Each exposure has one entry, however many others depend on it.
 import ./exposures { Frame, Id }
 import ./matching { FrameSet, Need }
+import ./preferences { Preferences }
 import ./rulebook { Rulebook }
 
 // An exposure, and a set for each of its needs.
@@ -48,11 +49,38 @@ pub fn Plan.entry(self, id: Id) -> read Entry {
   @entries.get(id) else panic("an exposure is added before anything refers to it")
 }
 
+spec fn is_in(sets: [FrameSet], id: Id) -> Bool {
+  any set in sets {
+    any frame in set.frames { frame.id == id }
+  }
+}
+
+pub spec fn Plan.has_in_a_set(self, id: Id) -> Bool {
+  any _, entry in @entries { is_in(entry.sets, id) }
+}
+
+pub spec fn Plan.was_chosen_with(self, preferred: Frozen<Preferences>) -> Bool {
+  every _, entry in @entries {
+    every set in entry.sets { identical(set.preferred, preferred) }
+  }
+}
+
 pub fn Plan.frames_in_sets(self) -> Set<Id> {
+  claim every id: Id { result.has(id) == @has_in_a_set(id) }
+
   var ids = Set<Id>()
   for _, entry in @entries {
-    for set in entry.sets {
-      for frame in set.frames { ids.add(frame.id) }
+    invariant every id: Id {
+      ids.has(id) == any key, seen in @entries { not _rest.has(key) and is_in(seen.sets, id) }
+    }
+
+    spec earlier = ids
+    for done, set in entry.sets {
+      invariant every id: Id {
+        ids.has(id) == (earlier.has(id) or is_in(entry.sets[..done], id))
+      }
+
+      ids.extend(set.frames.map(frame => frame.id))
     }
   }
 

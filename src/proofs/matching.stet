@@ -1,4 +1,4 @@
-// Why `choose` takes the best value of an `at_least` setting.
+// Why `choose` takes the best value of an `at_least` setting, and no set could be fuller.
 part of matching
 
 // Whether `supply` has the checksums of just those `frames` that are clear of the barriers.
@@ -38,7 +38,7 @@ spec fn is_best_value(best: Number?, supply: Supply, count: Int) -> Bool {
   }
 }
 
-// What `choose` knows once it has filled the set with the nearest frames of the best value.
+// What `choose` knows once it has filled the set with the highest ranked frames of the best value.
 spec fn is_chosen(
   set: FrameSet,
   barriers: [Change],
@@ -135,12 +135,14 @@ proof fn is_not_passed_over(
     is_alike(set.need, set.target.value, same.value, frame.value)
     has_value(set.need, set.target.value, same.value)
     prove is_clear(set.log.changes, set.target.value, same.value)
-    if set.frames.first() is some(nearest) {
-      has_value(set.need, set.target.value, nearest.value)
-      level_is_value(set.need, nearest.value)
+    if set.frames.first() is some(first) {
+      has_value(set.need, set.target.value, first.value)
+      level_is_value(set.need, first.value)
     }
 
     prove set.need.value_of(same.value) == value
+    prove set.preferred.has(same.value) == set.preferred.has(frame.value)
+    prove set.is_as_good_as(same.value)
   }
 }
 
@@ -172,6 +174,36 @@ proof fn is_ranked(
   }
 }
 
+// Without `at_least`, a short set has every checksum of a rival.
+proof fn holds_without_values(
+  set: FrameSet,
+  barriers: [Change],
+  ranked: [Frozen<Frame>],
+  supply: Supply,
+  value: Number?,
+  rival: [Frame],
+) {
+  require is_chosen(set, barriers, ranked, supply, value) and set.need.at_least is none
+  require set.has_rival(rival) and every frame in rival { includes(ranked, frame) }
+  claim set.holds_against(rival)
+
+  prove every frame: Frame { level(set.need, frame) == 0 }
+
+  if set.frames.size < set.need.count {
+    taken = set.frames.map(frame => frame.sha256)
+    prove every frame in rival { taken.has(frame.sha256) } by {
+      if ranked.first_where(each => each.value == frame) is some(same) {
+        is_alike(set.need, set.target.value, same.value, frame)
+        prove set.can_use(same.value)
+        is_not_passed_over(set, barriers, ranked, supply, value, same)
+        prove any chosen in set.frames { chosen.sha256 == frame.sha256 }
+      }
+    }
+
+    pigeonhole(rival, frame => frame.sha256, taken)
+  }
+}
+
 // A rival can't have more frames than its value has checksums.
 proof fn holds(
   set: FrameSet,
@@ -184,6 +216,10 @@ proof fn holds(
   require is_chosen(set, barriers, ranked, supply, value)
   require set.has_rival(rival) and every frame in rival { includes(ranked, frame) }
   claim set.holds_against(rival)
+
+  if set.need.at_least is none {
+    holds_without_values(set, barriers, ranked, supply, value, rival)
+  }
 
   has_value(set.need, set.target.value, rival[0])
   takes_supply(set, barriers, ranked, supply, value)
@@ -203,6 +239,15 @@ proof fn holds(
       pigeonhole(rival, frame => frame.sha256, checksums.keys())
       prove every frame in set.frames { level(set.need, frame.value) == chosen.exact() }
     }
+  }
+}
+
+// A set that was chosen with no preferences is a rival of one that was chosen with any.
+pub proof fn plain_set_is_rival(set: FrameSet, plain: FrameSet) {
+  require is_plain_version(plain, set) and not plain.frames.is_empty()
+  claim set.has_rival(plain.frames.map(frame => frame.value))
+  claim if set.holds_against(plain.frames.map(frame => frame.value)) {
+    set.frames.size >= plain.frames.size
   }
 }
 
