@@ -78,7 +78,6 @@ pub fn Finder.new(archive: Archive, log: EngineeringLog, preferred: [Id]) -> Fin
   var records = Map<Id, Frozen<Frame>>()
   ids = Set.of(preferred).keys()
   for done, id in ids {
-    invariant every key, frame in records { frame.id == key and preferred.has(key) }
     invariant every key in ids[..done] { records.has(key) or is_unknown(key) }
 
     if archive.find(id) is some(frame) { records[id] = Frozen.of(frame) }

@@ -372,6 +372,7 @@ pub fn choose(
   supply = supply_of(need, target.value, barriers, ranked)
   value = best_value(supply, need.count)
   for at, frame in ranked {
+    // Only frames of the best value go in, even if others are preferred.
     invariant every chosen in frames { need.value_of(chosen.value) == value }
     invariant every chosen in frames {
       every later in at..ranked.size {

@@ -169,6 +169,10 @@ proof fn is_ranked(
   prove every frame in rival { includes(ranked, frame) } by {
     if candidates.first_where(each => each.value == frame) is some(same) {
       is_alike(set.need, set.target.value, same.value, frame)
+
+      // An equal record is just as preferred, and matches just as well.
+      prove set.preferred.has(same.value) == set.preferred.has(frame)
+        and matches(set.need, set.target.value, same.value)
       prove meets(set.need, set.preferred.value, set.target.value, same.value, days)
     }
   }
