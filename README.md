@@ -3,7 +3,7 @@ Collects the calibration frames that science images need, and the frames that th
 without crossing a cleaning or a repair. It downloads each frame once, and prints a tree of what
 calibrates what.
 
-    calframes [--rules FILE] [--out DIR] [--max-lost N] IMAGE...
+    calframes [--rules FILE] [--out DIR] [--max-lost N] [--prefer ID]... IMAGE...
 
 `ARCHIVE_URL` and `LOG_URL` name the archive and the engineering log. The rules are in `rules.json`
 unless you name another file, and each frame is saved as `ID.fits` in `calibrations` or DIR.
@@ -18,8 +18,8 @@ unless you name another file, and each frame is saved as `ID.fits` in `calibrati
 A frame whose data is gone or damaged is left out, and named below the trees. One answer can't tell
 such a loss from an outage of the archive's downloads, so a run may leave out 20 frames, or N with
 `--max-lost N`, and stops with 3 at the next. N is written in digits, and may be 0. Each identifier
-counts once over the whole run, and unknown images don't count. An outage that touches no more than
-N frames still looks like a loss.
+counts once over the whole run, and unknown images and preferred frames don't count. An outage that
+touches no more than N frames still looks like a loss.
 
 ## Try it
 This builds the program as tmp/main, and runs it against a demo that serves for ten minutes.
@@ -79,6 +79,25 @@ with an optional sign and one or two digits, in 40 characters at most. Numbers c
 A frame that's gone or damaged may move its set to another value. Frames that were fetched for the
 first value stay in the folder, but the summary only counts those in the tree.
 
+## Preferring frames
+If you took excellent flats on a clear evening, name each of them with `--prefer`:
+
+    calframes --prefer flat-17 --prefer flat-18 m31 m42
+
+A preferred frame that's marked good goes into each set whose kind, instrument and settings it
+matches, at any depth of the tree. It goes ahead of nearer frames, and may be from beyond `max_days`,
+but **it's never used across a change.** It's downloaded, and gets its own references, like any other.
+- A set still has `count` frames at most. It takes and lists its preferred frames first, by nearness
+  and then identifier.
+- With `at_least`, the set's value is chosen as above, and preferred frames from beyond `max_days`
+  count too. Only frames of that value go in, and the set's line quotes its first frame.
+- An identifier that's given twice counts once.
+
+Each preferred frame that's in no set gets a line below the trees, in the order given, even if it's
+lost or the archive doesn't have it. The line doesn't affect the exit code.
+
+    Preferred frame flat-17 wasn't used.
+
 ## The servers
 | Server | Request | Answer |
 |-|-|-|
@@ -134,16 +153,21 @@ that the tree is drawn from, and the exit code. They're about runs that finish o
 - In each reading of the log, a change that names a kind that the rules don't list is taken to spoil
   every kind (src/engineering_log.stet). Looking that name up in the rules is only tested.
 - Every frame in a set is marked good, is of the right kind, instrument and settings, and is within
-  the rule's days. No two share an identifier or a checksum, and there are never too many.
+  the rule's days unless you preferred it. No two share an identifier or a checksum, and there are
+  never too many.
 - No set has a frame outside a tolerance or below the exposure's value, or mixes two values of its
   `at_least` setting (src/matching.stet). Reading a number from a setting's text is only tested.
 - A usable frame is left out of a set only if its data is gone or damaged, or the set's frames have
-  another `at_least` value, or the set has a copy of it that's at least as near, or is full of frames
-  that are. That covers the whole archive, provided that each search is answered with all the frames
-  it asks for. It goes by what the servers said when they were first asked (src/finder.stet,
-  src/collector.stet).
+  another `at_least` value, or the set has a copy of it that ranks at least as high, or is full of
+  frames that do. Preferred frames rank above the rest, and otherwise nearer ones do. That covers the
+  whole archive, provided that each search is answered with all the frames it asks for. It goes by
+  what the servers said when they were first asked (src/finder.stet, src/collector.stet).
 - On the same terms, no other `at_least` value would give a fuller set, and no smaller one would give
   a set as full. So no set is short while one allowed value has enough usable frames.
+- On the same terms, an exposure's set has at least as many frames as any that it could have had
+  with nothing preferred (src/collector.stet).
+- Each frame that you prefer is in a set or on the list of unused ones, and never both
+  (src/main.stet). Printing that list, in order and without repeats, is only tested.
 - Each exposure in the plan has one set for each need of its kind, which was chosen for it, and so
   does each frame in those sets. It counts as complete just if those sets have the required number
   of frames, and those are all complete too (src/plans.stet).
@@ -153,8 +177,8 @@ that the tree is drawn from, and the exit code. They're about runs that finish o
   frame that was fetched for one set isn't fetched for another, and only the store writes or
   removes files (src/store.stet).
 - No tree is drawn after a call to a server has finally failed, apart from a 404 or 410 for an
-  image, and a 404, a 410 or a wrong checksum for a frame's data. Those only count if they came
-  twice, and the archive answered a search in between.
+  image or a preferred frame, and a 404, a 410 or a wrong checksum for a frame's data. Those only
+  count if they came twice, and the archive answered a search in between.
 - No tree is drawn by a run that found more frames gone or damaged than `--max-lost` allows
   (src/main.stet, src/store.stet). That it stops promptly, and only past the limit, is only tested.
 - A search or a log has every frame or change that was on the pages that were read, and the last of
@@ -167,11 +191,12 @@ changes a short set names; that at most four downloads run at once; naming and h
 that one never replaces another, and that they survive a crash; printing the tree, with its scaled
 sets, its counts and the lines about unlisted kinds; and that a run ends, and exits with 0 when it
 should. The tests compare the whole command with a plain model on random rules, archives and logs
-for two instruments, with tolerances, scaled sets, misspelled kinds and lost frames. They fail each
-call of a run in turn, take the archive out at each, take out just its downloads, and log changes
-partway through. They run it under kills and power cuts, beside another run, on a simulated disk
-that ignores case, and on 2,000 images over real sockets. A season of 720 images is checked against
-Python's exact fractions. The servers in every test are this project's own fakes.
+for two instruments, with tolerances, scaled sets, preferred frames, misspelled kinds and lost
+frames. They fail each call of a run in turn, take the archive out at each, take out just its
+downloads, and log changes partway through. They run it under kills and power cuts, beside another
+run, on a simulated disk that ignores case, and on 2,000 images over real sockets. A season of 720
+images is checked against Python's exact fractions, with no frames preferred and with 2,000. The
+servers in every test are this project's own fakes.
 
 **Checked on every run:** the checksum of each frame that's downloaded or found in the folder; that
 no kind ends up needing itself; that one identifier never has two different records; and that no

@@ -23,7 +23,7 @@ data Options {
   rules: cli.File?,  // the observatory's matching rules (rules.json by default)
   out: cli.File?,  // the folder for the frames (calibrations by default)
   max_lost: Limit = Limit { count: 20 },  // how many frames may be gone or damaged
-  prefer: List<Id>,  // use this frame ahead of nearer ones, even from beyond max_days
+  prefer: List<Id>,  // use this frame ahead of nearer ones, from any date, but not across a change
 }
 
 type Images = List<Id> where it.size > 0
