@@ -269,17 +269,32 @@ fn rank(
     }
   }
 
+  // Only a preferred frame that isn't cut off goes ahead of a nearer one.
+  claim every i in 0..result.size {
+    every j in 0..i {
+      gap(target, result[j].value) <= gap(target, result[i].value)
+        or (preferred.has(result[j].value) and is_clear(barriers, target, result[j].value))
+    }
+  }
+
   var ranked = candidates.filter(frame => need.accepts(preferred, target, frame.value, days))
   ranked.sort_by(frame => frame.id[..])
   ranked.sort_by_int(frame => distance(target, frame.value).micros())
   if preferred.records.is_empty() { return ranked }
 
-  ranked.sort_by_int(frame => {
-    is_cut_off = barriers.any(change => change.comes_between(target, frame.value))
-    if preferred.has(frame.value) and not is_cut_off { 0 } else { 1 }
+  ranked.sort_by_int(frame => if goes_first(preferred, target, barriers, frame.value) {
+    0
+  } else {
+    1
   })
 
   ranked
+}
+
+fn goes_first(preferred: Preferences, target: Frame, barriers: [Change], frame: Frame) -> Bool {
+  claim result == (preferred.has(frame) and is_clear(barriers, target, frame))
+
+  preferred.has(frame) and not barriers.any(change => change.comes_between(target, frame))
 }
 
 // For each value of the `at_least` setting, the checksums of the frames that no change cuts off.
