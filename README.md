@@ -143,61 +143,75 @@ misspelling an entry:** with `"Flat": []`, flats would be used from across that 
 warning. And a slip that spells another listed kind, such as `bias` for `flat`, can't be noticed.
 
 ## What's proved, and what's tested
-The proofs start from the rules and the servers' answers as they were decoded, and end at the plan
-that the tree is drawn from, and the exit code. They're about runs that finish or report a failure.
+The proofs are about which frames are chosen and stored, and the exit code. They start from the rules
+and the servers' answers once those have been read, and end before the tree is printed. They take
+each record at its word, and don't say that a run ends.
 
-**Proved:**
-- No frame in a set comes from across a change that spoils its kind, in the log of that exposure's
-  own instrument, as it was read after every frame had been chosen (src/matching.stet,
-  src/recheck.stet).
-- In each reading of the log, a change that names a kind that the rules don't list is taken to spoil
-  every kind (src/engineering_log.stet). Looking that name up in the rules is only tested.
-- Every frame in a set is marked good, is of the right kind, instrument and settings, and is within
-  the rule's days unless you preferred it. No two share an identifier or a checksum, and there are
-  never too many.
-- No set has a frame outside a tolerance or below the exposure's value, or mixes two values of its
-  `at_least` setting (src/matching.stet). Reading a number from a setting's text is only tested.
-- A usable frame is left out of a set only if its data is gone or damaged, or the set's frames have
-  another `at_least` value, or the set has a copy of it that ranks at least as high, or is full of
-  frames that do. Preferred frames rank above the rest, and otherwise nearer ones do. That covers the
-  whole archive, provided that each search is answered with all the frames it asks for. It goes by
-  what the servers said when they were first asked (src/finder.stet, src/collector.stet).
-- On the same terms, no other `at_least` value would give a fuller set, and no smaller one would give
-  a set as full. So no set is short while one allowed value has enough usable frames.
-- On the same terms, an exposure's set has at least as many frames as any that it could have had
-  with nothing preferred (src/collector.stet).
-- Each frame that you prefer is in a set or on the list of unused ones, and never both
-  (src/main.stet). Printing that list, in order and without repeats, is only tested.
-- Each exposure in the plan has one set for each need of its kind, which was chosen for it, and so
-  does each frame in those sets. It counts as complete just if those sets have the required number
-  of frames, and those are all complete too (src/plans.stet).
-- Apart from `--help`, it exits with 0 only if every image that was named is complete
-  (src/main.stet).
-- Every frame in a set was downloaded with the archive's checksum, or found in the folder with it. A
-  frame that was fetched for one set isn't fetched for another, and only the store writes or
-  removes files (src/store.stet).
-- No tree is drawn after a call to a server has finally failed, apart from a 404 or 410 for an
-  image or a preferred frame, and a 404, a 410 or a wrong checksum for a frame's data. Those only
-  count if they came twice, and the archive answered a search in between.
-- No tree is drawn by a run that found more frames gone or damaged than `--max-lost` allows
-  (src/main.stet, src/store.stet). That it stops promptly, and only past the limit, is only tested.
-- A search or a log has every frame or change that was on the pages that were read, and the last of
-  those had no next one (src/archive.stet, src/engineering_log.stet).
+### Proved
+**What goes into a set** (src/matching.stet, src/recheck.stet, src/engineering_log.stet)
+- No frame comes from across a change that spoils its kind, in that instrument's log.
+- A change that names a kind that the rules don't list counts as spoiling every kind.
+- Every frame is marked good, and has the right kind, instrument and settings. It's within
+  `max_days`, unless you preferred it.
+- No frame is outside a tolerance or below the exposure's `at_least` value, and no set mixes two such
+  values.
+- No two frames in a set share an identifier or a checksum, and there are never more than `count`.
 
-**Only tested:** reading the options and the rules, and looking up a kind's needs; the addresses
-that are sent, with their instrument, settings, dates and page; decoding the answers, and reading
-numbers; the order of a set and its ties; that a search widens no further than it has to; which
-changes a short set names; that at most four downloads run at once; naming and hashing the files,
-that one never replaces another, and that they survive a crash; printing the tree, with its scaled
-sets, its counts and the lines about unlisted kinds; and that a run ends, and exits with 0 when it
-should. The tests compare the whole command with a plain model on random rules, archives and logs
-for two instruments, with tolerances, scaled sets, preferred frames, misspelled kinds and lost
-frames. They fail each call of a run in turn, take the archive out at each, take out just its
-downloads, and log changes partway through. They run it under kills and power cuts, beside another
-run, on a simulated disk that ignores case, and on 2,000 images over real sockets. A season of 720
-images is checked against Python's exact fractions, with no frames preferred and with 2,000. The
-servers in every test are this project's own fakes.
+**That no better set was possible** (src/finder.stet, src/collector.stet)
 
-**Checked on every run:** the checksum of each frame that's downloaded or found in the folder; that
-no kind ends up needing itself; that one identifier never has two different records; and that no
-change that was logged during the run comes between a pair.
+A frame is *usable* if those rules allow it, and its data isn't gone or damaged. These three cover the
+whole archive as it was when first asked, provided that it answers each search in full.
+- A set takes preferred frames first, and then the nearest. It only passes over a usable frame if
+  it's full, has a copy of that frame, or has another `at_least` value.
+- No other `at_least` value would give a fuller set, and no smaller one would give a set as full. So
+  no set is short while one allowed value has enough usable frames.
+- Preferring frames never leaves a set with fewer. **It can still make an image incomplete,** if a
+  preferred frame's own references are short.
+
+**What the run reports** (src/plans.stet, src/main.stet)
+- An image or a frame only counts as complete if it has a full set for each of its needs, and the
+  frames in those sets are complete too.
+- A run exits with 0 only if every image that you named is complete. The exit codes for `--help` and
+  for a wrong command line are only tested.
+- Each frame that you prefer is in a set or is listed as unused, and never both. That every set
+  belongs under one of your images, and so shows in the tree, is only tested.
+
+**The folder** (src/store.stet)
+- Every frame in a set had the archive's checksum when it was downloaded or found in the folder. A
+  file that's removed or changed later in the run isn't noticed.
+- A frame that was fetched for one set isn't fetched again for another.
+- Only the code that stores frames writes or removes files.
+
+**When a server fails** (src/archive.stet, src/engineering_log.stet, src/main.stet)
+- There's no tree once a call has failed and its retries are over. The exceptions are an unknown
+  image or preferred frame, and data that's gone or damaged. Each is only believed if the archive says
+  so twice, and answers a search in between.
+- There's no tree if more frames were gone or damaged than `--max-lost` allows. That the run stops
+  promptly, and only past the limit, is only tested.
+- Nothing is dropped from the pages of a search or a log, and they're read until one has no `next`.
+
+### Checked on every run
+- The checksum of each frame that's downloaded or found in the folder.
+- That no kind ends up needing itself.
+- That one identifier never has two different records.
+- That the log, read again once every frame is chosen, still has no change between an exposure and
+  one of its frames.
+
+### Only tested
+- Reading the options, the rules, the servers' answers, and the numbers in settings.
+- Looking up a kind, or its needs, in the rules, and that a known image isn't reported as unknown.
+- That each request has the right instrument, settings, dates and page, and that a search widens no
+  further than it has to.
+- The order of a set's frames, who wins a tie, and which changes a short set names.
+- Naming and hashing the files, that one frame never replaces another, and that they survive a crash.
+- That at most four downloads run at once.
+- Everything that's printed: the trees, the lines below them, and the counts.
+- That a run ends, and exits with 0 when it should.
+
+The tests compare the whole command with a plain model on random rules, archives and logs for two
+instruments, with tolerances, scaled sets, preferred frames, misspelled kinds and lost frames. They
+fail each call of a run in turn, take the archive out at each, take out just its downloads, and log
+changes partway through. They run it under kills and power cuts, beside another run, on a simulated
+disk that ignores case, and on 2,000 images over real sockets. A season of 720 images is checked
+against Python's exact fractions, with no frames preferred and with 2,000. The servers in every test
+are this project's own fakes.
