@@ -63,3 +63,64 @@ These gaps, which the owner has already settled, behave as README.md says:
 - A flat is used across a cleaning that's logged as spoiling `bias` or `science`, with no warning.
 - A good copy of a bad frame is used, even across a change if its record gives a later time.
 - An outage of three downloads is reported as three lost frames, with exit code 1.
+
+## 2027-01-09, a second look, at ce9d9c8
+The code is as it was above, so that review's bug and questions are still open. This one looked
+elsewhere, and found one more slow case. No wrong set, crossed change, lost data or panic turned up.
+
+### What was tried
+All of it was with the built program, against variations on example/observatory.py.
+- 2,500 random archives against a new model of the printed text, including the reasons that short sets
+  give. It didn't check the "Left out" lines. All else agreed, apart from which changes a short set
+  names, in two harmless ways. A change isn't named if the one on the other side already accounts for
+  its frames, or if they're already known to be lost.
+- A folder or rules that are reached through a link, rules from a pipe, odd paths for `--out`, a name
+  in the folder that isn't UTF-8, repeated keys in the rules, and limits on file size and open files.
+- Addresses with a path or a query, HTTPS, a proxy, a rate limit, downloads that resume rightly and
+  wrongly, and a frame of 4.6 GB.
+- Sets of 1,000 frames (3 s), 4,000 lost frames (1 s), 20,000 biases in a day (6 s), and 40,000 images
+  over ten years (19 s). With 5,000 images, 3,000 preferred frames took 6 s, and sets of 100 with a log
+  of 30,000 changes took 15 s.
+
+### Bug: the night after a repair takes minutes, with tolerances and a wide `max_days`
+This is like the bug above, but it needs no `at_least`, so a cure for scaled sets alone would miss it.
+
+**Input.** `dark` needs nothing, and `science` needs:
+
+    {"kind": "dark", "count": 10, "same": ["binning"], "max_days": 365,
+     "within": {"temp": 0.5, "exptime": 0}}
+
+The archive has 35,040 good darks, one every 15 minutes for the 365 days up to 2027-01-04T00:00:00Z,
+with `exptime` 4 and `temp` -100.1. The log has one change, which spoils every kind, from 22:00 to
+23:00 that day. There are 5,000 images, one every 5 seconds from 2027-01-05T00:00:00Z, with `exptime`
+4 and `temp` -100.0. Everything has the same binning, and all the images are named in one run.
+
+**Right answer.** In seconds, that each image has 0 of 10 darks, since the change cuts them off. The
+images all have the same settings, and a run for one of them lists the whole year and says so in 0.4 s.
+
+**What it did.** It gave that answer after 144 s, of which 137 s were its own CPU time. It takes 40 s
+without `within`, and 8 s with `max_days` 14.
+
+### For the owner to decide
+Each of these was seen. They're numbered on from the list above.
+
+8. **An archive with a rate limit can make a long run impossible.** If a 429 has no `Retry-After`, all
+   five tries are over within two seconds. With a limit of 100 calls in 10 seconds, a run for 150 images
+   stopped with 3, three times out of three. Running it again gets no further, since each run looks up
+   every image afresh. With `Retry-After`, it finished in 10 s. Should it wait longer?
+9. **One forbidden frame or image stops the whole run,** as it might in an archive with embargoes. If
+   the nearest flat's data gives 403, the run exits with 3, though other flats would do. No option
+   leaves a frame out, though preferring enough others gets round it. If one image's record gives 403,
+   no image gets a tree, and the message doesn't say which image it was.
+10. **A forgotten `--prefer` gives no warning.** In `--prefer c d s`, the flat `d` is taken for an image.
+    It's printed as complete, but it's neither preferred nor downloaded. The set for `s` has `c` and
+    the nearest other flat, and the run exits with 0. The shell makes that very command out of
+    `--prefer flat-{17,18}`. A flat that's marked bad also prints as complete, if it's named as an image.
+    Should a run say when an image is of a kind that calibrates others?
+11. **The folder can hold frames that mustn't be used, and only the tree tells them apart.** If a
+    cleaning is logged after one run, the next run saves the right flats beside the ones that are now
+    cut off, and doesn't mention the old ones. And if a file in the folder is cut short, and the archive
+    has lost its data, the frame is "Left out", but the bad file stays. A script that reads
+    `calibrations/*.fits` would take them all. Should README.md warn of that?
+12. **`http_proxy` and its like are ignored.** The command calls the server directly, so it can't be
+    used where a proxy is the only way out, and README.md doesn't say so.
