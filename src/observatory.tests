@@ -11,6 +11,7 @@ pub shared type Observatory {
   pub frames: List<Frame> = [],
   pub logs: Map<Text, List<Change>> = Map(),         // Each instrument's changes.
   pub unquoted: List<Text> = [],                     // These values are sent as JSON numbers.
+  pub edits: Map<Text, (Text, Text)> = Map(),        // A replacement in the JSON of each of these.
   pub ignores_filters: Bool = false,                 // Every search returns every frame.
   pub bad_data: Map<Text, FakeResponse> = Map(),     // The answers to these frames' downloads.
   pub bad_answers: Map<Text, FakeResponse> = Map(),  // The answers at these addresses.
@@ -55,7 +56,7 @@ pub Observatory is Peers {
     match request.route {
       ["GET", "changes"] if request.peer == "log" => {
         listed = @logs.get(parameter(request, "instrument")) else List<Change>()
-        page("changes", listed.map(change => json.encode(change)), request)
+        page("changes", listed.map(change => @edited(change.id, json.encode(change))), request)
       }
       ["GET", "frames"] => {
         if not request.query.has("page") {
@@ -63,11 +64,11 @@ pub Observatory is Peers {
         }
 
         found = @frames.filter(frame => @ignores_filters or is_asked_for(frame, request))
-        page("frames", found.map(frame => record(frame, @unquoted)), request)
+        page("frames", found.map(frame => @record(frame)), request)
       }
       ["GET", "frames", id]
         if @frames.first_where(frame => frame.id == id) is some(frame) => FakeResponse {
-          body: record(frame, @unquoted),
+          body: @record(frame),
         }
       ["GET", "frames", id, "data"] => {
         @downloads.push(id)
@@ -79,10 +80,14 @@ pub Observatory is Peers {
   }
 }
 
-fn record(frame: Frame, unquoted: [Text]) -> Text {
+fn Observatory.record(self, frame: Frame) -> Text {
   var text = json.encode(frame)
-  for value in unquoted { text = text.replace(json.quote(value), value) }
-  text
+  for value in @unquoted { text = text.replace(json.quote(value), value) }
+  @edited(frame.id, text)
+}
+
+fn Observatory.edited(self, id: Str, text: Str) -> Text {
+  if @edits.get(id) is some((from, to)) { text.replace(from, to) } else { text }
 }
 
 fn parameter(request: PeerRequest, name: Str) -> Text {
