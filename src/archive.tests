@@ -1,4 +1,4 @@
-import ./samples { frame, hour, settings }
+import ./samples { AnyJson, frame, hour, is_for_users, settings, with_member }
 
 fn archive() -> Archive { at("https://archive.example/v1") }
 
@@ -43,6 +43,42 @@ test "a setting can't be any other kind of JSON" {
   written = each("true", "null", "[1]", `{"value":1}`, "01", "NaN")
   with Http = web.FakeHttp { replies: [web.reply(200, record("a").replace(`"r"`, written))] } {
     expect archive().find("a") fails ArchiveError { .. }
+  }
+}
+
+test "no value in a setting is refused: it counts as its text, or as missing" (value: AnyJson) {
+  var expected: List<(Text, Text)> = [("binning", "1x1")]
+  match value {
+    :text(text) => expected.push(("filter", text))
+    :flag(_) | :number(_) => expected.push(("filter", value.json()))
+    :null | :list(_) | :object(_) => {}
+  }
+
+  with Http = web.FakeHttp { replies: [web.reply(200, record("a").replace(`"r"`, value.json()))] } {
+    expect archive().find("a") == Frame { ..frame("a", "flat", 0), settings: settings(expected) }
+  }
+}
+
+fn read_ids(is_search: Bool) -> Text {
+  if not is_search { return "{archive().find("odd-one")?.id else "none"}" }
+  query = Query { instrument: "wfc", kind: "flat", settings: [] }
+  found = archive().search(query, time.date(hour(0)), time.date(hour(0)))
+  found.frames.map(each => "{each.id}").join(" ")
+}
+
+test "whatever is wrong with a frame, it's either read or named" (value: AnyJson?) {
+  member = each("instrument", "kind", "start", "end", "settings", "quality", "sha256")
+  odd = with_member(record("odd-one"), member, value)
+  page = "\{\"frames\":[{record("a")},{odd},{record("b")}]\}"
+  is_search = each(false, true)
+  with Http = web.FakeHttp { replies: [web.reply(200, if is_search { page } else { odd })] } {
+    ids = read_ids(is_search) catch ArchiveError(e) {
+      message = e.reason.operator_message()
+      expect message.contains("odd-one") and is_for_users(message)
+      return
+    }
+
+    expect ids == if is_search { "a odd-one b" } else { "odd-one" }
   }
 }
 

@@ -1,4 +1,4 @@
-import ./samples { rules }
+import ./samples { AnyJson, change, is_for_users, rules, with_member }
 
 fn read_log() -> History { at("https://log.example", rules()).history("wfc") }
 
@@ -11,9 +11,7 @@ test "every page of the log is read" {
     ],
   }
 
-  with Http = edit http {
-    expect read_log().changes.map(change => change.id) == ["a", "b"]
-  }
+  with Http = edit http { expect read_log().changes.map(each => each.id) == ["a", "b"] }
 
   expect http.sent[1].url == "https://log.example/changes?instrument=wfc&page=2%20%26"
 }
@@ -31,6 +29,24 @@ test "an answer that isn't a log is never taken for an empty one" {
     ),
   )
   with Http = web.FakeHttp { replies: [reply] } { expect read_log() fails LogError { .. } }
+}
+
+test "whatever is wrong with a change, it's either read or named, and never passed over" (
+  value: AnyJson?,
+) {
+  member = each("summary", "start", "end", "spoils")
+  sound = json.encode(change("E1", 0))
+  odd = with_member(json.encode(change("odd-one", 0)), member, value)
+  with Http = web.FakeHttp { replies: [web.reply(200, "\{\"changes\":[{sound},{odd}]\}")] } {
+    history = read_log() catch LogError(e) {
+      expect not (member == "summary" and value is none | some(:null | :text(_)))
+      message = e.reason.operator_message()
+      expect message.contains("odd-one") and is_for_users(message)
+      return
+    }
+
+    expect history.changes.map(each => each.id) == ["E1", "odd-one"]
+  }
 }
 
 test "pages that never end are refused" {

@@ -1,6 +1,6 @@
 // Frames and changes for tests. Times are in hours from the start of 2027-01-05, in UTC.
 import codec
-import json
+import json { RawJson }
 import sha256
 import web
 import ./changes { Change }
@@ -48,3 +48,35 @@ pub fn history(changes: List<Change>) -> History {
     engineering_log.at("https://log.example", rules()).history("wfc")
   }
 }
+
+// Any JSON value. An object may even repeat a name.
+pub type AnyJson =
+  | null
+  | flag(Bool)
+  | number(Int)
+  | text(Text)
+  | list(List<AnyJson>)
+  | object(List<(Text, AnyJson)>)
+
+pub fn AnyJson.json(self) -> Text {
+  match self {
+    :null => "null"
+    :flag(flag) => "{flag}"
+    :number(number) => "{number}"
+    :text(text) => json.quote(text)
+    :list(items) => "[{items.map(item => item.json()).join(",")}]"
+    :object(members) =>
+      "\{{members.map(((name, value)) => "{json.quote(name)}:{value.json()}").join(",")}\}"
+  }
+}
+
+// Returns the JSON object with another value for one member, or without that member.
+pub fn with_member(object: Str, name: Str, value: AnyJson?) -> Text {
+  var members = json.decode<Map<Text, RawJson>>(object)
+  members.retain((each, _) => each != name)
+  if value is some(given) { members[name] = json.decode<RawJson>(given.json()) }
+  json.encode(members)
+}
+
+// Advice for a programmer quotes code.
+pub fn is_for_users(message: Str) -> Bool { not message.contains("`") }
