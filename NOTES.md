@@ -21,6 +21,7 @@
 10. Every preferred frame is in a set, or the run says that it wasn't used, and never both.
 11. Preferring a frame never leaves an exposure's set with fewer frames than it would have had.
 12. Without `--prefer`, preferences cost no calls and no time.
+13. No type of value in a setting stops a run, and a change that can't be read is never passed over.
 
 ## Other rules
 - A change separates two exposures if any instant of it falls during or between them, in either
@@ -41,7 +42,8 @@
 - A frame whose own references are short is still chosen, and no other is tried in its place. So
   preferring such a frame can make an image incomplete.
 - `same` compares text, so `300` isn't `300.0` there, even if both are JSON numbers. A record that
-  gives `300` is the same record as one that gives `"300"`.
+  gives `300` is the same record as one that gives `"300"`, and likewise for `true` and `"true"`, or
+  for a setting that's null and one that's left out.
 - `within` and `at_least` compare exact decimals. `-0` is 0, even as a tolerance. An `at_least` of
   null is the same as none.
 - An exposure with no number for one of those settings gets an empty set, which names the first such

@@ -116,8 +116,8 @@ A frame, or a science image, is:
      "start": "2027-01-04T22:10:00Z", "end": "2027-01-04T22:10:05Z",
      "settings": {"binning": "1x1", "filter": "g"}, "sha256": "64 lower-case hex digits"}
 
-A setting may also be a JSON number, which counts as the text that it's written in. A search only
-sends the settings in `same`.
+A setting may also be a JSON number, `true` or `false`, which counts as the text that it's written
+in. One that's null, a list or an object counts as missing. A search only sends the settings in `same`.
 
 Frames are distinct if both their identifiers and their checksums differ. Each record is taken at its
 word on time and quality, and files go by identifier. So two copies count once in a set, but one
@@ -130,7 +130,8 @@ A change is:
      "start": "2027-01-04T14:00:00Z", "end": "2027-01-04T16:00:00Z"}
 
 `spoils` has the kinds of frame that can't be used across it, spelled as in the archive. If it's
-missing or empty, the change spoils every kind. With no `end`, the work is still going on.
+missing or empty, the change spoils every kind. With no `end`, the work is still going on. `summary`
+may be missing or null.
 
 The log is typed by hand, so if any name in `spoils` has no entry in that instrument's rules, as
 exact text, the change spoils every kind. A line below the trees says so, and doesn't affect the

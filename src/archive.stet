@@ -105,13 +105,13 @@ pub fn Archive.search(self, query: Query, first: Date, last: Date) -> Listing {
   var search: Url = "/frames?instrument={query.instrument}&kind={query.kind}&from={first}&to={last}"
   for (name, value) in query.settings {
     // The archive would take a "=" for the end of the name, so only the caller checks those.
-    if not name.contains("=") { search = "{search}&setting={name}%3D{value}" }
+    if not name.contains("=") { search = "{search}&setting={name}%3D{value.text}" }
   }
 
   var frames = List<Frame>()
   servers.each_page(search, address => {
     page = @api.get_json<Page>(address)
-    frames.extend(page.frames)
+    frames.append(take page.frames)
     page.next
   }) catch reason {
     fail ArchiveError { reason }

@@ -39,8 +39,16 @@ test "a setting that's a JSON number counts as the text that it's written in" {
   }
 }
 
-test "a setting can't be any other kind of JSON" {
-  written = each("true", "null", "[1]", `{"value":1}`, "01", "NaN")
+test "a setting may be nested to any depth, or have half a surrogate pair" {
+  (written, text) =
+    each<(Text, Text?)>(("[".repeat(5000) + "]".repeat(5000), none), (`"\ud83d"`, "\u{fffd}"))
+  with Http = web.FakeHttp { replies: [web.reply(200, record("a").replace(`"r"`, written))] } {
+    expect archive().find("a")?.settings.get("filter")?.text == text
+  }
+}
+
+test "a setting has to be JSON" {
+  written = each("True", "[1", "01", "NaN")
   with Http = web.FakeHttp { replies: [web.reply(200, record("a").replace(`"r"`, written))] } {
     expect archive().find("a") fails ArchiveError { .. }
   }

@@ -5,7 +5,7 @@ import ./exposures { Frame }
 // A cleaning, a repair or other work on an instrument.
 pub data Change {
   id: Text,
-  summary: Text = "",
+  summary: Text? = none,
   start: Moment,
   end: Moment? = none,      // With none, the work is still going on.
   spoils: List<Text> = [],  // The kinds of frame that it affects. If it names none, it affects all.

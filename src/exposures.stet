@@ -1,5 +1,5 @@
 // What the archive knows about an exposure, whether it's a science image or a calibration frame.
-import json { Json }
+import json { Json, RawJson }
 import ./numbers { Number }
 
 // The name of an instrument, a kind of frame or a setting. Names are printed as they are.
@@ -29,16 +29,40 @@ fn is_checksum(text: Str) -> Bool {
   text.size == 64 and text.bytes.all(b => b is '0'..='9' | 'a'..='f')
 }
 
-// A setting's value, as its record writes it, whether that's as a JSON string or a JSON number.
+// A setting's value, as its record writes it, whether that's as a string, a number or a flag.
 pub data Value { text: Text }
 
-pub Value is Shown, FromText {
-  is_number = true
-
-  fn text(self) -> Text { @text }
-
-  fn read(text: Str) -> Value? { Value { text } }
+// Returns none for null, a list or an object, which count as missing.
+fn Value.of(written: Str) -> Value? {
+  match written[0] {
+    'n' | '[' | '{' => none
+    '"' => Value { text: json.unquote(written) else panic("it's a JSON string") }
+    else => Value { text: written }
+  }
 }
+
+// These come from FITS headers, so a record may give any JSON for one.
+pub data Settings { values: Map<Text, Value> = Map() }
+
+pub Settings is StandIn {
+  fn stand_in(self) -> Map<Text, RawJson> {
+    Map.of(@values.entry_list(), each => (each.key, json.encode_raw(each.value.text)))
+  }
+
+  fn from_stand_in(take written: Map<Text, RawJson>) -> Settings? {
+    var values = Map<Text, Value>()
+    values.reserve(written.size)
+    for name, raw in take written {
+      if Value.of(raw.text()) is some(value) { values[name] = value }
+    }
+
+    Settings { values }
+  }
+}
+
+pub fn Settings.get(self, name: Str) -> read Value? { @values.get(name) }
+
+pub fn Settings.has(self, name: Str) -> Bool { @values.has(name) }
 
 pub data Frame {
   id: Id,
@@ -46,7 +70,7 @@ pub data Frame {
   kind: Name,
   start: Moment,
   end: Moment,
-  settings: Map<Text, Value>,
+  settings: Settings,
   quality: Text? = none,  // Only "good" frames calibrate anything.
   sha256: Checksum,
 } where start <= end, "an exposure can't end before it starts"

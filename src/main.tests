@@ -8,7 +8,7 @@ import server/scenarios {
   read_file, run_command, set_peer, set_peer_behavior, start_command, wait, write_file,
 }
 import ./changes { Change }
-import ./exposures { Frame, Name }
+import ./exposures { Frame, Name, Settings }
 import ./matching { Need }
 import ./model { Camera, Kind, Model, Shot, Work }
 import ./numbers { Tolerance }
@@ -121,7 +121,7 @@ test "a short set marks everything above it, and names the changes that cut it o
 test "an image that can't be matched is incomplete, and the others go on" {
   Peers.frames = [
     frame("arc", "arc", 0),
-    Frame { ..science("bare", 0), settings: Map() },
+    Frame { ..science("bare", 0), settings: Settings {} },
     flat("f", 1),
   ]
   expected = """
@@ -813,8 +813,8 @@ fn stock_hazy_night() {
     flat("c", 3 * 24),
     flat("d", 10 * 24),
     frame("g", "flat", 3, filter: "g"),
-    Frame { ..bias("x", 4), settings: Map() },
-    Frame { ..bias("y", 5), settings: Map() },
+    Frame { ..bias("x", 4), settings: Settings {} },
+    Frame { ..bias("y", 5), settings: Settings {} },
   ].map(each => five_seconds(each))
 }
 

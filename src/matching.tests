@@ -39,7 +39,7 @@ test "a frame has to be good, and of the right kind, instrument and settings" {
     Frame { ..flat("bad", 1), quality: "bad" },
     Frame { ..flat("unchecked", 1), quality: none },
     Frame { ..flat("elsewhere", 1), instrument: "spectrograph" },
-    Frame { ..flat("no-filter", 1), settings: Map() },
+    Frame { ..flat("no-filter", 1), settings: settings([]) },
     frame("dark", "dark", 1),
     frame("green", "flat", 1, filter: "g"),
   ]
@@ -55,8 +55,8 @@ test "a setting that the rule doesn't name may differ" {
 test "a setting that both lack isn't a match" {
   expect not flats(1).accepts(
     Preferences {},
-    Frame { ..image(), settings: Map() },
-    Frame { ..flat("a", 1), settings: Map() },
+    Frame { ..image(), settings: settings([]) },
+    Frame { ..flat("a", 1), settings: settings([]) },
     3,
   )
 }

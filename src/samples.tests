@@ -5,7 +5,7 @@ import sha256
 import web
 import ./changes { Change }
 import ./engineering_log { History }
-import ./exposures { Frame, Value }
+import ./exposures { Frame, Settings, Value }
 import ./rulebook { Rulebook }
 
 pub fn hour(hours: Int) -> Moment { Moment.from_seconds(1_799_107_200) + 1h * hours }
@@ -15,8 +15,8 @@ pub fn checksum(contents: Str) -> Text { codec.hex(sha256.sha256(contents)) }
 // A frame such as "a+copy" has the same pixels as "a".
 pub fn pixels(id: Str) -> Text { "pixels of {id.cut('+').0}" }
 
-pub fn settings(pairs: [(Text, Text)]) -> Map<Text, Value> {
-  Map.of(pairs, ((name, text)) => (name, Value { text }))
+pub fn settings(pairs: [(Text, Text)]) -> Settings {
+  Settings { values: Map.of(pairs, ((name, text)) => (name, Value { text })) }
 }
 
 // A good exposure of one minute.

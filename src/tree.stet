@@ -105,6 +105,6 @@ fn shortfall(set: FrameSet) -> Text {
 }
 
 fn describe(change: Change) -> Text {
-  detail = if change.summary.is_empty() { "" } else { " ({change.summary})" }
+  detail = if change.summary is some(text) and not text.is_empty() { " ({text})" } else { "" }
   printf.replace_control_chars("{change.id}{detail}")
 }
