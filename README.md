@@ -119,6 +119,9 @@ A frame, or a science image, is:
 A setting may also be a JSON number, `true` or `false`, which counts as the text that it's written
 in. One that's null, a list or an object counts as missing. A search only sends the settings in `same`.
 
+A frame or a change that's malformed in any other way stops the run with 3. The message gives its
+identifier, if that can be read.
+
 Frames are distinct if both their identifiers and their checksums differ. Each record is taken at its
 word on time and quality, and files go by identifier. So two copies count once in a set, but one
 exposure that's archived in a second format counts twice. A copy whose record gives another time may

@@ -15,9 +15,12 @@ pub fn at(url: Url) -> Archive { Archive { api: servers.client(url) } }
 // an answer that something is gone or damaged only counts if it comes both before and after this
 // search, which finds nothing, but which only the archive itself can answer.
 fn Archive.check_is_up(self) {
-  claim if succeeds { web.Client.get_json<Page> returned _ }
+  claim if succeeds { servers.get_json<Page> returned _ }
 
-  _ = @api.get_json<Page>("/frames?instrument=none&kind=none&from=1970-01-01&to=1970-01-01")
+  _ = servers.get_json<Page>(
+    @api,
+    "/frames?instrument=none&kind=none&from=1970-01-01&to=1970-01-01",
+  )
 }
 
 // Returns none if the archive has no such exposure.
@@ -37,10 +40,10 @@ pub fn Archive.find(self, id: Id) -> Frame? {
 
 fn Archive.find_once(self, id: Id) -> Frame? {
   claim if succeeds and result is none {
-    any web.Client.get_json failed reason { reason.cause is :missing }
+    any servers.get_json failed reason { reason.cause is :missing }
   }
 
-  frame = @api.get_json<Frame>("/frames/{id}") catch reason {
+  frame = servers.get_json<Frame>(@api, "/frames/{id}") catch reason {
     if reason.cause is :missing { return none }
     fail ArchiveError { reason }
   }
@@ -91,13 +94,13 @@ pub fn Archive.search(self, query: Query, first: Date, last: Date) -> Listing {
   }
 
   // **No failed call is passed over, and nothing on any page is dropped.**
-  claim if succeeds { web.Client.get_json never failed }
+  claim if succeeds { servers.get_json never failed }
   claim if succeeds {
-    last web.Client.get_json<Page> returned page and page.next is none
+    last servers.get_json<Page> returned page and page.next is none
   }
 
   claim if succeeds {
-    every web.Client.get_json<Page> returned page {
+    every servers.get_json<Page> returned page {
       every frame in page.frames { result.frames.has(frame) }
     }
   }
@@ -110,7 +113,7 @@ pub fn Archive.search(self, query: Query, first: Date, last: Date) -> Listing {
 
   var frames = List<Frame>()
   servers.each_page(search, address => {
-    page = @api.get_json<Page>(address)
+    page = servers.get_json<Page>(@api, address)
     frames.append(take page.frames)
     page.next
   }) catch reason {

@@ -43,27 +43,27 @@ pub fn EngineeringLog.history(self, instrument: Name) -> History {
   claim if succeeds { result.instrument == instrument }
 
   // **No failed call is passed over, and nothing on any page is dropped.**
-  claim if succeeds { web.Client.get_json never failed }
+  claim if succeeds { servers.get_json never failed }
   claim if succeeds {
-    last web.Client.get_json<Page> returned page and page.next is none
+    last servers.get_json<Page> returned page and page.next is none
   }
 
   claim if succeeds {
-    every web.Client.get_json<Page> returned page {
+    every servers.get_json<Page> returned page {
       every change in page.changes { result.heeds(change, @rules) }
     }
   }
 
   var changes = List<Change>()
   servers.each_page("/changes?instrument={instrument}", address => {
-    page = @api.get_json<Page>(address)
+    page = servers.get_json<Page>(@api, address)
     changes.extend(page.changes)
     page.next
   }) catch reason {
     fail LogError { reason }
   }
 
-  prove every web.Client.get_json<Page> returned page {
+  prove every servers.get_json<Page> returned page {
     every change in page.changes { changes.has(change) }
   }
 

@@ -14,6 +14,7 @@ test "every page of the log is read" {
   with Http = edit http { expect read_log().changes.map(each => each.id) == ["a", "b"] }
 
   expect http.sent[1].url == "https://log.example/changes?instrument=wfc&page=2%20%26"
+  expect http.sent[1].header("accept") == "application/json"
 }
 
 test "an answer that isn't a log is never taken for an empty one" {
@@ -46,6 +47,23 @@ test "whatever is wrong with a change, it's either read or named, and never pass
     }
 
     expect history.changes.map(each => each.id) == ["E1", "odd-one"]
+  }
+}
+
+test "a malformed change is named if it has any identifier, which is made safe to print" {
+  (members, subject) = each(
+    (`"id":17`, "entry 17"),
+    (`"id":"E\u001b[2J"`, `entry E\x1b[2J`),
+    (`"summary":"a","summary":"b","id":"E1"`, "entry E1"),
+    (`"id":null`, "answer"),
+  )
+  with Http = web.FakeHttp { replies: [web.reply(200, "\{\"changes\":[\{{members}\}]\}")] } {
+    _ = read_log() catch LogError(e) {
+      expect e.reason.operator_message().cut_text(" is malformed: changes[0]").0 == "its {subject}"
+      return
+    }
+
+    panic("it was read")
   }
 }
 

@@ -33,7 +33,8 @@ fn is_checksum(text: Str) -> Bool {
 pub data Value { text: Text }
 
 // Returns none for null, a list or an object, which count as missing.
-fn Value.of(written: Str) -> Value? {
+pub fn Value.of(raw: RawJson) -> Value? {
+  written = raw.text()
   match written[0] {
     'n' | '[' | '{' => none
     '"' => Value { text: json.unquote(written) else panic("it's a JSON string") }
@@ -53,7 +54,7 @@ pub Settings is StandIn {
     var values = Map<Text, Value>()
     values.reserve(written.size)
     for name, raw in take written {
-      if Value.of(raw.text()) is some(value) { values[name] = value }
+      if Value.of(raw) is some(value) { values[name] = value }
     }
 
     Settings { values }
