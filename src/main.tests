@@ -981,6 +981,51 @@ test "a preferred frame that was only fetched for an abandoned value wasn't used
   })
 }
 
+fn reminder(id: Str, kind: Str) -> Text {
+  "{id} was taken as an image, but its kind is {kind}. To prefer it, write --prefer {id}.\n"
+}
+
+test "a flat that's named as an image gets a line, since a --prefer may have been forgotten" {
+  stock_hazy_night()
+  expected = """
+    d  2027-01-15T00:00:00Z
+
+    s  2027-01-05T00:00:00Z
+    └─ flat: 2 of 2
+       ├─ c  2027-01-08T00:00:00Z
+       └─ a  2027-01-05T01:00:00Z
+
+    Preferred frame nobody wasn't used.
+    d was taken as an image, but its kind is flat. To prefer it, write --prefer d.
+    2 images, 0 incomplete. 2 frames, 2 newly downloaded.
+
+    """
+  with_tool(preferring_rules(), () => {
+    expect run_command("--prefer nobody --prefer c d s d") == CommandResult { stdout: expected }
+    expect files_in("calibrations") == files_of(["a", "c"])
+  })
+}
+
+test "an image gets no such line if it's preferred too, or if no need asks for its kind" {
+  stock_hazy_night()
+  with_tool(preferring_rules(), () => {
+    run = run_command(each("--prefer d d s", "--prefer g g", "x s"))
+    expect run.exit_code == 0 and not run.stdout.contains("taken as an image")
+  })
+}
+
+test "those lines are in the order given, and an image's own needs are still met" {
+  stock_hazy_night()
+  with_tool(preferring_rules(`{"kind": "bias", "count": 1, "same": [], "max_days": 1}`), () => {
+    run = run_command("y b a y")
+    expect run.exit_code == 0 and files_in("calibrations") == files_of(["x"])
+    expect run.stdout.ends_with(
+      "\n\n{reminder("y", "bias")}{reminder("b", "flat")}{reminder("a", "flat")}"
+        + "3 images, 0 incomplete. 1 frame, 1 newly downloaded.\n"
+    )
+  })
+}
+
 // ## Odd records
 
 // The settings come from FITS headers, and the log is typed by hand.
