@@ -1617,6 +1617,32 @@ test "a preferred frame is used or named, never both, and no set is the shorter 
   })
 }
 
+type Picks = List<u8> where 1 <= it.size <= 6
+
+test "whichever shots are named as images, the lines before the summary match the plain model" (
+  seed: u64,
+  picks: Picks,
+  has_preferences: Bool,
+) {
+  set_time_limit(120s)
+  var model = random_model(seed, image_count: 2, has_numbers: false)
+  if has_preferences { model.preferred = random_preferences(seed, model) }
+  stock_observatory(model)
+  images = picks.map(pick => model.shots[Int(pick) % model.shots.size])
+  for image in images { model.draw(image) }
+
+  with_tool(rules_file(model), () => {
+    ids = images.map(image => image.id).join(" ")
+    run = run_command("{ids} --max-lost 999{prefer_options(model)}")
+    expect run.exit_code == if images.all(image => model.is_complete(image)) { 0 } else { 1 }
+
+    expected = model.reminders(images)
+    expect run.stdout.count("taken as an image") == expected.size
+    last_lines = run.stdout.lines().map(line => copy line).last_items(expected.size + 1)
+    expect last_lines[..expected.size] == expected
+  })
+}
+
 type CallCount = Int where 0 <= it <= 12
 
 test "whenever work is done and frames arrive, no tree crosses it" (

@@ -105,6 +105,21 @@ pub fn Model.unused(self) -> List<Text> {
   lines
 }
 
+// The lines about the shots that were named as images, but may have been meant for --prefer.
+pub fn Model.reminders(self, images: [Shot]) -> List<Text> {
+  var lines = List<Text>()
+  for image in images.filter(each => not @preferred.has(each.id)) {
+    for rule in @rules.filter(each => each.camera == image.camera and each.kind == image.kind) {
+      lines.push_unique(
+        "{image.id} was taken as an image, but its kind is {rule.kind.name}. "
+          + "To prefer it, write --prefer {image.id}."
+      )
+    }
+  }
+
+  lines
+}
+
 // Looks at every hour from the first exposure's start to the last one's end.
 pub fn Model.is_crossed(self, target: Shot, shot: Shot) -> Bool {
   for work in @works {
