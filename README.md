@@ -98,6 +98,13 @@ lost or the archive doesn't have it. The line doesn't affect the exit code.
 
     Preferred frame flat-17 wasn't used.
 
+Each frame needs its own `--prefer`. The shell turns `--prefer flat-{17,18} m31` into a command that
+takes flat-18 for an image, which is also how you get a flat's own biases. So an image gets a line
+just before the summary if any need in its instrument's rules asks for its kind, unless it's preferred
+too. These lines are in the order given, and don't affect the exit code.
+
+    flat-18 was taken as an image, but its kind is flat. To prefer it, write --prefer flat-18.
+
 ## The servers
 | Server | Request | Answer |
 |-|-|-|

@@ -23,7 +23,8 @@ pub data Collection {
   plan: Plan,
   tally: Tally,
   unlisted_kinds: Set<UnlistedKind>,
-  unused: List<Id>,  // The preferred frames that are in no set, in the order given.
+  unused: List<Id>,      // The preferred frames that are in no set, in the order given.
+  references: List<Id>,  // The images that may have been meant for --prefer, in the order given.
 }
 
 pub fn Collection.count_incomplete(self) -> Int {
@@ -134,13 +135,23 @@ pub fn collect(
   var collector = Collector { finder, store, plan: Plan.new(rules) }, images = List<Image>()
   for id in Set.of(ids) { images.push(collector.add_image(id)) }
   used = collector.plan.frames_in_sets()
+  named = Set.of(preferred)
   Collection {
+    references: references_among(images, collector.plan).filter(id => not named.has(id)),
     images,
     tally: collector.store.tally(used),
-    unused: Set.of(preferred).keys().filter(id => not used.has(id)),
+    unused: named.keys().filter(id => not used.has(id)),
     unlisted_kinds: collector.finder.unlisted_kinds(),
     plan: take collector.plan,
   }
+}
+
+// Returns the images that are of a kind that calibrates others.
+fn references_among(images: [Image], plan: Plan) -> List<Id> {
+  images.filter_map(image => {
+    :planned(id) = image else return none
+    if plan.rules.asks_for(plan.entry(id).frame.value) { id } else { none }
+  })
 }
 
 fn Collector.add_image(edit self, id: Id) -> Image {

@@ -134,6 +134,7 @@ test "an image that can't be matched is incomplete, and the others go on" {
 
     f  2027-01-05T01:00:00Z
 
+    f was taken as an image, but its kind is flat. To prefer it, write --prefer f.
     4 images, 3 incomplete. 0 frames, 0 newly downloaded.
 
     """

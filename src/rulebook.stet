@@ -71,6 +71,12 @@ pub fn Rulebook.lists(self, instrument: Name, kind: Str) -> Bool {
   @instruments.get(instrument) is some(needs) and needs.has(kind)
 }
 
+// Whether any need in its instrument's rules asks for frames of this one's kind.
+pub fn Rulebook.asks_for(self, frame: Frame) -> Bool {
+  @instruments.get(frame.instrument) is some(needs)
+    and needs.any((_, list) => list.any(need => need.kind == frame.kind))
+}
+
 // Returns none if the rules don't cover this frame, which isn't the same as needing nothing.
 pub fn Rulebook.needs_of(self, frame: Frame) -> read List<Need>? {
   (try @instruments.get(frame.instrument)).get(frame.kind)

@@ -37,6 +37,13 @@ pub fn draw(collection: Collection, unlisted_kinds: Set<UnlistedKind>) -> Text {
 
   for id in collection.unused { drawing.text.add("Preferred frame {id} wasn't used.\n") }
 
+  for id in collection.references {
+    drawing.text.add(
+      "{id} was taken as an image, but its kind is {collection.plan.entry(id).frame.kind}. "
+        + "To prefer it, write --prefer {id}.\n"
+    )
+  }
+
   drawing.text + summary(collection)
 }
 
