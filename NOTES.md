@@ -1,8 +1,7 @@
 # Notes
 
 ## Open questions about the spec
-- Should a preferred frame be used from across a change? The ticket for `--prefer` puts it into each
-  set that it matches, and doesn't mention changes. Rule 1 stands, so it's kept out of that set.
+None.
 
 ## What must always hold
 1. No image or frame is paired with a frame from across a change that spoils that frame's kind, or
@@ -12,7 +11,9 @@
 3. A set gets its preferred frames and then the nearest in time, and is never left short while the
    archive has a usable one. With `at_least`, that's among the frames of the set's value.
 4. A frame that serves many images is stored only once.
-5. Every frame that the tree lists is in the folder, whole and with the archive's checksum.
+5. Every frame that the tree lists was in the folder, whole and with the archive's checksum, when the
+   run downloaded or found it. A file that something else removes or changes during the run isn't
+   noticed.
 6. A server that fails is never taken to have said "no changes" or "no frames".
 7. No tree is printed by a run that lost more frames than `--max-lost` allows.
 8. No set has a frame outside a tolerance or below the exposure's value, or mixes two values of its
