@@ -1203,6 +1203,34 @@ test "when the downloads are down, the run stops soon after the limit, however i
   expect Set.of(Peers.downloads).size <= 21 + 3
 }
 
+// ## Rate limits
+
+test "a run waits for a rate limit, and prints what it would have without one" {
+  stock_hazy_night()
+  images = List.filled_by(150, n => exposure("s{n}", "science", hour(0) + 1s * n, "filter=r"))
+  Peers.frames.extend(images)
+  ids = images.map(image => "{image.id}").join(" ")
+  with_tool(preferring_rules(), () => {
+    usual = run_command(ids)
+    expect usual.exit_code == 0
+    expect usual.stdout.ends_with("150 images, 0 incomplete. 2 frames, 2 newly downloaded.\n")
+
+    Peers.has_rate_limit = true
+    expect run_command("--out limited {ids}") == usual
+  })
+}
+
+test "a download that always gets 429 stops the run, after two to five minutes" {
+  stock_hazy_night()
+  Peers.bad_data["a"] = FakeResponse { status: 429 }
+  with_tool(preferring_rules(), () => {
+    began = Clock.now()
+    run = run_command("s")
+    expect (run.exit_code, run.stdout) == (3, "") and run.stderr.contains("can't download a: ")
+    expect 2m <= Clock.now() - began <= 5m
+  })
+}
+
 // ## Failures
 
 test "a server that fails stops the run, and nothing is printed" {

@@ -18,6 +18,8 @@ pub shared type Observatory {
   pub download_ms: Int = 0,                          // How long each sound download takes.
   pub news: News? = none,
   pub outage: Outage? = none,
+  pub has_rate_limit: Bool = false,  // The archive serves 100 calls in 10 seconds.
+  pub served: List<Moment> = [],     // When it served each of those.
   pub calls: Int = 0,
   pub addresses: Set<Text> = Set(),
   pub searches: List<Text> = [],
@@ -51,6 +53,11 @@ pub Observatory is Peers {
     if @bad_answers.get(address(request)) is some(answer) { return answer }
     if @outage is some(outage) and request.peer == "archive" {
       if outage.after < @calls <= outage.after + outage.length { return outage.answer }
+    }
+
+    if @has_rate_limit and request.peer == "archive" {
+      if @served.count(at => at > request.at - 10s) >= 100 { return FakeResponse { status: 429 } }
+      @served.push(request.at)
     }
 
     match request.route {
