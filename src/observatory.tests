@@ -9,19 +9,21 @@ import ./samples { pixels }
 
 pub shared type Observatory {
   pub frames: List<Frame> = [],
-  pub logs: Map<Text, List<Change>> = Map(),         // Each instrument's changes.
-  pub unquoted: List<Text> = [],                     // These values are sent as JSON numbers.
-  pub edits: Map<Text, (Text, Text)> = Map(),        // A replacement in the JSON of each of these.
-  pub ignores_filters: Bool = false,                 // Every search returns every frame.
-  pub bad_data: Map<Text, FakeResponse> = Map(),     // The answers to these frames' downloads.
+  pub logs: Map<Text, List<Change>> = Map(),  // Each instrument's changes.
+  pub unquoted: List<Text> = [],  // These values are sent as JSON numbers.
+  pub edits: Map<Text, (Text, Text)> = Map(),  // A replacement in the JSON of each of these.
+  pub ignores_filters: Bool = false,  // Every search returns every frame.
+  pub bad_data: Map<Text, FakeResponse> = Map(),  // The answers to these frames' downloads.
   pub bad_answers: Map<Text, FakeResponse> = Map(),  // The answers at these addresses.
-  pub download_ms: Int = 0,                          // How long each sound download takes.
+  pub first_answers: Map<Text, List<FakeResponse>> = Map(),  // Each is given once, from the last.
+  pub download_ms: Int = 0,  // How long each sound download takes.
   pub news: News? = none,
   pub outage: Outage? = none,
   pub has_rate_limit: Bool = false,  // The archive serves 100 calls in 10 seconds.
   pub served: List<Moment> = [],     // When it served each of those.
   pub calls: Int = 0,
   pub addresses: Set<Text> = Set(),
+  pub call_times: Map<Text, List<Moment>> = Map(),  // When each address was called.
   pub searches: List<Text> = [],
   pub downloads: List<Text> = [],
   pub download_times: List<Moment> = [],  // When each was asked for.
@@ -50,6 +52,8 @@ pub Observatory is Peers {
 
     @calls += 1
     @addresses.add(address(request))
+    @call_times.get_or_insert(address(request), []).push(request.at)
+    if @first_answers.get_or_insert(address(request), []).pop() is some(answer) { return answer }
     if @bad_answers.get(address(request)) is some(answer) { return answer }
     if @outage is some(outage) and request.peer == "archive" {
       if outage.after < @calls <= outage.after + outage.length { return outage.answer }
