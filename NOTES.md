@@ -14,7 +14,8 @@ None.
 5. Every frame that the tree lists was in the folder, whole and with the archive's checksum, when the
    run downloaded or found it. A file that something else removes or changes during the run isn't
    noticed.
-6. A server that fails is never taken to have said "no changes" or "no frames".
+6. A server that fails or is busy is never taken to have said "no changes" or "no frames", and no frame
+   is left out because it was busy.
 7. No tree is printed by a run that lost more frames than `--max-lost` allows.
 8. No set has a frame outside a tolerance or below the exposure's value, or mixes two values of its
    `at_least` setting.
@@ -81,3 +82,6 @@ None.
 - A malformed record, or two different records for one identifier, stops the run.
 - A call is tried up to five times, for a minute each, though a download may take as long as it
   keeps coming. Up to four downloads run at once.
+- A 429 with no `Retry-After`, or with one that asks for no wait or can't be read, isn't one of those
+  five tries. Its waits begin at 50 ms, and each is half as long again. The two minutes are counted
+  from the first such answer in a row.

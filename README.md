@@ -117,6 +117,10 @@ Unless `next` is null or missing, it's a string, and the same request with `&pag
 A search for an instrument or a kind that the archive doesn't have gives an empty list. To tell a
 missing frame from an outage, the command searches for the instrument `none`.
 
+If either server answers 429 with no `Retry-After`, the run waits for its rate limit to pass, a little
+longer each time. A call that keeps getting that answer is tried for at least two minutes, and stops the
+run with 3 within five. Any other passing failure gets five tries, which heed `Retry-After`.
+
 A frame, or a science image, is:
 
     {"id": "flat-g2", "instrument": "wfc", "kind": "flat", "quality": "good",

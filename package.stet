@@ -5,3 +5,4 @@ limits src/main.stet
   may read args, rules.json
   may connect to $ARCHIVE_URL, $LOG_URL
   may edit $--out, calibrations
+  only src/main may use std/web.Http.implement

@@ -7,11 +7,13 @@ import error
 import io
 import settings
 import system
+import web { Http }
 import ./archive { Archive, ArchiveError, DownloadError }
 import ./collector
 import ./engineering_log { EngineeringLog, LogError }
 import ./exposures { Id }
 import ./finder { ConflictingRecords, Finder }
+import ./rate_limits
 import ./recheck { LateChange }
 import ./rulebook { Rulebook }
 import ./store { NameClash, Store, StoreError, TooManyLost }
@@ -125,7 +127,7 @@ fn main() -> u8 {
   claim if run called { (result == 0) == (run returned true) } else { cli.read failed _ }
 
   options = cli.read<Options>("calframes") catch e { return cli.report(e) }
-  is_complete = run(options) catch failure {
+  is_complete = with Http = rate_limits.Waiting {} { run(options) } catch failure {
     return match failure {
       BadSetup(e) => report(2, e.message)
       ArchiveError(e) => report(3, "can't ask the archive: {e.reason.operator_message()}")

@@ -1226,7 +1226,11 @@ test "a download that always gets 429 stops the run, after two to five minutes" 
   with_tool(preferring_rules(), () => {
     began = Clock.now()
     run = run_command("s")
-    expect (run.exit_code, run.stdout) == (3, "") and run.stderr.contains("can't download a: ")
+    expect run == CommandResult {
+      exit_code: 3,
+      stderr: "calframes: can't download a: the peer is busy: 429\n",
+    }
+
     expect 2m <= Clock.now() - began <= 5m
   })
 }
