@@ -1,0 +1,85 @@
+#!/usr/bin/env python3
+# Runs the built program on nights of 5,000 images, whose searches go through a year or two of darks.
+# Each has to print the right tree, in under 10 seconds of the program's own time.
+import datetime
+import itertools
+import json
+import os
+import pathlib
+import resource
+import subprocess
+import sys
+
+sys.dont_write_bytecode = True
+sys.path.insert(0, str(pathlib.Path(__file__).resolve().parent.parent / "example"))
+import observatory
+
+IMAGES, DARKS, DAY = 5000, 35_040, 86_400
+observatory.PAGE_SIZE = 5000
+server = observatory.Observatory(int(os.environ["PORT"]))
+folders = (f"frames-{n}" for n in itertools.count())
+
+
+def at(seconds):
+    moment = datetime.datetime(2027, 1, 5) + datetime.timedelta(seconds=seconds)
+    return moment.strftime("%Y-%m-%dT%H:%M:%SZ")
+
+
+def steady(_):
+    return -100.0
+
+
+def drifting(n):
+    return f"-100.{n % 400:03}"
+
+
+# Each dark is a time and an exptime.
+def stock(darks, log):
+    server.frames.clear()
+    server.changes = log
+    for n, (seconds, exptime) in enumerate(darks):
+        server.add(f"dark{n:05}", "dark", at(seconds), exptime=exptime, temp=-100.1)
+
+
+# Each image has to get the ten nearest of the darks in `usable`, which are their numbers and times.
+def check(name, fields, temp, heading, usable):
+    images = [f"image{n}" for n in range(IMAGES)]
+    for n, id in enumerate(images):
+        server.add(id, "science", at(5 * n), exptime=4, temp=temp(n))
+    need = {"kind": "dark", "count": 10, "same": ["binning"], "max_days": 365, **fields}
+    pathlib.Path("rules.json").write_text(json.dumps({"wfc": {"science": [need], "dark": []}}))
+
+    expected, used = [], set()
+    near = sorted(usable, key=lambda dark: abs(dark[1]))[:100]
+    for n, id in enumerate(images):
+        darks = sorted(near, key=lambda dark: (abs(dark[1] - 5 * n), dark[0]))[:10]
+        used.update(darks)
+        expected += [f"{id}  {at(5 * n)}{'' if darks else '  INCOMPLETE'}", f"└─ dark: {heading}"]
+        expected += [f"   {'└' if d == darks[-1] else '├'}─ dark{d[0]:05}  {at(d[1])}" for d in darks] + [""]
+    incomplete = 0 if usable else IMAGES
+    expected.append(f"5,000 images, {incomplete:,} incomplete. {len(used)} frames, {len(used)} newly downloaded.")
+
+    settings = {**os.environ, "ARCHIVE_URL": os.environ["URL"], "LOG_URL": os.environ["URL"]}
+    command = ["sh", "-c", 'ulimit -t 10; exec "$@"', "sh", os.environ["PROGRAM"], "--out", next(folders), *images]
+    before = sum(resource.getrusage(resource.RUSAGE_CHILDREN)[:2])
+    result = subprocess.run(command, env=settings, capture_output=True, text=True)
+    print(f"{name}, {temp.__name__}: {sum(resource.getrusage(resource.RUSAGE_CHILDREN)[:2]) - before:.1f} s")
+    assert result.returncode >= 0, f"{name}: stopped after 10 s"
+    assert (result.returncode, result.stderr) == (0 if usable else 1, ""), (name, result.returncode, result.stderr)
+    assert result.stdout.splitlines() == expected, name
+
+
+scaled = {"within": {"temp": 0.5}, "at_least": "exptime"}
+two_years = [(1800 * n - 365 * DAY, [1, 10, 60, 300][n % 4]) for n in range(DARKS)]
+tens = [(n, seconds) for n, (seconds, exptime) in enumerate(two_years) if exptime == 10]
+stock(two_years, [])
+for temp in [steady, drifting]:
+    check("scaled darks", scaled, temp, "10 of 10  exptime 10 for 4", tens)
+
+exact = {"within": {"temp": 0.5, "exptime": 0}}
+last_year = [(-DAY - 900 * n, 4) for n in range(DARKS)]
+repair = {"id": "E1", "summary": "repair", "start": at(-7200), "end": at(-3600)}
+short = "0 of 10  INCOMPLETE: too few within 365 days"
+stock(last_year, [repair])
+for temp in [steady, drifting]:
+    check("after a repair", exact, temp, f"{short}, others are cut off by E1 (repair)", [])
