@@ -33,12 +33,20 @@ def drifting(n):
     return f"-100.{n % 400:03}"
 
 
+def ever_new(n):
+    return f"{-100 - n * 7919 % 40_000 / 100_000:.5f}"
+
+
+def warm(n):
+    return f"-90.{n:04}"
+
+
 # Each dark is a time and an exptime.
-def stock(darks, log):
+def stock(darks, log, temp=lambda _: -100.1, quality="good"):
     server.frames.clear()
     server.changes = log
     for n, (seconds, exptime) in enumerate(darks):
-        server.add(f"dark{n:05}", "dark", at(seconds), exptime=exptime, temp=-100.1)
+        server.add(f"dark{n:05}", "dark", at(seconds), exptime=exptime, temp=temp(n), quality=quality)
 
 
 # Each image has to get the ten nearest of the darks in `usable`, which are their numbers and times.
@@ -83,3 +91,19 @@ short = "0 of 10  INCOMPLETE: too few within 365 days"
 stock(last_year, [repair])
 for temp in [steady, drifting]:
     check("after a repair", exact, temp, f"{short}, others are cut off by E1 (repair)", [])
+
+# A night is no slower for whatever else makes its searches wide, though no two temperatures agree.
+stock(two_years, [], ever_new)
+check("scaled darks", scaled, ever_new, "10 of 10  exptime 10 for 4", tens)
+check("a failed cooler", scaled, warm, short, [])
+check("no such exptime", exact, ever_new, short, [])
+
+stock(two_years, [], ever_new, "bad")
+check("bad darks", scaled, ever_new, short, [])
+
+stock(last_year, [repair, {"id": "E2", "start": at(DAY)}], ever_new)
+check("between repairs", scaled, ever_new, f"{short}, others are cut off by E1 (repair)", [])
+
+stale = [(seconds - 130 * DAY, exptime) for seconds, exptime in last_year]
+stock(stale, [], ever_new)
+check("stale darks", exact, ever_new, "10 of 10", [(n, seconds) for n, (seconds, _) in enumerate(stale)])
