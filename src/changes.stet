@@ -33,17 +33,21 @@ pub fn Change.comes_between(self, target: Frame, frame: Frame) -> Bool {
   @affects(frame.kind)
 }
 
-// Returns the change on each side of `target` that's nearest to it, of those that spoil `kind`.
-pub fn nearest(log: [Change], target: Frame, kind: Str) -> List<Change> {
-  // **These cut off every frame that the whole log does,** and no others.
-  claim every change in result { log.has(change) }
-  claim every frame: Frame {
+// Whether `barriers` cut off just the same frames of `kind` as the whole log does.
+pub spec fn stand_for(barriers: [Change], log: [Change], target: Frame, kind: Str) -> Bool {
+  (every change in barriers { log.has(change) }) and every frame: Frame {
     every change in log {
       if frame.kind == kind and separates(change, target, frame) {
-        any near in result { separates(near, target, frame) }
+        any near in barriers { separates(near, target, frame) }
       }
     }
   }
+}
+
+// Returns the change on each side of `target` that's nearest to it, of those that spoil `kind`.
+pub fn nearest(log: [Change], target: Frame, kind: Str) -> List<Change> {
+  // **These cut off every frame that the whole log does,** and no others.
+  claim stand_for(result, log, target, kind)
 
   var earlier: read Change? = none, later: read Change? = none
   for done, change in log {
@@ -91,6 +95,12 @@ pub fn enclose(log: [Change], target: Frame, kind: Str, reach: Duration) -> Bool
     and log.any(
       change => change.affects(kind) and change.overlaps(target.start, target.start + reach)
     )
+}
+
+// Whether a change cuts off every frame of `kind` that starts at `start`, however short it is.
+pub fn cut_off(log: [Change], target: Frame, kind: Str, start: Moment) -> Bool {
+  (from, to) = (min(start, target.start), max(start, target.end))
+  log.any(change => change.affects(kind) and change.overlaps(from, to))
 }
 
 fn Change.overlaps(self, from: Moment, to: Moment) -> Bool {

@@ -2,11 +2,12 @@
 // servers said, since the images of one night ask nearly the same questions.
 import time { Date, DayNumber }
 import ./archive { Archive, Listing, Query, is_never_withheld }
+import ./changes
 import ./engineering_log { EngineeringLog, History, UnlistedKind }
 import ./exposures { Frame, Id, Name, Value }
 import ./matching { Days, FrameSet, Need }
 import ./preferences { Preferences }
-import ./searched { Run, Searched, covers, day_of, gaps, includes }
+import ./searched { Run, Searched, covers, day_of, gaps, includes, lists }
 
 pub type Finder {
   archive: read Archive,
@@ -19,7 +20,9 @@ pub type Finder {
 }
   claim every instrument, history in @histories { history.instrument == instrument }
   claim every id, frame in @records { frame.id == id }
-  claim every _, known in @searches { are_recorded(known.frames, @records) }
+  claim every _, known in @searches {
+    every entry in known.entries { is_recorded(entry.frame.value, @records) }
+  }
   claim every id, frame in @preferred.records {
     frame.id == id and @records.get(id) is some(record) and record.sha256 == frame.sha256
   }
@@ -33,21 +36,20 @@ pub type Finder {
         and EngineeringLog.history never failed
     }
   }
-  // Nothing is missing from the days that count as searched.
+  // No good frame is missing from the days that count as searched.
   claim every query, known in @searches {
     every frame: Frame {
       if is_never_withheld(@listings, frame)
           and query.matches(frame)
+          and frame.quality == "good"
           and covers(known.runs, day_of(frame.start)) {
-        includes(known.frames, frame)
+        lists(known.entries, frame)
       }
     }
   }
 
-spec fn are_recorded(frames: [Frozen<Frame>], records: Map<Id, Frozen<Frame>>) -> Bool {
-  every frame in frames {
-    records.get(frame.id) is some(record) and record.sha256 == frame.sha256
-  }
+spec fn is_recorded(frame: Frame, records: Map<Id, Frozen<Frame>>) -> Bool {
+  records.get(frame.id) is some(record) and record.sha256 == frame.sha256
 }
 
 spec fn is_searched(searches: Map<Query, Searched>, query: Query, day: Int) -> Bool {
@@ -130,49 +132,43 @@ pub fn Finder.best_set(
   }
 
   log = @history(target.instrument)
-  query =
-    query_for(target.value, need) else return matching.choose(target, need, log, @preferred, [], 1)
+  barriers = changes.nearest(log.changes, target.value, need.kind)
+  query = query_for(target.value, need)
+    else return matching.choose(target, need, log, barriers, @preferred, [], 1)
+
+  for name in need.numeric_settings() {
+    @searches.get_or_insert(query, Searched.new()).add_column(name)
+  }
 
   var days: Days = 1
   loop {
-    var candidates = @candidates(query, target.start, days)
-    candidates.append(@preferred.records.values())
-    candidates.retain(frame => not is_lost(frame.id))
-
-    // The candidates have every frame that's preferred or in this window,
-    prove every frame: Frame {
-      if is_never_withheld(@listings, frame)
-          and matching.meets(need, @preferred.value, target.value, frame, days)
-          and not is_lost(frame.id) {
-        includes(candidates, frame)
-      }
-    }
-
-    set = matching.choose(target, need, log, @preferred, candidates, days)
-
-    // so none of those is passed over,
-    prove every frame: Frame {
-      if includes(candidates, frame)
-          and matching.meets(need, @preferred.value, target.value, frame, days)
-          and set.can_use(frame) {
-        set.is_as_good_as(frame)
-      }
-    } by {
-      matching.covers_equals(set, candidates, days, frame)
-    }
-
-    // and any other ranks below all those in a full set.
-    prove every frame: Frame {
-      if set.is_full()
-          and set.can_use(frame)
-          and not matching.meets(need, @preferred.value, target.value, frame, days) {
-        set.is_as_good_as(frame)
-      }
-    }
-
+    wanted = dates_within(days, target.start)
+    @cover(query, wanted)
+    known = @searches.get(query) else panic("it was just searched")
+    set = matching.choose_from(
+      target,
+      need,
+      log,
+      barriers,
+      @preferred,
+      known.window(wanted),
+      days,
+      is_lost,
+    )
     if set.is_settled(days) or days == need.max_days { return set }
-    days = min(days * 2, need.max_days)
+
+    // Going by steps only saves searches.
+    is_all_known = gaps(known.runs, dates_within(need.max_days, target.start)).is_empty()
+    days = if is_all_known { need.max_days } else { min(days * 2, need.max_days) }
   }
+}
+
+fn dates_within(days: Days, around: Moment) -> Run {
+  claim every moment: Moment {
+    if (moment - around).abs() <= 24h * days { result.0 <= day_of(moment) <= result.1 }
+  }
+
+  (day_of(around - 24h * days), day_of(around + 24h * days))
 }
 
 // Returns none if the target lacks a setting or a number that has to match, since then no frame
@@ -220,20 +216,12 @@ fn Finder.remember(edit self, take frame: Frame) -> Frozen<Frame> {
   known
 }
 
-// Returns what the archive has for every date that's within `days` of `around`.
-fn Finder.candidates(edit self, query: Query, around: Moment, days: Days) -> List<Frozen<Frame>> {
-  claim if succeeds { are_recorded(result, @records) }
+// Searches those of the days that haven't been searched yet.
+fn Finder.cover(edit self, query: Query, wanted: Run) {
   claim if succeeds {
-    every frame: Frame {
-      if is_never_withheld(@listings, frame)
-          and query.matches(frame)
-          and (frame.start - around).abs() <= 24h * days {
-        includes(result, frame)
-      }
-    }
+    every day in wanted.0..=wanted.1 { is_searched(@searches, query, day) }
   }
 
-  wanted = (day_of(around - 24h * days), day_of(around + 24h * days))
   missing = gaps(@searches.get_or_insert(query, Searched.new()).runs, wanted)
   for done, run in missing {
     invariant every day in wanted.0..=wanted.1 {
@@ -242,14 +230,6 @@ fn Finder.candidates(edit self, query: Query, around: Moment, days: Days) -> Lis
 
     @search(query, run)
   }
-
-  prove every frame: Frame {
-    if (frame.start - around).abs() <= 24h * days { wanted.0 <= day_of(frame.start) <= wanted.1 }
-  }
-
-  prove every day in wanted.0..=wanted.1 { is_searched(@searches, query, day) }
-  known = @searches.get(query) else panic("the query was added above")
-  copy known.frames_of(wanted)
 }
 
 fn Finder.search(edit self, query: Query, run: Run) {
@@ -263,7 +243,7 @@ fn Finder.search(edit self, query: Query, run: Run) {
 
   listing = @archive.search(query, Date.from_day_number(run.0), Date.from_day_number(run.1))
   frames = listing.frames.map(frame => @remember(frame))
-  prove are_recorded(frames, @records)
+  prove every frame in frames { is_recorded(frame.value, @records) }
   prove listing.first.day_number() == run.0 and listing.last.day_number() == run.1
   prove every frame in listing.frames { includes(frames, frame) }
   prove every frame: Frame {

@@ -1,13 +1,13 @@
 // Chooses the frames that meet one need of one exposure. Only this module can make a FrameSet.
-part proofs/matching
+part shortlists, proofs/matching
 
 import json { Json }
 import ./changes { Change }
 import ./engineering_log { History }
-import ./exposures { Checksum, Frame, Name }
+import ./exposures { Checksum, Frame, Id, Name }
 import ./numbers { Number, Tolerance }
 import ./preferences { Preferences }
-import ./searched { includes }
+import ./searched { Column, Entry, Window, includes }
 
 pub type Count = Int where it >= 1
 
@@ -223,13 +223,18 @@ fn distance(a: Frame, b: Frame) -> Duration {
   (a.start - b.start).abs()
 }
 
+// Whether the frame matches in all but its numbers.
+fn Need.is_like(self, target: Frame, frame: Frame) -> Bool {
+  if frame.quality != "good" { return false }
+  if frame.kind != @kind or frame.instrument != target.instrument { return false }
+  @same.all(name => target.settings.get(name) is some(value) and frame.settings.get(name) == value)
+}
+
 fn Need.accepts(self, preferred: Preferences, target: Frame, frame: Frame, days: Days) -> Bool {
   claim result == meets(self, preferred, target, frame, days)
 
-  if frame.kind != @kind or frame.instrument != target.instrument { return false }
-  if frame.quality != "good" { return false }
   if distance(target, frame) > 24h * days and not preferred.has(frame) { return false }
-  @same.all(name => target.settings.get(name) is some(value) and frame.settings.get(name) == value)
+  @is_like(target, frame)
     and @within.all((name, tolerance) => {
       target.number(name) is some(own)
         and frame.number(name) is some(value)
@@ -350,12 +355,14 @@ pub fn choose(
   target: Frozen<Frame>,
   need: Need,
   log: Frozen<History>,
+  barriers: [Change],
   preferred: Frozen<Preferences>,
   candidates: [Frozen<Frame>],
   days: Days,
 ) -> FrameSet {
   require days <= need.max_days
   proved require log.instrument == target.instrument
+  proved require changes.stand_for(barriers, log.changes, target.value, need.kind)
   proved require are_consistent(candidates)
   claim identical(result.target, target) and identical(result.need, need) and result.log == log
   claim identical(result.preferred, preferred)
@@ -382,7 +389,6 @@ pub fn choose(
   }
 
   var frames = List<Frozen<Frame>>(), cut_off_by = List<Change>()
-  barriers = changes.nearest(log.changes, target.value, need.kind)
   ranked = rank(need, preferred.value, target.value, barriers, candidates, days)
   supply = supply_of(need, target.value, barriers, ranked)
   value = best_value(supply, need.count)

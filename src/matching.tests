@@ -1,4 +1,7 @@
-import ./samples { change, frame, history, hour, settings }
+import json
+import random { Rng }
+import ./searched { Searched, day_of }
+import ./samples { checksum, change, frame, history, hour, settings }
 
 fn flats(count: Count) -> Need { Need { kind: "flat", count, same: ["filter"], max_days: 3 } }
 
@@ -15,7 +18,9 @@ fn set_of(
   shared = candidates.map(candidate => Frozen.of(candidate))
   named = shared.filter(candidate => prefer.words().has(candidate.id))
   preferred = Preferences { records: Map.of(named, each => (each.id, each)) }
-  choose(Frozen.of(image()), flats(count), Frozen.of(history(log)), Frozen.of(preferred), shared, 3)
+  read_log = Frozen.of(history(log))
+  barriers = changes.nearest(read_log.changes, image(), "flat")
+  choose(Frozen.of(image()), flats(count), read_log, barriers, Frozen.of(preferred), shared, 3)
 }
 
 fn FrameSet.ids(self) -> Text { @frames.map(chosen => "{chosen.id}").join(" ") }
@@ -109,4 +114,58 @@ test "preferring a frame that's cut off doesn't reorder the changes, or name one
   log = [change("early", -5), change("late", 5)]
   expect set_of(9, [flat("a", -9), flat("b", 20)], log, prefer: "b").cut_off_by == log
   expect set_of(9, [flat("a", 1), flat("a+copy", 20)], log, prefer: "a+copy").cut_off_by == []
+}
+
+// ## Shortlists
+
+// The times, checksums and values are few, so ties and copies are common. Some exposures are long.
+fn random_dark(edit rng: Rng, id: Str) -> Frame {
+  start = hour(6 * (rng.below(31) - 15))
+  Frame {
+    ..frame(id, "dark", 0),
+    start,
+    end: start + if rng.below(8) == 0 { 40h } else { 1m },
+    settings: settings([("exptime", "{rng.below(5)}"), ("temp", "{rng.below(4)}")]),
+    quality: if rng.below(9) == 0 { "bad" } else { "good" },
+    sha256: checksum("{rng.below(12)}"),
+  }
+}
+
+fn random_change(edit rng: Rng, id: Str) -> Change {
+  start = hour(3 * (rng.below(31) - 15))
+  Change { id, start, end: if rng.below(9) == 0 { none } else { start + 3h * rng.below(3) } }
+}
+
+test "a shortlist gives the set that all the frames would, and the same changes if it's short" (
+  seed: u64,
+) {
+  var rng = random.new(seed)
+  target = Frozen.of(Frame { ..image(), settings: settings([("exptime", "1"), ("temp", "1")]) })
+  for _ in 0..20 {
+    darks = List.filled_by(rng.below(80), n => Frozen.of(random_dark(edit rng, "d{n}")))
+    log = Frozen.of(history(List.filled_by(rng.below(5), n => random_change(edit rng, "E{n}"))))
+    barriers = changes.nearest(log.changes, target.value, "dark")
+    named = darks.filter(_ => rng.below(25) == 0)
+    preferred = Frozen.of(Preferences { records: Map.of(named, each => (each.id, each)) })
+    lost = darks.filter(_ => rng.below(9) == 0).map(each => each.id)
+    var need = Need { kind: "dark", count: 1 + rng.below(6), same: [], max_days: 3 }
+    if rng.below(2) == 0 { need.at_least = "exptime" }
+    for name in ["exptime", "temp"] {
+      if rng.below(3) == 0 { need.within[name] = json.decode<Tolerance>("{rng.below(3)}") }
+    }
+
+    // A column may be added before some frames are, or after.
+    var known = Searched.new()
+    (first, today, last) = (day_of(hour(-99)), day_of(hour(0)), day_of(hour(99)))
+    known.add((today + 1, last), darks)
+    for name in need.numeric_settings() { known.add_column(name) }
+    known.add((first, today), darks)
+
+    window = known.window((first, last))
+    quick = choose_from(target, need, log, barriers, preferred, window, 3, id => lost.has(id))
+    sound = darks.filter(each => not lost.has(each.id))
+    plain = choose(target, need, log, barriers, preferred, sound, 3)
+    expect quick.ids() == plain.ids()
+    if not plain.is_full() { expect quick.cut_off_by == plain.cut_off_by }
+  }
 }

@@ -13,6 +13,8 @@ const powers_of_ten = List.filled_by(places + max_exponent + 1, n => Integer.fro
 // Each is a whole count of the last place, so `==` compares values, however they were written.
 pub type Number { units: Integer }
 
+pub const zero = Number { units: Integer.from_int(0) }
+
 pub spec fn Number.exact(self) -> Int { @units.value() }
 
 pub proof fn equals_by_value(a: Number, b: Number) {
@@ -49,6 +51,18 @@ pub fn Number.is_below(self, other: Number) -> Bool {
   claim result == (@exact() < other.exact())
 
   @units.compare(other.units) < 0
+}
+
+pub fn Number.plus(self, other: Number) -> Number {
+  claim result.exact() == @exact() + other.exact()
+
+  Number { units: @units.add(other.units) }
+}
+
+pub fn Number.minus(self, other: Number) -> Number {
+  claim result.exact() == @exact() - other.exact()
+
+  Number { units: @units.sub(other.units) }
 }
 
 pub fn Number.is_within(self, margin: Number, other: Number) -> Bool {

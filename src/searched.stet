@@ -1,15 +1,43 @@
 // What's remembered of one query: the days that have been searched, and the frames that they had.
 import time { Date, DayNumber }
-import ./exposures { Frame }
+import ./exposures { Frame, Name }
+import ./numbers { Number }
 
 // The first and the last of some consecutive days.
 pub type Run = (DayNumber, DayNumber)
 
-// Both lists are in order of time.
-pub type Searched { pub readonly runs: List<Run>, pub readonly frames: List<Frozen<Frame>> }
-  claim every i in 0..@frames.size {
-    every j in 0..i { @frames[j].start <= @frames[i].start }
+// A setting that some need compares as a number, and all the values that the frames have for it.
+pub data Column { name: Name, values: Set<Number> }
+
+// A frame, with what a set looks at most: its start, and its number in each column.
+pub data Entry { frame: Frozen<Frame>, start: Moment, numbers: List<Number?> }
+
+pub spec fn Entry.fits(self, columns: [Column]) -> Bool {
+  @start == @frame.start and @numbers.size == columns.size and every i in 0..columns.size {
+    identical(@numbers[i], @frame.number(columns[i].name))
+      and if @numbers[i] is some(number) { columns[i].values.has(number) }
   }
+}
+
+pub spec fn are_in_order(entries: [Entry]) -> Bool {
+  every i in 0..entries.size {
+    every j in 0..i { entries[j].start <= entries[i].start }
+  }
+}
+
+// The runs are in order of time.
+pub type Searched {
+  pub readonly runs: List<Run>,
+  pub readonly columns: List<Column>,
+  pub readonly entries: List<Entry>,
+}
+  claim are_in_order(@entries)
+  claim every entry in @entries { entry.fits(@columns) }
+
+// The entries of some days.
+pub type Window { pub readonly columns: [Column], pub readonly entries: [Entry] }
+  claim are_in_order(@entries)
+  claim every entry in @entries { entry.fits(@columns) }
 
 pub spec fn covers(runs: [Run], day: Int) -> Bool {
   any run in runs { run.0 <= day <= run.1 }
@@ -19,6 +47,10 @@ pub spec fn includes(frames: [Frozen<Frame>], frame: Frame) -> Bool {
   any each in frames { each.value == frame }
 }
 
+pub spec fn lists(entries: [Entry], frame: Frame) -> Bool {
+  any entry in entries { entry.frame.value == frame }
+}
+
 // A moment outside the years 0 to 9999, where no frame can be, counts as the nearest day inside.
 pub fn day_of(moment: Moment) -> DayNumber {
   claim result == time.date(moment).day_number()
@@ -26,41 +58,65 @@ pub fn day_of(moment: Moment) -> DayNumber {
   moment.ms().clamp(time.min_millis, time.max_millis).floor_div(86_400_000)
 }
 
-pub fn Searched.new() -> Searched { Searched { runs: [], frames: [] } }
+pub fn Searched.new() -> Searched { Searched { runs: [], columns: [], entries: [] } }
 
-// Notes that `run` has been searched. Of what was found, it keeps the frames of those days.
+// Notes that `run` has been searched. Of what was found, it keeps the good frames of those days.
 pub fn Searched.add(edit self, run: Run, found: [Frozen<Frame>]) {
   claim every day: DayNumber {
     covers(@runs, day) == (covers(old @runs, day) or run.0 <= day <= run.1)
   }
 
   claim every frame: Frame {
-    if includes(old @frames, frame)
-        or (includes(found, frame) and run.0 <= day_of(frame.start) <= run.1) {
-      includes(@frames, frame)
+    if lists(old @entries, frame)
+        or (includes(found, frame)
+          and frame.quality == "good"
+          and run.0 <= day_of(frame.start) <= run.1) {
+      lists(@entries, frame)
     }
   }
 
-  claim every frame in @frames { (old @frames).has(frame) or found.has(frame) }
+  claim every entry in @entries {
+    lists(old @entries, entry.frame.value) or found.has(entry.frame)
+  }
 
   @runs.push(run)
   @runs.sort()
-  @frames.append(found.filter(frame => run.0 <= day_of(frame.start) <= run.1))
-  @frames.sort_by_int(frame => frame.start.micros())
+  for frame in found {
+    if frame.quality != "good" or not (run.0 <= day_of(frame.start) <= run.1) { continue }
+    var entry = Entry { frame, start: frame.start, numbers: [] }
+    for edit column in @columns { entry.numbers.push(column.read(frame.value)) }
+    @entries.push(entry)
+  }
+
+  @entries.sort_by_int(entry => entry.start.micros())
 }
 
-pub fn Searched.frames_of(self, run: Run) -> [Frozen<Frame>] {
+// Reads this setting's number in each frame, now and as more are added, so that no set has to.
+pub fn Searched.add_column(edit self, name: Name) {
+  if @columns.any(column => column.name == name) { return }
+  var column = Column { name, values: Set() }
+  for edit entry in @entries { entry.numbers.push(column.read(entry.frame.value)) }
+  @columns.push(column)
+}
+
+fn Column.read(edit self, frame: Frame) -> Number? {
+  number = try frame.number(@name)
+  @values.add(number)
+  number
+}
+
+pub fn Searched.window(self, run: Run) -> Window {
   claim every frame: Frame {
-    if includes(@frames, frame) and run.0 <= day_of(frame.start) <= run.1 {
-      includes(result, frame)
+    if lists(@entries, frame) and run.0 <= day_of(frame.start) <= run.1 {
+      lists(result.entries, frame)
     }
   }
 
-  claim every frame in result { @frames.has(frame) }
+  claim every entry in result.entries { @entries.has(entry) }
 
-  from = @frames.partition_point(frame => day_of(frame.start) < run.0)
-  to = @frames.partition_point(frame => day_of(frame.start) <= run.1)
-  @frames[from..to]
+  from = @entries.partition_point(entry => day_of(entry.start) < run.0)
+  to = @entries.partition_point(entry => day_of(entry.start) <= run.1)
+  Window { columns: @columns, entries: @entries[from..to] }
 }
 
 // Returns the parts of `wanted` that lie outside `searched`.
