@@ -97,8 +97,16 @@ pub fn enclose(log: [Change], target: Frame, kind: Str, reach: Duration) -> Bool
     )
 }
 
-// Whether a change cuts off every frame of `kind` that starts at `start`, however short it is.
+// Whether a change cuts off every frame of `kind` that starts at `start`, or farther away.
 pub fn cut_off(log: [Change], target: Frame, kind: Str, start: Moment) -> Bool {
+  claim every frame: Frame {
+    if result
+        and frame.kind == kind
+        and (frame.start <= start <= target.start or target.start <= start <= frame.start) {
+      any change in log { separates(change, target, frame) }
+    }
+  }
+
   (from, to) = (min(start, target.start), max(start, target.end))
   log.any(change => change.affects(kind) and change.overlaps(from, to))
 }

@@ -136,25 +136,35 @@ pub fn Finder.best_set(
   query = query_for(target.value, need)
     else return matching.choose(target, need, log, barriers, @preferred, [], 1)
 
-  for name in need.numeric_settings() {
-    @searches.get_or_insert(query, Searched.new()).add_column(name)
-  }
+  for name in need.numeric_settings() { @add_column(query, name) }
 
   var days: Days = 1
   loop {
-    wanted = dates_within(days, target.start)
-    @cover(query, wanted)
+    dates = dates_within(days, target.start)
+    @cover(query, dates)
     known = @searches.get(query) else panic("it was just searched")
-    set = matching.choose_from(
-      target,
-      need,
-      log,
-      barriers,
-      @preferred,
-      known.window(wanted),
-      days,
-      is_lost,
-    )
+    window = known.window(dates)
+
+    // The window has every frame that's within these days,
+    prove every frame: Frame {
+      if is_never_withheld(@listings, frame)
+          and matching.meets(need, @preferred.value, target.value, frame, days) {
+        matching.is_on_offer(window, @preferred.value, frame)
+      }
+    }
+
+    prove every entry in window.entries { is_recorded(entry.frame.value, @records) }
+    set = matching.choose_from(target, need, log, barriers, @preferred, window, days, is_lost)
+
+    // and any other ranks below all those in a full set.
+    prove every frame: Frame {
+      if set.is_full()
+          and set.can_use(frame)
+          and not matching.meets(need, @preferred.value, target.value, frame, days) {
+        set.is_as_good_as(frame)
+      }
+    }
+
     if set.is_settled(days) or days == need.max_days { return set }
 
     // Going by steps only saves searches.
@@ -214,6 +224,10 @@ fn Finder.remember(edit self, take frame: Frame) -> Frozen<Frame> {
   known = @records.get_or_insert_by(frame.id, () => Frozen.of(frame))
   if known.value != frame { fail ConflictingRecords { id: frame.id } }
   known
+}
+
+fn Finder.add_column(edit self, query: Query, name: Name) {
+  @searches.get_or_insert(query, Searched.new()).add_column(name)
 }
 
 // Searches those of the days that haven't been searched yet.

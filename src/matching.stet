@@ -1,5 +1,5 @@
 // Chooses the frames that meet one need of one exposure. Only this module can make a FrameSet.
-part shortlists, proofs/matching
+part shortlists, proofs/matching, proofs/shortlists
 
 import json { Json }
 import ./changes { Change }
@@ -7,7 +7,7 @@ import ./engineering_log { History }
 import ./exposures { Checksum, Frame, Id, Name }
 import ./numbers { Number, Tolerance }
 import ./preferences { Preferences }
-import ./searched { Column, Entry, Window, includes }
+import ./searched { Column, Entry, Window, are_in_order, includes, lists }
 
 pub type Count = Int where it >= 1
 

@@ -9,14 +9,17 @@ pub type Run = (DayNumber, DayNumber)
 // A setting that some need compares as a number, and all the values that the frames have for it.
 pub data Column { name: Name, values: Set<Number> }
 
+spec fn Column.has(self, frame: Frame, number: Number?) -> Bool {
+  identical(number, frame.number(@name)) and if number is some(value) { @values.has(value) }
+}
+
 // A frame, with what a set looks at most: its start, and its number in each column.
 pub data Entry { frame: Frozen<Frame>, start: Moment, numbers: List<Number?> }
 
 pub spec fn Entry.fits(self, columns: [Column]) -> Bool {
-  @start == @frame.start and @numbers.size == columns.size and every i in 0..columns.size {
-    identical(@numbers[i], @frame.number(columns[i].name))
-      and if @numbers[i] is some(number) { columns[i].values.has(number) }
-  }
+  @start == @frame.start
+    and @numbers.size == columns.size
+    and every i in 0..columns.size { columns[i].has(@frame.value, @numbers[i]) }
 }
 
 pub spec fn are_in_order(entries: [Entry]) -> Bool {
@@ -81,28 +84,61 @@ pub fn Searched.add(edit self, run: Run, found: [Frozen<Frame>]) {
 
   @runs.push(run)
   @runs.sort()
-  for frame in found {
+  for done, frame in found {
+    invariant every entry in @entries {
+      entry.fits(@columns) and (lists(old @entries, entry.frame.value) or found.has(entry.frame))
+    }
+
+    invariant (old @entries).is_prefix_of(@entries)
+    invariant every seen in found[..done] {
+      if seen.quality == "good" and run.0 <= day_of(seen.start) <= run.1 {
+        lists(@entries, seen.value)
+      }
+    }
+
     if frame.quality != "good" or not (run.0 <= day_of(frame.start) <= run.1) { continue }
-    var entry = Entry { frame, start: frame.start, numbers: [] }
-    for edit column in @columns { entry.numbers.push(column.read(frame.value)) }
-    @entries.push(entry)
+    @entries.push(Entry.new(frame, edit @columns))
   }
 
   @entries.sort_by_int(entry => entry.start.micros())
 }
 
-// Reads this setting's number in each frame, now and as more are added, so that no set has to.
-pub fn Searched.add_column(edit self, name: Name) {
-  if @columns.any(column => column.name == name) { return }
-  var column = Column { name, values: Set() }
-  for edit entry in @entries { entry.numbers.push(column.read(entry.frame.value)) }
-  @columns.push(column)
+fn Entry.new(frame: Frozen<Frame>, edit columns: List<Column>) -> Entry {
+  claim identical(result.frame, frame) and result.fits(columns)
+  claim every entry: Entry {
+    if entry.fits(old columns) { entry.fits(columns) }
+  }
+
+  var numbers = List<Number?>()
+  for done, edit column in columns {
+    invariant columns.size == (old columns).size and numbers.size == done
+    invariant every i in 0..columns.size {
+      columns[i].name == (old columns)[i].name
+        and columns[i].values.has_all((old columns)[i].values)
+    }
+
+    invariant every i in 0..done { columns[i].has(frame.value, numbers[i]) }
+
+    number = frame.number(column.name)
+    if number is some(value) { column.values.add(value) }
+    numbers.push(number)
+  }
+
+  Entry { frame, start: frame.start, numbers }
 }
 
-fn Column.read(edit self, frame: Frame) -> Number? {
-  number = try frame.number(@name)
-  @values.add(number)
-  number
+// Reads this setting's number in each frame, now and as more are added, so that no set has to.
+pub fn Searched.add_column(edit self, name: Name) {
+  claim @runs == old @runs and @entries.size == (old @entries).size
+  claim every i in 0..@entries.size { identical(@entries[i].frame, (old @entries)[i].frame) }
+  claim every frame: Frame { lists(@entries, frame) == lists(old @entries, frame) }
+
+  if @columns.any(column => column.name == name) { return }
+  numbers = @entries.map(entry => entry.frame.number(name))
+  column = Column { name, values: Set.of(numbers.filter_map(number => number)) }
+  prove every i in 0..@entries.size { column.has(@entries[i].frame.value, numbers[i]) }
+  for at, edit entry in @entries { entry.numbers.push(numbers[at]) }
+  @columns.push(column)
 }
 
 pub fn Searched.window(self, run: Run) -> Window {
@@ -112,7 +148,7 @@ pub fn Searched.window(self, run: Run) -> Window {
     }
   }
 
-  claim every entry in result.entries { @entries.has(entry) }
+  claim every entry in result.entries { lists(@entries, entry.frame.value) }
 
   from = @entries.partition_point(entry => day_of(entry.start) < run.0)
   to = @entries.partition_point(entry => day_of(entry.start) <= run.1)

@@ -1,8 +1,14 @@
-// A search may cover years, but few of its frames could go into a set, or give the reason that it's
-// short. This picks those out cheaply, so that `choose` only has to rank them.
+// A search may cover years, but few of its frames could go into a set, or be the reason that it
+// names a change. This picks those out cheaply, so that `choose` has no others to rank.
 part of matching
 
+// Whether `choose_from` may take this frame.
+pub spec fn is_on_offer(window: Window, preferred: Preferences, frame: Frame) -> Bool {
+  lists(window.entries, frame) or preferred.has(frame)
+}
+
 // Like `choose`, for the frames of the window and the preferred ones, apart from any that are lost.
+// The target has to have each of the need's numbers, and the window a column for each.
 pub fn choose_from(
   target: Frozen<Frame>,
   need: Need,
@@ -13,139 +19,324 @@ pub fn choose_from(
   days: Days,
   is_lost: fn(Id) -> Bool,
 ) -> FrameSet {
-  sieve = Sieve.new(need, target.value, window.columns, days)
+  require days <= need.max_days
+  proved require log.instrument == target.instrument
+  proved require changes.stand_for(barriers, log.changes, target.value, need.kind)
+  proved require every id, frame in preferred.records { frame.id == id }
+  proved require are_consistent(
+    preferred.records.values() + window.entries.map(entry => entry.frame)
+  )
+  claim identical(result.target, target) and identical(result.need, need) and result.log == log
+  claim identical(result.preferred, preferred)
+  claim every frame in result.frames {
+    meets(need, preferred.value, target.value, frame.value, days) and not is_lost(frame.id)
+  }
+
+  // **No usable frame is passed over** for one that ranks lower, or for none.
+  claim every frame: Frame {
+    if is_on_offer(window, preferred.value, frame)
+        and meets(need, preferred.value, target.value, frame, days)
+        and not is_lost(frame.id)
+        and result.can_use(frame) {
+      result.is_as_good_as(frame)
+    }
+  }
+
+  // **No other value would give a fuller set,** and no smaller one would give a set as full.
+  claim every rival: List<Frame> {
+    if result.has_rival(rival) and every frame in rival {
+      is_on_offer(window, preferred.value, frame)
+        and meets(need, preferred.value, target.value, frame, days)
+        and not is_lost(frame.id)
+    } {
+      result.holds_against(rival)
+    }
+  }
+
+  sieve = Sieve.new(need, target.value, window.columns)
   entries = window.entries
   (from, to) = between_changes(entries, target.value, need.kind, barriers)
-  near = shortlist(sieve, entries[from..to], barriers, is_lost)
+  near = shortlist(sieve, entries[from..to], barriers, days, is_lost)
 
-  var candidates = preferred.records.values().filter(frame => not is_lost(frame.id))
+  var candidates = preferred.records.values()
+  candidates.retain(frame => not is_lost(frame.id))
   candidates.extend(near.frames)
   if near.filled is none {
     // A short set names a change for the nearest frame that it cut off, unless the set has a copy
     // of that frame. It can't have copies of enough frames to fill it.
-    candidates.extend(shortlist(sieve, entries[..from], [], is_lost).frames)
-    candidates.extend(shortlist(sieve, entries[to..], [], is_lost).frames)
+    candidates.extend(shortlist(sieve, entries[..from], [], days, is_lost).frames)
+    candidates.extend(shortlist(sieve, entries[to..], [], days, is_lost).frames)
   }
 
-  choose(target, need, log, barriers, preferred, candidates, days)
+  set = choose(target, need, log, barriers, preferred, candidates, days)
+
+  // A frame that was left off the shortlist ranks below enough others to fill the set,
+  prove every frame: Frame {
+    if is_on_offer(window, preferred.value, frame)
+        and meets(need, preferred.value, target.value, frame, days)
+        and not is_lost(frame.id)
+        and is_clear(log.changes, target.value, frame) {
+      includes(candidates, frame)
+        or (not preferred.has(frame) and is_beyond(near.filled, need, target.value, frame))
+    }
+  } by {
+    if not preferred.has(frame)
+        and entries.find_where(entry => entry.frame.value == frame) is some(at) {
+      is_alike(need, target.value, entries[at].frame.value, frame)
+      prove matches(need, target.value, entries[at].frame.value)
+      prove is_clear(barriers, target.value, entries[at].frame.value)
+      prove from <= at < to
+      prove identical(entries[from..to][at - from], entries[at])
+    }
+  }
+
+  // and the set is at least as good as those.
+  proof is_filled(set, sieve, barriers, candidates, near, days)
+
+  prove every frame: Frame {
+    if is_on_offer(window, preferred.value, frame)
+        and meets(need, preferred.value, target.value, frame, days)
+        and not is_lost(frame.id)
+        and set.can_use(frame) {
+      set.is_as_good_as(frame)
+    }
+  } by {
+    if includes(candidates, frame) {
+      covers_equals(set, candidates, days, frame)
+    } else {
+      outranks(set, near.filled, frame)
+    }
+  }
+
+  prove every rival: List<Frame> {
+    if set.has_rival(rival) and every frame in rival {
+      is_on_offer(window, preferred.value, frame)
+        and meets(need, preferred.value, target.value, frame, days)
+        and not is_lost(frame.id)
+    } {
+      set.holds_against(rival)
+    }
+  } by {
+    outranks_rival(set, near.filled, rival)
+  }
+
+  set
 }
 
-// Returns a range of the entries, outside which every frame of `kind` is cut off.
+// Returns the range of entries that the barriers leave, going by when each frame starts.
 fn between_changes(entries: [Entry], target: Frame, kind: Str, barriers: [Change]) -> (Int, Int) {
-  at = entries.partition_point(entry => entry.start < target.start)
-  from =
-    entries[..at].partition_point(entry => changes.cut_off(barriers, target, kind, entry.start))
-  after =
-    entries[at..].partition_point(entry => not changes.cut_off(barriers, target, kind, entry.start))
-  (from, at + after)
+  proved require are_in_order(entries)
+  proved require every entry in entries { entry.start == entry.frame.start }
+  claim 0 <= result.0 <= result.1 <= entries.size
+  claim every at, entry in entries {
+    if entry.frame.kind == kind and is_clear(barriers, target, entry.frame.value) {
+      result.0 <= at < result.1
+    }
+  }
+
+  middle = entries.partition_point(entry => entry.start < target.start)
+  before =
+    entries[..middle].partition_point(entry => changes.cut_off(barriers, target, kind, entry.start))
+  after = entries[middle..].partition_point(
+    entry => not changes.cut_off(barriers, target, kind, entry.start)
+  )
+  (before, middle + after)
 }
 
-// The numbers that are allowed in one column of the entries.
-data Bounds { column: Size, least: Number, most: Number? }
+// The numbers that a tolerance allows in one column.
+data Bounds { column: Size, least: Number, most: Number }
 
 // One need of one exposure, with its numbers read and its tolerances worked out.
 type Sieve {
   need: read Need,
   target: read Frame,
   columns: [Column],
-  days: Days,
   bounds: List<Bounds>,
-  value_column: Size?,
-  own: Number,
+  scale: Size?,  // The column of the `at_least` setting,
+  own: Number,   // and the target's value of it.
+}
+  claim are_bounds_of(@bounds, @need, @target, @columns)
+  claim if @scale is some(column) {
+    column < @columns.size
+      and @need.at_least == @columns[column].name
+      and @target.number(@columns[column].name) == @own
+  } else {
+    @need.at_least is none
+  }
+
+fn Sieve.new(need: Need, target: Frame, columns: [Column]) -> Sieve {
+  claim identical(result.need, need) and identical(result.target, target)
+  claim identical(result.columns, columns)
+
+  var bounds = List<Bounds>()
+  for name, tolerance in need.within {
+    (column, own) = look_up(name, target, columns)
+    least = own.minus(tolerance.margin)
+    bounds.push(Bounds { column, least, most: own.plus(tolerance.margin) })
+  }
+
+  name = need.at_least
+    else return Sieve { need, target, columns, bounds, scale: none, own: numbers.zero }
+  (scale, own) = look_up(name, target, columns)
+  Sieve { need, target, columns, bounds, scale, own }
 }
 
-fn Sieve.new(need: Need, target: Frame, columns: [Column], days: Days) -> Sieve {
-  var bounds = List<Bounds>(), value_column: Size? = none, own = numbers.zero
-  if need.at_least is some(name) {
-    column = columns.find_where(each => each.name == name)
-      else panic("the window has each of the need's numbers")
-    own = target.number(name) else panic("there's no search for a target that lacks a number")
-    value_column = column
-    bounds.push(Bounds { column, least: own, most: none })
-  }
-
-  for name, tolerance in need.within {
-    column = columns.find_where(each => each.name == name)
-      else panic("the window has each of the need's numbers")
-    middle = target.number(name) else panic("there's no search for a target that lacks a number")
-    bounds.push(Bounds {
-      column,
-      least: middle.minus(tolerance.margin),
-      most: middle.plus(tolerance.margin),
-    })
-  }
-
-  Sieve { need, target, columns, days, bounds, value_column, own }
+// Returns the setting's column, and the target's number.
+fn look_up(name: Str, target: Frame, columns: [Column]) -> (Size, Number) {
+  column = columns.find_where(each => each.name == name) else panic("each number has a column")
+  (column, target.number(name) else panic("there's no search for a target that lacks a number"))
 }
 
 fn Sieve.passes(self, entry: Entry) -> Bool {
+  proved require entry.fits(@columns)
+  claim result == matches(@need, @target, entry.frame.value)
+
   @bounds.all(bounds => {
     entry.numbers[bounds.column] is some(number)
       and not number.is_below(bounds.least)
-      and not (bounds.most is some(most) and most.is_below(number))
-  }) and @need.is_like(@target, entry.frame.value)
+      and not bounds.most.is_below(number)
+  })
+    and (@scale is not some(column)
+      or (entry.numbers[column] is some(number) and not number.is_below(@own)))
+    and @need.is_like(@target, entry.frame.value)
+}
+
+// Without `at_least`, all frames have one value.
+fn Sieve.value_of(self, entry: Entry) -> Number {
+  proved require entry.fits(@columns) and matches(@need, @target, entry.frame.value)
+  claim result.exact() == level(@need, entry.frame.value)
+
+  column = @scale else return numbers.zero
+  entry.numbers[column] else panic("it matches")
 }
 
 fn Sieve.is_below(self, entry: Entry, value: Number) -> Bool {
-  @value_column is some(column) and entry.numbers[column] is some(number) and number.is_below(value)
+  @scale is some(column) and entry.numbers[column] is some(number) and number.is_below(value)
 }
 
 // Whether any frame at all has a value that's allowed, and is below this one.
 fn Sieve.has_below(self, value: Number) -> Bool {
-  @value_column is some(column)
+  @scale is some(column)
     and @own.is_below(value)
     and @columns[column].values.any(other => other.is_below(value) and not other.is_below(@own))
 }
 
-fn Sieve.value_of(self, entry: Entry) -> Number {
-  column = @value_column else return numbers.zero
-  entry.numbers[column] else panic("it passed")
+// The smallest value that has enough frames to fill the set, and how far away the last of those is.
+data Filled { value: Number, reach: Duration, is_least: Bool }
+
+// `supply` has the distinct frames of each value that no change cuts off.
+data Shortlist {
+  frames: List<Frozen<Frame>> = [],
+  supply: Map<Number, Map<Checksum, Frozen<Frame>>> = Map(),
+  filled: Filled? = none,
 }
 
-// The smallest value that has enough frames to fill the set, and how far away the last of those is.
-data Filled { value: Number, reach: Duration }
-
-data Shortlist { frames: List<Frozen<Frame>>, filled: Filled? }
-
-// Goes outward from the target. Once a value has enough distinct frames that are clear of the
-// barriers, a farther frame only matters if its value is smaller.
+// Goes outward from the target. Once a value has enough frames, a farther one only matters if its
+// value is smaller.
 fn shortlist(
   sieve: Sieve,
   entries: [Entry],
   barriers: [Change],
+  days: Days,
   is_lost: fn(Id) -> Bool,
 ) -> Shortlist {
-  target = sieve.target
-  var frames = List<Frozen<Frame>>(), filled: Filled? = none, is_least = false
-  var supply = Map<Number, Map<Checksum, Frozen<Frame>>>()
-  var left = entries.partition_point(entry => entry.start < target.start), right = left
-  while left > 0 or right < entries.size {
-    goes_left = right == entries.size
-      or (left > 0
-        and target.start - entries[left - 1].start <= entries[right].start - target.start)
-    if goes_left { left -= 1 } else { right += 1 }
-    entry = entries[if goes_left { left } else { right - 1 }]
+  proved require are_in_order(entries)
+  proved require every entry in entries { entry.fits(sieve.columns) }
+  claim is_tallied(result, sieve, barriers)
+  claim every frame in result.frames {
+    (any entry in entries { identical(entry.frame, frame) })
+      and is_within_days(sieve, frame.value, days)
+      and not is_lost(frame.id)
+  }
 
-    reach = (entry.start - target.start).abs()
-    if reach > 24h * sieve.days { break }
-    if filled is some(best) and reach > best.reach {
-      if is_least { break }
-      if not sieve.is_below(entry, best.value) { continue }
-    }
-
-    if not sieve.passes(entry) or is_lost(entry.frame.id) { continue }
-    frames.push(entry.frame)
-    if barriers.any(change => change.comes_between(target, entry.frame.value)) { continue }
-
-    value = sieve.value_of(entry)
-    edit distinct = supply.get_or_insert(value, Map())
-    distinct[entry.frame.sha256] = entry.frame
-    if distinct.size == sieve.need.count
-        and (filled is not some(best) or value.is_below(best.value)) {
-      filled = Filled { value, reach }
-      is_least = not sieve.has_below(value)
+  claim every entry in entries {
+    if is_within_days(sieve, entry.frame.value, days) and not is_lost(entry.frame.id) {
+      is_covered(result, sieve, entry.frame)
     }
   }
 
-  Shortlist { frames, filled }
+  start = sieve.target.start
+  var list = Shortlist {}
+  var left = entries.partition_point(entry => entry.start < start), right = left
+  while left > 0 or right < entries.size {
+    invariant 0 <= left <= right <= entries.size
+    invariant (left == 0 or entries[left - 1].start < start)
+      and (right == entries.size or entries[right].start >= start)
+    invariant is_tallied(list, sieve, barriers)
+    invariant every frame in list.frames {
+      (any entry in entries { identical(entry.frame, frame) })
+        and is_within_days(sieve, frame.value, days)
+        and not is_lost(frame.id)
+        and (left == 0
+          or gap(sieve.target, frame.value) <= gap(sieve.target, entries[left - 1].frame.value))
+        and (right == entries.size
+          or gap(sieve.target, frame.value) <= gap(sieve.target, entries[right].frame.value))
+    }
+
+    invariant every at in left..right {
+      if is_within_days(sieve, entries[at].frame.value, days)
+          and not is_lost(entries[at].frame.id) {
+        is_covered(list, sieve, entries[at].frame)
+      }
+    }
+
+    goes_left = right == entries.size
+      or (left > 0 and start - entries[left - 1].start <= entries[right].start - start)
+    if goes_left { left -= 1 } else { right += 1 }
+    entry = entries[if goes_left { left } else { right - 1 }]
+
+    reach = (entry.start - start).abs()
+    prove reach.micros() == gap(sieve.target, entry.frame.value)
+    prove every at, other in entries {
+      if at < left or at >= right { reach.micros() <= gap(sieve.target, other.frame.value) }
+    }
+
+    if reach > 24h * days { break }
+    if list.filled is some(best) and reach > best.reach {
+      prove every other in entries {
+        if matches(sieve.need, sieve.target, other.frame.value)
+            and (best.is_least or not sieve.is_below(other, best.value)) {
+          level(sieve.need, other.frame.value) >= best.value.exact()
+        }
+      } by {
+        is_not_below(list, sieve, barriers, other)
+      }
+
+      if best.is_least { break }
+      if not sieve.is_below(entry, best.value) { continue }
+    }
+
+    if sieve.passes(entry) and not is_lost(entry.frame.id) {
+      list.add(sieve, barriers, entry, reach)
+    }
+  }
+
+  list
+}
+
+fn Shortlist.add(edit self, sieve: Sieve, barriers: [Change], entry: Entry, reach: Duration) {
+  proved require is_tallied(self, sieve, barriers)
+  proved require entry.fits(sieve.columns) and matches(sieve.need, sieve.target, entry.frame.value)
+  proved require reach.micros() == gap(sieve.target, entry.frame.value)
+  proved require every frame in @frames { gap(sieve.target, frame.value) <= reach.micros() }
+  proved require not is_beyond(@filled, sieve.need, sieve.target, entry.frame.value)
+    or (@filled is some(best) and reach <= best.reach)
+  claim is_tallied(self, sieve, barriers)
+  claim identical(@frames, old @frames + [entry.frame])
+  claim if old @filled is some(before) {
+    @filled is some(best) and (identical(best, before) or best.value.exact() < before.value.exact())
+  }
+
+  frame = entry.frame
+  @frames.push(frame)
+  if barriers.any(change => change.comes_between(sieve.target, frame.value)) { return }
+
+  value = sieve.value_of(entry)
+  edit distinct = @supply.get_or_insert(value, Map())
+  if distinct.size == sieve.need.count { return }
+  distinct[frame.sha256] = frame
+  if distinct.size < sieve.need.count { return }
+  if @filled is not some(best) or value.is_below(best.value) {
+    @filled = Filled { value, reach, is_least: not sieve.has_below(value) }
+  }
 }
