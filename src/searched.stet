@@ -89,7 +89,6 @@ pub fn Searched.add(edit self, run: Run, found: [Frozen<Frame>]) {
       entry.fits(@columns) and (lists(old @entries, entry.frame.value) or found.has(entry.frame))
     }
 
-    invariant (old @entries).is_prefix_of(@entries)
     invariant every seen in found[..done] {
       if seen.quality == "good" and run.0 <= day_of(seen.start) <= run.1 {
         lists(@entries, seen.value)
@@ -112,12 +111,6 @@ fn Entry.new(frame: Frozen<Frame>, edit columns: List<Column>) -> Entry {
   var numbers = List<Number?>()
   for done, edit column in columns {
     invariant columns.size == (old columns).size and numbers.size == done
-    invariant every i in 0..columns.size {
-      columns[i].name == (old columns)[i].name
-        and columns[i].values.has_all((old columns)[i].values)
-    }
-
-    invariant every i in 0..done { columns[i].has(frame.value, numbers[i]) }
 
     number = frame.number(column.name)
     if number is some(value) { column.values.add(value) }

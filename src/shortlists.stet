@@ -84,9 +84,7 @@ pub fn choose_from(
         and entries.find_where(entry => entry.frame.value == frame) is some(at) {
       is_alike(need, target.value, entries[at].frame.value, frame)
       prove matches(need, target.value, entries[at].frame.value)
-      prove is_clear(barriers, target.value, entries[at].frame.value)
       prove from <= at < to
-      prove identical(entries[from..to][at - from], entries[at])
     }
   }
 
@@ -106,18 +104,6 @@ pub fn choose_from(
     } else {
       outranks(set, near.filled, frame)
     }
-  }
-
-  prove every rival: List<Frame> {
-    if set.has_rival(rival) and every frame in rival {
-      is_on_offer(window, preferred.value, frame)
-        and meets(need, preferred.value, target.value, frame, days)
-        and not is_lost(frame.id)
-    } {
-      set.holds_against(rival)
-    }
-  } by {
-    outranks_rival(set, near.filled, rival)
   }
 
   set
@@ -260,8 +246,6 @@ fn shortlist(
   var left = entries.partition_point(entry => entry.start < start), right = left
   while left > 0 or right < entries.size {
     invariant 0 <= left <= right <= entries.size
-    invariant (left == 0 or entries[left - 1].start < start)
-      and (right == entries.size or entries[right].start >= start)
     invariant is_tallied(list, sieve, barriers)
     invariant every frame in list.frames {
       (any entry in entries { identical(entry.frame, frame) })

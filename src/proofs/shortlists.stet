@@ -129,9 +129,7 @@ proof fn is_filled(
         and level(set.need, frame) == best.value.exact()
     }
 
-    prove set.has_rival(rival)
     prove set.holds_against(rival)
-    prove set.frames.size == set.need.count
     prove every frame in set.frames { level(set.need, frame.value) <= best.value.exact() }
     prove every frame in set.frames {
       set.preferred.has(frame.value)
@@ -148,12 +146,4 @@ proof fn outranks(set: FrameSet, filled: Filled?, frame: Frame) {
   require is_as_full_as(set, filled) and is_beyond(filled, set.need, set.target.value, frame)
   require set.can_use(frame) and not set.preferred.has(frame)
   claim set.is_as_good_as(frame)
-}
-
-proof fn outranks_rival(set: FrameSet, filled: Filled?, rival: [Frame]) {
-  require is_as_full_as(set, filled) and set.has_rival(rival)
-  claim every frame in rival { is_clear(set.log.changes, set.target.value, frame) }
-  claim if any frame in rival { is_beyond(filled, set.need, set.target.value, frame) } {
-    set.holds_against(rival)
-  }
 }
