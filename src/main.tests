@@ -823,6 +823,7 @@ fn stock_hazy_night() {
 test "--prefer takes an identifier, any number of times" {
   (command, words) = each(
     ("--prefer d s", "ARCHIVE_URL"),
+    ("--prefer c d s d", "ARCHIVE_URL"),
     ("--prefer d --max-lost 0 --prefer WFC.2027-01-04T22:10:00 --prefer d s", "ARCHIVE_URL"),
     ("--prefer ../d s", "--prefer"),
     ("s --prefer", "--prefer"),
@@ -1510,6 +1511,9 @@ test "a wrong rule about a number exits with 2, and names the setting" {
     (`"same": ["binning", "exptime"], "at_least": "exptime"`, "exptime"),
     (`"same": ["binning"], "within": {"ccdtemp": -0.5}`, "ccdtemp"),
     (`"same": ["binning"], "within": {"ccdtemp": "0.5"}`, "ccdtemp"),
+    (`"same": ["filter"], "within": {"moon": true}`, "moon"),
+    (`"same": ["filter"], "within": {"moon": null}`, "moon"),
+    (`"same": ["filter", true]`, "same"),
   )
   rules = `{"wfc": {"science": [{"kind": "dark", "count": 3, "max_days": 14, FIELDS}], "dark": []}}`.replace(
     "FIELDS",
