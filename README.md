@@ -172,7 +172,7 @@ each record at its word, and don't say that a run ends.
   values.
 - No two frames in a set share an identifier or a checksum, and there are never more than `count`.
 
-**That no better set was possible** (src/finder.stet, src/collector.stet)
+**That no better set was possible** (src/shortlists.stet, src/finder.stet, src/collector.stet)
 
 A frame is *usable* if those rules allow it, and its data isn't gone or damaged. These three cover the
 whole archive as it was when first asked, provided that it answers each search in full.
@@ -197,7 +197,7 @@ whole archive as it was when first asked, provided that it answers each search i
 - A frame that was fetched for one set isn't fetched again for another.
 - Only the code that stores frames writes or removes files.
 
-**When a server fails** (src/archive.stet, src/engineering_log.stet, src/main.stet)
+**When a server fails** (src/servers.stet, src/archive.stet, src/engineering_log.stet, src/main.stet)
 - There's no tree once a call has failed and its retries are over. The exceptions are an unknown
   image or preferred frame, and data that's gone or damaged. Each is only believed if the archive says
   so twice, and answers a search in between.
@@ -217,16 +217,20 @@ whole archive as it was when first asked, provided that it answers each search i
 - Looking up a kind, or its needs, in the rules, and that a known image isn't reported as unknown.
 - That each request has the right instrument, settings, dates and page, and that a search widens no
   further than it has to.
+- Waiting for a rate limit, and when a call's retries are over.
 - The order of a set's frames, who wins a tie, and which changes a short set names.
 - Naming and hashing the files, that one frame never replaces another, and that they survive a crash.
 - That at most four downloads run at once.
-- Everything that's printed: the trees, the lines below them, and the counts.
-- That a run ends, and exits with 0 when it should.
+- Everything that's printed: the trees, the lines below them, the counts, and which entry an error
+  names.
+- That a run ends, how long it takes, and that it exits with 0 when it should.
 
 The tests compare the whole command with a plain model on random rules, archives and logs for two
 instruments, with tolerances, scaled sets, preferred frames, misspelled kinds and lost frames. They
-fail each call of a run in turn, take the archive out at each, take out just its downloads, and log
-changes partway through. They run it under kills and power cuts, beside another run, on a simulated
-disk that ignores case, and on 2,000 images over real sockets. A season of 720 images is checked
-against Python's exact fractions, with no frames preferred and with 2,000. The servers in every test
-are this project's own fakes.
+fail each call of a run in turn, answer each with 429, take the archive out at each, take out just its
+downloads, and log changes partway through. They put any JSON in a setting, and in each field of a
+frame or a change but its identifier. They run it under kills and power cuts, beside another run, on a
+simulated disk that ignores case, and on 2,000 images over real sockets. A season of 720 images is
+checked against Python's exact fractions, with no frames preferred and with 2,000. Ten nights of 5,000
+images and 35,040 darks each have to take under 10 seconds of CPU time. The servers in every test are
+this project's own fakes.
