@@ -203,6 +203,8 @@ whole archive as it was when first asked, provided that it answers each search i
   so twice, and answers a search in between.
 - There's no tree if more frames were gone or damaged than `--max-lost` allows. That the run stops
   promptly, and only past the limit, is only tested.
+- Waiting for a rate limit never makes up an answer, other than that the server is busy
+  (src/rate_limits.stet).
 - Nothing is dropped from the pages of a search or a log, and they're read until one has no `next`.
 
 ### Checked on every run
@@ -217,7 +219,7 @@ whole archive as it was when first asked, provided that it answers each search i
 - Looking up a kind, or its needs, in the rules, and that a known image isn't reported as unknown.
 - That each request has the right instrument, settings, dates and page, and that a search widens no
   further than it has to.
-- Waiting for a rate limit, and when a call's retries are over.
+- How long a run waits for a rate limit, and when a call's retries are over.
 - The order of a set's frames, who wins a tie, and which changes a short set names.
 - Naming and hashing the files, that one frame never replaces another, and that they survive a crash.
 - That at most four downloads run at once.

@@ -10,6 +10,11 @@ pub data Waiting {}
 
 pub Waiting is Http {
   fn send(self, url: Url, via: web.Route, request: web.Request) -> Http.send {
+    // **It never makes up an answer,** other than that the server is busy.
+    claim (any Http.send returned sent { identical(sent, result) })
+      or (result is :ok(:response(refusal)) and refusal.status == 429)
+      or result is :canceled
+
     var answer = Http.send(url, via, request)
     if not is_limited(answer) { return answer }
 

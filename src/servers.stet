@@ -19,6 +19,12 @@ pub fn get_json<T: Json + Owned>(api: web.Client, address: Url) -> T {
       and any web.Response.parse_json<T> returned read { identical(read, result) }
   }
 
+  // It only says that something is missing if the client does.
+  claim if fails error.Error(e) and e.cause is :missing {
+    (any web.Client.request failed reason { reason.cause is :missing })
+      or any web.Response.parse_json<T> failed reason { reason.cause is :missing }
+  }
+
   // JSON that was cut short can't be read, so a server may end its answer just by closing.
   headers: [(Str, Str)] = [("accept", "application/json")]
   call = web.Request { headers, decompress: true, allow_close_delimited: true }
