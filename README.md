@@ -234,5 +234,5 @@ downloads, and log changes partway through. They put any JSON in a setting, and 
 frame or a change but its identifier. They run it under kills and power cuts, beside another run, on a
 simulated disk that ignores case, and on 2,000 images over real sockets. A season of 720 images is
 checked against Python's exact fractions, with no frames preferred and with 2,000. Ten nights of 5,000
-images and 35,040 darks each have to take under 10 seconds of CPU time. The servers in every test are
-this project's own fakes.
+images and 35,040 darks each have to take under 10 seconds of CPU time, or 20 if no dark has the right
+numbers. The servers in every test are this project's own fakes.
