@@ -35,6 +35,14 @@ fn with_tool(rules: [u8], scene: fn()) {
   scenarios.run(main, autostart: false, settings: variables, files: [("rules.json", rules)], scene)
 }
 
+// Runs the command with neither address set. It has to exit with 2, and say these words.
+fn expect_refusal(rules: Str, command: Str, words: Str) {
+  scenarios.run(main, autostart: false, files: [("rules.json", rules.bytes)], () => {
+    run = run_command(command)
+    expect (run.exit_code, run.stdout) == (2, "") and run.stderr.contains(words)
+  })
+}
+
 fn science(id: Str, at: Int) -> Frame { frame(id, "science", at) }
 
 fn flat(id: Str, at: Int) -> Frame { frame(id, "flat", at) }
@@ -831,10 +839,7 @@ test "--prefer takes an identifier, any number of times" {
     ("--prefer --max-lost 0 s", "--prefer"),
   )
   rules = preferring_rules()
-  scenarios.run(main, autostart: false, files: [("rules.json", rules.bytes)], () => {
-    run = run_command(command)
-    expect (run.exit_code, run.stdout) == (2, "") and run.stderr.contains(words)
-  })
+  expect_refusal(rules, command, words)
 }
 
 test "each preferred frame that's in no set is named once, in the order given, even if it's an image" {
@@ -1495,10 +1500,7 @@ test "the limit on lost frames is any whole number from 0 up" {
     ("100000000000000000000", "ARCHIVE_URL"),
   )
   rules = any_flat_rules.replace(`"flat": []`, `"flat": [], "arc": []`)
-  scenarios.run(main, autostart: false, files: [("rules.json", rules.bytes)], () => {
-    run = run_command("--max-lost {limit} s")
-    expect (run.exit_code, run.stdout) == (2, "") and run.stderr.contains(words)
-  })
+  expect_refusal(rules, "--max-lost {limit} s", words)
 }
 
 // Neither address is set, so rules that are accepted get as far as that.
@@ -1519,10 +1521,40 @@ test "a wrong rule about a number exits with 2, and names the setting" {
     "FIELDS",
     fields,
   )
-  scenarios.run(main, autostart: false, files: [("rules.json", rules.bytes)], () => {
-    run = run_command("s")
-    expect (run.exit_code, run.stdout) == (2, "") and run.stderr.contains(words)
+  expect_refusal(rules, "s", words)
+}
+
+test "a slip in any instrument's rules exits with 2, and is named" {
+  circular = `
+    {"wfc": {"science": [{"kind": "flat", "count": 2, "same": [], "max_days": 7}],
+             "flat": [{"kind": "dark", "count": 2, "same": [], "max_days": 7}],
+             "dark": [{"kind": "flat", "count": 2, "same": [], "max_days": 7}]}}
+    `
+  misspelled = `
+    {"wfc": {"science": [{"kind": "flat", "count": 2, "same": [], "max_days": 7}], "flat": []},
+     "ir": {"science": [{"kind": "falt", "count": 2, "same": [], "max_days": 7}], "flat": []}}
+    `
+  unknown_field = `
+    {"wfc": {"science": [{"kind": "flat", "count": 2, "same": [], "max_days": 7, "min_days": 1}],
+             "flat": []}}
+    `
+  (rules, words) = each((circular, "circle"), (misspelled, "falt"), (unknown_field, "min_days"))
+  expect_refusal(rules, "s", words)
+}
+
+test "--rules is read in place of rules.json" {
+  files: [(Str, [u8])] = [
+    ("rules.json", "not JSON".bytes),
+    ("night/wfc.json", any_flat_rules.bytes),
+  ]
+  scenarios.run(main, autostart: false, files: files, () => {
+    run = run_command("--rules night/wfc.json s")
+    expect (run.exit_code, run.stdout) == (2, "") and run.stderr.contains("ARCHIVE_URL")
   })
+}
+
+test "a preferred frame doesn't stand in for an image" {
+  expect_refusal(any_flat_rules, "--prefer d", "IMAGE")
 }
 
 test "both servers have to be named" {
@@ -1536,6 +1568,83 @@ test "both servers have to be named" {
         == CommandResult { exit_code: 2, stderr: "calframes: LOG_URL isn't set\n" }
     },
   )
+}
+
+// ## Everything at once
+
+// The flat a is gone, and a change with a misspelled kind cuts off d.
+fn stock_eventful_night() {
+  frames = [science("s", 0), flat("a", 1), flat("b", 2), flat("c", 72), flat("d", 240)]
+  Peers.frames = frames.map(each => five_seconds(each))
+  Peers.bad_data["a"] = FakeResponse { status: 404 }
+  Peers.logs["wfc"] = [Change { id: "E1", start: hour(192), end: hour(193), spoils: ["Flat"] }]
+}
+
+const eventful_tree = """
+  s  2027-01-05T00:00:00Z
+  └─ flat: 2 of 2
+     ├─ b  2027-01-05T02:00:00Z
+     └─ c  2027-01-08T00:00:00Z
+
+  c  2027-01-08T00:00:00Z
+
+  The rules for wfc have no kind "Flat", so a change that spoils it spoils every kind.
+  Left out a: the archive has no data for it.
+  Preferred frame d wasn't used.
+  c was taken as an image, but its kind is flat. To prefer it, write --prefer c.
+  2 images, 0 incomplete. 2 frames, 2 newly downloaded.
+
+  """
+
+test "the four kinds of line below the trees come in a fixed order" {
+  stock_eventful_night()
+  with_tool(any_flat_rules, () => {
+    expect run_command("--prefer d s c") == CommandResult { stdout: eventful_tree }
+    expect files_in("calibrations") == files_of(["b", "c"])
+  })
+}
+
+test "after six bare 429s, the log may still fail four times, but not five" {
+  stock_eventful_night()
+  failures = each(4, 5)
+  Peers.first_answers["/changes?instrument=wfc"] = List.filled(failures, FakeResponse {
+    status: 503,
+  }) + List.filled(6, FakeResponse { status: 429 })
+
+  with_tool(any_flat_rules, () => {
+    run = run_command("--prefer d s c")
+    if failures == 4 {
+      expect run == CommandResult { stdout: eventful_tree }
+    } else {
+      expect (run.exit_code, run.stdout) == (3, "") and run.stderr.contains("engineering log")
+    }
+  })
+}
+
+test "a short, scaled set names first the change that cut off the nearer frame" {
+  Peers.frames = [
+    image_with("exptime=120 temp=-100"),
+    dark("early", -20, "exptime=300 temp=-100"),
+    dark("near", 1, "exptime=300 temp=-100"),
+    dark("cold", 2, "exptime=300 temp=-101"),
+    dark("late", 10, "exptime=120 temp=-100"),
+  ]
+  Peers.logs["wfc"] = [
+    Change { id: "E1", summary: "repair", start: hour(-3), end: hour(-2) },
+    Change { id: "E2", start: hour(5), end: hour(6) },
+  ]
+  why = "too few within 7 days, others are cut off by E2, E1 (repair)"
+  expected = """
+    s  2027-01-05T00:00:00Z  INCOMPLETE
+    └─ dark: 1 of 3  exptime 300 for 120  INCOMPLETE: {why}
+       └─ near  2027-01-05T01:00:00Z
+
+    1 image, 1 incomplete. 1 frame, 1 newly downloaded.
+
+    """
+  with_tool(dark_rules(3, by_exptime + `, "within": {"temp": 0.5}`), () => {
+    expect run_command("s") == CommandResult { exit_code: 1, stdout: expected }
+  })
 }
 
 // ## Against a plain model
