@@ -28,9 +28,7 @@ pub fn Change.comes_between(self, target: Frame, frame: Frame) -> Bool {
     if frame.start <= @start <= target.end or target.start <= @start <= frame.end { result }
   }
 
-  if @start > max(target.end, frame.end) { return false }
-  if @end is some(end) and end < min(target.start, frame.start) { return false }
-  @affects(frame.kind)
+  @overlaps(min(target.start, frame.start), max(target.end, frame.end)) and @affects(frame.kind)
 }
 
 // Whether `barriers` cut off just the same frames of `kind` as the whole log does.
@@ -91,10 +89,8 @@ pub fn enclose(log: [Change], target: Frame, kind: Str, reach: Duration) -> Bool
     }
   }
 
-  log.any(change => change.affects(kind) and change.overlaps(target.start - reach, target.end))
-    and log.any(
-      change => change.affects(kind) and change.overlaps(target.start, target.start + reach)
-    )
+  spoils_during(log, kind, target.start - reach, target.end)
+    and spoils_during(log, kind, target.start, target.start + reach)
 }
 
 // Whether a change cuts off every frame of `kind` that starts at `start`, or farther away.
@@ -107,7 +103,11 @@ pub fn cut_off(log: [Change], target: Frame, kind: Str, start: Moment) -> Bool {
     }
   }
 
-  (from, to) = (min(start, target.start), max(start, target.end))
+  spoils_during(log, kind, min(start, target.start), max(start, target.end))
+}
+
+// Whether any work that spoils `kind` went on at some instant from `from` to `to`.
+fn spoils_during(log: [Change], kind: Str, from: Moment, to: Moment) -> Bool {
   log.any(change => change.affects(kind) and change.overlaps(from, to))
 }
 
