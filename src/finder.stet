@@ -7,7 +7,7 @@ import ./engineering_log { EngineeringLog, History, UnlistedKind }
 import ./exposures { Frame, Id, Name, Value }
 import ./matching { Days, FrameSet, Need }
 import ./preferences { Preferences }
-import ./searched { Run, Searched, covers, day_of, gaps, includes, lists }
+import ./searched { Run, Searched, covers, day_of, gaps, has_column, includes, lists }
 
 pub type Finder {
   archive: read Archive,
@@ -24,7 +24,7 @@ pub type Finder {
     every entry in known.entries { is_recorded(entry.frame.value, @records) }
   }
   claim every id, frame in @preferred.records {
-    frame.id == id and @records.get(id) is some(record) and record.sha256 == frame.sha256
+    frame.id == id and is_recorded(frame.value, @records)
   }
   claim every method { identical(@preferred, old @preferred) }
   claim every method { (old @listings).is_prefix_of(@listings) }
@@ -136,12 +136,11 @@ pub fn Finder.best_set(
   query = query_for(target.value, need)
     else return matching.choose(target, need, log, barriers, @preferred, [], 1)
 
-  for name in need.numeric_settings() { @add_column(query, name) }
-
+  numeric_settings = need.numeric_settings()
   var days: Days = 1
   loop {
     dates = dates_within(days, target.start)
-    @cover(query, dates)
+    @gather(query, dates, numeric_settings)
     known = @searches.get(query) else panic("it was just searched")
     window = known.window(dates)
 
@@ -188,6 +187,10 @@ fn query_for(target: Frame, need: Need) -> Query? {
     if matching.matches(need, target, frame) { result is some(query) and query.matches(frame) }
   }
 
+  claim if result is not none {
+    every name in need.numeric_settings() { target.number(name) is not none }
+  }
+
   if need.missing_number(target) is not none { return none }
 
   var settings = List<(Text, Value)>()
@@ -213,30 +216,27 @@ fn Finder.history(edit self, instrument: Name) -> Frozen<History> {
 
 fn Finder.remember(edit self, take frame: Frame) -> Frozen<Frame> {
   claim if succeeds { result.value == frame }
-  claim if succeeds {
-    @records.get(result.id) is some(record) and record.sha256 == result.sha256
-  }
-
-  claim every id, before in old @records {
-    @records.get(id) is some(record) and record.sha256 == before.sha256
-  }
+  claim if succeeds { is_recorded(result.value, @records) }
+  claim every _, before in old @records { is_recorded(before.value, @records) }
 
   known = @records.get_or_insert_by(frame.id, () => Frozen.of(frame))
   if known.value != frame { fail ConflictingRecords { id: frame.id } }
   known
 }
 
-fn Finder.add_column(edit self, query: Query, name: Name) {
-  @searches.get_or_insert(query, Searched.new()).add_column(name)
-}
+// Gets all that choosing a set from these days needs. It searches those that haven't been searched
+// yet, and has the frames' numbers read for these settings.
+fn Finder.gather(edit self, query: Query, wanted: Run, numeric_settings: [Name]) {
+  claim if succeeds {
+    @searches.get(query) is some(known)
+      and every name in numeric_settings { has_column(known.columns, name) }
+  }
 
-// Searches those of the days that haven't been searched yet.
-fn Finder.cover(edit self, query: Query, wanted: Run) {
   claim if succeeds {
     every day in wanted.0..=wanted.1 { is_searched(@searches, query, day) }
   }
 
-  missing = gaps(@searches.get_or_insert(query, Searched.new()).runs, wanted)
+  missing = if @searches.get(query) is some(known) { gaps(known.runs, wanted) } else { [wanted] }
   for done, run in missing {
     invariant every day in wanted.0..=wanted.1 {
       is_searched(@searches, query, day) or covers(missing[done..], day)
@@ -244,6 +244,9 @@ fn Finder.cover(edit self, query: Query, wanted: Run) {
 
     @search(query, run)
   }
+
+  edit known = @searches.get(query) else panic("it has been searched")
+  known.add_columns(numeric_settings)
 }
 
 fn Finder.search(edit self, query: Query, run: Run) {

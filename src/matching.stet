@@ -7,7 +7,7 @@ import ./engineering_log { History }
 import ./exposures { Checksum, Frame, Id, Name }
 import ./numbers { Number, Tolerance }
 import ./preferences { Preferences }
-import ./searched { Column, Entry, Window, are_in_order, includes, lists }
+import ./searched { Column, Entry, Window, are_in_order, has_column, includes, lists }
 
 pub type Count = Int where it >= 1
 
@@ -28,6 +28,8 @@ pub Need is Json
 
 // The settings that are compared as numbers.
 pub fn Need.numeric_settings(self) -> List<Name> {
+  claim every name: Name { result.has(name) == (@within.has(name) or @at_least == name) }
+
   var names = @within.keys()
   if @at_least is some(name) { names.push(name) }
   names
@@ -35,6 +37,8 @@ pub fn Need.numeric_settings(self) -> List<Name> {
 
 // Returns the first of those, by bytes, that `target` has no number for.
 pub fn Need.missing_number(self, target: Frame) -> Name? {
+  claim (result is none) == every name in @numeric_settings() { target.number(name) is not none }
+
   @numeric_settings().filter(name => target.number(name) is none).min()
 }
 

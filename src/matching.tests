@@ -158,7 +158,7 @@ test "a shortlist gives the set that all the frames would, and the same changes 
     var known = Searched.new()
     (first, today, last) = (day_of(hour(-99)), day_of(hour(0)), day_of(hour(99)))
     known.add((today + 1, last), darks)
-    for name in need.numeric_settings() { known.add_column(name) }
+    known.add_columns(need.numeric_settings())
     known.add((first, today), darks)
 
     window = known.window((first, last))

@@ -42,6 +42,10 @@ pub type Window { pub readonly columns: [Column], pub readonly entries: [Entry] 
   claim are_in_order(@entries)
   claim every entry in @entries { entry.fits(@columns) }
 
+pub spec fn has_column(columns: [Column], name: Name) -> Bool {
+  any column in columns { column.name == name }
+}
+
 pub spec fn covers(runs: [Run], day: Int) -> Bool {
   any run in runs { run.0 <= day <= run.1 }
 }
@@ -120,11 +124,30 @@ fn Entry.new(frame: Frozen<Frame>, edit columns: List<Column>) -> Entry {
   Entry { frame, start: frame.start, numbers }
 }
 
-// Reads this setting's number in each frame, now and as more are added, so that no set has to.
-pub fn Searched.add_column(edit self, name: Name) {
-  claim @runs == old @runs and @entries.size == (old @entries).size
-  claim every i in 0..@entries.size { identical(@entries[i].frame, (old @entries)[i].frame) }
-  claim every frame: Frame { lists(@entries, frame) == lists(old @entries, frame) }
+// Reads these settings' numbers in each frame, now and as more are added, so that no set has to.
+pub fn Searched.add_columns(edit self, names: [Name]) {
+  claim every name in names { has_column(@columns, name) }
+  claim has_same_frames(self, old self)
+
+  for done, name in names {
+    invariant every earlier in names[..done] { has_column(@columns, earlier) }
+    invariant has_same_frames(self, old self)
+
+    @add_column(name)
+  }
+}
+
+spec fn has_same_frames(a: Searched, b: Searched) -> Bool {
+  a.runs == b.runs
+    and a.entries.size == b.entries.size
+    and (every i in 0..a.entries.size { identical(a.entries[i].frame, b.entries[i].frame) })
+    and every frame: Frame { lists(a.entries, frame) == lists(b.entries, frame) }
+}
+
+fn Searched.add_column(edit self, name: Name) {
+  claim has_column(@columns, name)
+  claim every column in old @columns { has_column(@columns, column.name) }
+  claim has_same_frames(self, old self)
 
   if @columns.any(column => column.name == name) { return }
   numbers = @entries.map(entry => entry.frame.number(name))

@@ -7,8 +7,14 @@ pub spec fn is_on_offer(window: Window, preferred: Preferences, frame: Frame) ->
   lists(window.entries, frame) or preferred.has(frame)
 }
 
+// Whether the target has a number, and there's a column, for each setting that's compared as one.
+pub spec fn has_numbers(need: Need, target: Frame, columns: [Column]) -> Bool {
+  every name in need.numeric_settings() {
+    target.number(name) is not none and has_column(columns, name)
+  }
+}
+
 // Like `choose`, for the frames of the window and the preferred ones, apart from any that are lost.
-// The target has to have each of the need's numbers, and the window a column for each.
 pub fn choose_from(
   target: Frozen<Frame>,
   need: Need,
@@ -22,6 +28,7 @@ pub fn choose_from(
   require days <= need.max_days
   proved require log.instrument == target.instrument
   proved require changes.stand_for(barriers, log.changes, target.value, need.kind)
+  proved require has_numbers(need, target.value, window.columns)
   proved require every id, frame in preferred.records { frame.id == id }
   proved require are_consistent(
     preferred.records.values() + window.entries.map(entry => entry.frame)
@@ -151,6 +158,7 @@ type Sieve {
   }
 
 fn Sieve.new(need: Need, target: Frame, columns: [Column]) -> Sieve {
+  proved require has_numbers(need, target, columns)
   claim identical(result.need, need) and identical(result.target, target)
   claim identical(result.columns, columns)
 
@@ -168,7 +176,9 @@ fn Sieve.new(need: Need, target: Frame, columns: [Column]) -> Sieve {
 }
 
 // Returns the setting's column, and the target's number.
-fn look_up(name: Str, target: Frame, columns: [Column]) -> (Size, Number) {
+fn look_up(name: Name, target: Frame, columns: [Column]) -> (Size, Number) {
+  proved require has_column(columns, name) and target.number(name) is not none
+
   column = columns.find_where(each => each.name == name) else panic("each number has a column")
   (column, target.number(name) else panic("there's no search for a target that lacks a number"))
 }
