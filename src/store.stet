@@ -10,28 +10,31 @@ import ./exposures { Frame, Id }
 
 const parallel_downloads = 4
 
-type Outcome = downloaded | already_there | lost(Loss)
+type Source = downloaded | already_there
+type Outcome = stored(Source) | lost(Loss)
 
 pub type Store {
   archive: read Archive,
   folder: Path,
   spellings: Map<Text, Text>,  // Each name that's in the folder or on its way, by its lower case.
   pub readonly max_lost: Int,
-  outcomes: Map<Id, Outcome> = Map(),
-  lost_count: Int = 0,
+  stored: Map<Id, Source> = Map(),
+  lost: Map<Id, Loss> = Map(),
 }
-  claim @lost_count == @outcomes.count((_, outcome) => outcome is :lost(_))
+  claim every id, _ in @lost { not @stored.has(id) }
   // **The store never takes more frames for lost than the user allows.**
-  claim @lost_count <= @max_lost
+  claim @lost.size <= @max_lost
 
-// Counts the run's losses while downloads are under way, and their outcomes aren't recorded yet.
-shared port Losses = LossCounter { add, so_far }
+// A set's outcomes are only recorded once all its downloads have ended, and that's when a run stops
+// for its losses. Until then, this lets the downloads see that it's going to, so that no more
+// begin.
+shared port Allowance = LossAllowance { spend, is_exceeded }
 
-type LossCounter { count: Int }
+type LossAllowance { left: Int }
 
-fn LossCounter.add(edit self) { @count += 1 }
+fn LossAllowance.spend(edit self) { @left -= 1 }
 
-fn LossCounter.so_far(self) -> Int { @count }
+fn LossAllowance.is_exceeded(self) -> Bool { @left < 0 }
 
 pub data StoreError { reason: io.Error }
 
@@ -42,7 +45,7 @@ pub data NameClash { name: Text, taken: Text }
 pub data TooManyLost { max_lost: Int }
 
 // How many stored frames are used, how many of those had to be downloaded, and which were lost.
-pub data Tally { stored: Int, downloaded: Int, lost: List<(Id, Loss)> }
+pub data Tally { stored: Int, downloaded: Int, lost: Map<Id, Loss> }
 
 pub fn Store.open(take folder: Path, archive: Archive, max_lost: Int) -> Store {
   require max_lost >= 0
@@ -57,13 +60,20 @@ pub fn Store.open(take folder: Path, archive: Archive, max_lost: Int) -> Store {
 }
 
 // Whether this run has downloaded the frame, or found it in the folder.
-pub spec fn Store.holds(self, id: Id) -> Bool {
-  @outcomes.get(id) is some(:downloaded | :already_there)
-}
+pub spec fn Store.holds(self, id: Id) -> Bool { @stored.has(id) }
 
 pub spec fn Store.follows(self, earlier: Store) -> Bool {
   @max_lost == earlier.max_lost
-    and every id, outcome in earlier.outcomes { @outcomes.get(id) == outcome }
+    and (every id: Id {
+      if earlier.stored.has(id) { @stored.get(id) == earlier.stored.get(id) }
+    })
+    and every id: Id {
+      if earlier.lost.has(id) { @lost.get(id) == earlier.lost.get(id) }
+    }
+}
+
+spec fn was_fetched(id: Id, outcome: Outcome) -> Bool {
+  any Store.fetch(_, frame) returned fetched { frame.id == id and fetched == outcome }
 }
 
 // Makes sure that the folder has each of these distinct frames, unless it turns out to be lost.
@@ -79,93 +89,74 @@ pub fn Store.keep(edit self, frames: [Frozen<Frame>]) {
   claim if succeeds { Archive.download never failed }
 
   // **A frame that an earlier set had isn't fetched again,** and what became of it stands.
-  claim before Store.fetch(_, frame) { not (old @outcomes).has(frame.id) }
-  claim @follows(old self)
-  claim if succeeds {
-    every id, outcome in @outcomes {
-      (old @outcomes).has(id)
-        or any Store.fetch(_, frame) returned fetched { frame.id == id and fetched == outcome }
-    }
+  claim before Store.fetch(_, frame) {
+    not (old @stored).has(frame.id) and not (old @lost).has(frame.id)
   }
 
-  wanted = frames.filter(frame => not @outcomes.has(frame.id))
+  claim @follows(old self)
+  claim if succeeds {
+    (every id, source in @stored { (old @stored).has(id) or was_fetched(id, :stored(source)) })
+      and every id, loss in @lost { (old @lost).has(id) or was_fetched(id, :lost(loss)) }
+  }
+
+  wanted = frames.filter(frame => not @has_tried(frame.id))
   for frame in wanted { @reserve_name(frame.value) }
 
-  outcomes = with Losses = LossCounter { count: @lost_count } {
-    tasks.map(wanted, max_tasks: parallel_downloads, frame => @fetch_within_limit(frame.value))
+  outcomes = with Allowance = LossAllowance { left: @max_lost - @lost.size } {
+    tasks.map(wanted, max_tasks: parallel_downloads, frame => @fetch_if_allowed(frame.value))
   }
 
   prove every index in 0..wanted.size {
-    if outcomes[index] is some(outcome) {
-      any Store.fetch(_, frame) returned fetched {
-        frame.id == wanted[index].id and fetched == outcome
-      }
-    }
+    if outcomes[index] is some(outcome) { was_fetched(wanted[index].id, outcome) }
   }
 
   for index, frame in wanted {
     // Each frame has an outcome, or is still to come.
     invariant every each in frames {
-      @outcomes.has(each.id) or any later in index..wanted.size { wanted[later].id == each.id }
+      @has_tried(each.id) or any later in index..wanted.size { wanted[later].id == each.id }
     }
 
-    invariant every later in index..wanted.size { not @outcomes.has(wanted[later].id) }
+    invariant every later in index..wanted.size { not @has_tried(wanted[later].id) }
 
-    outcome = outcomes[index] else fail TooManyLost { max_lost: @max_lost }
-    @record(frame.id, outcome)
+    match outcomes[index] {
+      some(:stored(source)) => @stored[frame.id] = source
+      some(:lost(loss)) if @lost.size < @max_lost => @lost[frame.id] = loss
+      some(:lost(_)) | none => fail TooManyLost { max_lost: @max_lost }
+    }
   }
 }
 
 // A set may be far larger than the limit, so this returns none once that has been passed. Failing
 // then would cancel the other downloads, even one that has arrived and is being saved.
-fn Store.fetch_within_limit(self, frame: Frame) -> Outcome? {
-  if Losses.so_far() > @max_lost { return none }
+fn Store.fetch_if_allowed(self, frame: Frame) -> Outcome? {
+  if Allowance.is_exceeded() { return none }
 
   outcome = @fetch(frame) catch failure {
-    @check_limit(Losses.so_far())  // If the limit was passed first, that's what stopped the run.
+    // If the limit was passed first, that's the reason to give.
+    if Allowance.is_exceeded() { fail TooManyLost { max_lost: @max_lost } }
     fail failure
   }
 
-  if outcome is :lost(_) { Losses.add() }
+  if outcome is :lost(_) { Allowance.spend() }
   outcome
 }
 
-fn Store.check_limit(self, lost_count: Int) {
-  if lost_count > @max_lost { fail TooManyLost { max_lost: @max_lost } }
-}
-
-fn Store.record(edit self, id: Id, outcome: Outcome) {
-  proved require not @outcomes.has(id)
-
-  if outcome is :lost(_) {
-    @check_limit(@lost_count + 1)
-    @lost_count += 1
-  }
-
-  @outcomes[id] = outcome
-}
+fn Store.has_tried(self, id: Id) -> Bool { @stored.has(id) or @lost.has(id) }
 
 pub fn Store.is_lost(self, id: Id) -> Bool {
-  claim result == (@outcomes.has(id) and not @holds(id))
+  claim result == (@has_tried(id) and not @holds(id))
 
-  @outcomes.get(id) is some(:lost(_))
+  @lost.has(id)
 }
 
 // Frames that were fetched for a value that their set then abandoned may not be among the `used`.
 pub fn Store.tally(self, used: Set<Id>) -> Tally {
-  claim result.lost.size == @lost_count
-
-  var lost = List<(Id, Loss)>()
-  for id, outcome in @outcomes {
-    invariant lost.size + _rest.entry_list().count(each => each.value is :lost(_)) == @lost_count
-
-    if outcome is :lost(loss) { lost.push((id, loss)) }
-  }
+  claim result.lost.size == @lost.size
 
   Tally {
     stored: used.size,
-    downloaded: used.count(id => @outcomes.get(id) is some(:downloaded)),
-    lost,
+    downloaded: used.count(id => @stored.get(id) is some(:downloaded)),
+    lost: @lost,
   }
 }
 
@@ -193,11 +184,11 @@ fn Store.ignores_case(self) -> Bool {
 
 fn Store.fetch(self, frame: Frame) -> Outcome {
   // **A frame only counts as stored if its file had the archive's checksum.**
-  claim if succeeds and result is :already_there {
+  claim if succeeds and result is :stored(:already_there) {
     any checksum_of(file) returned found { file == @file_of(frame) and found == frame.sha256 }
   }
 
-  claim if succeeds and result is :downloaded {
+  claim if succeeds and result is :stored(:downloaded) {
     any web.Client.download(_, _, file, sha256) returned _ {
       file == @file_of(frame) and sha256 == frame.sha256
     }
@@ -212,10 +203,10 @@ fn Store.fetch(self, frame: Frame) -> Outcome {
   if found == frame.sha256 {
     // The run that saved it may have been killed before its name reached the disk.
     io.sync(@folder) catch reason { fail StoreError { reason } }
-    return :already_there
+    return :stored(:already_there)
   }
 
-  if @archive.download(frame, file) is some(loss) { :lost(loss) } else { :downloaded }
+  if @archive.download(frame, file) is some(loss) { :lost(loss) } else { :stored(:downloaded) }
 }
 
 // Returns none if there's no such file.

@@ -31,9 +31,7 @@ pub fn draw(collection: Collection, unlisted_kinds: Set<UnlistedKind>) -> Text {
     )
   }
 
-  for (id, loss) in collection.tally.lost {
-    drawing.text.add("Left out {id}: {loss.description}.\n")
-  }
+  for id, loss in collection.tally.lost { drawing.text.add("Left out {id}: {loss.description}.\n") }
 
   for id in collection.unused { drawing.text.add("Preferred frame {id} wasn't used.\n") }
 
