@@ -23,8 +23,10 @@ pub data Collection {
   plan: Plan,
   tally: Tally,
   unlisted_kinds: Set<UnlistedKind>,
-  unused: List<Id>,      // The preferred frames that are in no set, in the order given.
-  references: List<Id>,  // The images that may have been meant for --prefer, in the order given.
+  // The preferred frames that are in no set, in the order given.
+  unused: List<Id>,
+  // The images that may have been meant for --prefer, in the order given.
+  doubtful_images: List<Id>,
 }
 
 pub fn Collection.count_incomplete(self) -> Int {
@@ -137,7 +139,8 @@ pub fn collect(
   used = collector.plan.frames_in_sets()
   named = Set.of(preferred)
   Collection {
-    references: references_among(images, collector.plan).filter(id => not named.has(id)),
+    doubtful_images: calibration_frames_among(images, collector.plan)
+      .filter(id => not named.has(id)),
     images,
     tally: collector.store.tally(used),
     unused: named.keys().filter(id => not used.has(id)),
@@ -147,7 +150,7 @@ pub fn collect(
 }
 
 // Returns the images that are of a kind that calibrates others.
-fn references_among(images: [Image], plan: Plan) -> List<Id> {
+fn calibration_frames_among(images: [Image], plan: Plan) -> List<Id> {
   images.filter_map(image => {
     :planned(id) = image else return none
     if plan.rules.asks_for(plan.entry(id).frame.value) { id } else { none }

@@ -7,7 +7,7 @@ import ./engineering_log { EngineeringLog, History, UnlistedKind }
 import ./exposures { Frame, Id, Name, Value }
 import ./matching { Days, FrameSet, Need }
 import ./preferences { Preferences }
-import ./searched { Run, Searched, covers, day_of, gaps, has_column, includes, lists }
+import ./searched { Run, Searched, has_day, day_of, gaps, has_column, includes, lists }
 
 pub type Finder {
   archive: read Archive,
@@ -21,7 +21,7 @@ pub type Finder {
   claim every instrument, history in @histories { history.instrument == instrument }
   claim every id, frame in @records { frame.id == id }
   claim every _, known in @searches {
-    every entry in known.entries { is_recorded(entry.frame.value, @records) }
+    every row in known.rows { is_recorded(row.frame.value, @records) }
   }
   claim every id, frame in @preferred.records {
     frame.id == id and is_recorded(frame.value, @records)
@@ -42,8 +42,8 @@ pub type Finder {
       if is_never_withheld(@listings, frame)
           and query.matches(frame)
           and frame.quality == "good"
-          and covers(known.runs, day_of(frame.start)) {
-        lists(known.entries, frame)
+          and has_day(known.runs, day_of(frame.start)) {
+        lists(known.rows, frame)
       }
     }
   }
@@ -53,7 +53,7 @@ spec fn is_recorded(frame: Frame, records: Map<Id, Frozen<Frame>>) -> Bool {
 }
 
 spec fn is_searched(searches: Map<Query, Searched>, query: Query, day: Int) -> Bool {
-  searches.get(query) is some(known) and covers(known.runs, day)
+  searches.get(query) is some(known) and has_day(known.runs, day)
 }
 
 // Whether the archive has said that it has no such exposure.
@@ -152,7 +152,7 @@ pub fn Finder.best_set(
       }
     }
 
-    prove every entry in window.entries { is_recorded(entry.frame.value, @records) }
+    prove every row in window.rows { is_recorded(row.frame.value, @records) }
     set = matching.choose_from(target, need, log, barriers, @preferred, window, days, is_lost)
 
     // and any other ranks below all those in a full set.
@@ -239,7 +239,7 @@ fn Finder.gather(edit self, query: Query, wanted: Run, numeric_settings: [Name])
   missing = if @searches.get(query) is some(known) { gaps(known.runs, wanted) } else { [wanted] }
   for done, run in missing {
     invariant every day in wanted.0..=wanted.1 {
-      is_searched(@searches, query, day) or covers(missing[done..], day)
+      is_searched(@searches, query, day) or has_day(missing[done..], day)
     }
 
     @search(query, run)
@@ -266,7 +266,7 @@ fn Finder.search(edit self, query: Query, run: Run) {
   prove every frame: Frame {
     if listing.frames.has(frame) { includes(frames, frame) }
   } by {
-    includes_equals(frames, listing.frames, frame)
+    equal_record_is_included(frames, listing.frames, frame)
   }
 
   prove every frame: Frame {
@@ -286,7 +286,7 @@ fn Finder.search(edit self, query: Query, run: Run) {
 }
 
 // Two equal records may have their settings in different orders, so this takes a step.
-proof fn includes_equals(frames: [Frozen<Frame>], listed: [Frame], frame: Frame) {
+proof fn equal_record_is_included(frames: [Frozen<Frame>], listed: [Frame], frame: Frame) {
   require every each in listed { includes(frames, each) }
   claim if listed.has(frame) { includes(frames, frame) }
 }

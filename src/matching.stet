@@ -7,7 +7,7 @@ import ./engineering_log { History }
 import ./exposures { Checksum, Frame, Id, Name }
 import ./numbers { Number, Tolerance }
 import ./preferences { Preferences }
-import ./searched { Column, Entry, Window, are_in_order, has_column, includes, lists }
+import ./searched { Column, Row, Window, are_in_order, has_column, includes, lists }
 
 pub type Count = Int where it >= 1
 
@@ -437,7 +437,7 @@ pub fn choose(
       set.is_as_good_as(candidate.value)
     }
   } by {
-    is_not_passed_over(set, barriers, ranked, supply, value, candidate)
+    ranked_frame_is_not_passed_over(set, barriers, ranked, supply, value, candidate)
   }
 
   // A rival has no more frames than the supply of its value, and the set has all that it can of the
@@ -449,8 +449,8 @@ pub fn choose(
       set.holds_against(rival)
     }
   } by {
-    is_ranked(set, candidates, ranked, days, rival)
-    holds(set, barriers, ranked, supply, value, rival)
+    ranking_keeps_rival(set, candidates, ranked, days, rival)
+    no_rival_is_better(set, barriers, ranked, supply, value, rival)
   }
 
   set

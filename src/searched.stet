@@ -14,17 +14,17 @@ spec fn Column.has(self, frame: Frame, number: Number?) -> Bool {
 }
 
 // A frame, with what a set looks at most: its start, and its number in each column.
-pub data Entry { frame: Frozen<Frame>, start: Moment, numbers: List<Number?> }
+pub data Row { frame: Frozen<Frame>, start: Moment, numbers: List<Number?> }
 
-pub spec fn Entry.fits(self, columns: [Column]) -> Bool {
+pub spec fn Row.fits(self, columns: [Column]) -> Bool {
   @start == @frame.start
     and @numbers.size == columns.size
     and every i in 0..columns.size { columns[i].has(@frame.value, @numbers[i]) }
 }
 
-pub spec fn are_in_order(entries: [Entry]) -> Bool {
-  every i in 0..entries.size {
-    every j in 0..i { entries[j].start <= entries[i].start }
+pub spec fn are_in_order(rows: [Row]) -> Bool {
+  every i in 0..rows.size {
+    every j in 0..i { rows[j].start <= rows[i].start }
   }
 }
 
@@ -32,21 +32,21 @@ pub spec fn are_in_order(entries: [Entry]) -> Bool {
 pub type Searched {
   pub readonly runs: List<Run>,
   pub readonly columns: List<Column>,
-  pub readonly entries: List<Entry>,
+  pub readonly rows: List<Row>,
 }
-  claim are_in_order(@entries)
-  claim every entry in @entries { entry.fits(@columns) }
+  claim are_in_order(@rows)
+  claim every row in @rows { row.fits(@columns) }
 
-// The entries of some days.
-pub type Window { pub readonly columns: [Column], pub readonly entries: [Entry] }
-  claim are_in_order(@entries)
-  claim every entry in @entries { entry.fits(@columns) }
+// The rows of some days.
+pub type Window { pub readonly columns: [Column], pub readonly rows: [Row] }
+  claim are_in_order(@rows)
+  claim every row in @rows { row.fits(@columns) }
 
 pub spec fn has_column(columns: [Column], name: Name) -> Bool {
   any column in columns { column.name == name }
 }
 
-pub spec fn covers(runs: [Run], day: Int) -> Bool {
+pub spec fn has_day(runs: [Run], day: Int) -> Bool {
   any run in runs { run.0 <= day <= run.1 }
 }
 
@@ -54,8 +54,8 @@ pub spec fn includes(frames: [Frozen<Frame>], frame: Frame) -> Bool {
   any each in frames { each.value == frame }
 }
 
-pub spec fn lists(entries: [Entry], frame: Frame) -> Bool {
-  any entry in entries { entry.frame.value == frame }
+pub spec fn lists(rows: [Row], frame: Frame) -> Bool {
+  any row in rows { row.frame.value == frame }
 }
 
 // A moment outside the years 0 to 9999, where no frame can be, counts as the nearest day inside.
@@ -65,51 +65,49 @@ pub fn day_of(moment: Moment) -> DayNumber {
   moment.ms().clamp(time.min_millis, time.max_millis).floor_div(86_400_000)
 }
 
-pub fn Searched.new() -> Searched { Searched { runs: [], columns: [], entries: [] } }
+pub fn Searched.new() -> Searched { Searched { runs: [], columns: [], rows: [] } }
 
 // Notes that `run` has been searched. Of what was found, it keeps the good frames of those days.
 pub fn Searched.add(edit self, run: Run, found: [Frozen<Frame>]) {
   claim every day: DayNumber {
-    covers(@runs, day) == (covers(old @runs, day) or run.0 <= day <= run.1)
+    has_day(@runs, day) == (has_day(old @runs, day) or run.0 <= day <= run.1)
   }
 
   claim every frame: Frame {
-    if lists(old @entries, frame)
+    if lists(old @rows, frame)
         or (includes(found, frame)
           and frame.quality == "good"
           and run.0 <= day_of(frame.start) <= run.1) {
-      lists(@entries, frame)
+      lists(@rows, frame)
     }
   }
 
-  claim every entry in @entries {
-    lists(old @entries, entry.frame.value) or found.has(entry.frame)
-  }
+  claim every row in @rows { lists(old @rows, row.frame.value) or found.has(row.frame) }
 
   @runs.push(run)
   @runs.sort()
   for done, frame in found {
-    invariant every entry in @entries {
-      entry.fits(@columns) and (lists(old @entries, entry.frame.value) or found.has(entry.frame))
+    invariant every row in @rows {
+      row.fits(@columns) and (lists(old @rows, row.frame.value) or found.has(row.frame))
     }
 
     invariant every seen in found[..done] {
       if seen.quality == "good" and run.0 <= day_of(seen.start) <= run.1 {
-        lists(@entries, seen.value)
+        lists(@rows, seen.value)
       }
     }
 
     if frame.quality != "good" or not (run.0 <= day_of(frame.start) <= run.1) { continue }
-    @entries.push(Entry.new(frame, edit @columns))
+    @rows.push(Row.new(frame, edit @columns))
   }
 
-  @entries.sort_by_int(entry => entry.start.micros())
+  @rows.sort_by_int(row => row.start.micros())
 }
 
-fn Entry.new(frame: Frozen<Frame>, edit columns: List<Column>) -> Entry {
+fn Row.new(frame: Frozen<Frame>, edit columns: List<Column>) -> Row {
   claim identical(result.frame, frame) and result.fits(columns)
-  claim every entry: Entry {
-    if entry.fits(old columns) { entry.fits(columns) }
+  claim every row: Row {
+    if row.fits(old columns) { row.fits(columns) }
   }
 
   var numbers = List<Number?>()
@@ -121,7 +119,7 @@ fn Entry.new(frame: Frozen<Frame>, edit columns: List<Column>) -> Entry {
     numbers.push(number)
   }
 
-  Entry { frame, start: frame.start, numbers }
+  Row { frame, start: frame.start, numbers }
 }
 
 // Reads these settings' numbers in each frame, now and as more are added, so that no set has to.
@@ -139,9 +137,9 @@ pub fn Searched.add_columns(edit self, names: [Name]) {
 
 spec fn has_same_frames(a: Searched, b: Searched) -> Bool {
   a.runs == b.runs
-    and a.entries.size == b.entries.size
-    and (every i in 0..a.entries.size { identical(a.entries[i].frame, b.entries[i].frame) })
-    and every frame: Frame { lists(a.entries, frame) == lists(b.entries, frame) }
+    and a.rows.size == b.rows.size
+    and (every i in 0..a.rows.size { identical(a.rows[i].frame, b.rows[i].frame) })
+    and every frame: Frame { lists(a.rows, frame) == lists(b.rows, frame) }
 }
 
 fn Searched.add_column(edit self, name: Name) {
@@ -150,36 +148,34 @@ fn Searched.add_column(edit self, name: Name) {
   claim has_same_frames(self, old self)
 
   if @columns.any(column => column.name == name) { return }
-  numbers = @entries.map(entry => entry.frame.number(name))
+  numbers = @rows.map(row => row.frame.number(name))
   column = Column { name, values: Set.of(numbers.filter_map(number => number)) }
-  prove every i in 0..@entries.size { column.has(@entries[i].frame.value, numbers[i]) }
-  for at, edit entry in @entries { entry.numbers.push(numbers[at]) }
+  prove every i in 0..@rows.size { column.has(@rows[i].frame.value, numbers[i]) }
+  for at, edit row in @rows { row.numbers.push(numbers[at]) }
   @columns.push(column)
 }
 
 pub fn Searched.window(self, run: Run) -> Window {
   claim every frame: Frame {
-    if lists(@entries, frame) and run.0 <= day_of(frame.start) <= run.1 {
-      lists(result.entries, frame)
-    }
+    if lists(@rows, frame) and run.0 <= day_of(frame.start) <= run.1 { lists(result.rows, frame) }
   }
 
-  claim every entry in result.entries { lists(@entries, entry.frame.value) }
+  claim every row in result.rows { lists(@rows, row.frame.value) }
 
-  from = @entries.partition_point(entry => day_of(entry.start) < run.0)
-  to = @entries.partition_point(entry => day_of(entry.start) <= run.1)
-  Window { columns: @columns, entries: @entries[from..to] }
+  from = @rows.partition_point(row => day_of(row.start) < run.0)
+  to = @rows.partition_point(row => day_of(row.start) <= run.1)
+  Window { columns: @columns, rows: @rows[from..to] }
 }
 
 // Returns the parts of `wanted` that lie outside `searched`.
 pub fn gaps(searched: [Run], wanted: Run) -> List<Run> {
   // **No day is skipped.**
-  claim every day in wanted.0..=wanted.1 { covers(searched, day) or covers(result, day) }
+  claim every day in wanted.0..=wanted.1 { has_day(searched, day) or has_day(result, day) }
 
   var runs = List<Run>(), next: Int = wanted.0
   for (first, last) in searched {
     // Each wanted day before `next` is accounted for.
-    invariant every day in wanted.0..next { covers(searched, day) or covers(runs, day) }
+    invariant every day in wanted.0..next { has_day(searched, day) or has_day(runs, day) }
 
     if first > wanted.1 { break }
     if first > next { runs.push((next, first - 1)) }

@@ -4,7 +4,7 @@ part of matching
 
 // Whether `choose_from` may take this frame.
 pub spec fn is_on_offer(window: Window, preferred: Preferences, frame: Frame) -> Bool {
-  lists(window.entries, frame) or preferred.has(frame)
+  lists(window.rows, frame) or preferred.has(frame)
 }
 
 // Whether the target has a number, and there's a column, for each setting that's compared as one.
@@ -30,9 +30,7 @@ pub fn choose_from(
   proved require changes.stand_for(barriers, log.changes, target.value, need.kind)
   proved require has_numbers(need, target.value, window.columns)
   proved require every id, frame in preferred.records { frame.id == id }
-  proved require are_consistent(
-    preferred.records.values() + window.entries.map(entry => entry.frame)
-  )
+  proved require are_consistent(preferred.records.values() + window.rows.map(row => row.frame))
   claim identical(result.target, target) and identical(result.need, need) and result.log == log
   claim identical(result.preferred, preferred)
   claim every frame in result.frames {
@@ -61,9 +59,9 @@ pub fn choose_from(
   }
 
   sieve = Sieve.new(need, target.value, window.columns)
-  entries = window.entries
-  (from, to) = between_changes(entries, target.value, need.kind, barriers)
-  near = shortlist(sieve, entries[from..to], barriers, days, is_lost)
+  rows = window.rows
+  (from, to) = between_changes(rows, target.value, need.kind, barriers)
+  near = shortlist(sieve, rows[from..to], barriers, days, is_lost)
 
   var candidates = preferred.records.values()
   candidates.retain(frame => not is_lost(frame.id))
@@ -71,8 +69,8 @@ pub fn choose_from(
   if near.filled is none {
     // A short set names a change for the nearest frame that it cut off, unless the set has a copy
     // of that frame. It can't have copies of enough frames to fill it.
-    candidates.extend(shortlist(sieve, entries[..from], [], days, is_lost).frames)
-    candidates.extend(shortlist(sieve, entries[to..], [], days, is_lost).frames)
+    candidates.extend(shortlist(sieve, rows[..from], [], days, is_lost).frames)
+    candidates.extend(shortlist(sieve, rows[to..], [], days, is_lost).frames)
   }
 
   set = choose(target, need, log, barriers, preferred, candidates, days)
@@ -87,16 +85,15 @@ pub fn choose_from(
         or (not preferred.has(frame) and is_beyond(near.filled, need, target.value, frame))
     }
   } by {
-    if not preferred.has(frame)
-        and entries.find_where(entry => entry.frame.value == frame) is some(at) {
-      is_alike(need, target.value, entries[at].frame.value, frame)
-      prove matches(need, target.value, entries[at].frame.value)
+    if not preferred.has(frame) and rows.find_where(row => row.frame.value == frame) is some(at) {
+      equal_records_match_alike(need, target.value, rows[at].frame.value, frame)
+      prove matches(need, target.value, rows[at].frame.value)
       prove from <= at < to
     }
   }
 
   // and the set is at least as good as those.
-  proof is_filled(set, sieve, barriers, candidates, near, days)
+  proof filled_value_fills_set(set, sieve, barriers, candidates, near, days)
 
   prove every frame: Frame {
     if is_on_offer(window, preferred.value, frame)
@@ -107,32 +104,30 @@ pub fn choose_from(
     }
   } by {
     if includes(candidates, frame) {
-      covers_equals(set, candidates, days, frame)
+      equal_record_is_not_passed_over(set, candidates, days, frame)
     } else {
-      outranks(set, near.filled, frame)
+      full_set_outranks_frame_beyond(set, near.filled, frame)
     }
   }
 
   set
 }
 
-// Returns the range of entries that the barriers leave, going by when each frame starts.
-fn between_changes(entries: [Entry], target: Frame, kind: Str, barriers: [Change]) -> (Int, Int) {
-  proved require are_in_order(entries)
-  proved require every entry in entries { entry.start == entry.frame.start }
-  claim 0 <= result.0 <= result.1 <= entries.size
-  claim every at, entry in entries {
-    if entry.frame.kind == kind and is_clear(barriers, target, entry.frame.value) {
+// Returns the range of rows that the barriers leave, going by when each frame starts.
+fn between_changes(rows: [Row], target: Frame, kind: Str, barriers: [Change]) -> (Int, Int) {
+  proved require are_in_order(rows)
+  proved require every row in rows { row.start == row.frame.start }
+  claim 0 <= result.0 <= result.1 <= rows.size
+  claim every at, row in rows {
+    if row.frame.kind == kind and is_clear(barriers, target, row.frame.value) {
       result.0 <= at < result.1
     }
   }
 
-  middle = entries.partition_point(entry => entry.start < target.start)
-  before =
-    entries[..middle].partition_point(entry => changes.cut_off(barriers, target, kind, entry.start))
-  after = entries[middle..].partition_point(
-    entry => not changes.cut_off(barriers, target, kind, entry.start)
-  )
+  middle = rows.partition_point(row => row.start < target.start)
+  before = rows[..middle].partition_point(row => changes.cut_off(barriers, target, kind, row.start))
+  after =
+    rows[middle..].partition_point(row => not changes.cut_off(barriers, target, kind, row.start))
   (before, middle + after)
 }
 
@@ -183,31 +178,31 @@ fn look_up(name: Name, target: Frame, columns: [Column]) -> (Size, Number) {
   (column, target.number(name) else panic("there's no search for a target that lacks a number"))
 }
 
-fn Sieve.passes(self, entry: Entry) -> Bool {
-  proved require entry.fits(@columns)
-  claim result == matches(@need, @target, entry.frame.value)
+fn Sieve.passes(self, row: Row) -> Bool {
+  proved require row.fits(@columns)
+  claim result == matches(@need, @target, row.frame.value)
 
   @bounds.all(bounds => {
-    entry.numbers[bounds.column] is some(number)
+    row.numbers[bounds.column] is some(number)
       and not number.is_below(bounds.least)
       and not bounds.most.is_below(number)
   })
     and (@scale is not some(column)
-      or (entry.numbers[column] is some(number) and not number.is_below(@own)))
-    and @need.is_like(@target, entry.frame.value)
+      or (row.numbers[column] is some(number) and not number.is_below(@own)))
+    and @need.is_like(@target, row.frame.value)
 }
 
 // Without `at_least`, all frames have one value.
-fn Sieve.value_of(self, entry: Entry) -> Number {
-  proved require entry.fits(@columns) and matches(@need, @target, entry.frame.value)
-  claim result.exact() == level(@need, entry.frame.value)
+fn Sieve.value_of(self, row: Row) -> Number {
+  proved require row.fits(@columns) and matches(@need, @target, row.frame.value)
+  claim result.exact() == level(@need, row.frame.value)
 
   column = @scale else return numbers.zero
-  entry.numbers[column] else panic("it matches")
+  row.numbers[column] else panic("it matches")
 }
 
-fn Sieve.is_below(self, entry: Entry, value: Number) -> Bool {
-  @scale is some(column) and entry.numbers[column] is some(number) and number.is_below(value)
+fn Sieve.is_below(self, row: Row, value: Number) -> Bool {
+  @scale is some(column) and row.numbers[column] is some(number) and number.is_below(value)
 }
 
 // Whether any frame at all has a value that's allowed, and is below this one.
@@ -231,101 +226,98 @@ data Shortlist {
 // value is smaller.
 fn shortlist(
   sieve: Sieve,
-  entries: [Entry],
+  rows: [Row],
   barriers: [Change],
   days: Days,
   is_lost: fn(Id) -> Bool,
 ) -> Shortlist {
-  proved require are_in_order(entries)
-  proved require every entry in entries { entry.fits(sieve.columns) }
+  proved require are_in_order(rows)
+  proved require every row in rows { row.fits(sieve.columns) }
   claim is_tallied(result, sieve, barriers)
   claim every frame in result.frames {
-    (any entry in entries { identical(entry.frame, frame) })
+    (any row in rows { identical(row.frame, frame) })
       and is_within_days(sieve, frame.value, days)
       and not is_lost(frame.id)
   }
 
-  claim every entry in entries {
-    if is_within_days(sieve, entry.frame.value, days) and not is_lost(entry.frame.id) {
-      is_covered(result, sieve, entry.frame)
+  claim every row in rows {
+    if is_within_days(sieve, row.frame.value, days) and not is_lost(row.frame.id) {
+      is_listed_or_beyond(result, sieve, row.frame)
     }
   }
 
   start = sieve.target.start
   var list = Shortlist {}
-  var left = entries.partition_point(entry => entry.start < start), right = left
-  while left > 0 or right < entries.size {
-    invariant 0 <= left <= right <= entries.size
+  var left = rows.partition_point(row => row.start < start), right = left
+  while left > 0 or right < rows.size {
+    invariant 0 <= left <= right <= rows.size
     invariant is_tallied(list, sieve, barriers)
     invariant every frame in list.frames {
-      (any entry in entries { identical(entry.frame, frame) })
+      (any row in rows { identical(row.frame, frame) })
         and is_within_days(sieve, frame.value, days)
         and not is_lost(frame.id)
         and (left == 0
-          or gap(sieve.target, frame.value) <= gap(sieve.target, entries[left - 1].frame.value))
-        and (right == entries.size
-          or gap(sieve.target, frame.value) <= gap(sieve.target, entries[right].frame.value))
+          or gap(sieve.target, frame.value) <= gap(sieve.target, rows[left - 1].frame.value))
+        and (right == rows.size
+          or gap(sieve.target, frame.value) <= gap(sieve.target, rows[right].frame.value))
     }
 
     invariant every at in left..right {
-      if is_within_days(sieve, entries[at].frame.value, days)
-          and not is_lost(entries[at].frame.id) {
-        is_covered(list, sieve, entries[at].frame)
+      if is_within_days(sieve, rows[at].frame.value, days) and not is_lost(rows[at].frame.id) {
+        is_listed_or_beyond(list, sieve, rows[at].frame)
       }
     }
 
-    goes_left = right == entries.size
-      or (left > 0 and start - entries[left - 1].start <= entries[right].start - start)
+    goes_left =
+      right == rows.size or (left > 0 and start - rows[left - 1].start <= rows[right].start - start)
     if goes_left { left -= 1 } else { right += 1 }
-    entry = entries[if goes_left { left } else { right - 1 }]
+    row = rows[if goes_left { left } else { right - 1 }]
 
-    reach = (entry.start - start).abs()
-    prove reach.micros() == gap(sieve.target, entry.frame.value)
-    prove every at, other in entries {
+    reach = (row.start - start).abs()
+    prove reach.micros() == gap(sieve.target, row.frame.value)
+    prove every at, other in rows {
       if at < left or at >= right { reach.micros() <= gap(sieve.target, other.frame.value) }
     }
 
     if reach > 24h * days { break }
     if list.filled is some(best) and reach > best.reach {
-      prove every other in entries {
+      prove every other in rows {
         if matches(sieve.need, sieve.target, other.frame.value)
             and (best.is_least or not sieve.is_below(other, best.value)) {
           level(sieve.need, other.frame.value) >= best.value.exact()
         }
       } by {
-        is_not_below(list, sieve, barriers, other)
+        skipped_row_is_not_below(list, sieve, barriers, other)
       }
 
       if best.is_least { break }
-      if not sieve.is_below(entry, best.value) { continue }
+      if not sieve.is_below(row, best.value) { continue }
     }
 
-    if sieve.passes(entry) and not is_lost(entry.frame.id) {
-      list.add(sieve, barriers, entry, reach)
-    }
+    if sieve.passes(row) and not is_lost(row.frame.id) { list.add(sieve, barriers, row, reach) }
   }
 
   list
 }
 
-fn Shortlist.add(edit self, sieve: Sieve, barriers: [Change], entry: Entry, reach: Duration) {
+fn Shortlist.add(edit self, sieve: Sieve, barriers: [Change], row: Row, reach: Duration) {
   proved require is_tallied(self, sieve, barriers)
-  proved require entry.fits(sieve.columns) and matches(sieve.need, sieve.target, entry.frame.value)
-  proved require reach.micros() == gap(sieve.target, entry.frame.value)
+  proved require row.fits(sieve.columns) and matches(sieve.need, sieve.target, row.frame.value)
+  proved require reach.micros() == gap(sieve.target, row.frame.value)
   proved require every frame in @frames { gap(sieve.target, frame.value) <= reach.micros() }
-  proved require not is_beyond(@filled, sieve.need, sieve.target, entry.frame.value)
+  proved require not is_beyond(@filled, sieve.need, sieve.target, row.frame.value)
     or (@filled is some(best) and reach <= best.reach)
   claim is_tallied(self, sieve, barriers)
-  claim identical(@frames, old @frames + [entry.frame])
+  claim identical(@frames, old @frames + [row.frame])
   claim if old @filled is some(before) {
     @filled is some(best) and (identical(best, before) or best.value.exact() < before.value.exact())
   }
 
-  frame = entry.frame
+  frame = row.frame
   @frames.push(frame)
   if barriers.any(change => change.comes_between(sieve.target, frame.value)) { return }
 
-  value = sieve.value_of(entry)
+  value = sieve.value_of(row)
   edit distinct = @supply.get_or_insert(value, Map())
   if distinct.size == sieve.need.count { return }
   distinct[frame.sha256] = frame

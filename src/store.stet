@@ -44,8 +44,8 @@ pub data NameClash { name: Text, taken: Text }
 // One answer can't tell a loss from an outage of the downloads, but this many suggest an outage.
 pub data TooManyLost { max_lost: Int }
 
-// How many stored frames are used, how many of those had to be downloaded, and which were lost.
-pub data Tally { stored: Int, downloaded: Int, lost: Map<Id, Loss> }
+// How many frames are in the tree, how many of those had to be downloaded, and which were lost.
+pub data Tally { in_tree: Int, downloaded: Int, lost: Map<Id, Loss> }
 
 pub fn Store.open(take folder: Path, archive: Archive, max_lost: Int) -> Store {
   require max_lost >= 0
@@ -154,7 +154,7 @@ pub fn Store.tally(self, used: Set<Id>) -> Tally {
   claim result.lost.size == @lost.size
 
   Tally {
-    stored: used.size,
+    in_tree: used.size,
     downloaded: used.count(id => @stored.get(id) is some(:downloaded)),
     lost: @lost,
   }

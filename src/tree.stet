@@ -35,7 +35,7 @@ pub fn draw(collection: Collection, unlisted_kinds: Set<UnlistedKind>) -> Text {
 
   for id in collection.unused { drawing.text.add("Preferred frame {id} wasn't used.\n") }
 
-  for id in collection.references {
+  for id in collection.doubtful_images {
     drawing.text.add(
       "{id} was taken as an image, but its kind is {collection.plan.entry(id).frame.kind}. "
         + "To prefer it, write --prefer {id}.\n"
@@ -47,7 +47,7 @@ pub fn draw(collection: Collection, unlisted_kinds: Set<UnlistedKind>) -> Text {
 
 fn summary(collection: Collection) -> Text {
   images = collection.images.size.with_noun("image", "images")
-  frames = collection.tally.stored.with_noun("frame", "frames")
+  frames = collection.tally.in_tree.with_noun("frame", "frames")
   "{images}, {collection.count_incomplete().with_commas()} incomplete. "
     + "{frames}, {collection.tally.downloaded.with_commas()} newly downloaded.\n"
 }

@@ -68,14 +68,14 @@ proof fn level_is_value(need: Need, frame: Frame) {
   claim level(need, frame) == if need.value_of(frame) is some(value) { value.exact() } else { 0 }
 }
 
-proof fn has_value(need: Need, target: Frame, frame: Frame) {
+proof fn large_enough_frame_has_value(need: Need, target: Frame, frame: Frame) {
   require is_large_enough(need, target, frame)
   claim (need.value_of(frame) is none) == (need.at_least is none)
   claim level(need, target) <= level(need, frame)
 }
 
 // Two equal records may have their settings in different orders, which makes no difference.
-proof fn is_alike(need: Need, target: Frame, a: Frame, b: Frame) {
+proof fn equal_records_match_alike(need: Need, target: Frame, a: Frame, b: Frame) {
   require a == b
   claim is_in_tolerance(need, target, a) == is_in_tolerance(need, target, b)
   claim is_large_enough(need, target, a) == is_large_enough(need, target, b)
@@ -86,7 +86,7 @@ proof fn is_alike(need: Need, target: Frame, a: Frame, b: Frame) {
 }
 
 // The set has every checksum of its value, or is full.
-proof fn takes_supply(
+proof fn set_takes_its_supply(
   set: FrameSet,
   barriers: [Change],
   ranked: [Frozen<Frame>],
@@ -118,7 +118,7 @@ proof fn takes_supply(
 }
 
 // The set is only empty if no value has any frames, so a frame that it can use has its value.
-proof fn is_not_passed_over(
+proof fn ranked_frame_is_not_passed_over(
   set: FrameSet,
   barriers: [Change],
   ranked: [Frozen<Frame>],
@@ -130,13 +130,13 @@ proof fn is_not_passed_over(
   require ranked.has(frame) and set.can_use(frame.value)
   claim set.is_as_good_as(frame.value)
 
-  takes_supply(set, barriers, ranked, supply, value)
+  set_takes_its_supply(set, barriers, ranked, supply, value)
   if ranked.first_where(each => each == frame) is some(same) {
-    is_alike(set.need, set.target.value, same.value, frame.value)
-    has_value(set.need, set.target.value, same.value)
+    equal_records_match_alike(set.need, set.target.value, same.value, frame.value)
+    large_enough_frame_has_value(set.need, set.target.value, same.value)
     prove is_clear(set.log.changes, set.target.value, same.value)
     if set.frames.first() is some(first) {
-      has_value(set.need, set.target.value, first.value)
+      large_enough_frame_has_value(set.need, set.target.value, first.value)
       level_is_value(set.need, first.value)
     }
 
@@ -146,7 +146,7 @@ proof fn is_not_passed_over(
   }
 }
 
-proof fn is_ranked(
+proof fn ranking_keeps_rival(
   set: FrameSet,
   candidates: [Frozen<Frame>],
   ranked: [Frozen<Frame>],
@@ -168,7 +168,7 @@ proof fn is_ranked(
 
   prove every frame in rival { includes(ranked, frame) } by {
     if candidates.first_where(each => each.value == frame) is some(same) {
-      is_alike(set.need, set.target.value, same.value, frame)
+      equal_records_match_alike(set.need, set.target.value, same.value, frame)
 
       // An equal record is just as preferred, and matches just as well.
       prove set.preferred.has(same.value) == set.preferred.has(frame)
@@ -179,7 +179,7 @@ proof fn is_ranked(
 }
 
 // Without `at_least`, a short set has every checksum of a rival.
-proof fn holds_without_values(
+proof fn no_rival_is_fuller(
   set: FrameSet,
   barriers: [Change],
   ranked: [Frozen<Frame>],
@@ -197,9 +197,9 @@ proof fn holds_without_values(
     taken = set.frames.map(frame => frame.sha256)
     prove every frame in rival { taken.has(frame.sha256) } by {
       if ranked.first_where(each => each.value == frame) is some(same) {
-        is_alike(set.need, set.target.value, same.value, frame)
+        equal_records_match_alike(set.need, set.target.value, same.value, frame)
         prove set.can_use(same.value)
-        is_not_passed_over(set, barriers, ranked, supply, value, same)
+        ranked_frame_is_not_passed_over(set, barriers, ranked, supply, value, same)
         prove any chosen in set.frames { chosen.sha256 == frame.sha256 }
       }
     }
@@ -209,7 +209,7 @@ proof fn holds_without_values(
 }
 
 // A rival can't have more frames than its value has checksums.
-proof fn holds(
+proof fn no_rival_is_better(
   set: FrameSet,
   barriers: [Change],
   ranked: [Frozen<Frame>],
@@ -222,19 +222,19 @@ proof fn holds(
   claim set.holds_against(rival)
 
   if set.need.at_least is none {
-    holds_without_values(set, barriers, ranked, supply, value, rival)
+    no_rival_is_fuller(set, barriers, ranked, supply, value, rival)
   }
 
-  has_value(set.need, set.target.value, rival[0])
-  takes_supply(set, barriers, ranked, supply, value)
+  large_enough_frame_has_value(set.need, set.target.value, rival[0])
+  set_takes_its_supply(set, barriers, ranked, supply, value)
   if set.need.value_of(rival[0]) is some(other) {
     prove every frame in rival {
       supply.get(other) is some(checksums) and checksums.has(frame.sha256)
     } by {
-      has_value(set.need, set.target.value, frame)
+      large_enough_frame_has_value(set.need, set.target.value, frame)
       prove set.need.value_of(frame) == other
       if ranked.first_where(each => each.value == frame) is some(same) {
-        is_alike(set.need, set.target.value, same.value, frame)
+        equal_records_match_alike(set.need, set.target.value, same.value, frame)
         prove is_clear(set.log.changes, set.target.value, same.value)
       }
     }
@@ -256,7 +256,12 @@ pub proof fn plain_set_is_rival(set: FrameSet, plain: FrameSet) {
 }
 
 // What's true of a candidate is true of any record that equals it.
-pub proof fn covers_equals(set: FrameSet, candidates: [Frozen<Frame>], days: Int, frame: Frame) {
+pub proof fn equal_record_is_not_passed_over(
+  set: FrameSet,
+  candidates: [Frozen<Frame>],
+  days: Int,
+  frame: Frame,
+) {
   require every candidate in candidates {
     if meets(set.need, set.preferred.value, set.target.value, candidate.value, days)
         and set.can_use(candidate.value) {
@@ -270,7 +275,7 @@ pub proof fn covers_equals(set: FrameSet, candidates: [Frozen<Frame>], days: Int
   claim set.is_as_good_as(frame)
 
   if candidates.first_where(each => each.value == frame) is some(same) {
-    is_alike(set.need, set.target.value, same.value, frame)
+    equal_records_match_alike(set.need, set.target.value, same.value, frame)
     prove meets(set.need, set.preferred.value, set.target.value, same.value, days)
       and set.can_use(same.value)
     prove set.is_as_good_as(same.value)

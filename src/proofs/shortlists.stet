@@ -35,7 +35,7 @@ spec fn is_beyond(filled: Filled?, need: Need, target: Frame, frame: Frame) -> B
       or (level(need, frame) == best.value.exact() and gap(target, frame) > best.reach.micros()))
 }
 
-spec fn is_covered(list: Shortlist, sieve: Sieve, frame: Frozen<Frame>) -> Bool {
+spec fn is_listed_or_beyond(list: Shortlist, sieve: Sieve, frame: Frozen<Frame>) -> Bool {
   (any each in list.frames { identical(each, frame) })
     or is_beyond(list.filled, sieve.need, sieve.target, frame.value)
 }
@@ -62,18 +62,18 @@ spec fn is_tallied(list: Shortlist, sieve: Sieve, barriers: [Change]) -> Bool {
     }
 }
 
-proof fn is_not_below(list: Shortlist, sieve: Sieve, barriers: [Change], entry: Entry) {
-  require is_tallied(list, sieve, barriers) and entry.fits(sieve.columns)
-  require matches(sieve.need, sieve.target, entry.frame.value)
-  claim if list.filled is some(best) and (best.is_least or not sieve.is_below(entry, best.value)) {
-    level(sieve.need, entry.frame.value) >= best.value.exact()
+proof fn skipped_row_is_not_below(list: Shortlist, sieve: Sieve, barriers: [Change], row: Row) {
+  require is_tallied(list, sieve, barriers) and row.fits(sieve.columns)
+  require matches(sieve.need, sieve.target, row.frame.value)
+  claim if list.filled is some(best) and (best.is_least or not sieve.is_below(row, best.value)) {
+    level(sieve.need, row.frame.value) >= best.value.exact()
   }
 
   if list.filled is some(best)
       and list.supply.get(best.value) is some(distinct)
       and distinct.values().first() is some(frame) {
     level_is_value(sieve.need, frame.value)
-    level_is_value(sieve.need, entry.frame.value)
+    level_is_value(sieve.need, row.frame.value)
   }
 }
 
@@ -89,7 +89,7 @@ spec fn is_as_full_as(set: FrameSet, filled: Filled?) -> Bool {
 }
 
 // The frames that filled a value are a rival of the set.
-proof fn is_filled(
+proof fn filled_value_fills_set(
   set: FrameSet,
   sieve: Sieve,
   barriers: [Change],
@@ -136,13 +136,13 @@ proof fn is_filled(
         or not is_beyond(list.filled, set.need, set.target.value, frame.value)
     } by {
       if list.frames.first_where(each => each == frame) is some(same) {
-        is_alike(set.need, set.target.value, same.value, frame.value)
+        equal_records_match_alike(set.need, set.target.value, same.value, frame.value)
       }
     }
   }
 }
 
-proof fn outranks(set: FrameSet, filled: Filled?, frame: Frame) {
+proof fn full_set_outranks_frame_beyond(set: FrameSet, filled: Filled?, frame: Frame) {
   require is_as_full_as(set, filled) and is_beyond(filled, set.need, set.target.value, frame)
   require set.can_use(frame) and not set.preferred.has(frame)
   claim set.is_as_good_as(frame)
