@@ -5,6 +5,7 @@ import ./exposures { Frame, Id }
 import ./finder { Finder }
 import ./matching { FrameSet, Need }
 import ./plans { Plan }
+import ./recheck
 import ./rulebook { Rulebook }
 import ./store { Store, Tally }
 
@@ -18,10 +19,12 @@ spec fn id_of(image: Image) -> Id {
   }
 }
 
+// All that a run found.
 pub data Collection {
   images: List<Image>,
   plan: Plan,
   tally: Tally,
+  // The kinds that the rules don't list, from both readings of each log.
   unlisted_kinds: Set<UnlistedKind>,
   // The preferred frames that are in no set, in the order given.
   unused: List<Id>,
@@ -108,23 +111,23 @@ pub spec fn has_no_failure() -> Bool {
     and Finder.exposure never failed
     and Finder.best_set never failed
     and Store.keep never failed
+    and recheck.confirm never failed
 }
 
-// An identifier that's given twice counts once.
-pub fn collect(
-  ids: [Id],
-  preferred: [Id],
-  rules: Rulebook,
-  take finder: Finder,
-  take store: Store,
-) -> Collection {
+// Plans each image, and then checks the plan against the log again. An identifier that's given
+// twice counts once.
+pub fn collect(ids: [Id], rules: Rulebook, take finder: Finder, take store: Store) -> Collection {
   claim if succeeds { identical(result.plan.rules, rules) }
   claim if succeeds { result.plan.was_chosen_with(finder.preferred) }
   claim if succeeds { has_no_failure() }
   claim if succeeds { result.tally.lost.size <= store.max_lost }
 
   claim if succeeds {
-    every id in preferred { result.plan.has_in_a_set(id) != result.unused.has(id) }
+    any recheck.confirm(plan, _) returned _ { identical(plan, result.plan) }
+  }
+
+  claim if succeeds {
+    every id in finder.preferred.named { result.plan.has_in_a_set(id) != result.unused.has(id) }
   }
 
   // **No image that was asked for is left out.**
@@ -137,14 +140,15 @@ pub fn collect(
   var collector = Collector { finder, store, plan: Plan.new(rules) }, images = List<Image>()
   for id in Set.of(ids) { images.push(collector.add_image(id)) }
   used = collector.plan.frames_in_sets()
-  named = Set.of(preferred)
+  named = collector.finder.preferred.named
+  unlisted_at_end = recheck.confirm(collector.plan, collector.finder.log)
   Collection {
     doubtful_images: calibration_frames_among(images, collector.plan)
       .filter(id => not named.has(id)),
     images,
     tally: collector.store.tally(used),
     unused: named.keys().filter(id => not used.has(id)),
-    unlisted_kinds: collector.finder.unlisted_kinds(),
+    unlisted_kinds: collector.finder.unlisted_kinds().union(unlisted_at_end),
     plan: take collector.plan,
   }
 }

@@ -11,7 +11,7 @@ import ./searched { Run, Searched, has_day, day_of, gaps, has_column, includes, 
 
 pub type Finder {
   archive: read Archive,
-  log: read EngineeringLog,
+  pub readonly log: read EngineeringLog,
   pub readonly preferred: Frozen<Preferences>,
   histories: Map<Name, Frozen<History>> = Map(),
   records: Map<Id, Frozen<Frame>> = Map(),
@@ -77,15 +77,20 @@ pub fn Finder.new(archive: Archive, log: EngineeringLog, preferred: [Id]) -> Fin
     every id in preferred { result.preferred.records.has(id) or is_unknown(id) }
   }
 
+  claim if succeeds {
+    every id: Id { result.preferred.named.has(id) == preferred.has(id) }
+  }
+
   var records = Map<Id, Frozen<Frame>>()
-  ids = Set.of(preferred).keys()
+  named = Set.of(preferred)
+  ids = named.keys()
   for done, id in ids {
     invariant every key in ids[..done] { records.has(key) or is_unknown(key) }
 
     if archive.find(id) is some(frame) { records[id] = Frozen.of(frame) }
   }
 
-  Finder { archive, log, preferred: Frozen.of(Preferences { records }), records }
+  Finder { archive, log, preferred: Frozen.of(Preferences { named, records }), records }
 }
 
 // Returns none if the archive has no such exposure.

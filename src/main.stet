@@ -78,25 +78,25 @@ fn connect(rules: Rulebook) -> (Archive, EngineeringLog) {
 // Returns whether every image is complete.
 fn run(options: Options) -> Bool {
   // **There's no tree after a server has failed.**
-  claim before tree.draw(_, _) { collector.has_no_failure() and recheck.confirm never failed }
+  claim before tree.draw(_) { collector.has_no_failure() }
 
   // **Nor is there one until its plan has been checked against the log again.**
-  claim before tree.draw(collection, _) {
+  claim before tree.draw(collection) {
     any recheck.confirm(plan, _) returned _ { identical(plan, collection.plan) }
   }
 
   // **Nor if more frames were lost than the user allows.**
-  claim before tree.draw(collection, _) { collection.tally.lost.size <= options.max_lost.count }
+  claim before tree.draw(collection) { collection.tally.lost.size <= options.max_lost.count }
 
   // **Every set goes by the user's preferences.**
-  claim before tree.draw(collection, _) {
+  claim before tree.draw(collection) {
     any Finder.new(_, _, ids) returned made {
       ids == options.prefer and collection.plan.was_chosen_with(made.preferred)
     }
   }
 
   // **Each preferred frame is in a set or is listed as unused, and never both.**
-  claim before tree.draw(collection, _) {
+  claim before tree.draw(collection) {
     every id in options.prefer {
       collection.plan.has_in_a_set(id) != collection.unused.has(id)
     }
@@ -113,9 +113,8 @@ fn run(options: Options) -> Bool {
   (source, log) = connect(rules) catch e { fail BadSetup { message: "{e}" } }
   store = Store.open(options.out?.path() else "calibrations", source, options.max_lost.count)
   finder = Finder.new(source, log, options.prefer)
-  collection = collector.collect(options.images, options.prefer, rules, finder, store)
-  unlisted_kinds = collection.unlisted_kinds.union(recheck.confirm(collection.plan, log))
-  io.write_stdout(tree.draw(collection, unlisted_kinds))
+  collection = collector.collect(options.images, rules, finder, store)
+  io.write_stdout(tree.draw(collection))
   collection.count_incomplete() == 0
 }
 

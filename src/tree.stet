@@ -3,14 +3,14 @@ import printf
 import time
 import ./changes { Change }
 import ./collector { Collection }
-import ./engineering_log { UnlistedKind }
 import ./exposures { Frame, Id }
+import ./footer
 import ./matching { FrameSet }
 import ./plans { Plan }
 
 type Drawing { plan: read Plan, text: Text = "", drawn: Set<Id> = Set() }
 
-pub fn draw(collection: Collection, unlisted_kinds: Set<UnlistedKind>) -> Text {
+pub fn draw(collection: Collection) -> Text {
   var drawing = Drawing { plan: collection.plan }
   for image in collection.images {
     match image {
@@ -24,32 +24,7 @@ pub fn draw(collection: Collection, unlisted_kinds: Set<UnlistedKind>) -> Text {
     drawing.text.add("\n")
   }
 
-  for (instrument, kind) in unlisted_kinds.keys().sorted() {
-    drawing.text.add(
-      "The rules for {instrument} have no kind \"{printf.replace_control_chars(kind)}\", "
-        + "so a change that spoils it spoils every kind.\n"
-    )
-  }
-
-  for id, loss in collection.tally.lost { drawing.text.add("Left out {id}: {loss.description}.\n") }
-
-  for id in collection.unused { drawing.text.add("Preferred frame {id} wasn't used.\n") }
-
-  for id in collection.doubtful_images {
-    drawing.text.add(
-      "{id} was taken as an image, but its kind is {collection.plan.entry(id).frame.kind}. "
-        + "To prefer it, write --prefer {id}.\n"
-    )
-  }
-
-  drawing.text + summary(collection)
-}
-
-fn summary(collection: Collection) -> Text {
-  images = collection.images.size.with_noun("image", "images")
-  frames = collection.tally.in_tree.with_noun("frame", "frames")
-  "{images}, {collection.count_incomplete().with_commas()} incomplete. "
-    + "{frames}, {collection.tally.downloaded.with_commas()} newly downloaded.\n"
+  drawing.text + footer.draw(collection)
 }
 
 // Returns what begins a child's first line, and what begins the lines below it.
