@@ -3,7 +3,8 @@ import ./archive { Listing, is_never_withheld }
 import ./engineering_log { UnlistedKind }
 import ./exposures { Frame, Id }
 import ./finder { Finder }
-import ./matching { FrameSet, Need }
+import ./matching { FrameSet }
+import ./needs { Need }
 import ./plans { Plan }
 import ./recheck
 import ./rulebook { Rulebook }

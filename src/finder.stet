@@ -5,7 +5,8 @@ import ./archive { Archive, Listing, Query, is_never_withheld }
 import ./changes
 import ./engineering_log { EngineeringLog, History, UnlistedKind }
 import ./exposures { Frame, Id, Name, Value }
-import ./matching { Days, FrameSet, Need }
+import ./matching { FrameSet }
+import ./needs { Days, Need }
 import ./preferences { Preferences }
 import ./searched { Run, Searched, has_day, day_of, gaps, has_column, includes, lists }
 

@@ -9,8 +9,8 @@ import server/scenarios {
 }
 import ./changes { Change }
 import ./exposures { Frame, Name, Settings }
-import ./matching { Need }
 import ./model { Camera, Kind, Model, Shot, Work }
+import ./needs { Need }
 import ./numbers { Tolerance }
 import ./observatory { News, Observatory, Outage }
 import ./random_models { random_model, random_preferences }

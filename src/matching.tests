@@ -58,7 +58,8 @@ test "a setting that the rule doesn't name may differ" {
 }
 
 test "a setting that both lack isn't a match" {
-  expect not flats(1).accepts(
+  expect not accepts(
+    flats(1),
     Preferences {},
     Frame { ..image(), settings: settings([]) },
     Frame { ..flat("a", 1), settings: settings([]) },

@@ -1,6 +1,7 @@
 // What calibrates what. Each exposure has one entry, however many others depend on it.
 import ./exposures { Frame, Id }
-import ./matching { FrameSet, Need }
+import ./matching { FrameSet }
+import ./needs { Need }
 import ./preferences { Preferences }
 import ./rulebook { Rulebook }
 

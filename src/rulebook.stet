@@ -2,7 +2,7 @@
 import graph { Graph }
 import json
 import ./exposures { Frame, Name }
-import ./matching { Need }
+import ./needs { Need }
 
 type NeedsByKind = Map<Name, List<Need>>
 
