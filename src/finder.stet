@@ -2,10 +2,9 @@
 // servers said, since the images of one night ask nearly the same questions.
 import time { Date, DayNumber }
 import ./archive { Archive, Listing, Query, is_never_withheld }
-import ./changes
 import ./engineering_log { EngineeringLog, History, UnlistedKind }
 import ./exposures { Frame, Id, Name, Value }
-import ./matching { FrameSet }
+import ./matching { Criteria, FrameSet }
 import ./needs { Days, Need }
 import ./preferences { Preferences }
 import ./searched { Run, Searched, has_day, day_of, gaps, has_column, includes, lists }
@@ -138,10 +137,8 @@ pub fn Finder.best_set(
   }
 
   log = @history(target.instrument)
-  barriers = changes.nearest(log.changes, target.value, need.kind)
-  query = query_for(target.value, need)
-    else return matching.choose(target, need, log, barriers, @preferred, [], 1)
-
+  criteria = Criteria.new(target, need, log, @preferred)
+  query = query_for(target.value, need) else return criteria.empty_set()
   numeric_settings = need.numeric_settings()
   var days: Days = 1
   loop {
@@ -152,30 +149,32 @@ pub fn Finder.best_set(
 
     // The window has every frame that's within these days,
     prove every frame: Frame {
-      if is_never_withheld(@listings, frame)
-          and matching.meets(need, @preferred.value, target.value, frame, days) {
+      if is_never_withheld(@listings, frame) and criteria.allows(frame, days) {
         matching.is_on_offer(window, @preferred.value, frame)
       }
     }
 
     prove every row in window.rows { is_recorded(row.frame.value, @records) }
-    set = matching.choose_from(target, need, log, barriers, @preferred, window, days, is_lost)
+    set = criteria.choose_from_shortlist(window, days, is_lost)
 
     // and any other ranks below all those in a full set.
     prove every frame: Frame {
-      if set.is_full()
-          and set.can_use(frame)
-          and not matching.meets(need, @preferred.value, target.value, frame, days) {
+      if set.is_full() and set.can_use(frame) and not criteria.allows(frame, days) {
         set.is_as_good_as(frame)
       }
     }
 
     if set.is_settled(days) or days == need.max_days { return set }
-
-    // Going by steps only saves searches.
-    is_all_known = gaps(known.runs, dates_within(need.max_days, target.start)).is_empty()
-    days = if is_all_known { need.max_days } else { min(days * 2, need.max_days) }
+    days = widen(days, need.max_days, target.start, known.runs)
   }
+}
+
+// Returns how many days to look within next. Doubling them avoids asking the archive for dates that
+// the set turns out not to need. But once all its dates have been searched there's no call left to
+// avoid, and each step would only choose the set again, so it goes straight to the last.
+fn widen(days: Days, max_days: Days, around: Moment, searched: [Run]) -> Days {
+  is_all_searched = gaps(searched, dates_within(max_days, around)).is_empty()
+  if is_all_searched { max_days } else { min(days * 2, max_days) }
 }
 
 fn dates_within(days: Days, around: Moment) -> Run {

@@ -18,9 +18,9 @@ fn set_of(
   shared = candidates.map(candidate => Frozen.of(candidate))
   named = shared.filter(candidate => prefer.words().has(candidate.id))
   preferred = Preferences { records: Map.of(named, each => (each.id, each)) }
-  read_log = Frozen.of(history(log))
-  barriers = changes.nearest(read_log.changes, image(), "flat")
-  choose(Frozen.of(image()), flats(count), read_log, barriers, Frozen.of(preferred), shared, 3)
+  need = flats(count)
+  criteria = Criteria.new(Frozen.of(image()), need, Frozen.of(history(log)), Frozen.of(preferred))
+  criteria.choose_from_all(shared, 3)
 }
 
 fn FrameSet.ids(self) -> Text { @frames.map(chosen => "{chosen.id}").join(" ") }
@@ -58,13 +58,10 @@ test "a setting that the rule doesn't name may differ" {
 }
 
 test "a setting that both lack isn't a match" {
-  expect not accepts(
-    flats(1),
-    Preferences {},
-    Frame { ..image(), settings: settings([]) },
-    Frame { ..flat("a", 1), settings: settings([]) },
-    3,
-  )
+  bare = Frozen.of(Frame { ..image(), settings: settings([]) })
+  need = flats(1)
+  criteria = Criteria.new(bare, need, Frozen.of(history([])), Frozen.of(Preferences {}))
+  expect not criteria.accepts(Frame { ..flat("a", 1), settings: settings([]) }, 3)
 }
 
 test "an exposure that's listed twice, or under two identifiers, counts once" {
@@ -145,7 +142,6 @@ test "a shortlist gives the set that all the frames would, and the same changes 
   for _ in 0..20 {
     darks = List.filled_by(rng.below(80), n => Frozen.of(random_dark(edit rng, "d{n}")))
     log = Frozen.of(history(List.filled_by(rng.below(5), n => random_change(edit rng, "E{n}"))))
-    barriers = changes.nearest(log.changes, target.value, "dark")
     named = darks.filter(_ => rng.below(25) == 0)
     preferred = Frozen.of(Preferences { records: Map.of(named, each => (each.id, each)) })
     lost = darks.filter(_ => rng.below(9) == 0).map(each => each.id)
@@ -163,9 +159,10 @@ test "a shortlist gives the set that all the frames would, and the same changes 
     known.add((first, today), darks)
 
     window = known.window((first, last))
-    quick = choose_from(target, need, log, barriers, preferred, window, 3, id => lost.has(id))
+    criteria = Criteria.new(target, need, log, preferred)
+    quick = criteria.choose_from_shortlist(window, 3, id => lost.has(id))
     sound = darks.filter(each => not lost.has(each.id))
-    plain = choose(target, need, log, barriers, preferred, sound, 3)
+    plain = criteria.choose_from_all(sound, 3)
     expect quick.ids() == plain.ids()
     if not plain.is_full() { expect quick.cut_off_by == plain.cut_off_by }
   }

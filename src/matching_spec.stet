@@ -18,6 +18,11 @@ pub spec fn meets(
     and (gap(target, frame) <= days * 86_400_000_000 or preferred.has(frame))
 }
 
+// Whether the frame matches, and is preferred or starts within `days`. This ignores the log.
+pub spec fn Criteria.allows(self, frame: Frame, days: Int) -> Bool {
+  meets(@need, @preferred.value, @target.value, frame, days)
+}
+
 pub spec fn matches(need: Need, target: Frame, frame: Frame) -> Bool {
   frame.quality == "good"
     and frame.kind == need.kind
@@ -56,6 +61,13 @@ spec fn level(need: Need, frame: Frame) -> Int {
 }
 
 spec fn is_repeat(a: Frame, b: Frame) -> Bool { a.id == b.id or a.sha256 == b.sha256 }
+
+pub spec fn FrameSet.is_for(self, criteria: Criteria) -> Bool {
+  identical(@target, criteria.target)
+    and identical(@need, criteria.need)
+    and @log == criteria.log
+    and identical(@preferred, criteria.preferred)
+}
 
 // Whether the rule and the log allow `frame` in this set, beside the frames that it has.
 pub spec fn FrameSet.can_use(self, frame: Frame) -> Bool {

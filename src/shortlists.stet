@@ -1,8 +1,8 @@
 // A search may cover years, but few of its frames could go into a set, or be the reason that it
-// names a change. This picks those out cheaply, so that `choose` has no others to rank.
+// names a change. This picks those out cheaply, so that `choose_from_all` has no others to rank.
 part of matching
 
-// Whether `choose_from` may take this frame.
+// Whether `choose_from_shortlist` may take this frame.
 pub spec fn is_on_offer(window: Window, preferred: Preferences, frame: Frame) -> Bool {
   lists(window.rows, frame) or preferred.has(frame)
 }
@@ -14,33 +14,25 @@ pub spec fn has_numbers(need: Need, target: Frame, columns: [Column]) -> Bool {
   }
 }
 
-// Like `choose`, for the frames of the window and the preferred ones, apart from any that are lost.
-pub fn choose_from(
-  target: Frozen<Frame>,
-  need: Need,
-  log: Frozen<History>,
-  barriers: [Change],
-  preferred: Frozen<Preferences>,
+// Returns the set that `choose_from_all` would, for the frames of the window and the preferred
+// ones, apart from any that are lost. It only ranks the few that could matter.
+pub fn Criteria.choose_from_shortlist(
+  self,
   window: Window,
   days: Days,
   is_lost: fn(Id) -> Bool,
 ) -> FrameSet {
-  require days <= need.max_days
-  proved require log.instrument == target.instrument
-  proved require changes.stand_for(barriers, log.changes, target.value, need.kind)
-  proved require has_numbers(need, target.value, window.columns)
-  proved require every id, frame in preferred.records { frame.id == id }
-  proved require are_consistent(preferred.records.values() + window.rows.map(row => row.frame))
-  claim identical(result.target, target) and identical(result.need, need) and result.log == log
-  claim identical(result.preferred, preferred)
-  claim every frame in result.frames {
-    meets(need, preferred.value, target.value, frame.value, days) and not is_lost(frame.id)
-  }
+  require days <= @need.max_days
+  proved require has_numbers(@need, @target.value, window.columns)
+  proved require every id, frame in @preferred.records { frame.id == id }
+  proved require are_consistent(@preferred.records.values() + window.rows.map(row => row.frame))
+  claim result.is_for(self)
+  claim every frame in result.frames { @allows(frame.value, days) and not is_lost(frame.id) }
 
   // **No usable frame is passed over** for one that ranks lower, or for none.
   claim every frame: Frame {
-    if is_on_offer(window, preferred.value, frame)
-        and meets(need, preferred.value, target.value, frame, days)
+    if is_on_offer(window, @preferred.value, frame)
+        and @allows(frame, days)
         and not is_lost(frame.id)
         and result.can_use(frame) {
       result.is_as_good_as(frame)
@@ -50,54 +42,52 @@ pub fn choose_from(
   // **No other value would give a fuller set,** and no smaller one would give a set as full.
   claim every rival: List<Frame> {
     if result.has_rival(rival) and every frame in rival {
-      is_on_offer(window, preferred.value, frame)
-        and meets(need, preferred.value, target.value, frame, days)
+      is_on_offer(window, @preferred.value, frame)
+        and @allows(frame, days)
         and not is_lost(frame.id)
     } {
       result.holds_against(rival)
     }
   }
 
-  sieve = Sieve.new(need, target.value, window.columns)
+  sieve = Sieve.new(@need, @target.value, window.columns)
   rows = window.rows
-  (from, to) = between_changes(rows, target.value, need.kind, barriers)
-  near = shortlist(sieve, rows[from..to], barriers, days, is_lost)
+  (from, to) = between_changes(rows, @target.value, @need.kind, @barriers)
+  near = shortlist(sieve, rows[from..to], @barriers, days, is_lost)
 
-  var candidates = preferred.records.values()
+  var candidates = @preferred.records.values()
   candidates.retain(frame => not is_lost(frame.id))
   candidates.extend(near.frames)
   if near.filled is none {
-    // A short set names a change for the nearest frame that it cut off, unless the set has a copy
-    // of that frame. It can't have copies of enough frames to fill it.
-    candidates.extend(shortlist(sieve, rows[..from], [], days, is_lost).frames)
-    candidates.extend(shortlist(sieve, rows[to..], [], days, is_lost).frames)
+    candidates.extend(nearest_cut_off(sieve, rows[..from], days, is_lost))
+    candidates.extend(nearest_cut_off(sieve, rows[to..], days, is_lost))
   }
 
-  set = choose(target, need, log, barriers, preferred, candidates, days)
+  set = @choose_from_all(candidates, days)
 
   // A frame that was left off the shortlist ranks below enough others to fill the set,
   prove every frame: Frame {
-    if is_on_offer(window, preferred.value, frame)
-        and meets(need, preferred.value, target.value, frame, days)
+    if is_on_offer(window, @preferred.value, frame)
+        and @allows(frame, days)
         and not is_lost(frame.id)
-        and is_clear(log.changes, target.value, frame) {
+        and is_clear(@log.changes, @target.value, frame) {
       includes(candidates, frame)
-        or (not preferred.has(frame) and is_beyond(near.filled, need, target.value, frame))
+        or (not @preferred.has(frame) and is_beyond(near.filled, @need, @target.value, frame))
     }
   } by {
-    if not preferred.has(frame) and rows.find_where(row => row.frame.value == frame) is some(at) {
-      equal_records_match_alike(need, target.value, rows[at].frame.value, frame)
-      prove matches(need, target.value, rows[at].frame.value)
+    if not @preferred.has(frame) and rows.find_where(row => row.frame.value == frame) is some(at) {
+      equal_records_match_alike(@need, @target.value, rows[at].frame.value, frame)
+      prove matches(@need, @target.value, rows[at].frame.value)
       prove from <= at < to
     }
   }
 
   // and the set is at least as good as those.
-  proof filled_value_fills_set(set, sieve, barriers, candidates, near, days)
+  proof filled_value_fills_set(set, sieve, @barriers, candidates, near, days)
 
   prove every frame: Frame {
-    if is_on_offer(window, preferred.value, frame)
-        and meets(need, preferred.value, target.value, frame, days)
+    if is_on_offer(window, @preferred.value, frame)
+        and @allows(frame, days)
         and not is_lost(frame.id)
         and set.can_use(frame) {
       set.is_as_good_as(frame)
@@ -111,6 +101,24 @@ pub fn choose_from(
   }
 
   set
+}
+
+// Returns enough of the frames beyond one barrier for a short set to name it. A set names a change
+// for the nearest frame that it cut off, unless the set has a copy of that frame, and a short set
+// can't have copies of enough frames to fill it.
+fn nearest_cut_off(
+  sieve: Sieve,
+  rows: [Row],
+  days: Days,
+  is_lost: fn(Id) -> Bool,
+) -> List<Frozen<Frame>> {
+  proved require are_in_order(rows)
+  proved require every row in rows { row.fits(sieve.columns) }
+
+  // The barrier cuts off all of these, so a shortlist that heeded it would never fill, and would
+  // take every one.
+  no_barriers: [Change] = []
+  shortlist(sieve, rows, no_barriers, days, is_lost).frames
 }
 
 // Returns the range of rows that the barriers leave, going by when each frame starts.

@@ -1,4 +1,4 @@
-// Why `choose` takes the best value of an `at_least` setting, and no set could be fuller.
+// Why `choose_from_all` takes the best value of an `at_least` setting, and no set could be fuller.
 part of matching
 
 // Whether `supply` has the checksums of just those `frames` that are clear of the barriers.
@@ -38,7 +38,8 @@ spec fn is_best_value(best: Number?, supply: Supply, count: Int) -> Bool {
   }
 }
 
-// What `choose` knows once it has filled the set with the highest ranked frames of the best value.
+// What `choose_from_all` knows once it has filled the set with the highest ranked frames of the
+// best value.
 spec fn is_chosen(
   set: FrameSet,
   barriers: [Change],
