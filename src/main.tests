@@ -15,20 +15,12 @@ import ./numbers { Tolerance }
 import ./observatory { News, Observatory, Outage }
 import ./random_models { random_model, random_preferences }
 import ./samples { change, checksum, frame, hour, pixels }
+import ./scenes/rule_files {
+  Rule, any_two_flats, example_rules, flat_rules, rules_of, scaled_darks, two_flats,
+}
 
 with scenarios
 with Peers = Observatory {}
-
-// Science images need two flats and two biases, and each flat needs two biases.
-const example_rules: [u8] = embed "../example/rules.json"
-
-// Science images need two flats, which need nothing.
-const flat_rules = `
-  {"wfc": {
-    "science": [{"kind": "flat", "count": 2, "same": ["filter"], "max_days": 7}],
-    "flat": []
-  }}
-  `
 
 fn with_tool(rules: [u8], scene: fn()) {
   variables: [Str] = ["ARCHIVE_URL={peer_address("archive")}", "LOG_URL={peer_address("log")}"]
@@ -214,7 +206,7 @@ test "a search finds the frames that have all of the settings, however those are
   settings = samples.settings([(copy name, copy value), ("filter", "r")])
   matching = [science("s", 3), flat("f1", 1), flat("f2", 2)]
   Peers.frames = matching.map(each => Frame { ..each, settings }) + [flat("nearer", 3)]
-  with_tool(flat_rules.replace(`"filter"`, "{json.quote(name)}, \"filter\""), () => {
+  with_tool(rules_of([Rule { ..two_flats, same: [name, "filter"] }]), () => {
     run = run_command("s")
     expect run.exit_code == 0 and not run.stdout.contains("nearer")
   })
@@ -238,7 +230,10 @@ test "`same` compares the text of a JSON number, and not its value" {
 test "the search stops at the ends of the calendar" {
   year = each(-2027, 7972)
   Peers.frames = [science("s", year * 8765), flat("f", year * 8765 + 1)]
-  with_tool(flat_rules.replace("7", "3652425"), () => expect run_command("s").exit_code == 1)
+  with_tool(
+    rules_of([Rule { ..two_flats, max_days: 3652425 }]),
+    () => expect run_command("s").exit_code == 1,
+  )
 }
 
 // ## Downloading
@@ -271,7 +266,7 @@ test "four downloads run at once, and no more" {
   for at in 1..=12 { Peers.frames.push(bias("b{at}", at)) }
   Peers.download_ms = 200
   with_tool(
-    flat_rules.replace("flat", "bias").replace("2", "12"),
+    rules_of([Rule { ..two_flats, kind: "bias", count: 12 }]),
     () => expect run_command("s").exit_code == 0,
   )
 
@@ -375,7 +370,7 @@ test "on a disk that ignores case, a frame doesn't replace one with nearly its n
     frame("flat-r", "flat", 1, filter: "r"),
     frame("flat-R", "flat", 1, filter: "R"),
   ]
-  with_tool(flat_rules.replace("2", "1"), () => {
+  with_tool(rules_of([Rule { ..two_flats, count: 1 }]), () => {
     main_host().edit_disk(disk => disk.ignores_case = true)
     expect run_command("s1 s2") == CommandResult {
       exit_code: 3,
@@ -453,11 +448,6 @@ test "whatever fails, no frame is crossed or half saved, and the next run finish
 
 // ## Kinds that the rules don't list
 
-// Science images need any two flats, and the rules list no other kind.
-const any_flat_rules = `
-  {"wfc": {"science": [{"kind": "flat", "count": 2, "same": [], "max_days": 7}], "flat": []}}
-  `
-
 fn five_seconds(frame: Frame) -> Frame { Frame { ..frame, end: frame.start + 5s } }
 
 // The nearest flat is from before E1.
@@ -480,7 +470,7 @@ test "a change that names a kind with no entry spoils every kind, and the run sa
     1 image, 0 incomplete. 2 frames, 2 newly downloaded.
 
     """
-  with_tool(any_flat_rules, () => {
+  with_tool(rules_of([any_two_flats]), () => {
     expect run_command("s") == CommandResult { stdout: expected }
     expect files_in("calibrations") == files_of(["f1", "f2"])
   })
@@ -497,7 +487,7 @@ test "a change to a kind that has an entry leaves the other kinds alone" {
     1 image, 0 incomplete. 2 frames, 2 newly downloaded.
 
     """
-  with_tool(any_flat_rules.replace(`"flat": []`, `"flat": [], "arc": []`), () => {
+  with_tool(rules_of([any_two_flats], other_kinds: ["arc"]), () => {
     expect run_command("s") == CommandResult { stdout: expected }
   })
 }
@@ -562,7 +552,7 @@ test "a change that's logged during the run doesn't stop it, unless it comes bet
   work =
     each(("wfc", change("E1", 1)), ("wfc", change("E1", -1, ["dark"])), ("ir", change("E1", -1)))
   Peers.news = News { after: 3, frames: [], changes: [(copy work.0, work.1)] }
-  rules = flat_rules.replace(`"flat": []`, `"flat": [], "dark": []`)
+  rules = rules_of([two_flats], other_kinds: ["dark"])
   with_tool(rules, () => expect run_command("s").exit_code == 0)
 }
 
@@ -581,12 +571,6 @@ test "an unlisted kind is named, even if only one reading of the log has it" {
 }
 
 // ## Settings that are numbers
-
-// Science images need darks, which need nothing.
-fn dark_rules(count: Int, fields: Str) -> Text {
-  need = `{"kind": "dark", "same": [], "max_days": 7, "count": ` + "{count}, {fields}\}"
-  `{"wfc": {"dark": [], "science": [` + need + "]\}\}"
-}
 
 // An exposure of five seconds, with settings such as "temp=-100 gain=2".
 fn exposure(id: Str, kind: Str, start: Moment, settings: Str) -> Frame {
@@ -626,7 +610,7 @@ test "the nearest frames within the tolerance are chosen, by one search that doe
     1 image, 0 incomplete. 2 frames, 2 newly downloaded.
 
     """
-  with_tool(dark_rules(2, `"within": {"temp": 0.3}`), () => {
+  with_tool(rules_of([Rule { kind: "dark", within: [("temp", "0.3")] }]), () => {
     expect run_command("s") == CommandResult { stdout: expected }
   })
 
@@ -642,7 +626,7 @@ fn short_set_line() -> Text {
 
 test "an image with no number for a setting gets an empty set, and no search" {
   stock_cooled_night(each("temp=n/a", "temp=", ""))
-  with_tool(dark_rules(2, `"within": {"temp": 0.3}`), () => {
+  with_tool(rules_of([Rule { kind: "dark", within: [("temp", "0.3")] }]), () => {
     expect short_set_line() == "└─ dark: 0 of 2  INCOMPLETE: s has no number for temp"
   })
 
@@ -658,13 +642,11 @@ test "a missing `same` setting is named, or else the first by bytes that has no 
     ("zone=1 Z=1 exptime=1 gain=1", "no number for temp"),
   )
   stock_cooled_night(settings)
-  rules = dark_rules(2, `"within": {"temp": 1, "Z": 1, "gain": 1}, "at_least": "exptime"`)
-  with_tool(rules.replace(`"same": []`, `"same": ["zone"]`), () => {
+  within: List<(Text, Text)> = [("temp", "1"), ("Z", "1"), ("gain", "1")]
+  with_tool(rules_of([Rule { ..scaled_darks, same: ["zone"], within }]), () => {
     expect short_set_line() == "└─ dark: 0 of 2  INCOMPLETE: s has {reason}"
   })
 }
-
-const by_exptime = `"at_least": "exptime"`
 
 fn stock_timed_night() {
   Peers.frames = [
@@ -690,7 +672,7 @@ test "a set takes the smallest value that has enough frames, though a larger one
     1 image, 0 incomplete. 2 frames, 2 newly downloaded.
 
     """
-  with_tool(dark_rules(2, by_exptime), () => {
+  with_tool(rules_of([scaled_darks]), () => {
     expect run_command("s") == CommandResult { stdout: expected }
     expect files_in("calibrations") == files_of(["mid1", "mid2"])
   })
@@ -701,7 +683,7 @@ test "a set takes the smallest value that has enough frames, though a larger one
 test "a set of the image's own value says nothing of scaling, however that's written" {
   stock_timed_night()
   Peers.frames.push(dark("own2", 144, "exptime=120.0"))
-  with_tool(dark_rules(2, by_exptime), () => {
+  with_tool(rules_of([scaled_darks]), () => {
     run = run_command("s")
     expect run.exit_code == 0 and run.stdout.lines()[1] == "└─ dark: 2 of 2"
     expect files_in("calibrations") == files_of(["own1", "own2"])
@@ -711,7 +693,7 @@ test "a set of the image's own value says nothing of scaling, however that's wri
 test "the dates stop widening at a full set of the image's own value" {
   stock_timed_night()
   Peers.frames.push(dark("own2", 30, "exptime=1.2e2"))
-  with_tool(dark_rules(2, by_exptime), () => expect run_command("s").exit_code == 0)
+  with_tool(rules_of([scaled_darks]), () => expect run_command("s").exit_code == 0)
 
   expect Peers.searches.last() == "dark 2027-01-07 2027-01-07"
 }
@@ -724,7 +706,7 @@ test "the dates stop widening at a full, scaled set only if changes cut off both
     ([change("E1", 20), change("E2", 30)], "dark 2027-01-10 2027-01-12"),
   )
   Peers.logs["wfc"] = copy log[..]
-  with_tool(dark_rules(2, by_exptime), () => {
+  with_tool(rules_of([scaled_darks]), () => {
     expect run_command("s").exit_code == 0
     expect files_in("calibrations") == files_of(["long1", "long2"])
   })
@@ -735,7 +717,7 @@ test "the dates stop widening at a full, scaled set only if changes cut off both
 test "copies count once toward a value's frames" {
   stock_timed_night()
   Peers.frames.push(dark("own1+copy", 3, "exptime=120"))
-  with_tool(dark_rules(2, by_exptime), () => {
+  with_tool(rules_of([scaled_darks]), () => {
     expect run_command("s").exit_code == 0
     expect files_in("calibrations") == files_of(["mid1", "mid2"])
   })
@@ -743,7 +725,7 @@ test "copies count once toward a value's frames" {
 
 test "if no value has enough, the set takes the one with the most, and the smaller in a tie" {
   stock_timed_night()
-  with_tool(dark_rules(3, by_exptime), () => {
+  with_tool(rules_of([Rule { ..scaled_darks, count: 3 }]), () => {
     expect short_set_line()
       == "└─ dark: 2 of 3  exptime 300.0 for 120  INCOMPLETE: too few within 7 days"
     expect files_in("calibrations") == files_of(["mid1", "mid2"])
@@ -753,11 +735,11 @@ test "if no value has enough, the set takes the one with the most, and the small
 test "a short set names a change that cut off frames of another value, and a tolerance caps it" {
   stock_timed_night()
   Peers.logs["wfc"] = [Change { id: "E1", start: hour(60), end: hour(61), spoils: ["dark"] }]
-  (cap, heading, ids) = each(
-    ("", "2 of 3  exptime 600 for 120", "long1 long2"),
-    (`, "within": {"exptime": 180}`, "1 of 3", "own1"),
+  (within, heading, ids) = each<(List<(Text, Text)>, Str, Str)>(
+    ([], "2 of 3  exptime 600 for 120", "long1 long2"),
+    ([("exptime", "180")], "1 of 3", "own1"),
   )
-  with_tool(dark_rules(3, by_exptime + cap), () => {
+  with_tool(rules_of([Rule { ..scaled_darks, count: 3, within }]), () => {
     expect short_set_line()
       == "└─ dark: {heading}  INCOMPLETE: too few within 7 days, others are cut off by E1"
     expect files_in("calibrations") == files_of(ids.words().map(id => copy id))
@@ -767,7 +749,7 @@ test "a short set names a change that cut off frames of another value, and a tol
 test "a change isn't named for cutting off frames whose value isn't allowed" {
   stock_timed_night()
   Peers.logs["wfc"] = [change("E1", 60)]
-  with_tool(dark_rules(3, by_exptime + `, "within": {"exptime": 179.9}`), () => {
+  with_tool(rules_of([Rule { ..scaled_darks, count: 3, within: [("exptime", "179.9")] }]), () => {
     expect short_set_line() == "└─ dark: 1 of 3  INCOMPLETE: too few within 7 days"
   })
 }
@@ -785,7 +767,7 @@ test "a lost frame may move the set to another value, and counts toward the limi
     1 image, 0 incomplete. 2 frames, 2 newly downloaded.
 
     """
-  with_tool(dark_rules(2, by_exptime), () => {
+  with_tool(rules_of([scaled_darks]), () => {
     expect run_command("s") == CommandResult { stdout: expected }
     expect run_command("s --max-lost 0") == too_many_lost(0)
   })
@@ -797,8 +779,8 @@ test "an abandoned frame isn't counted, and its own needs aren't met, unless ano
   Peers.frames.extend([bias("b", 73), exposure("t", "science", hour(200), "exptime=300")])
   Peers.bad_data["mid2"] = FakeResponse { body: "noise" }
   (images, counts) = each(("s", "2 frames, 2"), ("s t", "4 frames, 4"))
-  needs_bias = `"bias": [], "dark": [{"kind": "bias", "count": 1, "same": [], "max_days": 1}]`
-  with_tool(dark_rules(2, by_exptime).replace(`"dark": []`, needs_bias), () => {
+  one_bias = Rule { target: "dark", kind: "bias", count: 1, max_days: 1 }
+  with_tool(rules_of([scaled_darks, one_bias]), () => {
     expect run_command(images).stdout.ends_with("incomplete. {counts} newly downloaded.\n")
   })
 
@@ -808,10 +790,7 @@ test "an abandoned frame isn't counted, and its own needs aren't met, unless ano
 
 // ## Preferred frames
 
-// Science images need two flats, and the rules list biases too.
-fn preferring_rules(flat_needs: Str = "") -> Text {
-  flat_rules.replace(`"flat": []`, "\"flat\": [{flat_needs}], \"bias\": []")
-}
+const one_bias_for_a_flat = Rule { target: "flat", kind: "bias", count: 1, max_days: 1 }
 
 // The flat d is from beyond the rule's seven days.
 fn stock_hazy_night() {
@@ -838,8 +817,7 @@ test "--prefer takes an identifier, any number of times" {
     ("s --prefer=", "--prefer"),
     ("--prefer --max-lost 0 s", "--prefer"),
   )
-  rules = preferring_rules()
-  expect_refusal(rules, command, words)
+  expect_refusal(flat_rules, command, words)
 }
 
 test "each preferred frame that's in no set is named once, in the order given, even if it's an image" {
@@ -859,7 +837,7 @@ test "each preferred frame that's in no set is named once, in the order given, e
     2 images, 0 incomplete. 2 frames, 2 newly downloaded.
 
     """
-  with_tool(preferring_rules(), () => {
+  with_tool(rules_of([two_flats], other_kinds: ["bias"]), () => {
     expect run_command(
       "--prefer x --prefer nobody --prefer a --prefer s --prefer g --prefer x --max-lost 0 s g"
     ) == CommandResult { stdout: expected }
@@ -877,7 +855,7 @@ test "a preferred frame goes ahead of nearer ones, even from beyond the rule's d
     1 image, 0 incomplete. 2 frames, 2 newly downloaded.
 
     """
-  with_tool(preferring_rules(), () => {
+  with_tool(flat_rules, () => {
     expect run_command("--prefer d s") == CommandResult { stdout: expected }
     expect files_in("calibrations") == files_of(["a", "d"])
   })
@@ -897,7 +875,7 @@ test "if more frames are preferred than a set has room for, it takes the nearest
     1 image, 0 incomplete. 2 frames, 2 newly downloaded.
 
     """
-  with_tool(preferring_rules(), () => {
+  with_tool(flat_rules, () => {
     expect run_command("--prefer d --prefer c --prefer b s") == CommandResult { stdout: expected }
     expect files_in("calibrations") == files_of(["b", "c"])
   })
@@ -919,7 +897,7 @@ test "a preferred frame that's lost counts toward the limit, and an unknown one 
     1 image, 0 incomplete. 2 frames, 2 newly downloaded.
 
     """
-  with_tool(preferring_rules(), () => {
+  with_tool(flat_rules, () => {
     expect run_command("--max-lost 1 --prefer nobody --prefer g --prefer c --prefer g s")
       == CommandResult { stdout: expected }
     expect run_command("--max-lost 0 --prefer c s") == too_many_lost(0)
@@ -941,7 +919,7 @@ test "a preferred frame goes into each set that it matches, at any depth" {
     1 image, 0 incomplete. 3 frames, 3 newly downloaded.
 
     """
-  with_tool(preferring_rules(`{"kind": "bias", "count": 1, "same": [], "max_days": 1}`), () => {
+  with_tool(rules_of([two_flats, one_bias_for_a_flat]), () => {
     expect run_command("--prefer y s") == CommandResult { stdout: expected }
   })
 }
@@ -949,7 +927,7 @@ test "a preferred frame goes into each set that it matches, at any depth" {
 test "a preferred frame isn't used across a change, even one that's logged during the run" {
   stock_hazy_night()
   Peers.news = News { after: 3, frames: [], changes: [("wfc", change("E1", 9 * 24))] }
-  with_tool(preferring_rules(), () => {
+  with_tool(flat_rules, () => {
     expect run_command("--prefer d s") == CommandResult {
       exit_code: 3,
       stderr: "calframes: E1 was logged during this run, and comes between s and d\n",
@@ -971,7 +949,7 @@ test "a preferred frame counts toward its value from any date, but doesn't choos
     ("long1", "2 of 2  exptime 300.0 for 120", "mid1 mid2", false),
     ("short1", "2 of 2  exptime 300.0 for 120", "mid1 mid2", false),
   )
-  with_tool(dark_rules(2, by_exptime), () => {
+  with_tool(rules_of([scaled_darks]), () => {
     run = run_command("--prefer {id} s")
     expect run.exit_code == 0 and run.stdout.lines()[1] == "└─ dark: {heading}"
     expect run.stdout.contains("Preferred frame {id} wasn't used.") != is_used
@@ -982,7 +960,7 @@ test "a preferred frame counts toward its value from any date, but doesn't choos
 test "a preferred frame that was only fetched for an abandoned value wasn't used" {
   stock_timed_night()
   Peers.bad_data["mid2"] = FakeResponse { status: 404 }
-  with_tool(dark_rules(2, by_exptime), () => {
+  with_tool(rules_of([scaled_darks]), () => {
     expect run_command("--prefer mid1 s").stdout.contains("Preferred frame mid1 wasn't used.")
     expect files_in("calibrations") == files_of(["long1", "long2", "mid1"])
   })
@@ -1007,7 +985,7 @@ test "a flat that's named as an image gets a line, since a --prefer may have bee
     2 images, 0 incomplete. 2 frames, 2 newly downloaded.
 
     """
-  with_tool(preferring_rules(), () => {
+  with_tool(flat_rules, () => {
     expect run_command("--prefer nobody --prefer c d s d") == CommandResult { stdout: expected }
     expect files_in("calibrations") == files_of(["a", "c"])
   })
@@ -1015,7 +993,7 @@ test "a flat that's named as an image gets a line, since a --prefer may have bee
 
 test "an image gets no such line if it's preferred too, or if no need asks for its kind" {
   stock_hazy_night()
-  with_tool(preferring_rules(), () => {
+  with_tool(rules_of([two_flats], other_kinds: ["bias"]), () => {
     run = run_command(each("--prefer d d s", "--prefer g g", "x s"))
     expect run.exit_code == 0 and not run.stdout.contains("taken as an image")
   })
@@ -1023,7 +1001,7 @@ test "an image gets no such line if it's preferred too, or if no need asks for i
 
 test "those lines are in the order given, and an image's own needs are still met" {
   stock_hazy_night()
-  with_tool(preferring_rules(`{"kind": "bias", "count": 1, "same": [], "max_days": 1}`), () => {
+  with_tool(rules_of([two_flats, one_bias_for_a_flat]), () => {
     run = run_command("y b a y")
     expect run.exit_code == 0 and files_in("calibrations") == files_of(["x"])
     expect run.stdout.ends_with(
@@ -1064,7 +1042,7 @@ test "flags, blanks and lists in settings, and a null summary, don't stop a run"
     1 image, 0 incomplete. 2 frames, 2 newly downloaded.
 
     """
-  with_tool(preferring_rules(), () => expect run_command("s") == CommandResult { stdout: expected })
+  with_tool(flat_rules, () => expect run_command("s") == CommandResult { stdout: expected })
 }
 
 test "a flag counts as its text, in matching and in searches" {
@@ -1078,7 +1056,7 @@ test "a flag counts as its text, in matching and in searches" {
     1 image, 1 incomplete. 1 frame, 1 newly downloaded.
 
     """
-  with_tool(preferring_rules().replace(`"filter"`, `"filter", "moon"`), () => {
+  with_tool(rules_of([Rule { ..two_flats, same: ["filter", "moon"] }]), () => {
     expect run_command("s") == CommandResult { exit_code: 1, stdout: expected }
   })
 
@@ -1089,7 +1067,7 @@ test "a malformed frame or change stops the run, and the message says which" {
   stock_odd_night()
   (id, from, to) = each(("E1", "T16:00", "T13:00"), ("flat-z", checksum(pixels("flat-z")), "abc"))
   Peers.edits[id] = (from, to)
-  with_tool(preferring_rules(), () => {
+  with_tool(flat_rules, () => {
     run = run_command("s")
     expect (run.exit_code, run.stdout) == (3, "") and run.stderr.contains(id)
   })
@@ -1098,7 +1076,7 @@ test "a malformed frame or change stops the run, and the message says which" {
 test "a null list of changes stops the run, with no advice for a programmer" {
   stock_hazy_night()
   Peers.bad_answers["/changes?instrument=wfc"] = FakeResponse { body: `{"changes":null}` }
-  with_tool(preferring_rules(), () => {
+  with_tool(flat_rules, () => {
     expect run_command("s") == CommandResult {
       exit_code: 3,
       stderr: "calframes: can't ask the engineering log: its answer is malformed: changes: is null\n",
@@ -1129,7 +1107,7 @@ fn stock_lossy_night(lost_count: Int) {
 
 test "a run that loses more than 20 frames stops, since the downloads may be down" {
   stock_lossy_night(21)
-  with_tool(any_flat_rules, () => expect run_command("s") == too_many_lost(20))
+  with_tool(rules_of([any_two_flats]), () => expect run_command("s") == too_many_lost(20))
 }
 
 test "a run may lose as many frames as the limit" {
@@ -1148,14 +1126,17 @@ test "a run may lose as many frames as the limit" {
   }
 
   expected.add("1 image, 0 incomplete. 2 frames, 2 newly downloaded.\n")
-  with_tool(any_flat_rules, () => expect run_command(command) == CommandResult { stdout: expected })
+  with_tool(
+    rules_of([any_two_flats]),
+    () => expect run_command(command) == CommandResult { stdout: expected },
+  )
 }
 
 test "at the limit, the downloads that are under way are finished and kept, and no more begin" {
   Peers.frames = [science("s", 0), flat("gone", 0)] + [1, 2, 3, 4].map(at => flat("f{at}", at))
   Peers.bad_data["gone"] = FakeResponse { status: 404 }
   Peers.download_ms = 1000
-  with_tool(flat_rules.replace("2", "5"), () => {
+  with_tool(rules_of([Rule { ..two_flats, count: 5 }]), () => {
     expect run_command("--max-lost 0 s") == too_many_lost(0)
     expect files_in("calibrations") == files_of(["f1", "f2", "f3"])
     expect not Peers.downloads.has("f4")
@@ -1194,7 +1175,7 @@ test "when the downloads are down, the run stops soon after the limit, however i
     }
   }
 
-  with_tool(flat_rules.replace("2", "{needed}"), () => {
+  with_tool(rules_of([Rule { ..two_flats, count: needed }]), () => {
     run = run_command(command)
     if images * flats > 20 {
       expect run == too_many_lost(20)
@@ -1216,7 +1197,7 @@ test "a run waits for a rate limit, and prints what it would have without one" {
   images = List.filled_by(150, n => exposure("s{n}", "science", hour(0) + 1s * n, "filter=r"))
   Peers.frames.extend(images)
   ids = images.map(image => "{image.id}").join(" ")
-  with_tool(preferring_rules(), () => {
+  with_tool(flat_rules, () => {
     usual = run_command(ids)
     expect usual.exit_code == 0
     expect usual.stdout.ends_with("150 images, 0 incomplete. 2 frames, 2 newly downloaded.\n")
@@ -1229,7 +1210,7 @@ test "a run waits for a rate limit, and prints what it would have without one" {
 test "a download that always gets 429 stops the run, after two to five minutes" {
   stock_hazy_night()
   Peers.bad_data["a"] = FakeResponse { status: 429 }
-  with_tool(preferring_rules(), () => {
+  with_tool(flat_rules, () => {
     began = Clock.now()
     run = run_command("s")
     expect run == CommandResult {
@@ -1266,7 +1247,7 @@ test "whichever call keeps getting 429, it's tried for two minutes, with growing
     delay_ms: each(0, 59_000),
   }
 
-  with_tool(preferring_rules(), () => {
+  with_tool(flat_rules, () => {
     expect run_command(busy_command).exit_code == 1
     expect Peers.addresses.size == 10
 
@@ -1296,7 +1277,7 @@ test "among any 429s, a call has five tries for other failures, and heeds Retry-
 ) {
   set_time_limit(120s)
   stock_busy_night()
-  with_tool(preferring_rules(), () => {
+  with_tool(flat_rules, () => {
     usual = run_command(busy_command)
     address = Peers.addresses.keys()[Int(pick) % Peers.addresses.size]
     Peers.call_times = Map()
@@ -1340,7 +1321,7 @@ test "an archive that goes down isn't taken to have lost its frames" {
   Peers.frames = [science("s", 0), flat("f1", 1), flat("f2", 2)]
   answer = each(FakeResponse { status: 404 }, FakeResponse { body: "<h1>Back soon</h1>" })
   Peers.outage = Outage { after: 3, length: 1000, answer }
-  with_tool(flat_rules.replace("7", "1"), () => {
+  with_tool(rules_of([Rule { ..two_flats, max_days: 1 }]), () => {
     run = run_command("s")
     expect (run.exit_code, run.stdout) == (3, "")
   })
@@ -1432,7 +1413,7 @@ test "a failed lookup isn't taken for a preferred frame that the archive doesn't
   stock_hazy_night()
   Peers.bad_answers["/frames/d"] =
     each(FakeResponse { status: 403 }, FakeResponse { status: 503 }, FakeResponse { body: "\{\}" })
-  with_tool(preferring_rules(), () => {
+  with_tool(flat_rules, () => {
     run = run_command("--prefer d s")
     expect (run.exit_code, run.stdout) == (3, "") and run.stderr.contains("can't ask the archive")
   })
@@ -1441,7 +1422,7 @@ test "a failed lookup isn't taken for a preferred frame that the archive doesn't
 test "a brief outage doesn't make a preferred frame unknown" {
   stock_hazy_night()
   Peers.outage = Outage { after: 0, length: 1, answer: FakeResponse { status: 404 } }
-  with_tool(preferring_rules(), () => {
+  with_tool(flat_rules, () => {
     expect run_command("--prefer d s").exit_code == 0
     expect files_in("calibrations") == files_of(["a", "d"])
   })
@@ -1450,7 +1431,7 @@ test "a brief outage doesn't make a preferred frame unknown" {
 test "a search that contradicts a preferred frame's record stops the run" {
   stock_hazy_night()
   Peers.frames.push(flat("d", 3))
-  with_tool(preferring_rules(), () => {
+  with_tool(flat_rules, () => {
     expect run_command("--prefer d s") == CommandResult {
       exit_code: 3,
       stderr: "calframes: the archive gave two different records for d\n",
@@ -1482,7 +1463,7 @@ test "a mistake in the command or the rules exits with 2" {
       stderr: "calframes: can't read the rules: \"other.json\": no such file or folder\n",
     }
 
-    write_file("other.json", flat_rules.replace("2", "0"))
+    write_file("other.json", rules_of([Rule { ..two_flats, count: 0 }]))
     run = run_command("s --rules other.json")
     expect run.exit_code == 2 and run.stderr.contains("wfc.science[0].count")
   })
@@ -1499,7 +1480,7 @@ test "the limit on lost frames is any whole number from 0 up" {
     ("1000000", "ARCHIVE_URL"),
     ("100000000000000000000", "ARCHIVE_URL"),
   )
-  rules = any_flat_rules.replace(`"flat": []`, `"flat": [], "arc": []`)
+  rules = rules_of([any_two_flats], other_kinds: ["arc"])
   expect_refusal(rules, "--max-lost {limit} s", words)
 }
 
@@ -1517,19 +1498,17 @@ test "a wrong rule about a number exits with 2, and names the setting" {
     (`"same": ["filter"], "within": {"moon": null}`, "moon"),
     (`"same": ["filter", true]`, "same"),
   )
-  rules = `{"wfc": {"science": [{"kind": "dark", "count": 3, "max_days": 14, FIELDS}], "dark": []}}`.replace(
-    "FIELDS",
-    fields,
-  )
+  need = `{"kind": "dark", "count": 3, "max_days": 14, ` + fields + "\}"
+  rules = `{"wfc": {"dark": [], "science": [` + need + "]\}\}"
   expect_refusal(rules, "s", words)
 }
 
 test "a slip in any instrument's rules exits with 2, and is named" {
-  circular = `
-    {"wfc": {"science": [{"kind": "flat", "count": 2, "same": [], "max_days": 7}],
-             "flat": [{"kind": "dark", "count": 2, "same": [], "max_days": 7}],
-             "dark": [{"kind": "flat", "count": 2, "same": [], "max_days": 7}]}}
-    `
+  circular = rules_of([
+    any_two_flats,
+    Rule { target: "flat", kind: "dark" },
+    Rule { target: "dark", kind: "flat" },
+  ])
   misspelled = `
     {"wfc": {"science": [{"kind": "flat", "count": 2, "same": [], "max_days": 7}], "flat": []},
      "ir": {"science": [{"kind": "falt", "count": 2, "same": [], "max_days": 7}], "flat": []}}
@@ -1545,7 +1524,7 @@ test "a slip in any instrument's rules exits with 2, and is named" {
 test "--rules is read in place of rules.json" {
   files: [(Str, [u8])] = [
     ("rules.json", "not JSON".bytes),
-    ("night/wfc.json", any_flat_rules.bytes),
+    ("night/wfc.json", rules_of([any_two_flats]).bytes),
   ]
   scenarios.run(main, autostart: false, files: files, () => {
     run = run_command("--rules night/wfc.json s")
@@ -1554,7 +1533,7 @@ test "--rules is read in place of rules.json" {
 }
 
 test "a preferred frame doesn't stand in for an image" {
-  expect_refusal(any_flat_rules, "--prefer d", "IMAGE")
+  expect_refusal(rules_of([any_two_flats]), "--prefer d", "IMAGE")
 }
 
 test "both servers have to be named" {
@@ -1598,7 +1577,7 @@ const eventful_tree = """
 
 test "the four kinds of line below the trees come in a fixed order" {
   stock_eventful_night()
-  with_tool(any_flat_rules, () => {
+  with_tool(rules_of([any_two_flats]), () => {
     expect run_command("--prefer d s c") == CommandResult { stdout: eventful_tree }
     expect files_in("calibrations") == files_of(["b", "c"])
   })
@@ -1611,7 +1590,7 @@ test "after six bare 429s, the log may still fail four times, but not five" {
     status: 503,
   }) + List.filled(6, FakeResponse { status: 429 })
 
-  with_tool(any_flat_rules, () => {
+  with_tool(rules_of([any_two_flats]), () => {
     run = run_command("--prefer d s c")
     if failures == 4 {
       expect run == CommandResult { stdout: eventful_tree }
@@ -1642,7 +1621,7 @@ test "a short, scaled set names first the change that cut off the nearer frame" 
     1 image, 1 incomplete. 1 frame, 1 newly downloaded.
 
     """
-  with_tool(dark_rules(3, by_exptime + `, "within": {"temp": 0.5}`), () => {
+  with_tool(rules_of([Rule { ..scaled_darks, count: 3, within: [("temp", "0.5")] }]), () => {
     expect run_command("s") == CommandResult { exit_code: 1, stdout: expected }
   })
 }
