@@ -90,8 +90,10 @@ test "whatever is wrong with a frame, it's either read or named" (value: AnyJson
   }
 }
 
+// A 429 only uses up a try if it says how long to wait. rate_limits.stet waits for any other.
 test "a call is tried five times" {
-  busy = [429, 500, 502, 504].map(status => web.reply(u16(status)))
+  told_to_wait = web.reply(429, "", [("retry-after", "1")])
+  busy = [told_to_wait, web.reply(500), web.reply(502), web.reply(504)]
   with Http = web.FakeHttp { replies: busy + [web.reply(200, record("a"))] } {
     expect archive().find("a") is not none
   }

@@ -219,7 +219,8 @@ test "`same` compares the text of a JSON number, and not its value" {
     frame("f1", "flat", 2, filter: "1.50"),
     frame("f2", "flat", 3, filter: "1.50"),
   ]
-  Peers.unquoted = ["1.5", "1.50"]
+  Peers.unquote("nearer", "1.5")
+  for id in ["s", "f1", "f2"] { Peers.unquote(id, "1.50") }
   Peers.ignores_filters = each(false, true)
   with_tool(flat_rules, () => {
     expect run_command("s").exit_code == 0
@@ -596,7 +597,7 @@ fn stock_cooled_night(image_settings: Str) {
     dark("e", 5, "temp=-1.004E+02"),
     dark("f", 6, "temp=-100.1"),
   ]
-  Peers.unquoted = ["-99.8"]
+  Peers.unquote("d", "-99.8")
 }
 
 test "the nearest frames within the tolerance are chosen, by one search that doesn't send it" {
@@ -1023,12 +1024,14 @@ fn stock_odd_night() {
     exposure("d", "flat", hour(240), "filter=r"),
     Frame { ..exposure("flat-z", "flat", hour(3), "filter=r moon=false"), quality: "bad" },
   ]
-  Peers.unquoted = ["null", "[1]", "false"]
-  Peers.edits["s"] = (`"true"`, "true")
+  Peers.unquote("s", "true")
+  Peers.unquote("a", "null")
+  Peers.unquote("b", "[1]")
+  Peers.unquote("flat-z", "false")
 
   start = time.parse("2017-01-04T14:00:00Z") else panic("it's a time")
-  Peers.logs["wfc"] = [Change { id: "E1", summary: "?", start, end: start + 2h }]
-  Peers.edits["E1"] = (`"?"`, "null")
+  Peers.logs["wfc"] = [Change { id: "E1", summary: "null", start, end: start + 2h }]
+  Peers.unquote("E1", "null")
 }
 
 test "flags, blanks and lists in settings, and a null summary, don't stop a run" {
@@ -1066,7 +1069,7 @@ test "a flag counts as its text, in matching and in searches" {
 test "a malformed frame or change stops the run, and the message says which" {
   stock_odd_night()
   (id, from, to) = each(("E1", "T16:00", "T13:00"), ("flat-z", checksum(pixels("flat-z")), "abc"))
-  Peers.edits[id] = (from, to)
+  Peers.edit_json(id, from, to)
   with_tool(flat_rules, () => {
     run = run_command("s")
     expect (run.exit_code, run.stdout) == (3, "") and run.stderr.contains(id)
@@ -1650,7 +1653,6 @@ fn needs_of(model: Model, camera: Camera, kind: Kind) -> List<Need> {
 }
 
 fn stock_observatory(model: Model) {
-  Peers.unquoted = ["-1E-01", "0.3"]
   for shot in model.shots {
     Peers.frames.push(Frame {
       id: shot.id,
@@ -1663,6 +1665,7 @@ fn stock_observatory(model: Model) {
       sha256: checksum(shot.pixels),
     })
 
+    for number in ["-1E-01", "0.3"] { Peers.unquote(shot.id, number) }
     if shot.fault is :damaged { Peers.bad_data[shot.id] = FakeResponse { body: "noise" } }
     if shot.fault is :gone { Peers.bad_data[shot.id] = FakeResponse { status: 404 } }
   }

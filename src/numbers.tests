@@ -73,7 +73,7 @@ fn shape(text: Str) -> Text {
     .join("")
 }
 
-test "of all short texts, just those of the ticket's form are numbers" {
+test "of all short texts, just those in the form that README.md gives are numbers" {
   var shapes = Set<Text>(), texts: List<Text> = [""]
   for sign in ["", "+"] {
     for whole in 1..=6 {

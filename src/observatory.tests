@@ -10,8 +10,7 @@ import ./samples { pixels }
 pub shared type Observatory {
   pub frames: List<Frame> = [],
   pub logs: Map<Text, List<Change>> = Map(),  // Each instrument's changes.
-  pub unquoted: List<Text> = [],  // These values are sent as JSON numbers.
-  pub edits: Map<Text, (Text, Text)> = Map(),  // A replacement in the JSON of each of these.
+  pub edits: Map<Text, List<(Text, Text)>> = Map(),  // What `edit_json` was given, by identifier.
   pub ignores_filters: Bool = false,  // Every search returns every frame.
   pub bad_data: Map<Text, FakeResponse> = Map(),  // The answers to these frames' downloads.
   pub bad_answers: Map<Text, FakeResponse> = Map(),  // The answers at these addresses.
@@ -91,14 +90,20 @@ pub Observatory is Peers {
   }
 }
 
-fn Observatory.record(self, frame: Frame) -> Text {
-  var text = json.encode(frame)
-  for value in @unquoted { text = text.replace(json.quote(value), value) }
-  @edited(frame.id, text)
+// Replaces some text in the JSON of this frame or change, whenever that's sent.
+pub fn Observatory.edit_json(edit self, id: Str, from: Str, to: Str) {
+  @edits.get_or_insert(id, []).push((copy from, copy to))
 }
 
-fn Observatory.edited(self, id: Str, text: Str) -> Text {
-  if @edits.get(id) is some((from, to)) { text.replace(from, to) } else { text }
+// Sends this string without its quotes, which can make it a number, a flag, null or a list.
+pub fn Observatory.unquote(edit self, id: Str, text: Str) { @edit_json(id, json.quote(text), text) }
+
+fn Observatory.record(self, frame: Frame) -> Text { @edited(frame.id, json.encode(frame)) }
+
+fn Observatory.edited(self, id: Str, take text: Text) -> Text {
+  edits = @edits.get(id) else return text
+  for (from, to) in edits { text = text.replace(from, to) }
+  text
 }
 
 fn parameter(request: PeerRequest, name: Str) -> Text {
