@@ -1652,32 +1652,44 @@ fn needs_of(model: Model, camera: Camera, kind: Kind) -> List<Need> {
   })
 }
 
-fn stock_observatory(model: Model) {
-  for shot in model.shots {
-    Peers.frames.push(Frame {
-      id: shot.id,
-      instrument: shot.camera.name,
-      kind: shot.kind.name,
-      start: hour(shot.start),
-      end: hour(shot.end),
-      settings: samples.settings(shot.settings.map((name, value) => (name, value))),
-      quality: if shot.fault is :bad_quality { "saturated" } else { "good" },
-      sha256: checksum(shot.pixels),
-    })
+// Makes a model, and gives the observatory its shots and its work.
+fn stock_random_model(
+  seed: u64,
+  has_numbers: Bool,
+  has_preferences: Bool,
+  image_count: Int,
+) -> Model {
+  var model = random_model(seed, image_count, has_numbers)
+  if has_preferences { model.preferred = random_preferences(seed, model) }
+  for shot in model.shots { archive_shot(shot) }
+  for work in model.works { log_work(work) }
+  model
+}
 
-    for number in ["-1E-01", "0.3"] { Peers.unquote(shot.id, number) }
-    if shot.fault is :damaged { Peers.bad_data[shot.id] = FakeResponse { body: "noise" } }
-    if shot.fault is :gone { Peers.bad_data[shot.id] = FakeResponse { status: 404 } }
-  }
+fn archive_shot(shot: Shot) {
+  Peers.frames.push(Frame {
+    id: shot.id,
+    instrument: shot.camera.name,
+    kind: shot.kind.name,
+    start: hour(shot.start),
+    end: hour(shot.end),
+    settings: samples.settings(shot.settings.map((name, value) => (name, value))),
+    quality: if shot.fault is :bad_quality { "saturated" } else { "good" },
+    sha256: checksum(shot.pixels),
+  })
 
-  for work in model.works {
-    Peers.logs.get_or_insert(work.camera.name, []).push(Change {
-      id: "work",
-      start: hour(work.start),
-      end: work.end.map(end => hour(end)),
-      spoils: work.spoils,
-    })
-  }
+  for number in ["-1E-01", "0.3"] { Peers.unquote(shot.id, number) }
+  if shot.fault is :damaged { Peers.bad_data[shot.id] = FakeResponse { body: "noise" } }
+  if shot.fault is :gone { Peers.bad_data[shot.id] = FakeResponse { status: 404 } }
+}
+
+fn log_work(work: Work) {
+  Peers.logs.get_or_insert(work.camera.name, []).push(Change {
+    id: "work",
+    start: hour(work.start),
+    end: work.end.map(end => hour(end)),
+    spoils: work.spoils,
+  })
 }
 
 // Returns the tree's lines in the model's form.
@@ -1708,9 +1720,7 @@ test "the tree and the folder match a plain model" (
   has_preferences: Bool,
 ) {
   set_time_limit(120s)
-  var model = random_model(seed, image_count: 4, has_numbers: has_numbers)
-  if has_preferences { model.preferred = random_preferences(seed, model) }
-  stock_observatory(model)
+  var model = stock_random_model(seed, has_numbers, has_preferences, image_count: 4)
   Peers.ignores_filters = ignores_filters
   images = copy model.shots[..4]
   for image in images { model.draw(image) }
@@ -1743,9 +1753,7 @@ test "a run stops if it may lose one frame fewer than the plain model does" (
   has_preferences: Bool,
 ) {
   set_time_limit(120s)
-  var model = random_model(seed, image_count: 4, has_numbers: has_numbers)
-  if has_preferences { model.preferred = random_preferences(seed, model) }
-  stock_observatory(model)
+  var model = stock_random_model(seed, has_numbers, has_preferences, image_count: 4)
   for image in copy model.shots[..4] { model.draw(image) }
   if model.lost.is_empty() { return }
 
@@ -1807,9 +1815,7 @@ test "a preferred frame is used or named, never both, and no set is the shorter 
   has_numbers: Bool,
 ) {
   set_time_limit(120s)
-  var model = random_model(seed, image_count: 2, has_numbers: has_numbers)
-  model.preferred = random_preferences(seed, model)
-  stock_observatory(model)
+  model = stock_random_model(seed, has_numbers, has_preferences: true, image_count: 2)
   with_tool(rules_file(model), () => {
     plain = run_command("x0 x1 --max-lost 999")
     run = run_command("x0 x1 --max-lost 999{prefer_options(model)}")
@@ -1834,9 +1840,8 @@ test "whichever shots are named as images, the lines before the summary match th
   has_preferences: Bool,
 ) {
   set_time_limit(120s)
-  var model = random_model(seed, image_count: 2, has_numbers: false)
-  if has_preferences { model.preferred = random_preferences(seed, model) }
-  stock_observatory(model)
+  var model =
+    stock_random_model(seed, has_numbers: false, has_preferences: has_preferences, image_count: 2)
   images = picks.map(pick => model.shots[Int(pick) % model.shots.size])
   for image in images { model.draw(image) }
 
@@ -1862,15 +1867,15 @@ test "whenever work is done and frames arrive, no tree crosses it" (
   has_preferences: Bool,
 ) {
   set_time_limit(120s)
-  var model = random_model(seed, image_count: 2, has_numbers: has_numbers)
-  if has_preferences { model.preferred = random_preferences(seed, model) }
+  var model = stock_random_model(seed, has_numbers, has_preferences, image_count: 2)
   now = max(model.shots[0].end, model.shots[1].end)
   spoils: List<Text> = if is_misspelled { ["bias", "Flat"] } else { [] }
   for camera in Camera.all {
-    model.works.push(Work { camera, start: now + 1, end: now + 2, spoils })
+    work = Work { camera, start: now + 1, end: now + 2, spoils }
+    log_work(work)
+    model.works.push(work)
   }
 
-  stock_observatory(model)
   withhold_future(hour(now), after)
   with_tool(rules_file(model), () => {
     run = run_command("x0 x1{prefer_options(model)}")
