@@ -4,17 +4,22 @@ import json
 import tasks
 import time
 import server/scenarios {
-  Behavior, CommandResult, FakeResponse, Peers, check_concurrent, main_host, peer_address,
-  read_file, run_command, set_peer, set_peer_behavior, start_command, wait, write_file,
+  Behavior, CommandResult, FakeResponse, Peers, main_host, peer_address, read_file, run_command,
+  set_peer, set_peer_behavior, start_command, wait, write_file,
 }
 import ./changes { Change }
-import ./exposures { Frame, Name, Settings }
+import ./exposures { Frame, Name }
 import ./model { Camera, Kind, Model, Shot, Work }
 import ./needs { Need }
 import ./numbers { Tolerance }
 import ./observatory { News, Observatory, Outage }
 import ./random_models { random_model, random_preferences }
 import ./samples { change, checksum, frame, hour, pixels }
+import ./scenes/nights {
+  bias, dark, exposure, five_seconds, flat, image_with, night, science, stock_hazy_night,
+  stock_timed_night,
+}
+import ./scenes/results { files_in, files_of, too_many_lost }
 import ./scenes/rule_files {
   Rule, any_two_flats, example_rules, flat_rules, rules_of, scaled_darks, two_flats,
 }
@@ -22,7 +27,8 @@ import ./scenes/rule_files {
 with scenarios
 with Peers = Observatory {}
 
-fn with_tool(rules: [u8], scene: fn()) {
+// Runs the scene with these rules, and with the fake observatory at both addresses.
+pub fn with_tool(rules: [u8], scene: fn()) {
   variables: [Str] = ["ARCHIVE_URL={peer_address("archive")}", "LOG_URL={peer_address("log")}"]
   scenarios.run(main, autostart: false, settings: variables, files: [("rules.json", rules)], scene)
 }
@@ -32,149 +38,6 @@ fn expect_refusal(rules: Str, command: Str, words: Str) {
   scenarios.run(main, autostart: false, files: [("rules.json", rules.bytes)], () => {
     run = run_command(command)
     expect (run.exit_code, run.stdout) == (2, "") and run.stderr.contains(words)
-  })
-}
-
-fn science(id: Str, at: Int) -> Frame { frame(id, "science", at) }
-
-fn flat(id: Str, at: Int) -> Frame { frame(id, "flat", at) }
-
-fn bias(id: Str, at: Int) -> Frame { frame(id, "bias", at) }
-
-// Two images from one night, and all that they need. The flats are from two days before.
-fn night() -> List<Frame> {
-  [
-    science("s1", 2),
-    science("s2", 3),
-    flat("f1", -50),
-    flat("f2", -51),
-    bias("b1", 0),
-    bias("b2", -1),
-    bias("b3", -52),
-    bias("b4", -53),
-  ]
-}
-
-// ## The tree
-
-test "the frames' own needs are followed, and what's shared is drawn once" {
-  Peers.frames = night()
-  expected = """
-    s1  2027-01-05T02:00:00Z
-    ├─ flat: 2 of 2
-    │  ├─ f1  2027-01-02T22:00:00Z
-    │  │  └─ bias: 2 of 2
-    │  │     ├─ b3  2027-01-02T20:00:00Z
-    │  │     └─ b4  2027-01-02T19:00:00Z
-    │  └─ f2  2027-01-02T21:00:00Z
-    │     └─ bias: 2 of 2
-    │        ├─ b3  2027-01-02T20:00:00Z
-    │        └─ b4  2027-01-02T19:00:00Z
-    └─ bias: 2 of 2
-       ├─ b1  2027-01-05T00:00:00Z
-       └─ b2  2027-01-04T23:00:00Z
-
-    s2  2027-01-05T03:00:00Z
-    ├─ flat: 2 of 2
-    │  ├─ f1  2027-01-02T22:00:00Z  (see above)
-    │  └─ f2  2027-01-02T21:00:00Z  (see above)
-    └─ bias: 2 of 2
-       ├─ b1  2027-01-05T00:00:00Z
-       └─ b2  2027-01-04T23:00:00Z
-
-    2 images, 0 incomplete. 6 frames, 6 newly downloaded.
-
-    """
-  with_tool(example_rules, () => {
-    expect run_command("s1 s2 s1") == CommandResult { stdout: expected }
-  })
-}
-
-test "a short set marks everything above it, and names the changes that cut it off" {
-  Peers.frames = night()
-  Peers.logs["wfc"] = [
-    change("E1", -53, ["bias"]),
-    Change { ..change("E2", -9, ["bias"]), summary: "\n" },
-  ]
-  expected = """
-    s1  2027-01-05T02:00:00Z  INCOMPLETE
-    ├─ flat: 2 of 2
-    │  ├─ f1  2027-01-02T22:00:00Z  INCOMPLETE
-    │  │  └─ bias: 1 of 2  INCOMPLETE: WHY
-    │  │     └─ b3  2027-01-02T20:00:00Z
-    │  └─ f2  2027-01-02T21:00:00Z  INCOMPLETE
-    │     └─ bias: 1 of 2  INCOMPLETE: WHY
-    │        └─ b3  2027-01-02T20:00:00Z
-    └─ bias: 2 of 2
-       ├─ b1  2027-01-05T00:00:00Z
-       └─ b2  2027-01-04T23:00:00Z
-
-    1 image, 1 incomplete. 5 frames, 5 newly downloaded.
-
-    """
-  why = "too few within 3 days, others are cut off by E1 (maintenance), E2 (\u{fffd})"
-  with_tool(example_rules, () => {
-    expect run_command("s1") == CommandResult { exit_code: 1, stdout: expected.replace("WHY", why) }
-  })
-}
-
-test "an image that can't be matched is incomplete, and the others go on" {
-  Peers.frames = [
-    frame("arc", "arc", 0),
-    Frame { ..science("bare", 0), settings: Settings {} },
-    flat("f", 1),
-  ]
-  expected = """
-    unknown  INCOMPLETE: not in the archive
-
-    arc  INCOMPLETE: no rules for arc from wfc
-
-    bare  2027-01-05T00:00:00Z  INCOMPLETE
-    └─ flat: 0 of 2  INCOMPLETE: bare has no setting filter
-
-    f  2027-01-05T01:00:00Z
-
-    f was taken as an image, but its kind is flat. To prefer it, write --prefer f.
-    4 images, 3 incomplete. 0 frames, 0 newly downloaded.
-
-    """
-  with_tool(flat_rules, () => {
-    expect run_command("unknown arc bare f") == CommandResult { exit_code: 1, stdout: expected }
-  })
-}
-
-// ## Several instruments
-
-// Both instruments have a flat on each side of their image, and were cleaned on opposite sides.
-test "each image gets its own instrument's frames, rules and log, in either order" {
-  rules = `
-    {"wfc": {"science": [{"kind": "flat", "count": 1, "same": [], "max_days": 1}], "flat": []},
-     "ir cam": {"science": [{"kind": "flat", "count": 2, "same": [], "max_days": 2}], "flat": []}}
-    `
-  infrared = [science("ir", 0), flat("ir-early", -3), flat("ir-late", 2), flat("ir-far", -40)]
-  Peers.frames = [science("w", 0), flat("w-early", -2), flat("w-late", 3)]
-  Peers.frames.extend(infrared.map(each => Frame { ..each, instrument: "ir cam" }))
-  Peers.logs["wfc"] = [change("E1", -1)]
-  Peers.logs["ir cam"] = [change("E2", 1)]
-  wide_tree = """
-    w  2027-01-05T00:00:00Z
-    └─ flat: 1 of 1
-       └─ w-late  2027-01-05T03:00:00Z
-
-    """
-  infrared_tree = """
-    ir  2027-01-05T00:00:00Z
-    └─ flat: 2 of 2
-       ├─ ir-early  2027-01-04T21:00:00Z
-       └─ ir-far  2027-01-03T08:00:00Z
-
-    """
-  (images, trees) =
-    each(("w ir", "{wide_tree}\n{infrared_tree}"), ("ir w", "{infrared_tree}\n{wide_tree}"))
-  with_tool(rules, () => {
-    expect run_command(images) == CommandResult {
-      stdout: "{trees}\n2 images, 0 incomplete. 3 frames, 3 newly downloaded.\n",
-    }
   })
 }
 
@@ -240,17 +103,6 @@ test "the search stops at the ends of the calendar" {
 // ## Downloading
 
 const night_frames: List<Text> = ["b1", "b2", "b3", "b4", "f1", "f2"]
-
-// Returns the name and the contents of every file in the folder.
-fn files_in(folder: Str) -> List<(Text, Text)> {
-  var paths = List<Text>()
-  main_host().edit_disk(disk => paths = disk.files.keys())
-  paths.sorted().filter_map(path => {
-    (copy try path.strip_prefix("{folder}/"), read_file(path) else panic("it was just listed"))
-  })
-}
-
-fn files_of(ids: [Text]) -> List<(Text, Text)> { ids.map(id => ("{id}.fits", pixels(id))) }
 
 test "a frame that serves many is downloaded and stored once" {
   Peers.frames = night()
@@ -449,8 +301,6 @@ test "whatever fails, no frame is crossed or half saved, and the next run finish
 
 // ## Kinds that the rules don't list
 
-fn five_seconds(frame: Frame) -> Frame { Frame { ..frame, end: frame.start + 5s } }
-
 // The nearest flat is from before E1.
 fn stock_cleaned_night(take spoils: List<Text>) {
   frames = [science("s", 0), flat("before", -3), flat("f1", 5), flat("f2", 6)]
@@ -573,20 +423,6 @@ test "an unlisted kind is named, even if only one reading of the log has it" {
 
 // ## Settings that are numbers
 
-// An exposure of five seconds, with settings such as "temp=-100 gain=2".
-fn exposure(id: Str, kind: Str, start: Moment, settings: Str) -> Frame {
-  pairs = settings.words().map(word => {
-    (name, some(value)) = word.cut('=') else panic("a setting has a value")
-    (copy name, copy value)
-  })
-
-  Frame { ..frame(id, kind, 0), start, end: start + 5s, settings: samples.settings(pairs) }
-}
-
-fn image_with(settings: Str) -> Frame { exposure("s", "science", hour(0), settings) }
-
-fn dark(id: Str, at: Int, settings: Str) -> Frame { exposure(id, "dark", hour(at), settings) }
-
 fn stock_cooled_night(image_settings: Str) {
   Peers.frames = [
     image_with(image_settings),
@@ -647,19 +483,6 @@ test "a missing `same` setting is named, or else the first by bytes that has no 
   with_tool(rules_of([Rule { ..scaled_darks, same: ["zone"], within }]), () => {
     expect short_set_line() == "└─ dark: 0 of 2  INCOMPLETE: s has {reason}"
   })
-}
-
-fn stock_timed_night() {
-  Peers.frames = [
-    image_with("exptime=120"),
-    exposure("short1", "dark", hour(0) + 10m, "exptime=60"),
-    exposure("short2", "dark", hour(0) + 20m, "exptime=60"),
-    exposure("own1", "dark", hour(0) + 30m, "exptime=120"),
-    dark("long1", 1, "exptime=600"),
-    dark("long2", 2, "exptime=600"),
-    dark("mid1", 72, "exptime=300.0"),
-    dark("mid2", 96, "exptime=300"),
-  ]
 }
 
 test "a set takes the smallest value that has enough frames, though a larger one's are nearer" {
@@ -792,20 +615,6 @@ test "an abandoned frame isn't counted, and its own needs aren't met, unless ano
 // ## Preferred frames
 
 const one_bias_for_a_flat = Rule { target: "flat", kind: "bias", count: 1, max_days: 1 }
-
-// The flat d is from beyond the rule's seven days.
-fn stock_hazy_night() {
-  Peers.frames = [
-    science("s", 0),
-    flat("a", 1),
-    flat("b", 2),
-    flat("c", 3 * 24),
-    flat("d", 10 * 24),
-    frame("g", "flat", 3, filter: "g"),
-    Frame { ..bias("x", 4), settings: Settings {} },
-    Frame { ..bias("y", 5), settings: Settings {} },
-  ].map(each => five_seconds(each))
-}
 
 // Neither address is set, so identifiers that are accepted get as far as that.
 test "--prefer takes an identifier, any number of times" {
@@ -1088,14 +897,6 @@ test "a null list of changes stops the run, with no advice for a programmer" {
 }
 
 // ## The limit on lost frames
-
-fn too_many_lost(limit: Int) -> CommandResult {
-  CommandResult {
-    exit_code: 3,
-    stderr: "calframes: too many frames are gone or damaged (--max-lost is {limit}), "
-      + "so the archive's downloads may be down\n",
-  }
-}
 
 // The nearest flats, from g01 on, have no data.
 fn stock_lossy_night(lost_count: Int) {
