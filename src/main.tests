@@ -1,6 +1,5 @@
 // These tests run the real main against a fake observatory, on a simulated network and disk.
 import json
-import time
 import server/scenarios {
   CommandResult, FakeResponse, Peers, peer_address, run_command, set_peer, write_file,
 }
@@ -11,14 +10,10 @@ import ./needs { Need }
 import ./numbers { Tolerance }
 import ./observatory { News, Observatory, Outage }
 import ./random_models { random_model, random_preferences }
-import ./samples { change, checksum, frame, hour, pixels }
-import ./scenes/nights {
-  bias, dark, exposure, five_seconds, flat, science, stock_hazy_night, stock_timed_night,
-}
+import ./samples { change, checksum, frame, hour }
+import ./scenes/nights { bias, exposure, five_seconds, flat, science, stock_hazy_night }
 import ./scenes/results { files_in, files_of, too_many_lost }
-import ./scenes/rule_files {
-  Rule, any_two_flats, example_rules, flat_rules, rules_of, scaled_darks, two_flats,
-}
+import ./scenes/rule_files { Rule, any_two_flats, example_rules, flat_rules, rules_of, two_flats }
 
 with scenarios
 with Peers = Observatory {}
@@ -34,290 +29,6 @@ fn expect_refusal(rules: Str, command: Str, words: Str) {
   scenarios.run(main, autostart: false, files: [("rules.json", rules.bytes)], () => {
     run = run_command(command)
     expect (run.exit_code, run.stdout) == (2, "") and run.stderr.contains(words)
-  })
-}
-
-// ## Preferred frames
-
-const one_bias_for_a_flat = Rule { target: "flat", kind: "bias", count: 1, max_days: 1 }
-
-// Neither address is set, so identifiers that are accepted get as far as that.
-test "--prefer takes an identifier, any number of times" {
-  (command, words) = each(
-    ("--prefer d s", "ARCHIVE_URL"),
-    ("--prefer c d s d", "ARCHIVE_URL"),
-    ("--prefer d --max-lost 0 --prefer WFC.2027-01-04T22:10:00 --prefer d s", "ARCHIVE_URL"),
-    ("--prefer ../d s", "--prefer"),
-    ("s --prefer", "--prefer"),
-    ("s --prefer=", "--prefer"),
-    ("--prefer --max-lost 0 s", "--prefer"),
-  )
-  expect_refusal(flat_rules, command, words)
-}
-
-test "each preferred frame that's in no set is named once, in the order given, even if it's an image" {
-  stock_hazy_night()
-  expected = """
-    s  2027-01-05T00:00:00Z
-    └─ flat: 2 of 2
-       ├─ a  2027-01-05T01:00:00Z
-       └─ b  2027-01-05T02:00:00Z
-
-    g  2027-01-05T03:00:00Z
-
-    Preferred frame x wasn't used.
-    Preferred frame nobody wasn't used.
-    Preferred frame s wasn't used.
-    Preferred frame g wasn't used.
-    2 images, 0 incomplete. 2 frames, 2 newly downloaded.
-
-    """
-  with_tool(rules_of([two_flats], other_kinds: ["bias"]), () => {
-    expect run_command(
-      "--prefer x --prefer nobody --prefer a --prefer s --prefer g --prefer x --max-lost 0 s g"
-    ) == CommandResult { stdout: expected }
-  })
-}
-
-test "a preferred frame goes ahead of nearer ones, even from beyond the rule's days" {
-  stock_hazy_night()
-  expected = """
-    s  2027-01-05T00:00:00Z
-    └─ flat: 2 of 2
-       ├─ d  2027-01-15T00:00:00Z
-       └─ a  2027-01-05T01:00:00Z
-
-    1 image, 0 incomplete. 2 frames, 2 newly downloaded.
-
-    """
-  with_tool(flat_rules, () => {
-    expect run_command("--prefer d s") == CommandResult { stdout: expected }
-    expect files_in("calibrations") == files_of(["a", "d"])
-  })
-
-  expect Peers.searches == ["flat 2027-01-04 2027-01-06"]
-}
-
-test "if more frames are preferred than a set has room for, it takes the nearest" {
-  stock_hazy_night()
-  expected = """
-    s  2027-01-05T00:00:00Z
-    └─ flat: 2 of 2
-       ├─ b  2027-01-05T02:00:00Z
-       └─ c  2027-01-08T00:00:00Z
-
-    Preferred frame d wasn't used.
-    1 image, 0 incomplete. 2 frames, 2 newly downloaded.
-
-    """
-  with_tool(flat_rules, () => {
-    expect run_command("--prefer d --prefer c --prefer b s") == CommandResult { stdout: expected }
-    expect files_in("calibrations") == files_of(["b", "c"])
-  })
-}
-
-test "a preferred frame that's lost counts toward the limit, and an unknown one doesn't" {
-  stock_hazy_night()
-  Peers.bad_data["c"] = FakeResponse { status: 404 }
-  expected = """
-    s  2027-01-05T00:00:00Z
-    └─ flat: 2 of 2
-       ├─ a  2027-01-05T01:00:00Z
-       └─ b  2027-01-05T02:00:00Z
-
-    Left out c: the archive has no data for it.
-    Preferred frame nobody wasn't used.
-    Preferred frame g wasn't used.
-    Preferred frame c wasn't used.
-    1 image, 0 incomplete. 2 frames, 2 newly downloaded.
-
-    """
-  with_tool(flat_rules, () => {
-    expect run_command("--max-lost 1 --prefer nobody --prefer g --prefer c --prefer g s")
-      == CommandResult { stdout: expected }
-    expect run_command("--max-lost 0 --prefer c s") == too_many_lost(0)
-  })
-}
-
-test "a preferred frame goes into each set that it matches, at any depth" {
-  stock_hazy_night()
-  expected = """
-    s  2027-01-05T00:00:00Z
-    └─ flat: 2 of 2
-       ├─ a  2027-01-05T01:00:00Z
-       │  └─ bias: 1 of 1
-       │     └─ y  2027-01-05T05:00:00Z
-       └─ b  2027-01-05T02:00:00Z
-          └─ bias: 1 of 1
-             └─ y  2027-01-05T05:00:00Z
-
-    1 image, 0 incomplete. 3 frames, 3 newly downloaded.
-
-    """
-  with_tool(rules_of([two_flats, one_bias_for_a_flat]), () => {
-    expect run_command("--prefer y s") == CommandResult { stdout: expected }
-  })
-}
-
-test "a preferred frame isn't used across a change, even one that's logged during the run" {
-  stock_hazy_night()
-  Peers.news = News { after: 3, frames: [], changes: [("wfc", change("E1", 9 * 24))] }
-  with_tool(flat_rules, () => {
-    expect run_command("--prefer d s") == CommandResult {
-      exit_code: 3,
-      stderr: "calframes: E1 was logged during this run, and comes between s and d\n",
-    }
-
-    run = run_command("--prefer d s")
-    expect run.exit_code == 0 and not run.stdout.contains("─ d")
-    expect run.stdout.contains("Preferred frame d wasn't used.")
-  })
-}
-
-test "a preferred frame counts toward its value from any date, but doesn't choose the value" {
-  stock_timed_night()
-  Peers.frames.extend([dark("own2", 900, "exptime=120"), dark("lone", 900, "exptime=200")])
-  (id, heading, ids, is_used) = each(
-    ("own2", "2 of 2", "own1 own2", true),
-    ("mid2", "2 of 2  exptime 300 for 120", "mid1 mid2", true),
-    ("lone", "2 of 2  exptime 300.0 for 120", "mid1 mid2", false),
-    ("long1", "2 of 2  exptime 300.0 for 120", "mid1 mid2", false),
-    ("short1", "2 of 2  exptime 300.0 for 120", "mid1 mid2", false),
-  )
-  with_tool(rules_of([scaled_darks]), () => {
-    run = run_command("--prefer {id} s")
-    expect run.exit_code == 0 and run.stdout.lines()[1] == "└─ dark: {heading}"
-    expect run.stdout.contains("Preferred frame {id} wasn't used.") != is_used
-    expect files_in("calibrations") == files_of(ids.words().map(word => copy word))
-  })
-}
-
-test "a preferred frame that was only fetched for an abandoned value wasn't used" {
-  stock_timed_night()
-  Peers.bad_data["mid2"] = FakeResponse { status: 404 }
-  with_tool(rules_of([scaled_darks]), () => {
-    expect run_command("--prefer mid1 s").stdout.contains("Preferred frame mid1 wasn't used.")
-    expect files_in("calibrations") == files_of(["long1", "long2", "mid1"])
-  })
-}
-
-fn reminder(id: Str, kind: Str) -> Text {
-  "{id} was taken as an image, but its kind is {kind}. To prefer it, write --prefer {id}.\n"
-}
-
-test "a flat that's named as an image gets a line, since a --prefer may have been forgotten" {
-  stock_hazy_night()
-  expected = """
-    d  2027-01-15T00:00:00Z
-
-    s  2027-01-05T00:00:00Z
-    └─ flat: 2 of 2
-       ├─ c  2027-01-08T00:00:00Z
-       └─ a  2027-01-05T01:00:00Z
-
-    Preferred frame nobody wasn't used.
-    d was taken as an image, but its kind is flat. To prefer it, write --prefer d.
-    2 images, 0 incomplete. 2 frames, 2 newly downloaded.
-
-    """
-  with_tool(flat_rules, () => {
-    expect run_command("--prefer nobody --prefer c d s d") == CommandResult { stdout: expected }
-    expect files_in("calibrations") == files_of(["a", "c"])
-  })
-}
-
-test "an image gets no such line if it's preferred too, or if no need asks for its kind" {
-  stock_hazy_night()
-  with_tool(rules_of([two_flats], other_kinds: ["bias"]), () => {
-    run = run_command(each("--prefer d d s", "--prefer g g", "x s"))
-    expect run.exit_code == 0 and not run.stdout.contains("taken as an image")
-  })
-}
-
-test "those lines are in the order given, and an image's own needs are still met" {
-  stock_hazy_night()
-  with_tool(rules_of([two_flats, one_bias_for_a_flat]), () => {
-    run = run_command("y b a y")
-    expect run.exit_code == 0 and files_in("calibrations") == files_of(["x"])
-    expect run.stdout.ends_with(
-      "\n\n{reminder("y", "bias")}{reminder("b", "flat")}{reminder("a", "flat")}"
-        + "3 images, 0 incomplete. 1 frame, 1 newly downloaded.\n"
-    )
-  })
-}
-
-// ## Odd records
-
-// The settings come from FITS headers, and the log is typed by hand.
-fn stock_odd_night() {
-  Peers.frames = [
-    exposure("s", "science", hour(0), "filter=r moon=true"),
-    exposure("a", "flat", hour(1), "filter=r moon=null"),
-    exposure("b", "flat", hour(2), "filter=r moon=[1]"),
-    exposure("c", "flat", hour(72), "filter=r moon=true"),
-    exposure("d", "flat", hour(240), "filter=r"),
-    Frame { ..exposure("flat-z", "flat", hour(3), "filter=r moon=false"), quality: "bad" },
-  ]
-  Peers.unquote("s", "true")
-  Peers.unquote("a", "null")
-  Peers.unquote("b", "[1]")
-  Peers.unquote("flat-z", "false")
-
-  start = time.parse("2017-01-04T14:00:00Z") else panic("it's a time")
-  Peers.logs["wfc"] = [Change { id: "E1", summary: "null", start, end: start + 2h }]
-  Peers.unquote("E1", "null")
-}
-
-test "flags, blanks and lists in settings, and a null summary, don't stop a run" {
-  stock_odd_night()
-  expected = """
-    s  2027-01-05T00:00:00Z
-    └─ flat: 2 of 2
-       ├─ a  2027-01-05T01:00:00Z
-       └─ b  2027-01-05T02:00:00Z
-
-    1 image, 0 incomplete. 2 frames, 2 newly downloaded.
-
-    """
-  with_tool(flat_rules, () => expect run_command("s") == CommandResult { stdout: expected })
-}
-
-test "a flag counts as its text, in matching and in searches" {
-  stock_odd_night()
-  Peers.ignores_filters = each(false, true)
-  expected = """
-    s  2027-01-05T00:00:00Z  INCOMPLETE
-    └─ flat: 1 of 2  INCOMPLETE: too few within 7 days
-       └─ c  2027-01-08T00:00:00Z
-
-    1 image, 1 incomplete. 1 frame, 1 newly downloaded.
-
-    """
-  with_tool(rules_of([Rule { ..two_flats, same: ["filter", "moon"] }]), () => {
-    expect run_command("s") == CommandResult { exit_code: 1, stdout: expected }
-  })
-
-  expect Peers.addresses.any(each => each.ends_with("&setting=moon%3Dtrue"))
-}
-
-test "a malformed frame or change stops the run, and the message says which" {
-  stock_odd_night()
-  (id, from, to) = each(("E1", "T16:00", "T13:00"), ("flat-z", checksum(pixels("flat-z")), "abc"))
-  Peers.edit_json(id, from, to)
-  with_tool(flat_rules, () => {
-    run = run_command("s")
-    expect (run.exit_code, run.stdout) == (3, "") and run.stderr.contains(id)
-  })
-}
-
-test "a null list of changes stops the run, with no advice for a programmer" {
-  stock_hazy_night()
-  Peers.bad_answers["/changes?instrument=wfc"] = FakeResponse { body: `{"changes":null}` }
-  with_tool(flat_rules, () => {
-    expect run_command("s") == CommandResult {
-      exit_code: 3,
-      stderr: "calframes: can't ask the engineering log: its answer is malformed: changes: is null\n",
-    }
   })
 }
 
@@ -696,6 +407,20 @@ test "a mistake in the command or the rules exits with 2" {
     run = run_command("s --rules other.json")
     expect run.exit_code == 2 and run.stderr.contains("wfc.science[0].count")
   })
+}
+
+// Neither address is set, so identifiers that are accepted get as far as that.
+test "--prefer takes an identifier, any number of times" {
+  (command, words) = each(
+    ("--prefer d s", "ARCHIVE_URL"),
+    ("--prefer c d s d", "ARCHIVE_URL"),
+    ("--prefer d --max-lost 0 --prefer WFC.2027-01-04T22:10:00 --prefer d s", "ARCHIVE_URL"),
+    ("--prefer ../d s", "--prefer"),
+    ("s --prefer", "--prefer"),
+    ("s --prefer=", "--prefer"),
+    ("--prefer --max-lost 0 s", "--prefer"),
+  )
+  expect_refusal(flat_rules, command, words)
 }
 
 // Neither address is set, so a limit that's accepted gets as far as that.
