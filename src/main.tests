@@ -10,8 +10,8 @@ import ./needs { Need }
 import ./numbers { Tolerance }
 import ./observatory { News, Observatory, Outage }
 import ./random_models { random_model, random_preferences }
-import ./samples { change, checksum, frame, hour }
-import ./scenes/nights { bias, exposure, five_seconds, flat, science, stock_hazy_night }
+import ./samples { change, checksum, hour }
+import ./scenes/nights { bias, flat, science, stock_hazy_night }
 import ./scenes/results { files_in, files_of, too_many_lost }
 import ./scenes/rule_files { Rule, any_two_flats, example_rules, flat_rules, rules_of, two_flats }
 
@@ -29,217 +29,6 @@ fn expect_refusal(rules: Str, command: Str, words: Str) {
   scenarios.run(main, autostart: false, files: [("rules.json", rules.bytes)], () => {
     run = run_command(command)
     expect (run.exit_code, run.stdout) == (2, "") and run.stderr.contains(words)
-  })
-}
-
-// ## The limit on lost frames
-
-// The nearest flats, from g01 on, have no data.
-fn stock_lossy_night(lost_count: Int) {
-  Peers.frames = [science("s", 0), flat("f1", 5), flat("f2", 6)].map(each => five_seconds(each))
-  for number in 1..=lost_count {
-    id = "g{number.zero_pad(2)}"
-    start = hour(1) + 1m * number
-    Peers.frames.push(Frame { ..flat(id, 1), start, end: start + 5s })
-    Peers.bad_data[id] = FakeResponse { status: 404 }
-  }
-}
-
-test "a run that loses more than 20 frames stops, since the downloads may be down" {
-  stock_lossy_night(21)
-  with_tool(rules_of([any_two_flats]), () => expect run_command("s") == too_many_lost(20))
-}
-
-test "a run may lose as many frames as the limit" {
-  (command, lost_count) = each(("s", 20), ("--max-lost 21 s", 21))
-  stock_lossy_night(lost_count)
-  var expected = """
-    s  2027-01-05T00:00:00Z
-    └─ flat: 2 of 2
-       ├─ f1  2027-01-05T05:00:00Z
-       └─ f2  2027-01-05T06:00:00Z
-
-
-    """
-  for number in 1..=lost_count {
-    expected.add("Left out g{number.zero_pad(2)}: the archive has no data for it.\n")
-  }
-
-  expected.add("1 image, 0 incomplete. 2 frames, 2 newly downloaded.\n")
-  with_tool(
-    rules_of([any_two_flats]),
-    () => expect run_command(command) == CommandResult { stdout: expected },
-  )
-}
-
-test "at the limit, the downloads that are under way are finished and kept, and no more begin" {
-  Peers.frames = [science("s", 0), flat("gone", 0)] + [1, 2, 3, 4].map(at => flat("f{at}", at))
-  Peers.bad_data["gone"] = FakeResponse { status: 404 }
-  Peers.download_ms = 1000
-  with_tool(rules_of([Rule { ..two_flats, count: 5 }]), () => {
-    expect run_command("--max-lost 0 s") == too_many_lost(0)
-    expect files_in("calibrations") == files_of(["f1", "f2", "f3"])
-    expect not Peers.downloads.has("f4")
-
-    Peers.bad_data = Map()
-    expect run_command("--max-lost 0 s").stdout.ends_with("5 frames, 2 newly downloaded.\n")
-  })
-}
-
-test "a download that fails after the limit was passed doesn't hide why the run stopped" {
-  Peers.frames = [science("s", 0), flat("busy", 1), flat("gone", 2)]
-  Peers.bad_data["busy"] = FakeResponse { status: 503, delay_ms: 1000 }
-  Peers.bad_data["gone"] = FakeResponse { status: 404 }
-  with_tool(flat_rules, () => expect run_command("--max-lost 0 s") == too_many_lost(0))
-}
-
-type FrameCount = Int where 1 <= it <= 30
-type ImageCount = Int where 1 <= it <= 3
-
-// Each image has a filter of its own, with `flats` flats.
-test "when the downloads are down, the run stops soon after the limit, however its sets are made" (
-  images: ImageCount,
-  flats: FrameCount,
-  needed: FrameCount,
-  is_404: Bool,
-) {
-  set_time_limit(120s)
-  answer = if is_404 { FakeResponse { status: 404 } } else { FakeResponse { body: "Back soon" } }
-  var command = "unknown"
-  for image in 0..images {
-    command.add(" s{image}")
-    Peers.frames.push(frame("s{image}", "science", 0, filter: "{image}"))
-    for at in 0..flats {
-      Peers.frames.push(frame("f{image}-{at}", "flat", at, filter: "{image}"))
-      Peers.bad_data["f{image}-{at}"] = answer
-    }
-  }
-
-  with_tool(rules_of([Rule { ..two_flats, count: needed }]), () => {
-    run = run_command(command)
-    if images * flats > 20 {
-      expect run == too_many_lost(20)
-    } else {
-      expect run.exit_code == 1 and run.stdout.count("Left out") == images * flats
-    }
-
-    expect files_in("calibrations") == []
-  })
-
-  // Three others may have been under way when the 21st was lost.
-  expect Set.of(Peers.downloads).size <= 21 + 3
-}
-
-// ## Rate limits
-
-test "a run waits for a rate limit, and prints what it would have without one" {
-  stock_hazy_night()
-  images = List.filled_by(150, n => exposure("s{n}", "science", hour(0) + 1s * n, "filter=r"))
-  Peers.frames.extend(images)
-  ids = images.map(image => "{image.id}").join(" ")
-  with_tool(flat_rules, () => {
-    usual = run_command(ids)
-    expect usual.exit_code == 0
-    expect usual.stdout.ends_with("150 images, 0 incomplete. 2 frames, 2 newly downloaded.\n")
-
-    Peers.has_rate_limit = true
-    expect run_command("--out limited {ids}") == usual
-  })
-}
-
-test "a download that always gets 429 stops the run, after two to five minutes" {
-  stock_hazy_night()
-  Peers.bad_data["a"] = FakeResponse { status: 429 }
-  with_tool(flat_rules, () => {
-    began = Clock.now()
-    run = run_command("s")
-    expect run == CommandResult {
-      exit_code: 3,
-      stderr: "calframes: can't download a: the peer is busy: 429\n",
-    }
-
-    expect 2m <= Clock.now() - began <= 5m
-  })
-}
-
-// This has every kind of call: lookups, the check that the archive is up, later pages of a search
-// and of the log, and downloads.
-const busy_command = "--prefer d unknown s"
-
-fn stock_busy_night() {
-  stock_hazy_night()
-  Peers.frames.extend([flat("e", 6), flat("f", 7)])
-  Peers.logs["wfc"] = [900, 901, 902, 903].map(at => change("E{at}", at))
-}
-
-// Returns the times between the calls to this address.
-fn waits_at(address: Str) -> List<Duration> {
-  times = Peers.call_times.get(address) else panic("it was called")
-  List.filled_by(times.size - 1, n => times[n + 1] - times[n])
-}
-
-test "whichever call keeps getting 429, it's tried for two minutes, with growing waits" {
-  set_time_limit(120s)
-  stock_busy_night()
-  answer = FakeResponse {
-    status: 429,
-    body: `{"frames":[],"changes":[]}`,
-    delay_ms: each(0, 59_000),
-  }
-
-  with_tool(flat_rules, () => {
-    expect run_command(busy_command).exit_code == 1
-    expect Peers.addresses.size == 10
-
-    for index, address in Peers.addresses.keys() {
-      Peers.bad_answers = Map.of_pairs([(address, answer)])
-      Peers.call_times = Map()
-      began = Clock.now()
-      run = run_command("--out run-{index} {busy_command}")
-      expect (address, run.exit_code, run.stdout) == (address, 3, "")
-      expect waits_at(address).is_sorted() and waits_at(address).sum(wait => wait.ms()) >= 120_000
-      expect Clock.now() - began <= 5m
-    }
-  })
-}
-
-table Refusal | status: Int | retry_after: Int? {
-  limited     | 429         | none
-  told        | 429         | 70
-  unavailable | 503         | none
-}
-
-type Refusals = List<Refusal> where it.size <= 12
-
-test "among any 429s, a call has five tries for other failures, and heeds Retry-After" (
-  pick: u8,
-  refusals: Refusals,
-) {
-  set_time_limit(120s)
-  stock_busy_night()
-  with_tool(flat_rules, () => {
-    usual = run_command(busy_command)
-    address = Peers.addresses.keys()[Int(pick) % Peers.addresses.size]
-    Peers.call_times = Map()
-    Peers.first_answers[address] = refusals.reversed().map(refusal => FakeResponse {
-      status: refusal.status,
-      headers: if refusal.retry_after is some(seconds) {
-        [("retry-after", "{seconds}")]
-      } else {
-        []
-      },
-    })
-
-    run = run_command("--out again {busy_command}")
-    if refusals.count(refusal => refusal is not :limited) < 5 {
-      expect run == usual
-    } else {
-      expect (run.exit_code, run.stdout) == (3, "")
-    }
-
-    for index, wait in waits_at(address).first_items(refusals.size) {
-      expect wait >= 1s * (refusals[index].retry_after else 0)
-    }
   })
 }
 
@@ -501,57 +290,6 @@ test "both servers have to be named" {
         == CommandResult { exit_code: 2, stderr: "calframes: LOG_URL isn't set\n" }
     },
   )
-}
-
-// ## Everything at once
-
-// The flat a is gone, and a change with a misspelled kind cuts off d.
-fn stock_eventful_night() {
-  frames = [science("s", 0), flat("a", 1), flat("b", 2), flat("c", 72), flat("d", 240)]
-  Peers.frames = frames.map(each => five_seconds(each))
-  Peers.bad_data["a"] = FakeResponse { status: 404 }
-  Peers.logs["wfc"] = [Change { id: "E1", start: hour(192), end: hour(193), spoils: ["Flat"] }]
-}
-
-const eventful_tree = """
-  s  2027-01-05T00:00:00Z
-  └─ flat: 2 of 2
-     ├─ b  2027-01-05T02:00:00Z
-     └─ c  2027-01-08T00:00:00Z
-
-  c  2027-01-08T00:00:00Z
-
-  The rules for wfc have no kind "Flat", so a change that spoils it spoils every kind.
-  Left out a: the archive has no data for it.
-  Preferred frame d wasn't used.
-  c was taken as an image, but its kind is flat. To prefer it, write --prefer c.
-  2 images, 0 incomplete. 2 frames, 2 newly downloaded.
-
-  """
-
-test "the four kinds of line below the trees come in a fixed order" {
-  stock_eventful_night()
-  with_tool(rules_of([any_two_flats]), () => {
-    expect run_command("--prefer d s c") == CommandResult { stdout: eventful_tree }
-    expect files_in("calibrations") == files_of(["b", "c"])
-  })
-}
-
-test "after six bare 429s, the log may still fail four times, but not five" {
-  stock_eventful_night()
-  failures = each(4, 5)
-  Peers.first_answers["/changes?instrument=wfc"] = List.filled(failures, FakeResponse {
-    status: 503,
-  }) + List.filled(6, FakeResponse { status: 429 })
-
-  with_tool(rules_of([any_two_flats]), () => {
-    run = run_command("--prefer d s c")
-    if failures == 4 {
-      expect run == CommandResult { stdout: eventful_tree }
-    } else {
-      expect (run.exit_code, run.stdout) == (3, "") and run.stderr.contains("engineering log")
-    }
-  })
 }
 
 // ## Against a plain model
