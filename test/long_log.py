@@ -1,29 +1,18 @@
-#!/usr/bin/env python3
+#!/usr/bin/env -S python3 -B
 # The night after a repair, a year of biases is cut off, and each image's search goes all the way
 # back. That should take about as long with any long engineering log as with the repair alone.
-import datetime
-import json
-import os
-import pathlib
-import resource
-import subprocess
-import sys
-
-sys.dont_write_bytecode = True
-sys.path.insert(0, str(pathlib.Path(__file__).resolve().parent.parent / "example"))
-from observatory import Observatory
+import harness
 
 
 def at(hours):
-    moment = datetime.datetime(2027, 1, 1) + datetime.timedelta(hours=hours)
-    return moment.strftime("%Y-%m-%dT%H:%M:%SZ")
+    return harness.timestamp("2027-01-01", hours=hours)
 
 
 def change(hours, kind):
     return {"id": f"E{hours}", "start": at(hours), "end": at(hours), "spoils": [kind]}
 
 
-server = Observatory(int(os.environ["PORT"]))
+server = harness.serve()
 for hours in range(-365 * 24, -2):
     server.add(f"bias{hours}", "bias", at(hours))
 images = [f"image-{n}" for n in range(100)]
@@ -31,17 +20,14 @@ for id in images:
     server.add(id, "science", at(0))
 
 need = {"kind": "bias", "count": 10, "same": [], "max_days": 365}
-pathlib.Path("rules.json").write_text(json.dumps({"wfc": {"science": [need], "bias": [], "flat": []}}))
+harness.write_rules({"wfc": {"science": [need], "bias": [], "flat": []}})
 
 
-# It counts the program's own time, so that a busy machine makes little difference.
 def seconds_with(log):
     server.changes = log
-    settings = {**os.environ, "ARCHIVE_URL": os.environ["URL"], "LOG_URL": os.environ["URL"]}
-    before = resource.getrusage(resource.RUSAGE_CHILDREN).ru_utime
-    result = subprocess.run([os.environ["PROGRAM"], *images], env=settings, capture_output=True, text=True)
+    result = harness.run(*images)
     assert result.stdout.endswith("100 images, 100 incomplete. 0 frames, 0 newly downloaded.\n"), result
-    return resource.getrusage(resource.RUSAGE_CHILDREN).ru_utime - before
+    return result.user_seconds
 
 
 repair = [change(-1, "bias")]

@@ -1,25 +1,17 @@
-#!/usr/bin/env python3
+#!/usr/bin/env -S python3 -B
 # Runs the built program on a season of 720 images and a year of darks, whose settings are written in
 # many ways. It checks each set against one that's worked out here, with Python's exact fractions.
 # Then it does so again, with 2,000 of the darks preferred.
 import collections
-import datetime
 import fractions
-import json
-import os
 import pathlib
 import random
-import subprocess
-import sys
-import time
 
-sys.dont_write_bytecode = True
-sys.path.insert(0, str(pathlib.Path(__file__).resolve().parent.parent / "example"))
-from observatory import Observatory
+import harness
 
 COUNT, MAX_DAYS, TOLERANCE = 5, 30, "0.3"
 rng = random.Random(1)
-server = Observatory(int(os.environ["PORT"]))
+server = harness.serve()
 Exposure = collections.namedtuple("Exposure", "id hours exptime temp")
 
 
@@ -28,9 +20,8 @@ def spell(tenths):
 
 
 def add(id, kind, hours, exptime):
-    start = datetime.datetime(2026, 1, 1) + datetime.timedelta(hours=hours)
     temp = spell(rng.randrange(-1030, -970))
-    server.add(id, kind, start.strftime("%Y-%m-%dT%H:%M:%SZ"), exptime=exptime, temp=temp)
+    server.add(id, kind, harness.timestamp("2026-01-01", hours=hours), exptime=exptime, temp=temp)
     return Exposure(id, hours, fractions.Fraction(str(exptime)), fractions.Fraction(str(temp)))
 
 
@@ -44,7 +35,7 @@ images = [add(f"image{n}", "science", 12 * n, spell(rng.choice(usual + [450, 950
 
 need = {"kind": "dark", "count": COUNT, "same": ["binning"], "max_days": MAX_DAYS}
 need |= {"within": {"temp": float(TOLERANCE)}, "at_least": "exptime"}
-pathlib.Path("rules.json").write_text(json.dumps({"wfc": {"science": [need], "dark": []}}))
+harness.write_rules({"wfc": {"science": [need], "dark": []}})
 
 
 def best_set(image, preferred):
@@ -63,13 +54,10 @@ def written(exposure):
 
 
 def check(out, preferred):
-    settings = {**os.environ, "ARCHIVE_URL": os.environ["URL"], "LOG_URL": os.environ["URL"]}
     options = ["--out", out, *(f"--prefer={id}" for id in preferred)]
-    command = [os.environ["PROGRAM"], *options, *(image.id for image in images)]
-    began = time.monotonic()
-    result = subprocess.run(command, env=settings, capture_output=True, text=True)
-    print(f"{time.monotonic() - began:.1f} s, {sum(server.calls.values())} calls")
-    assert (result.returncode, result.stderr) == (1, ""), (result.returncode, result.stderr)
+    result = harness.run(*options, *(image.id for image in images))
+    print(f"{result.wall_seconds:.1f} s, {sum(server.calls.values())} calls")
+    assert (result.code, result.stderr) == (1, ""), (result.code, result.stderr)
 
     *trees, ending = result.stdout.split("\n\n")
     assert len(trees) == len(images)

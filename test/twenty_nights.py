@@ -1,28 +1,20 @@
-#!/usr/bin/env python3
-# Runs the built program over real sockets, on 2,000 images, an archive of a year, a log of 5,000
-# changes and one frame of 200 MB. It checks every pairing that's printed against the raw data,
-# and that the run soon stops when the downloads are down.
-import datetime
+#!/usr/bin/env -S python3 -B
+# Runs the built program over real sockets, on 2,000 images from twenty nights, an archive of a year,
+# a log of 5,000 changes and one frame of 200 MB. It checks every pairing that's printed against the
+# raw data, and that the run soon stops when the downloads are down.
 import json
 import os
 import pathlib
 import re
-import subprocess
-import sys
-import time
 
-example = pathlib.Path(__file__).resolve().parent.parent / "example"
-sys.dont_write_bytecode = True
-sys.path.insert(0, str(example))
-from observatory import Observatory
+import harness
 
 
 def at(day, seconds):
-    moment = datetime.datetime(2026, 1, 1) + datetime.timedelta(days=day, seconds=seconds)
-    return moment.strftime("%Y-%m-%dT%H:%M:%SZ")
+    return harness.timestamp("2026-01-01", days=day, seconds=seconds)
 
 
-server = Observatory(int(os.environ["PORT"]))
+server = harness.serve()
 filters = "ugriz"
 for day in range(365):
     for n in range(20):
@@ -40,18 +32,15 @@ for n in range(5000):
     server.changes.append({"id": f"E{n}", "start": when, "end": when, "spoils": [["flat"], ["dark"]][n % 2]})
 server.changes.reverse()
 
-rules = json.loads((example / "rules.json").read_text())
+rules = json.loads((harness.EXAMPLE / "rules.json").read_text())
 rules["wfc"]["dark"] = []
-pathlib.Path("rules.json").write_text(json.dumps(rules))
+harness.write_rules(rules)
 
 
 def run(out="frames", expected=(1, "")):
-    settings = {"ARCHIVE_URL": os.environ["URL"], "LOG_URL": os.environ["URL"]}
-    command = [os.environ["PROGRAM"], "--out", out, *images]
-    began = time.monotonic()
-    result = subprocess.run(command, env={**os.environ, **settings}, capture_output=True, text=True)
-    print(f"{time.monotonic() - began:.1f} s, {sum(server.calls.values())} calls")
-    assert (result.returncode, result.stderr) == expected, (result.returncode, result.stderr)
+    result = harness.run("--out", out, *images)
+    print(f"{result.wall_seconds:.1f} s, {sum(server.calls.values())} calls")
+    assert (result.code, result.stderr) == expected, (result.code, result.stderr)
     return result.stdout.splitlines()
 
 

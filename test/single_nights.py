@@ -1,28 +1,17 @@
-#!/usr/bin/env python3
+#!/usr/bin/env -S python3 -B
 # Runs the built program on nights of 5,000 images, whose searches go through a year or two of darks.
 # Each has to print the right tree, within a limit on the program's own CPU time.
-import datetime
 import itertools
-import json
-import os
-import pathlib
-import resource
-import subprocess
-import sys
 
-sys.dont_write_bytecode = True
-sys.path.insert(0, str(pathlib.Path(__file__).resolve().parent.parent / "example"))
-import observatory
+import harness
 
 IMAGES, DARKS, DAY = 5000, 35_040, 86_400
-observatory.PAGE_SIZE = 5000
-server = observatory.Observatory(int(os.environ["PORT"]))
+server = harness.serve(page_size=5000)
 folders = (f"frames-{n}" for n in itertools.count())
 
 
 def at(seconds):
-    moment = datetime.datetime(2027, 1, 5) + datetime.timedelta(seconds=seconds)
-    return moment.strftime("%Y-%m-%dT%H:%M:%SZ")
+    return harness.timestamp("2027-01-05", seconds=seconds)
 
 
 def steady(_):
@@ -55,7 +44,7 @@ def check(name, fields, temp, heading, usable, limit=10):
     for n, id in enumerate(images):
         server.add(id, "science", at(5 * n), exptime=4, temp=temp(n))
     need = {"kind": "dark", "count": 10, "same": ["binning"], "max_days": 365, **fields}
-    pathlib.Path("rules.json").write_text(json.dumps({"wfc": {"science": [need], "dark": []}}))
+    harness.write_rules({"wfc": {"science": [need], "dark": []}})
 
     expected, used = [], set()
     near = sorted(usable, key=lambda dark: abs(dark[1]))[:100]
@@ -67,14 +56,10 @@ def check(name, fields, temp, heading, usable, limit=10):
     incomplete = 0 if usable else IMAGES
     expected.append(f"5,000 images, {incomplete:,} incomplete. {len(used)} frames, {len(used)} newly downloaded.")
 
-    settings = {**os.environ, "ARCHIVE_URL": os.environ["URL"], "LOG_URL": os.environ["URL"]}
-    limited = ["sh", "-c", f'ulimit -t {limit}; exec "$@"', "sh"]
-    command = [*limited, os.environ["PROGRAM"], "--out", next(folders), *images]
-    before = sum(resource.getrusage(resource.RUSAGE_CHILDREN)[:2])
-    result = subprocess.run(command, env=settings, capture_output=True, text=True)
-    print(f"{name}, {temp.__name__}: {sum(resource.getrusage(resource.RUSAGE_CHILDREN)[:2]) - before:.1f} s")
-    assert result.returncode >= 0, f"{name}: stopped after {limit} s"
-    assert (result.returncode, result.stderr) == (0 if usable else 1, ""), (name, result.returncode, result.stderr)
+    result = harness.run("--out", next(folders), *images, cpu_limit=limit)
+    print(f"{name}, {temp.__name__}: {result.cpu_seconds:.1f} s")
+    assert result.code >= 0, f"{name}: stopped after {limit} s"
+    assert (result.code, result.stderr) == (0 if usable else 1, ""), (name, result.code, result.stderr)
     assert result.stdout.splitlines() == expected, name
 
 
