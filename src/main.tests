@@ -21,8 +21,6 @@ fn expect_refusal(rules: Str, command: Str, words: Str) {
   })
 }
 
-// ## Mistakes in the command, the rules or the addresses
-
 test "a mistake in the command or the rules exits with 2" {
   with_tool(flat_rules, () => {
     expect run_command("").exit_code == 2
