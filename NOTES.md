@@ -68,8 +68,7 @@ These are the ones that neither SPEC.md nor README.md gives.
   are under way, three at most, have ended, and keeps them if they're sound.
 - Identifiers that differ only in case are two frames, with two files. On a disk that ignores case,
   the run stops before it saves the second, unless another run is saving the first at that moment.
-- A file in the folder that has a needed frame's name but not its checksum is replaced. Frames from
-  earlier runs stay, and only the hidden temporary files of a killed run are removed.
+- Frames from earlier runs stay, and only the hidden temporary files of a killed run are removed.
 
 ### The servers
 - An identifier has only ASCII letters, digits and `. _ : + -`, and doesn't begin with a dot.

@@ -1,28 +1,13 @@
 # calframes
-Collects the calibration frames that science images need, and the frames that those frames need,
-without crossing a cleaning or a repair. It downloads each frame once, and prints a tree of what
-calibrates what.
-
-    calframes [--rules FILE] [--out DIR] [--max-lost N] [--prefer ID]... IMAGE...
-
-`ARCHIVE_URL` and `LOG_URL` name the archive and the engineering log. The rules are in `rules.json`
-unless you name another file, and each frame is saved as `ID.fits` in `calibrations` or DIR.
-
-| Exit code | Meaning |
-|-|-|
-| 0 | Every image is complete. |
-| 1 | The tree marks some image INCOMPLETE, and says why. |
-| 2 | The command, the rules or an address is wrong. |
-| 3 | A server or the disk failed, too many frames were gone or damaged, or a change that was logged during the run spoiled a set. There's no tree. Run it again: finished downloads are kept. |
-
-A frame whose data is gone or damaged is left out, and named below the trees. One answer can't tell
-such a loss from an outage of the archive's downloads, so a run may leave out 20 frames, or N with
-`--max-lost N`, and stops with 3 at the next. N is written in digits, and may be 0. Each identifier
-counts once over the whole run, and unknown images and preferred frames don't count. An outage that
-touches no more than N frames still looks like a loss.
+A telescope's image can't be used without calibration frames, such as flats, darks and biases, which
+show the camera's own noise and unevenness. You give calframes the identifiers of your images, and it
+finds the frames that they need in the observatory's archive, along with the frames that those frames
+need. It reads the engineering log, so that no image gets a frame from across a cleaning or a repair.
+It downloads each frame once, and prints a tree of what calibrates what.
 
 ## Try it
-This builds the program as tmp/main, and runs it against a demo that serves for ten minutes.
+Run these commands in the project's folder. They build the program as tmp/main, start a demo
+observatory that serves for ten minutes, and collect the frames for its image `m42`.
 
     stet build
     python3 example/observatory.py 8077 &
@@ -43,7 +28,27 @@ m42  2027-01-05T04:00:00Z  INCOMPLETE
 
 1 image, 1 incomplete. 3 frames, 3 newly downloaded.
 ```
-The image `m31` is a complete one.
+
+This image needs two flats, but the window was cleaned after one of them was taken, so the tree marks
+it incomplete. The three frames that it can use are now in tmp/frames. To see a complete image, run
+the last command with `m31`.
+
+## Running it
+    calframes [--rules FILE] [--out DIR] [--max-lost N] [--prefer ID]... IMAGE...
+
+Set `ARCHIVE_URL` and `LOG_URL` to the addresses of the archive and the engineering log. The rules are
+in `rules.json` unless you name another file, and each frame is saved as `ID.fits` in `calibrations`
+or DIR. Up to four frames are downloaded at once.
+
+| Exit code | Meaning |
+|-|-|
+| 0 | Every image is complete. |
+| 1 | The tree marks some image INCOMPLETE, and says why. |
+| 2 | The command, the rules or an address is wrong. |
+| 3 | A server or the disk failed, too many frames were gone or damaged, or a change that was logged during the run spoiled a set. |
+
+A run that exits with 3 prints no tree. You can run it again: finished downloads are kept, and the
+next run chooses around any change that has been logged.
 
 ## The rules
 For each instrument, the rules list what each kind of exposure needs, as in
@@ -105,6 +110,13 @@ too. These lines are in the order given, and don't affect the exit code.
 
     flat-18 was taken as an image, but its kind is flat. To prefer it, write --prefer flat-18.
 
+## Frames that are gone or damaged
+A frame whose data is gone or damaged is left out, and named below the trees. One answer can't tell
+such a loss from an outage of the archive's downloads, so a run may leave out 20 frames, or N with
+`--max-lost N`, and stops with 3 at the next. N is written in digits, and may be 0. Each identifier
+counts once over the whole run, and images and preferred frames that the archive doesn't know don't
+count.
+
 ## The servers
 | Server | Request | Answer |
 |-|-|-|
@@ -133,10 +145,8 @@ in. One that's null, a list or an object counts as missing. A search only sends 
 A frame or a change that's malformed in any other way stops the run with 3. The message gives its
 identifier, if that can be read.
 
-Frames are distinct if both their identifiers and their checksums differ. Each record is taken at its
-word on time and quality, and files go by identifier. So two copies count once in a set, but one
-exposure that's archived in a second format counts twice. A copy whose record gives another time may
-be stored beside the original, and a copy that's marked good is used though the original is bad.
+Frames are distinct if both their identifiers and their checksums differ, so two copies count once in
+a set.
 
 A change is:
 
@@ -155,7 +165,31 @@ exit code:
 
 If you know that a kind is irrelevant, give it an entry, such as `"arc": []`. **Never give a
 misspelling an entry:** with `"Flat": []`, flats would be used from across that cleaning, with no
-warning. And a slip that spells another listed kind, such as `bias` for `flat`, can't be noticed.
+warning.
+
+## Limits
+**The folder**
+- Only the tree says which files to use. The folder may also hold frames that are now cut off, or a
+  damaged file that was left out.
+- If you edit a file that has a needed frame's name, the next run replaces it. If that name is a link
+  out of the folder, the run stops.
+- A run doesn't notice if a file is removed or changed after it has downloaded or found it.
+
+**The archive and the log**
+- A 403 for one frame or image stops the run. So do a page of over 16 MiB, a download that's
+  redirected to another origin, a damaged download that has no length, and an identifier that's too
+  long for a file's name.
+- A file that's sent as gzip, unasked, counts as damaged.
+- `http_proxy` is ignored, so the servers have to be reachable directly.
+- An outage of the downloads looks like a loss if it touches no more frames than `--max-lost` allows.
+- Each record is taken at its word on time and quality, and files go by identifier. So one exposure
+  that's archived in a second format counts twice. A copy whose record gives another time may be
+  stored beside the original, and a copy that's marked good is used though the original is bad.
+- A slip in the log that spells another listed kind, such as `bias` for `flat`, can't be noticed.
+
+**Choosing frames**
+- Preferring a frame can make an image incomplete, if that frame's own references are short.
+- A wide search is slow if nearly every frame has its own `at_least` value.
 
 ## What's proved, and what's tested
 The proofs are about which frames are chosen and stored, and the exit code. They start from the rules
@@ -163,7 +197,8 @@ and the servers' answers once those have been read, and end before the tree is p
 each record at its word, and don't say that a run ends.
 
 ### Proved
-**What goes into a set** (src/matching.stet, src/recheck.stet, src/engineering_log.stet)
+**What goes into a set** (src/matching.stet, src/matching_spec.stet, src/recheck.stet,
+src/engineering_log.stet)
 - No frame comes from across a change that spoils its kind, in that instrument's log.
 - A change that names a kind that the rules don't list counts as spoiling every kind.
 - Every frame is marked good, and has the right kind, instrument and settings. It's within
@@ -172,7 +207,8 @@ each record at its word, and don't say that a run ends.
   values.
 - No two frames in a set share an identifier or a checksum, and there are never more than `count`.
 
-**That no better set was possible** (src/shortlists.stet, src/finder.stet, src/collector.stet)
+**That no better set was possible** (src/chooser.stet, src/shortlists.stet, src/finder.stet,
+src/collector.stet)
 
 A frame is *usable* if those rules allow it, and its data isn't gone or damaged. These three cover the
 whole archive as it was when first asked, provided that it answers each search in full.
@@ -180,8 +216,7 @@ whole archive as it was when first asked, provided that it answers each search i
   it's full, has a copy of that frame, or has another `at_least` value.
 - No other `at_least` value would give a fuller set, and no smaller one would give a set as full. So
   no set is short while one allowed value has enough usable frames.
-- Preferring frames never leaves a set with fewer. **It can still make an image incomplete,** if a
-  preferred frame's own references are short.
+- Preferring frames never leaves a set with fewer.
 
 **What the run reports** (src/plans.stet, src/main.stet)
 - An image or a frame only counts as complete if it has a full set for each of its needs, and the
@@ -192,8 +227,7 @@ whole archive as it was when first asked, provided that it answers each search i
   belongs under one of your images, and so shows in the tree, is only tested.
 
 **The folder** (src/store.stet)
-- Every frame in a set had the archive's checksum when it was downloaded or found in the folder. A
-  file that's removed or changed later in the run isn't noticed.
+- Every frame in a set had the archive's checksum when it was downloaded or found in the folder.
 - A frame that was fetched for one set isn't fetched again for another.
 - Only the code that stores frames writes or removes files.
 
@@ -208,31 +242,44 @@ whole archive as it was when first asked, provided that it answers each search i
 - Nothing is dropped from the pages of a search or a log, and they're read until one has no `next`.
 
 ### Checked on every run
-- The checksum of each frame that's downloaded or found in the folder.
-- That no kind ends up needing itself.
-- That one identifier never has two different records.
-- That the log, read again once every frame is chosen, still has no change between an exposure and
-  one of its frames.
+- Each frame that's downloaded or found in the folder has the archive's checksum.
+- No kind ends up needing itself.
+- One identifier never has two different records.
+- The log, read again once every frame is chosen, still has no change between an exposure and one of
+  its frames.
 
 ### Only tested
-- Reading the options, the rules, the servers' answers, and the numbers in settings.
-- Looking up a kind, or its needs, in the rules, and that a known image isn't reported as unknown.
-- That each request has the right instrument, settings, dates and page, and that a search widens no
-  further than it has to.
-- How long a run waits for a rate limit, and when a call's retries are over.
-- The order of a set's frames, who wins a tie, and which changes a short set names.
-- Naming and hashing the files, that one frame never replaces another, and that they survive a crash.
-- That at most four downloads run at once.
-- Everything that's printed: the trees, the lines below them, the counts, and which entry an error
+- The options, the rules, the servers' answers and the numbers in settings are read correctly.
+- A kind and its needs are found in the rules, and a known image isn't reported as unknown.
+- Each request has the right instrument, settings, dates and page, and a search widens no further than
+  it has to.
+- A run waits long enough for a rate limit, and a call gets the right number of tries.
+- A set's frames are in order, the right frame wins a tie, and a short set names the right changes.
+- Files are named and hashed correctly, one frame never replaces another, and they survive a crash.
+- At most four downloads run at once.
+- All that's printed is right: the trees, the lines below them, the counts, and which entry an error
   names.
-- That a run ends, how long it takes, and that it exits with 0 when it should.
+- A run ends in good time, and exits with 0 when it should.
 
-The tests compare the whole command with a plain model on random rules, archives and logs for two
-instruments, with tolerances, scaled sets, preferred frames, misspelled kinds and lost frames. They
-fail each call of a run in turn, answer each with 429, take the archive out at each, take out just its
-downloads, and log changes partway through. They put any JSON in a setting, and in each field of a
-frame or a change but its identifier. They run it under kills and power cuts, beside another run, on a
-simulated disk that ignores case, and on 2,000 images over real sockets. A season of 720 images is
-checked against Python's exact fractions, with no frames preferred and with 2,000. Ten nights of 5,000
-images and 35,040 darks each have to take under 10 seconds of CPU time, or 20 if no dark has the right
-numbers. The servers in every test are this project's own fakes.
+### How it's tested
+`stet prove` checks the proofs, and `stet test --scripts` runs the tests. The servers in every test
+are this project's own fakes.
+
+The tests in src/scenes run the whole command on a simulated network and disk.
+- They compare it with a plain model, on random rules, archives and logs for two instruments. Those
+  have tolerances, scaled sets, preferred frames, misspelled kinds and lost frames.
+- They fail each call of a run in turn, answer each with 429, and take the archive out at each. They
+  also take out just its downloads, and log changes partway through a run.
+- They run it under kills and power cuts, beside another run, and on a disk that ignores case.
+
+The tests beside each module try its parts. They put any JSON in a setting, and in each field of a
+frame or a change but its identifier.
+
+The scripts in test/ run the built program over real sockets.
+- twenty_nights.py checks every pairing for 2,000 images against the raw data.
+- season.py checks 720 images against Python's exact fractions, with no frames preferred and with
+  2,000.
+- single_nights.py runs ten nights of 5,000 images and 35,040 darks each. A night has to take under
+  10 seconds of CPU time, or 20 if no dark has the right numbers.
+- long_log.py checks that a log of 10,000 changes doesn't make a run much slower.
+- run.sh checks how the program refuses to start.
