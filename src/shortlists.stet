@@ -167,6 +167,15 @@ fn Sieve.new(need: Need, target: Frame, columns: [Column]) -> Sieve {
 
   var bounds = List<Bounds>()
   for name, tolerance in need.within {
+    // Each tolerance that's done has its bounds, and there are no others.
+    invariant every done, its in need.within {
+      _rest.has(done) or any each in bounds { each.is_for(done, its, target, columns) }
+    }
+
+    invariant every each in bounds {
+      any done, its in need.within { each.is_for(done, its, target, columns) }
+    }
+
     (column, own) = look_up(name, target, columns)
     least = own.minus(tolerance.margin)
     bounds.push(Bounds { column, least, most: own.plus(tolerance.margin) })
@@ -181,6 +190,8 @@ fn Sieve.new(need: Need, target: Frame, columns: [Column]) -> Sieve {
 // Returns the setting's column, and the target's number.
 fn look_up(name: Name, target: Frame, columns: [Column]) -> (Size, Number) {
   proved require has_column(columns, name) and target.number(name) is not none
+  claim result.0 < columns.size and columns[result.0].name == name
+  claim target.number(name) == result.1
 
   column = columns.find_where(each => each.name == name) else panic("each number has a column")
   (column, target.number(name) else panic("there's no search for a target that lacks a number"))
