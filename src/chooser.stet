@@ -234,13 +234,6 @@ pub fn Criteria.choose_from_all(self, candidates: [Frozen<Frame>], days: Days) -
       == is_clear(@log.changes, @target.value, frame.value)
   }
 
-  prove every frame in ranked {
-    if is_clear(@barriers, @target.value, frame.value) and @need.value_of(frame.value) == value {
-      set.is_as_good_as(frame.value)
-    }
-  }
-
-  prove is_chosen(set, @barriers, ranked, supply, value)
   prove every candidate in candidates {
     if @allows(candidate.value, days) and set.can_use(candidate.value) {
       set.is_as_good_as(candidate.value)

@@ -111,9 +111,7 @@ fn Row.new(frame: Frozen<Frame>, edit columns: List<Column>) -> Row {
   }
 
   var numbers = List<Number?>()
-  for done, edit column in columns {
-    invariant columns.size == (old columns).size and numbers.size == done
-
+  for edit column in columns {
     number = frame.number(column.name)
     if number is some(value) { column.values.add(value) }
     numbers.push(number)
@@ -127,12 +125,7 @@ pub fn Searched.add_columns(edit self, names: [Name]) {
   claim every name in names { has_column(@columns, name) }
   claim has_same_frames(self, old self)
 
-  for done, name in names {
-    invariant every earlier in names[..done] { has_column(@columns, earlier) }
-    invariant has_same_frames(self, old self)
-
-    @add_column(name)
-  }
+  for name in names { @add_column(name) }
 }
 
 spec fn has_same_frames(a: Searched, b: Searched) -> Bool {

@@ -96,6 +96,7 @@ pub fn Criteria.choose_from_shortlist(
     if includes(candidates, frame) {
       equal_record_is_not_passed_over(set, candidates, days, frame)
     } else {
+      // It was left off the shortlist, so the set is full of frames that rank above it.
       full_set_outranks_frame_beyond(set, near.filled, frame)
     }
   }
